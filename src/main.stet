@@ -1,0 +1,38 @@
+// Keeps a standards group's drafts, and receives each revision section by section.
+import cli
+import net
+import system
+import tasks
+import server/config
+import server/listener
+import server/saved_state
+import ./state { database }
+import ./talk
+
+// TOKENS lists who may connect, as in TOKENS=ann:TOKEN,bo:TOKEN.
+data Options is cli.Cli {
+  listen: net.Address,  // where clients connect
+  data: cli.File?,      // the folder that holds the drafts (data by default)
+}
+
+fn listen(address: net.Address, tokens: config.Tokens) {
+  has_listened = listener.serve(
+    address.host,
+    address.port,
+    talk.options,
+    port => Console.line("listening on {address.line_with_port(port)}"),
+    connection => talk.handle_connection(edit connection, tokens),
+    talk.send_goodbye,
+  )
+  if not has_listened { tasks.quit(1) }
+}
+
+fn main() {
+  system.private_file_modes()
+  options = cli.read<Options>("server")
+  tokens = config.tokens_from_env("TOKENS")
+  data: Path = options.data?.path() else "data"
+  with saved_state.Store = database.open_in(data, saved_state.Options {}) {
+    database.upkeep().run(() => listen(options.listen, tokens))
+  }
+}

@@ -1,0 +1,55 @@
+// Handles one connection: it signs the client in, and then answers its requests.
+import net
+import server/auth_throttle
+import server/config
+import server/listener
+import ./protocol { Name, Refusal, max_line_size }
+import ./state { database }
+
+pub const options: listener.Options = listener.Options {
+  request_read_timeout: 10m,
+  shutdown_timeout: 4s,
+}
+
+// A refusal ends the connection, since the client may be partway through a message.
+pub fn handle_connection(edit connection: listener.Connection, tokens: config.Tokens) {
+  serve(edit connection, tokens) catch Refusal(refusal) { connection.send(refusal.line()) }
+}
+
+pub fn send_goodbye(socket: net.Conn, reason: listener.EndReason) {
+  match reason {
+    :full => _ = Net.write(socket, Refusal.busy.line())
+    :too_long => _ = Net.write(socket, Refusal.syntax.line())
+    :draining | :idle | :stopped(_) | :closed | :aborted => {}
+  }
+}
+
+fn serve(edit connection: listener.Connection, tokens: config.Tokens) {
+  user = sign_in(edit connection, tokens)
+  connection.send("OK {user}\n")
+  loop {
+    connection.mark_idle()
+    line = connection.read_line(max_line_size)
+    match protocol.parse_request(line) else fail Refusal.syntax {
+      :get(name) => send_draft(edit connection, name)
+    }
+  }
+}
+
+// Returns the name of the token's owner.
+fn sign_in(edit connection: listener.Connection, tokens: config.Tokens) -> Text {
+  connection.mark_idle()
+  line = connection.read_line(max_line_size)
+  token = protocol.parse_hello(line) else fail Refusal.syntax
+  match auth_throttle.verify_token_text(connection.socket, token, tokens) {
+    :valid(user) => user
+    :invalid => fail Refusal.denied
+    :try_later => fail Refusal.busy
+  }
+}
+
+fn send_draft(edit connection: listener.Connection, name: Name) {
+  latest = database.state().latest(name) else fail Refusal.missing
+  connection.send("DRAFT {latest.revision} {latest.text.size}\n")
+  connection.send(latest.text.value)
+}
