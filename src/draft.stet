@@ -1,0 +1,123 @@
+// A draft as a list of sections with their numbering set aside, and how it's read and written.
+import ./references
+
+pub const max_size = 32 << 20  // About 10,000 pages.
+pub const max_sections = 200_000
+pub const max_references = 1_000_000
+pub const max_depth = 16
+
+const byte_order_mark = "\u{feff}"
+const hashes = ascii_set("#")
+const line_ends = ascii_set("\r\n")
+
+pub type Depth = Int where 0 <= it <= max_depth
+
+// A section's own content, without its subsections. Moving it never changes its `wording`.
+pub data Section {
+  depth: Depth,
+  wording: Text,        // All that follows the heading's number, with each reference blank.
+  targets: List<Text>,  // The numbers that its references give, in order.
+  gap: Text,            // The line ends after it, of which a draft's last section often has fewer.
+}
+
+// The sections are in reading order. The first is the front matter, which has depth 0 and no
+// heading, and is the parent of the top-level sections.
+pub data Draft { sections: List<Section> }
+
+pub type Invalid = too_large | misplaced(line: Int) | misnumbered(line: Int, expected: Text)
+
+pub Invalid is Shown {
+  fn text(self) -> Text {
+    match self {
+      :too_large => "it has too many bytes, sections or references"
+      :misplaced(line) => "the heading on line {line} is nested too deeply"
+      :misnumbered(line, expected) => "the heading on line {line} should be numbered {expected}"
+    }
+  }
+}
+
+// ## Numbering
+
+// Hands out the sections' numbers in reading order.
+type Counter { parts: List<Int> = [] }
+
+fn Counter.allows(self, depth: Int) -> Bool { depth <= min(@parts.size + 1, max_depth) }
+
+fn Counter.next(edit self, depth: Depth) -> Text {
+  require @allows(depth)
+
+  @parts.truncate(depth)
+  if depth > @parts.size { @parts.push(0) }
+  if depth > 0 { @parts[depth - 1] += 1 }
+  @parts.map(part => "{part}").join(".")
+}
+
+// Each section's number, which is "" for the front matter.
+pub fn Draft.numbers(self) -> List<Text> {
+  var counter = Counter {}
+  @sections.map(section => counter.next(section.depth))
+}
+
+// ## Reading
+
+// `size` is how much of the line its hashes and its number take.
+data Heading { depth: Int, number: Str, size: Int }
+
+fn heading_of(line: Str) -> Heading? {
+  depth = line.skip(0, hashes)
+  if depth == 0 { return none }
+  rest = try line[depth..].strip_prefix(" ")
+  number = references.leading_number(rest)
+  following = rest[number.size..].trim_prefix(".").get(0)
+  if number.is_empty() or (following is some(byte) and not byte.is_space()) { return none }
+  Heading { depth, number, size: depth + 1 + number.size }
+}
+
+fn section_of(depth: Depth, text: Str) -> Section {
+  var end = text.size
+  while end > 0 and line_ends.has(text[end - 1]) { end -= 1 }
+  (wording, targets) = references.split(text[..end])
+  Section { depth, wording, targets, gap: text[end..] }
+}
+
+// Fails unless every heading has the number that `render` would give it.
+pub fn parse(text: Str) -> Draft {
+  if text.size > max_size or text.count(references.sign) > max_references { fail Invalid.too_large }
+
+  var sections = List<Section>(), counter = Counter {}
+  var depth: Depth = 0, section_start = 0, line_number = 0
+  var line_start = text.size - text.trim_prefix(byte_order_mark).size
+  for line in text[line_start..].split('\n') {
+    line_number += 1
+    if heading_of(line) is some(heading) {
+      if not counter.allows(heading.depth) { fail Invalid.misplaced(line_number) }
+      sections.push(section_of(depth, text[section_start..line_start]))
+      if sections.size >= max_sections { fail Invalid.too_large }
+
+      depth = heading.depth
+      section_start = line_start + heading.size
+      expected = counter.next(depth)
+      if heading.number != expected { fail Invalid.misnumbered(line_number, expected) }
+    }
+
+    line_start += line.size + 1
+  }
+
+  sections.push(section_of(depth, text[section_start..]))
+  Draft { sections }
+}
+
+// ## Writing
+
+// Writes the draft out, with every heading's number regenerated from its position.
+pub fn Draft.render(self) -> Text {
+  var output = "", counter = Counter {}
+  for section in @sections {
+    number = counter.next(section.depth)
+    if section.depth > 0 { output.add("{"#".repeat(section.depth)} {number}") }
+    output.add(references.fill(section.wording, section.targets))
+    output.add(section.gap)
+  }
+
+  output
+}

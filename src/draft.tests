@@ -1,0 +1,58 @@
+test "numbers and references are set aside" {
+  parsed = parse("Draft\n\n# 1 Scope\nSee §2.\n\n## 1.1. Aims\r\n# 2\nNot §9.9 but §1.1")
+  expect parsed.numbers() == ["", "1", "1.1", "2"]
+  expect parsed.sections == [
+    Section { depth: 0, wording: "Draft", targets: [], gap: "\n\n" },
+    Section { depth: 1, wording: " Scope\nSee §0.", targets: ["2"], gap: "\n\n" },
+    Section { depth: 2, wording: ". Aims", targets: [], gap: "\r\n" },
+    Section { depth: 1, wording: "\nNot §0 but §0", targets: ["9.9", "1.1"], gap: "" },
+  ]
+}
+
+test "a line that only looks like a heading is text" {
+  line = each("#include <a>", "# 3D models", "# Annex A", " # 1 Indented", "#1 Scope", "# ")
+  expect parse("{line}\n").sections.size == 1
+}
+
+test "a heading may follow a byte order mark" {
+  expect parse("\u{feff}# 1 Scope\n").numbers() == ["", "1"]
+}
+
+test "numbering that couldn't be regenerated is refused" {
+  expect parse("# 1 A\n\n# 3 B\n") fails Invalid.misnumbered(3, "2")
+  expect parse("# 1 A\n## 2 B\n") fails Invalid.misnumbered(2, "1.1")
+  expect parse("# 01 A\n") fails Invalid.misnumbered(1, "1")
+  expect parse("# 1 A\n### 1.1.1 B\n") fails Invalid.misplaced(2)
+}
+
+fn nested(depth: Size) -> Text {
+  List.filled_by(depth, i => "{"#".repeat(i + 1)} 1{".1".repeat(i)}\n").join("")
+}
+
+test "sections nest as deep as the limit, and no deeper" {
+  expect parse(nested(max_depth)).render() == nested(max_depth)
+  expect parse(nested(max_depth + 1)) fails Invalid.misplaced(17)
+}
+
+const fragments: [Str] = [
+  "\n# 1",
+  "\n## 1.1",
+  "\n# 2",
+  "# 1",
+  "\n",
+  "\r\n",
+  "§",
+  "0",
+  "1",
+  ".",
+  " ",
+  "é",
+  "#",
+  "\u{feff}",
+]
+
+test "whatever is read is written back byte for byte" (choices: List<u8>) {
+  text = choices.map(choice => fragments[Int(choice) % fragments.size]).join("")
+  parsed = parse(text) catch :misplaced(_) | :misnumbered(_, _) { return }
+  expect parsed.render() == text
+}
