@@ -1,0 +1,62 @@
+fn listed(before: Str, after: Str) -> Text {
+  write(draft.parse(before), draft.parse(after)).trim_end()
+}
+
+test "a move is listed once, apart from the renumbering that it causes" {
+  before = "# 1 Scope\nSee §3.1.\n\n# 2 Terms\n\n# 3 Units\n\n## 3.1 Time\n"
+  after = "# 1 Units\n\n## 1.1 Time\n\n# 2 Scope\nSee §1.1.\n\n# 3 Terms\n"
+  expect listed(before, after) == """
+    Edits: 0
+    Moves: 1
+      moved 3 -> 1 Units
+    Renumbering: 5
+      renumbered 3 -> 1 Units
+      renumbered 3.1 -> 1.1 Time
+      renumbered 1 -> 2 Scope
+      references in 2: §3.1 -> §1.1
+      renumbered 2 -> 3 Terms
+    """
+}
+
+test "a section that was moved and edited is listed as both" {
+  before = "Draft 1\n# 1. Scope\n# 2. Terms\n# 3. Units\nSI only.\n"
+  after = "Draft 2\n# 1. Scope\n## 1.1. Units\nAny.\n# 2. Notes on §1\n"
+  expect listed(before, after) == """
+    Edits: 4
+      reworded front matter
+      reworded 3 -> 1.1 Units
+      added 2 Notes on §1
+      removed 2 Terms
+    Moves: 1
+      moved 3 -> 1.1 Units
+    Renumbering: 1
+      renumbered 3 -> 1.1 Units
+    """
+}
+
+test "a reference that goes from one twin to the other is an edit" {
+  expect listed("§1\n# 1 Void\n# 2 Void\n", "§2\n# 1 Void\n# 2 Void\n") == """
+    Edits: 1
+      retargeted in front matter: §1 -> §2
+    Moves: 0
+    Renumbering: 0
+    """
+}
+
+test "a reference that was left behind by its target is an edit" {
+  before = "# 1 A\n§2 §3 §4 §9\n# 2 B\n# 3 C\n# 4 D\n"
+  expect listed(before, "# 1 A\n§2 §2 §4 §9\n# 2 C\n# 3 D\n") == """
+    Edits: 2
+      retargeted in 1: §2 -> §2 (now another section), §4 -> §4 (no such section)
+      removed 2 B
+    Moves: 0
+    Renumbering: 3
+      references in 1: §3 -> §2
+      renumbered 3 -> 2 C
+      renumbered 4 -> 3 D
+    """
+}
+
+test "line ends between sections aren't listed" {
+  expect listed("# 1 A\n# 2 B", "# 1 A\n\n\n# 2 B\n") == "Edits: 0\nMoves: 0\nRenumbering: 0"
+}
