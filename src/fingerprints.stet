@@ -5,10 +5,13 @@
 //   section's fingerprint, stays the same wherever the section or its references' targets move.
 // - In the links, the label has all that a move can change: the section's gap and its targets.
 import codec
-import ./draft { Draft, Section }
+import ./draft { Depth, Draft, Section }
 import ./pieces { Hash, Pieces, hash_of }
+import ./references
 
 pub data Roots { outline: Hash, links: Hash }
+
+// ## Cutting a draft up
 
 fn outline_label(section: Section) -> Text { codec.hex(hash_of(section.wording)) }
 
@@ -59,4 +62,56 @@ pub fn add_draft(edit held: Pieces, whole: Draft) -> Roots {
 
   outline = add_tree(edit held, tree(whole, outline_label))
   Roots { outline, links: add_links(edit held, whole) }
+}
+
+// ## Putting one together
+
+// Besides what its label takes from the draft, a node has at most two hashes' lines: its wording's,
+// and its own in its parent.
+const max_tree_size = draft.max_size + 2 * 65 * draft.max_sections
+
+// The pieces don't describe a draft.
+pub data Malformed {}
+
+pub data Node { depth: Depth, label: Str }
+
+// Descends a tree as far as the pieces go, and returns its nodes in reading order. Those that it
+// couldn't get past are added to `missing`. A piece may be named any number of times, so a few
+// small ones can describe a huge tree.
+pub fn descend(held: Pieces, root: Hash, edit missing: Set<Hash>) -> List<Node> {
+  var nodes = List<Node>(), pending: List<(Hash, Depth)> = [(root, 0)]
+  var tree_size = 0, node_count = 1
+  while pending.pop() is some((hash, depth)) {
+    node = held.by_hash.get(hash) else {
+      missing.add(hash)
+      continue
+    }
+
+    tree_size += node.size
+    node_count += node.count("\n") - 1
+    if tree_size > max_tree_size or node_count > draft.max_sections { fail draft.Invalid.too_large }
+
+    lines = (node.strip_suffix("\n") else fail Malformed {}).split('\n').list()
+    nodes.push(Node { depth, label: lines[0] })
+    for line in reverse lines[1..] {
+      child = pieces.parse_hash(line) else fail Malformed {}
+      pending.push((child, Depth.of(depth + 1) else fail draft.Invalid.too_large))
+    }
+  }
+
+  nodes
+}
+
+// Returns the hash of the wording that an outline's node names.
+pub fn Node.wording(self) -> Hash { pieces.parse_hash(@label) else fail Malformed {} }
+
+// Gives a section the gap and the targets that its node in the links has.
+pub fn Node.link(self, edit section: Section) {
+  if @depth != section.depth or @label.count(" ") != references.count(section.wording) {
+    fail Malformed {}
+  }
+
+  fields = @label.split(' ').list()
+  section.gap = fields[0].replace("r", "\r").replace("n", "\n")
+  section.targets = fields[1..].map(target => copy target)
 }

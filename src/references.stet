@@ -44,6 +44,8 @@ pub fn split(text: Str) -> (Text, List<Text>) {
   (wording, targets)
 }
 
+pub fn count(text: Str) -> Size { split(text).1.size }
+
 // Undoes `split`. There has to be a target for every blank.
 pub fn fill(wording: Str, targets: [Text]) -> Text {
   var used = 0

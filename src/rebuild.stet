@@ -1,0 +1,90 @@
+// Rebuilds a sender's draft from the revision that it replaces, asking only for what that lacks.
+//
+// First comes the outline, with any new wordings. From that the server guesses the links, by having
+// each old reference follow its target. It holds the guess's pieces like any others, so the descent
+// of the sender's links only goes where the guess was wrong.
+import ./draft { Draft, Section }
+import ./fingerprints { Malformed, Node, Roots }
+import ./matching { Matching }
+import ./pieces { Hash, Pieces }
+import ./references
+import ./report
+
+// A whole draft, whose checksum has yet to be checked, and its list of changes.
+pub data Rebuilt { text: Frozen<Text>, changes: Frozen<Text> }
+
+pub type Progress = needs(List<Hash>) | rebuilt(Rebuilt)
+
+pub type Rebuild {
+  base: Draft,
+  roots: Roots,
+  held: Pieces,
+  outline: Draft? = none,  // The new sections without their links, once they've all arrived.
+}
+
+pub fn Rebuild.new(take base: Draft, roots: Roots) -> Rebuild {
+  var held = Pieces()
+  _ = fingerprints.add_draft(edit held, base)
+  Rebuild { base, roots, held }
+}
+
+pub fn Rebuild.receive(edit self, take piece: Text) { _ = @held.add(piece) }
+
+// Goes as far as it can with the pieces that it has. Each call takes time in proportion to the
+// whole draft, so receive all that it needs before the next.
+pub fn Rebuild.advance(edit self) -> Progress {
+  var missing = Set<Hash>()
+  if @outline is none {
+    nodes = fingerprints.descend(@held, @roots.outline, edit missing)
+    for node in nodes {
+      wording = node.wording()
+      if not @held.has(wording) { missing.add(wording) }
+    }
+
+    if not missing.is_empty() { return :needs(missing.keys()) }
+    outline = assemble(@held, nodes)
+    _ = fingerprints.add_links(edit @held, guess_links(@base, outline))
+    @outline = outline
+  }
+
+  links = fingerprints.descend(@held, @roots.links, edit missing)
+  if not missing.is_empty() { return :needs(missing.keys()) }
+  :rebuilt(finish(@base, @outline else panic("the outline has arrived"), links))
+}
+
+fn assemble(held: Pieces, nodes: [Node]) -> Draft {
+  var sections = List<Section>(), size = 0, signs = 0
+  for node in nodes {
+    wording = held.by_hash[node.wording()]
+    size += wording.size
+    signs += wording.count(references.sign)
+    if size > draft.max_size or signs > draft.max_references { fail draft.Invalid.too_large }
+    sections.push(Section { depth: node.depth, wording, targets: [], gap: "\n\n" })
+  }
+
+  Draft { sections }
+}
+
+// A wrong guess only costs a few more pieces.
+fn guess_links(base: Draft, outline: Draft) -> Draft {
+  matching = Matching(base, outline)
+  var guess = copy outline
+  for after, edit section in guess.sections {
+    was = base.sections[matching.pairs.predecessors[after] else continue]
+    section.targets = was.targets.map(target => matching.follow(target) else target)
+    section.gap = was.gap
+  }
+
+  guess
+}
+
+fn finish(base: Draft, take whole: Draft, links: [Node]) -> Rebuilt {
+  if links.size != whole.sections.size { fail Malformed {} }
+  for index, node in links { node.link(edit whole.sections[index]) }
+
+  // A sender could hide a heading inside a wording. So the list is made from the text that editors
+  // get, and not from the sections that the sender described.
+  text = whole.render()
+  changes = report.write(base, draft.parse(text))
+  Rebuilt { text: Frozen.of(text), changes: Frozen.of(changes) }
+}

@@ -1,0 +1,107 @@
+import codec
+
+pub data Synced { text: Text, changes: Text, uploaded: List<Text> }
+
+// Plays a sender that has these pieces.
+fn send_pieces(before: Str, sent: Pieces, roots: Roots) -> Synced {
+  var rebuild = Rebuild(draft.parse(before), roots), uploaded = List<Text>()
+  loop {
+    match rebuild.advance() {
+      :needs(hashes) => for hash in hashes {
+        uploaded.push(sent.by_hash[hash])
+        rebuild.receive(sent.by_hash[hash])
+      }
+      :rebuilt(done) => return Synced {
+        text: done.text.value,
+        changes: done.changes.value,
+        uploaded,
+      }
+    }
+  }
+}
+
+pub fn sync(before: Str, after: Str) -> Synced {
+  var sent = Pieces()
+  roots = fingerprints.add_draft(edit sent, draft.parse(after))
+  send_pieces(before, sent, roots)
+}
+
+test "a first revision is rebuilt from nothing" {
+  text = each("", "No headings, §1", "Draft\r\n# 1 A §2.1\r\n\r\n# 2 B\n## 2.1 B\n## 2.2 B")
+  expect sync("", text).text == text
+}
+
+// Forty chapters, each of which refers to the one before it. The first is at position `first`.
+fn chapters(first: Size) -> Text {
+  var text = ""
+  for position in 0..40 {
+    chapter = (position + 40 - first) % 40
+    text.add("# {position + 1} Chapter {chapter}\nSee §{(position + 39) % 40 + 1}.1.\n\n")
+    text.add("## {position + 1}.1 General\nVoid.\n\n")
+  }
+
+  text
+}
+
+test "a move that changes every number and reference takes one piece" {
+  synced = sync(chapters(0), chapters(1))
+  expect synced.text == chapters(1) and synced.uploaded.size == 1
+  expect synced.changes.starts_with("Edits: 0\nMoves: 1\n  moved 40 -> 1 Chapter 39\n")
+}
+
+test "an edit takes its wording, and the nodes above it" {
+  after = chapters(0).replace(" 7.1 General\nVoid.", " 7.1 General\nIn use.")
+  synced = sync(chapters(0), after)
+  expect synced.text == after
+  expect synced.uploaded.filter(piece => piece.starts_with(" ")) == [" General\nIn use."]
+  expect synced.uploaded.size == 4
+}
+
+test "a reference that goes to a twin takes only links" {
+  after = chapters(0).replace("§7.1", "§8.1")
+  synced = sync(chapters(0), after)
+  expect synced.text == after
+  expect synced.uploaded.size == 1  // Just the root, as chapter 9 had the same links already.
+  expect synced.changes.starts_with("Edits: 1\n  retargeted in 8: §7.1 -> §8.1\n")
+}
+
+// ## Senders that break the format
+
+fn add_node(edit sent: Pieces, label: Str, children: [Hash] = []) -> Hash {
+  sent.add("{label}\n" + children.map(child => "{codec.hex(child)}\n").join(""))
+}
+
+test "a few pieces that describe a huge tree are refused" {
+  (width, depth) = each((1000, 3), (1, draft.max_depth + 1))
+  var sent = Pieces()
+  label = codec.hex(sent.add(" A"))
+  var outline = add_node(edit sent, label)
+  for _ in 0..depth {
+    outline = add_node(edit sent, label, List.filled(width, outline))
+  }
+
+  expect send_pieces("", sent, Roots { outline, links: outline }) fails draft.Invalid.too_large
+}
+
+test "a long wording that's named many times is refused" {
+  var sent = Pieces()
+  label = codec.hex(sent.add(each("x".repeat(100_000), "§0".repeat(2000))))
+  leaf = add_node(edit sent, label)
+  outline = add_node(edit sent, label, List.filled(1000, leaf))
+  expect send_pieces("", sent, Roots { outline, links: outline }) fails draft.Invalid.too_large
+}
+
+test "links that don't fit the outline are refused" {
+  var sent = Pieces()
+  outline = fingerprints.add_draft(edit sent, draft.parse("See §1")).outline
+  leaf = codec.hex(add_node(edit sent, "n"))
+  links = sent.add(each("", "n 1", "n\n", "n 1 2\n", "n 1\nxyz\n", "n 1\n{leaf}\n"))
+  expect send_pieces("", sent, Roots { outline, links }) fails Malformed {}
+}
+
+test "a heading that's hidden in a wording still has to be numbered right" {
+  var sent = Pieces()
+  label = codec.hex(sent.add("# 2 Hidden"))
+  roots = Roots { outline: add_node(edit sent, label), links: add_node(edit sent, "n") }
+  expect send_pieces("", sent, roots) fails draft.Invalid.misnumbered(1, "1")
+}
