@@ -1,4 +1,5 @@
 import codec
+import ./editor { Action, Document, Move, Seed }
 
 pub data Synced { text: Text, changes: Text, uploaded: List<Text> }
 
@@ -63,6 +64,50 @@ test "a reference that goes to a twin takes only links" {
   expect synced.text == after
   expect synced.uploaded.size == 1  // Just the root, as chapter 9 had the same links already.
   expect synced.changes.starts_with("Edits: 1\n  retargeted in 8: §7.1 -> §8.1\n")
+}
+
+// ## Against a model of an editor
+
+test "moves upload no text, and aren't listed as edits" (
+  seeds: List<Seed>,
+  moves: List<Move>,
+  has_twins: Bool,
+) {
+  before = Document(seeds, has_twins)
+  var after = copy before
+  for move in moves { after.move(move) }
+
+  synced = sync(before.text(), after.text())
+  expect synced.text == after.text()
+  expect not synced.uploaded.any(piece => piece.contains("Shall"))
+  for kind in ["added", "removed", "reworded"] { expect not synced.changes.contains(kind) }
+
+  // Twins that trade places can't be told from references that trade targets.
+  if not has_twins { expect synced.changes.starts_with("Edits: 0\n") }
+}
+
+test "one move is listed as one move" (seeds: List<Seed>, move: Move) {
+  before = Document(seeds, has_twins: false)
+  var after = copy before
+  after.move(move)
+  count = if after == before { 0 } else { 1 }
+  expect sync(before.text(), after.text()).changes.starts_with("Edits: 0\nMoves: {count}\n")
+}
+
+test "any revision is rebuilt exactly, and a change of meaning is listed as an edit" (
+  seeds: List<Seed>,
+  actions: List<Action>,
+  has_twins: Bool,
+) {
+  var document = Document(seeds, has_twins)
+  for index, action in actions.first_items(6) {
+    before = copy document
+    document.apply(action, new_id: 100 + index)
+    synced = sync(before.text(), document.text())
+    expect synced.text == document.text()
+    expect Set.of(synced.uploaded).size == synced.uploaded.size
+    if document.meaning() != before.meaning() { expect not synced.changes.starts_with("Edits: 0") }
+  }
 }
 
 // ## Senders that break the format

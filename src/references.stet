@@ -46,8 +46,10 @@ pub fn split(text: Str) -> (Text, List<Text>) {
 
 pub fn count(text: Str) -> Size { split(text).1.size }
 
-// Undoes `split`. There has to be a target for every blank.
+// Undoes `split`.
 pub fn fill(wording: Str, targets: [Text]) -> Text {
+  require count(wording) <= targets.size
+
   var used = 0
   replace_numbers(wording, _ => {
     used += 1

@@ -1,0 +1,111 @@
+// A plain model of a word processor, which knows each clause by an id. It shares no code with the
+// server, and says what really happened between two revisions.
+
+// `words` picks a wording, and `cites` has the ids of the clauses that it refers to.
+pub data Clause { id: Int, depth: Int, words: Int, cites: List<Int> }
+pub data Document { clauses: List<Clause> }
+
+pub data Seed { depth: u8, words: u8, cites: (u8?, u8?) }
+pub data Move { from: u8, to: u8, depth: u8 }
+
+pub type Action =
+  | move(Move)
+  | reword(at: u8, words: u8)
+  | retarget(at: u8, to: u8)
+  | insert(at: u8, words: u8)
+  | delete(at: u8)
+
+// With twins, there are only three choices of words.
+pub fn Document.new(seeds: [Seed], has_twins: Bool) -> Document {
+  some_seeds = seeds.first_items(9)  // With six insertions, that is still too few to nest 17 deep.
+  var clauses: List<Clause> = [Clause { id: 0, depth: 1, words: 0, cites: [] }]
+  for seed in some_seeds {
+    id = clauses.size
+    var cites = List<Int>()
+    for cite in [seed.cites.0, seed.cites.1] {
+      cites.push(Int(cite else continue) % (some_seeds.size + 1))
+    }
+
+    depth = 1 + Int(seed.depth) % (clauses[id - 1].depth + 1)
+    clauses.push(Clause { id, depth, words: if has_twins { seed.words % 3 } else { id }, cites })
+  }
+
+  Document { clauses }
+}
+
+fn Document.position(self, choice: u8) -> Int { Int(choice) % @clauses.size }
+
+// Removes a clause with its subclauses.
+fn Document.cut(edit self, at: Int) -> List<Clause> {
+  var end = at + 1
+  while end < @clauses.size and @clauses[end].depth > @clauses[at].depth { end += 1 }
+  removed = copy @clauses[at..end]
+  @clauses.remove_range(at, end)
+  removed
+}
+
+pub fn Document.move(edit self, move: Move) {
+  subtree = @cut(@position(move.from))
+  to = Int(move.to) % (@clauses.size + 1)
+  shallowest = @clauses.get(to)?.depth else 1
+  deepest = (@clauses.get(to - 1)?.depth else 0) + 1
+  shift = shallowest + Int(move.depth) % (deepest - shallowest + 1) - subtree[0].depth
+  for offset, clause in subtree {
+    @clauses.insert(to + offset, Clause { ..clause, depth: clause.depth + shift })
+  }
+}
+
+// `new_id` is for the clause that the action may insert.
+pub fn Document.apply(edit self, action: Action, new_id: Int) {
+  match action {
+    :move(move) => @move(move)
+    :reword(at, words) => @clauses[@position(at)].words = words % 5
+    :retarget(at, to) => {
+      target = @clauses[@position(to)].id
+      if edit @clauses[@position(at)].cites.get(0) is some(cite) { cite = target }
+    }
+    :insert(at, words) => {
+      position = @position(at)
+      clause = Clause { id: new_id, depth: @clauses[position].depth, words: words % 5, cites: [] }
+      @clauses.insert(position, clause)
+    }
+    :delete(at) => if @position(at) > 0 { _ = @cut(@position(at)) }
+  }
+}
+
+// Counts the earlier siblings of the clause and of each of its ancestors.
+fn Document.number(self, id: Int) -> Text {
+  at = @clauses.find_where(clause => clause.id == id) else return "99"
+  var number = "", depth = @clauses[at].depth, count = 0
+  for clause in reverse @clauses[..at + 1] {
+    if clause.depth < depth {
+      number = ".{count}{number}"
+      depth = clause.depth
+      count = 0
+    }
+
+    if clause.depth == depth { count += 1 }
+  }
+
+  "{count}{number}"
+}
+
+pub fn Document.text(self) -> Text {
+  @clauses
+    .map(clause => {
+      cites = clause.cites.map(id => " §{@number(id)}").join("")
+      "{"#".repeat(clause.depth)} {@number(clause.id)} Title {clause.words / 2}\n"
+        + "Shall {clause.words}{cites}."
+    })
+    .join("\n\n")
+}
+
+// What the clauses say, whatever their order: each one's words, and those of its targets.
+pub fn Document.meaning(self) -> List<(Int, List<Int>)> {
+  @clauses
+    .map(clause => {
+      targets = clause.cites.map(id => @clauses.first_where(other => other.id == id)?.words else -1)
+      (clause.words, targets)
+    })
+    .sorted()
+}
