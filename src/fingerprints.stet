@@ -52,16 +52,14 @@ fn add_tree(edit held: Pieces, take nodes: List<Text>) -> Hash {
   root
 }
 
-pub fn add_links(edit held: Pieces, whole: Draft) -> Hash {
-  add_tree(edit held, tree(whole, links_label))
-}
+pub fn link_nodes(whole: Draft) -> List<Text> { tree(whole, links_label) }
 
 // Adds every piece that it takes to rebuild the draft.
 pub fn add_draft(edit held: Pieces, whole: Draft) -> Roots {
   for section in whole.sections { _ = held.add(section.wording) }
 
   outline = add_tree(edit held, tree(whole, outline_label))
-  Roots { outline, links: add_links(edit held, whole) }
+  Roots { outline, links: add_tree(edit held, link_nodes(whole)) }
 }
 
 // ## Putting one together

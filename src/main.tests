@@ -1,5 +1,11 @@
 // These tests run the real main on a simulated network, disk and clock.
+import codec
+import tasks
 import server/scenarios { write_bytes }
+import ./pieces { Pieces }
+import ./protocol { Offer }
+import ./fingerprints
+import ./draft
 
 with scenarios
 
@@ -32,5 +38,129 @@ test "a line that isn't a request closes the connection" {
     line = each("DELETE spec", "GET {"x".repeat(1000)}")
     reply = write_bytes("a", "HELLO {ann}\n{line}\nGET spec\n", 1s)
     expect reply.bytes() == "OK ann\nERR syntax\n" and reply.is_closed()
+  })
+}
+
+// ## Sending a revision
+
+// A client that a test can stop between two batches. `reply` is the last thing that it heard.
+data Sender {
+  connection: Text,
+  offer: Offer,
+  held: Pieces,
+  reply: Text = "",
+  sent: List<Text> = [],
+}
+
+fn Sender.new(connection: Str, base: Size, text: Str) -> Sender {
+  var held = Pieces()
+  roots = fingerprints.add_draft(edit held, draft.parse(text))
+  offer = Offer { name: "spec", base, checksum: pieces.hash_of(text), roots }
+  Sender { connection, offer, held }
+}
+
+fn Sender.begin(edit self, token: Str = ann) {
+  @reply = send(@connection, "HELLO {token}\n")
+  if @reply.starts_with("OK") { @reply = send(@connection, @offer.line()) }
+}
+
+fn Sender.answer(edit self, at_most: Size = 1000) {
+  batch = @reply.lines()[1..].first_items(at_most).map(line => {
+    @held.by_hash[pieces.parse_hash(line) else panic("not a hash")]
+  })
+
+  @reply = send(@connection, protocol.batch_message(batch))
+  @sent.append(batch)
+}
+
+fn Sender.finish(edit self, at_most: Size = 1000) -> Text {
+  while @reply.starts_with("NEED") { @answer(at_most) }
+  @reply
+}
+
+fn push(connection: Str, base: Size, text: Str, token: Str = ann) -> Text {
+  var sender = Sender(connection, base, text)
+  sender.begin(token)
+  sender.finish()
+}
+
+// Returns whether a new connection gets this revision.
+fn serves(connection: Str, revision: Int, text: Str) -> Bool {
+  heading = "DRAFT {revision} {codec.hex(pieces.hash_of(text))} {text.size}"
+  send(connection, "HELLO {bo}\nGET spec\n") == "OK bo\n{heading}\n{text}"
+}
+
+const first = "# 1 Scope\nSee §3.\n\n# 2 Terms\n\n# 3 Units\n"
+const second = "# 1 Units\n\n# 2 Scope\nSee §1.\n\n# 3 Terms\nNone.\n"
+const rival = "# 1 Scope\nSee §2.\n\n# 2 Units\n"
+
+test "a revision uploads only its new text, and editors get all of it" {
+  with_server(() => {
+    expect push("a", 0, first) == "DONE 1\n"
+
+    var sender = Sender("b", 1, second)
+    sender.begin()
+    expect sender.finish(at_most: each(1, 1000)) == "DONE 2\n"
+    expect sender.sent.filter(piece => piece.starts_with(" ")) == [" Terms\nNone."]
+    expect serves("editor", 2, second)
+  })
+}
+
+test "a draft that doesn't match its checksum doesn't replace the old one" {
+  with_server(() => {
+    expect push("a", 0, first) == "DONE 1\n"
+
+    var sender = Sender("b", 1, second)
+    sender.offer.checksum = pieces.hash_of(rival)
+    sender.begin()
+    expect sender.finish() == "ERR checksum\n"
+    expect serves("editor", 1, first)
+  })
+}
+
+test "a batch that's damaged or too large is refused" {
+  with_server(() => {
+    (batch, reply) = each(
+      ("PIECES 1\n5\nhello", "ERR unasked\n"),
+      ("PIECES 1\n1\né", "ERR malformed\n"),
+      ("PIECES 1\n{protocol.max_batch_size + 1}\n", "ERR too_large\n"),
+      ("PIECES 1\n-1\n", "ERR syntax\n"),
+      ("GET spec\n", "ERR syntax\n"),
+    )
+    var sender = Sender("a", 0, first)
+    sender.begin()
+    expect send("a", batch) == reply
+  })
+}
+
+test "a stale revision is refused, but repeating the latest one is harmless" {
+  with_server(() => {
+    expect push("a", 0, first) == "DONE 1\n" and push("b", 1, second) == "DONE 2\n"
+    expect push("c", each(0, 1, 3), rival) == "ERR conflict\n"
+    expect push("d", 1, second) == "DONE 2\n"
+    expect serves("editor", 2, second)
+  })
+}
+
+test "when two people revise the same revision at once, just one succeeds" {
+  with_server(() => {
+    expect push("a", 0, first) == "DONE 1\n"
+    (anns, bos) = simulate(only: [], () => {
+      tasks.all(() => push("ann", 1, second), () => push("bo", 1, rival, bo))
+    })
+
+    expect [anns, bos].sorted() == ["DONE 2\n", "ERR conflict\n"]
+    expect serves("editor", 2, if anns == "DONE 2\n" { second } else { rival })
+  })
+}
+
+test "one person's stalled uploads don't shut out another's" {
+  with_server(() => {
+    for connection in ["a", "b", "c", "d"] {
+      var stalled = Sender(connection, 0, second)
+      stalled.begin()
+    }
+
+    expect push("bo", 0, first, bo) == "DONE 1\n"
   })
 }

@@ -13,43 +13,52 @@ import ./report
 // A whole draft, whose checksum has yet to be checked, and its list of changes.
 pub data Rebuilt { text: Frozen<Text>, changes: Frozen<Text> }
 
-pub type Progress = needs(List<Hash>) | rebuilt(Rebuilt)
+// The new sections without their links, and the nodes of the links that were guessed for them.
+pub type Outline { sections: Frozen<Draft>, guessed_nodes: List<Text> }
 
-pub type Rebuild {
-  base: Draft,
-  roots: Roots,
-  held: Pieces,
-  outline: Draft? = none,  // The new sections without their links, once they've all arrived.
-}
+// After `needs`, pass each of those pieces to `receive`. After `outlined`, call `accept`.
+pub type Step = needs(List<Hash>) | outlined(Outline) | rebuilt(Rebuilt)
+
+pub type Rebuild { base: Frozen<Draft>, roots: Roots, held: Pieces, outline: Frozen<Draft>? = none }
 
 pub fn Rebuild.new(take base: Draft, roots: Roots) -> Rebuild {
   var held = Pieces()
   _ = fingerprints.add_draft(edit held, base)
-  Rebuild { base, roots, held }
+  Rebuild { base: Frozen.of(base), roots, held }
 }
 
 pub fn Rebuild.receive(edit self, take piece: Text) { _ = @held.add(piece) }
 
-// Goes as far as it can with the pieces that it has. Each call takes time in proportion to the
-// whole draft, so receive all that it needs before the next.
-pub fn Rebuild.advance(edit self) -> Progress {
-  var missing = Set<Hash>()
-  if @outline is none {
-    nodes = fingerprints.descend(@held, @roots.outline, edit missing)
-    for node in nodes {
-      wording = node.wording()
-      if not @held.has(wording) { missing.add(wording) }
-    }
+pub fn Rebuild.accept(edit self, take outline: Outline) {
+  Outline { sections, guessed_nodes } = take outline
+  for node in take guessed_nodes { @receive(node) }
 
-    if not missing.is_empty() { return :needs(missing.keys()) }
-    outline = assemble(@held, nodes)
-    _ = fingerprints.add_links(edit @held, guess_links(@base, outline))
-    @outline = outline
+  @outline = sections
+}
+
+// This takes time in proportion to the whole draft. It only reads, so it can run on another thread.
+pub fn Rebuild.next_step(self) -> Step {
+  if @outline is some(outline) { @descend_links(outline) } else { @descend_outline() }
+}
+
+fn Rebuild.descend_outline(self) -> Step {
+  var missing = Set<Hash>()
+  nodes = fingerprints.descend(@held, @roots.outline, edit missing)
+  for node in nodes {
+    wording = node.wording()
+    if not @held.has(wording) { missing.add(wording) }
   }
 
-  links = fingerprints.descend(@held, @roots.links, edit missing)
   if not missing.is_empty() { return :needs(missing.keys()) }
-  :rebuilt(finish(@base, @outline else panic("the outline has arrived"), links))
+  outline = assemble(@held, nodes)
+  guessed_nodes = fingerprints.link_nodes(guess_links(@base, outline))
+  :outlined(Outline { sections: Frozen.of(outline), guessed_nodes })
+}
+
+fn Rebuild.descend_links(self, outline: Draft) -> Step {
+  var missing = Set<Hash>()
+  links = fingerprints.descend(@held, @roots.links, edit missing)
+  if missing.is_empty() { :rebuilt(finish(@base, outline, links)) } else { :needs(missing.keys()) }
 }
 
 fn assemble(held: Pieces, nodes: [Node]) -> Draft {

@@ -7,11 +7,12 @@ pub data Synced { text: Text, changes: Text, uploaded: List<Text> }
 fn send_pieces(before: Str, sent: Pieces, roots: Roots) -> Synced {
   var rebuild = Rebuild(draft.parse(before), roots), uploaded = List<Text>()
   loop {
-    match rebuild.advance() {
+    match rebuild.next_step() {
       :needs(hashes) => for hash in hashes {
         uploaded.push(sent.by_hash[hash])
         rebuild.receive(sent.by_hash[hash])
       }
+      :outlined(outline) => rebuild.accept(outline)
       :rebuilt(done) => return Synced {
         text: done.text.value,
         changes: done.changes.value,

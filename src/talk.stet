@@ -1,9 +1,11 @@
 // Handles one connection: it signs the client in, and then answers its requests.
+import codec
 import net
 import server/auth_throttle
 import server/config
 import server/listener
 import ./protocol { Name, Refusal, max_line_size }
+import ./receive
 import ./state { database }
 
 pub const options: listener.Options = listener.Options {
@@ -32,6 +34,10 @@ fn serve(edit connection: listener.Connection, tokens: config.Tokens) {
     line = connection.read_line(max_line_size)
     match protocol.parse_request(line) else fail Refusal.syntax {
       :get(name) => send_draft(edit connection, name)
+      :push(offer) => {
+        revision = receive.run(edit connection, user, offer)
+        connection.send("DONE {revision}\n")
+      }
     }
   }
 }
@@ -50,6 +56,6 @@ fn sign_in(edit connection: listener.Connection, tokens: config.Tokens) -> Text 
 
 fn send_draft(edit connection: listener.Connection, name: Name) {
   latest = database.state().latest(name) else fail Refusal.missing
-  connection.send("DRAFT {latest.revision} {latest.text.size}\n")
+  connection.send("DRAFT {latest.revision} {codec.hex(latest.checksum)} {latest.text.size}\n")
   connection.send(latest.text.value)
 }
