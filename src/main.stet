@@ -6,6 +6,7 @@ import tasks
 import server/config
 import server/listener
 import server/saved_state
+import ./receive
 import ./state { database }
 import ./talk
 
@@ -23,6 +24,7 @@ fn listen(address: net.Address, tokens: config.Tokens) {
     port => Console.line("listening on {address.line_with_port(port)}"),
     connection => talk.handle_connection(edit connection, tokens),
     talk.send_goodbye,
+    background: receive.expire_uploads,
   )
   if not has_listened { tasks.quit(1) }
 }

@@ -1,7 +1,9 @@
 // These tests run the real main on a simulated network, disk and clock.
 import codec
 import tasks
-import server/scenarios { write_bytes }
+import server/scenarios {
+  close, day, kill, move_clock, power_loss, send_sigterm, set_disk_fault, start, wait, write_bytes,
+}
 import ./pieces { Pieces }
 import ./protocol { Offer }
 import ./fingerprints
@@ -50,6 +52,7 @@ data Sender {
   held: Pieces,
   reply: Text = "",
   sent: List<Text> = [],
+  confirmed: List<Text> = [],
 }
 
 fn Sender.new(connection: Str, base: Size, text: Str) -> Sender {
@@ -70,7 +73,8 @@ fn Sender.answer(edit self, at_most: Size = 1000) {
   })
 
   @reply = send(@connection, protocol.batch_message(batch))
-  @sent.append(batch)
+  @sent.extend(batch)
+  if @reply.starts_with("NEED") or @reply.starts_with("DONE") { @confirmed.extend(batch) }
 }
 
 fn Sender.finish(edit self, at_most: Size = 1000) -> Text {
@@ -162,5 +166,95 @@ test "one person's stalled uploads don't shut out another's" {
     }
 
     expect push("bo", 0, first, bo) == "DONE 1\n"
+  })
+}
+
+// ## Resuming
+
+test "an upload goes on where it was cut off, and no piece is sent twice" {
+  with_server(() => {
+    expect push("a", 0, first) == "DONE 1\n"
+    cut = each("hang up", "kill", "power loss", "shutdown")
+
+    var sender = Sender("b", 1, second)
+    sender.begin()
+    while sender.reply.starts_with("NEED") {
+      expect serves("editor {sender.sent.size}", 1, first)
+      sender.answer(at_most: 1)
+      match cut {
+        "kill" => kill()
+        "power loss" => power_loss()
+        "shutdown" => send_sigterm()
+        else => {}
+      }
+
+      if cut != "hang up" { start([]) }
+      close("b")
+      sender.begin()
+    }
+
+    expect sender.reply == "DONE 2\n" and Set.of(sender.sent).size == sender.sent.size
+    expect serves("editor", 2, second)
+  })
+}
+
+test "half a batch is asked for again" {
+  with_server(() => {
+    var sender = Sender("a", 0, first)
+    sender.begin()
+    asked = copy sender.reply
+    expect send("a", "PIECES 1\n260\nabc") == ""
+    close("a")
+
+    sender.begin()
+    expect sender.reply == asked and sender.finish() == "DONE 1\n"
+  })
+}
+
+test "a batch that can't be saved isn't confirmed" {
+  with_server(() => {
+    var sender = Sender("a", 0, first)
+    sender.begin()
+    set_disk_fault(:full)
+    expect sender.finish() == "ERR full\n" and sender.sent.size == 1
+
+    set_disk_fault(:ok)
+    expect push("b", 0, first) == "DONE 1\n"
+  })
+}
+
+test "an upload is kept for a week" {
+  with_server(() => {
+    var sender = Sender("a", 0, first)
+    sender.begin()
+    from_scratch = copy sender.reply
+    sender.answer()
+    close("a")
+
+    days = each(6, 7)
+    move_clock(day * days)
+    wait(2h, jumps: 4)
+    sender.begin()
+    expect (sender.reply == from_scratch) == (days == 7)
+  })
+}
+
+test "whatever fails, editors get a whole revision, and nothing that was confirmed is lost" {
+  with_server(() => {
+    expect push("a", 0, first) == "DONE 1\n"
+    sender = simulate(() => {
+      var cut_off = Sender("b", 1, second)
+      cut_off.begin()
+      _ = cut_off.finish()
+      cut_off
+    })
+
+    is_published = serves("editor", 2, second)
+    expect is_published or (sender.reply != "DONE 2\n" and serves("other editor", 1, first))
+
+    var again = Sender("c", 1, second)
+    again.begin()
+    expect again.finish() == "DONE 2\n"
+    expect not again.sent.any(piece => sender.confirmed.has(piece))
   })
 }

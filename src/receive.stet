@@ -12,6 +12,7 @@ import ./pieces { Hash }
 import ./protocol { Offer, Refusal, Revision, max_line_size }
 import ./rebuild { Rebuild }
 import ./state { State, database }
+import ./uploads { Batch, UploadId }
 
 // A rebuild holds both revisions in memory, so only a few run at once, and none runs forever.
 const max_rebuilds = 4
@@ -24,7 +25,7 @@ pub fn run(edit connection: listener.Connection, user: Str, offer: Offer) -> Rev
   connection.flush()
   in_turn("rebuilds by {user}", max_rebuilds_per_user, () => {
     in_turn("rebuilds", max_rebuilds, () => {
-      tasks.limit_waits(max_transfer_time, () => transfer(edit connection, offer))
+      tasks.limit_waits(max_transfer_time, () => transfer(edit connection, user, offer))
     })
   })
 }
@@ -33,23 +34,35 @@ fn in_turn<E>(queue: Str, at_once: Int, work: fn() -> Revision fails E) -> Revis
   slots.run_when_free(queue, () => at_once, max_wait_for_turn, work) else fail Refusal.busy
 }
 
-fn transfer(edit connection: listener.Connection, offer: Offer) -> Revision {
-  saved = database.state()
-  if saved.standing(offer) is :already_published(revision) { return revision }
-  base = saved.latest(offer.name)?.text else Frozen.of("")
+fn transfer(edit connection: listener.Connection, user: Str, offer: Offer) -> Revision {
+  if database.state().standing(offer) is :already_published(revision) { return revision }
 
-  var rebuilding = compute(() => Rebuild(draft.parse(base.value), offer.roots))
+  upload: UploadId = (user, offer.checksum)
+  var rebuilding = resume(offer, upload)
   loop {
     match take compute(() => rebuilding.next_step()) {
-      :needs(hashes) => fetch(edit connection, edit rebuilding, hashes)
+      :needs(hashes) => fetch(edit connection, edit rebuilding, upload, hashes)
       :outlined(outline) => rebuilding.accept(outline)
-      :rebuilt(rebuilt) => return database.change(rules.no_caller(), (state, _) => {
+      :rebuilt(rebuilt) => return save((state, _) => {
+        state.uploads.remove(upload)
         state.publish(offer, rebuilt)
-      }) catch error.Error(failure) {
-        fail refusal_for(failure)
-      }
+      })
     }
   }
+}
+
+// Starts from the latest revision, and any batches that were saved before the sender was cut off.
+fn resume(offer: Offer, upload: UploadId) -> Rebuild {
+  base = database.state().latest(offer.name)?.text else Frozen.of("")
+  batches = database.state().uploads.batches_of(upload)
+  compute(() => {
+    var rebuilding = Rebuild(draft.parse(base.value), offer.roots)
+    for batch in batches {
+      for piece in batch.pieces.value { rebuilding.receive(piece) }
+    }
+
+    rebuilding
+  })
 }
 
 // Runs a step of the rebuild on another thread, so that other clients don't wait for it.
@@ -63,21 +76,42 @@ fn compute<R: Copy + Owned>(
   result else fail Refusal.busy
 }
 
-fn refusal_for(failure: error.Error) -> Refusal {
-  Log.line("can't save a change: {failure}")
-  if failure.status == 507 { :full } else { :down }
+// Waits until the change is on disk. If it fails, none of its edits are kept.
+fn save<T: Copy + Owned>(change: pure fn(edit State, Moment) -> T fails Refusal uses nothing) -> T {
+  database.change(
+    rules.no_caller(),
+    (state, tx) => change(edit state, tx.now),
+  ) catch error.Error(e) {
+    Log.line("can't save a change: {e}")
+    fail if e.status == 507 { Refusal.full } else { Refusal.down }
+  }
 }
 
-// A sender may answer just part of a request, and is then asked for the rest again.
-fn fetch(edit connection: listener.Connection, edit rebuilding: Rebuild, take wanted: List<Hash>) {
+// Runs in the background for as long as the server does.
+pub fn expire_uploads() {
+  while tasks.sleep(1h) is :woke {
+    // A failure has been logged, and the next round tries again.
+    save((state, now) => state.uploads.remove_expired(now)) catch _ {}
+  }
+}
+
+// A sender may answer just part of a request, and is then asked for the rest again. Whatever is
+// sent after a batch confirms it, so it's saved first.
+fn fetch(
+  edit connection: listener.Connection,
+  edit rebuilding: Rebuild,
+  upload: UploadId,
+  take wanted: List<Hash>,
+) {
   while not wanted.is_empty() {
     asked = wanted.split_off(max(wanted.size - protocol.max_batch_pieces, 0))
     connection.send("NEED {asked.size}\n" + asked.map(hash => "{codec.hex(hash)}\n").join(""))
     connection.mark_idle()
 
     var unanswered = Set.of(asked)
-    batch = read_batch(edit connection, edit unanswered)
-    for piece in take batch { rebuilding.receive(piece) }
+    batch = Batch { pieces: Frozen.of(read_batch(edit connection, edit unanswered)) }
+    save((state, now) => state.uploads.add(upload, batch, now))
+    for piece in batch.pieces.value { rebuilding.receive(piece) }
 
     wanted.append(unanswered.keys())
   }

@@ -5,13 +5,17 @@ import server/store
 import ./pieces { Hash }
 import ./protocol { Name, Offer, Refusal, Revision }
 import ./rebuild { Rebuilt }
+import ./uploads { Uploads }
 
 const max_drafts = 1000
 
 // A draft's latest revision. Its text is shared, so that a reader doesn't copy it.
 pub data Published { revision: Revision, checksum: Hash, text: Frozen<Text> }
 
-pub type State { drafts: store.Table<Name, Published> = store.Table() }
+pub type State {
+  drafts: store.Table<Name, Published> = store.Table(),
+  pub uploads: Uploads = Uploads(),
+}
 
 pub State is store.Tables
 

@@ -1,0 +1,23 @@
+fn id_of(user: Str, number: Int) -> UploadId { (user, pieces.hash_of("{number}")) }
+
+fn batch_of(piece: Str) -> Batch { Batch { pieces: Frozen.of(List.filled(1, copy piece)) } }
+
+test "one upload too many drops that user's stalest, and nobody else's" {
+  var uploads = Uploads()
+  uploads.add(id_of("bo", 0), batch_of("b"), Moment.epoch())
+  for step, number in [0, 1, 2, 3, 4, 5, 6, 7, 0, 8] {
+    uploads.add(id_of("ann", number), batch_of("a"), Moment.epoch() + 1s * step)
+  }
+
+  counts = List.filled_by(9, number => uploads.batches_of(id_of("ann", number)).size)
+  expect counts == [2, 0, 1, 1, 1, 1, 1, 1, 1]
+  expect uploads.batches_of(id_of("bo", 0)) == [batch_of("b")]
+}
+
+test "an upload can't grow past its quota" {
+  var uploads = Uploads()
+  megabyte = batch_of("x".repeat((1 << 20) - piece_overhead))
+  for _ in 0..128 { uploads.add(id_of("ann", 0), megabyte, Moment.epoch()) }
+
+  expect uploads.add(id_of("ann", 0), batch_of(""), Moment.epoch()) fails Refusal.too_large
+}
