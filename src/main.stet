@@ -16,6 +16,9 @@ data Options is cli.Cli {
   data: cli.File?,      // the folder that holds the drafts (data by default)
 }
 
+// A draft is saved together with its list of changes, which can be several times as long.
+const store_options = saved_state.Options { max_change_bytes: 256 << 20 }
+
 fn listen(address: net.Address, tokens: config.Tokens) {
   has_listened = listener.serve(
     address.host,
@@ -34,7 +37,7 @@ fn main() {
   options = cli.read<Options>("server")
   tokens = config.tokens_from_env("TOKENS")
   data: Path = options.data?.path() else "data"
-  with saved_state.Store = database.open_in(data, saved_state.Options {}) {
+  with saved_state.Store = database.open_in(data, store_options) {
     database.upkeep().run(() => listen(options.listen, tokens))
   }
 }

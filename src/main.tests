@@ -169,6 +169,42 @@ test "one person's stalled uploads don't shut out another's" {
   })
 }
 
+// ## Lists of changes
+
+test "editors get the list of what a revision changed" {
+  with_server(() => {
+    expect push("a", 0, first) == "DONE 1\n" and push("b", 1, second) == "DONE 2\n"
+    list = """
+      Edits: 1
+        reworded 2 -> 3 Terms
+      Moves: 1
+        moved 3 -> 1 Units
+      Renumbering: 4
+        renumbered 3 -> 1 Units
+        renumbered 1 -> 2 Scope
+        references in 2: §3 -> §1
+        renumbered 2 -> 3 Terms
+
+      """
+    power_loss()
+    start([])
+    expect send("editor", "HELLO {bo}\nCHANGES spec\n") == "OK bo\nCHANGES 2 {list.size}\n{list}"
+    expect send("editor", "CHANGES spec 1\n").contains("Edits: 3\n  added 1 Scope\n")
+    expect send("editor", each("CHANGES spec 3\n", "CHANGES other\n")) == "ERR missing\n"
+  })
+}
+
+test "the last twenty lists are kept" {
+  with_server(() => {
+    for base in 0..21 {
+      expect push("{base}", base, "Draft {base}") == "DONE {base + 1}\n"
+    }
+
+    expect send("editor", "HELLO {bo}\nCHANGES spec 2\n").starts_with("OK bo\nCHANGES 2 ")
+    expect send("editor", "CHANGES spec 1\n") == "ERR missing\n"
+  })
+}
+
 // ## Resuming
 
 test "an upload goes on where it was cut off, and no piece is sent twice" {

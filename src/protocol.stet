@@ -23,13 +23,14 @@ pub fn Offer.line(self) -> Text {
   "PUSH {@name} {@base} {hashes.join(" ")}\n"
 }
 
-pub type Request = get(Name) | push(Offer)
+// Without a revision, `changes` asks for the latest one's.
+pub type Request = get(Name) | changes(Name, Revision?) | push(Offer)
 
 // Why the server refused a request. It's sent as `ERR` and the case's name.
 pub table Refusal | meaning: Str {
   denied          | "the token isn't known"
   syntax          | "the server didn't understand the request"
-  missing         | "the server has no such draft"
+  missing         | "the server has no such draft or list"
   conflict        | "that isn't the draft's latest revision"
   unasked         | "a piece wasn't one that the server asked for"
   malformed       | "the pieces don't describe a draft"
@@ -48,6 +49,8 @@ pub fn parse_hello(line: [u8]) -> Str? { (try line.utf8()).strip_prefix("HELLO "
 pub fn parse_request(line: [u8]) -> Request? {
   match (try line.utf8()).words().list() {
     ["GET", name] => :get(try Name.of(name))
+    ["CHANGES", name] => :changes(try Name.of(name), none)
+    ["CHANGES", name, revision] => :changes(try Name.of(name), try parse_number(revision))
     ["PUSH", name, base, checksum, outline, links] => :push(Offer {
       name: try Name.of(name),
       base: try parse_number(base),

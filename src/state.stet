@@ -8,12 +8,17 @@ import ./rebuild { Rebuilt }
 import ./uploads { Uploads }
 
 const max_drafts = 1000
+const lists_kept = 20  // For each draft.
 
 // A draft's latest revision. Its text is shared, so that a reader doesn't copy it.
 pub data Published { revision: Revision, checksum: Hash, text: Frozen<Text> }
 
+// What one revision changed.
+data ChangeList { text: Frozen<Text> }
+
 pub type State {
   drafts: store.Table<Name, Published> = store.Table(),
+  lists: store.Table<(Name, Int), ChangeList> = store.Table(),
   pub uploads: Uploads = Uploads(),
 }
 
@@ -32,6 +37,10 @@ pub State is saved_state.Stored {
 }
 
 pub fn State.latest(self, name: Name) -> Published? { @drafts.get(name) }
+
+pub fn State.changes(self, name: Name, revision: Revision) -> Frozen<Text>? {
+  @lists.get((name, revision))?.text
+}
 
 // An offer may be repeated by a sender who never heard that it was published.
 pub type Standing = fresh | already_published(Revision)
@@ -54,5 +63,7 @@ pub fn State.publish(edit self, offer: Offer, rebuilt: Rebuilt) -> Revision {
 
   revision = offer.base + 1
   @drafts.put(offer.name, Published { revision, checksum: offer.checksum, text: rebuilt.text })
+  @lists.put((offer.name, revision), ChangeList { text: rebuilt.changes })
+  @lists.remove((offer.name, revision - lists_kept))
   revision
 }

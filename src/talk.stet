@@ -4,7 +4,7 @@ import net
 import server/auth_throttle
 import server/config
 import server/listener
-import ./protocol { Name, Refusal, max_line_size }
+import ./protocol { Name, Refusal, Revision, max_line_size }
 import ./receive
 import ./state { database }
 
@@ -34,6 +34,7 @@ fn serve(edit connection: listener.Connection, tokens: config.Tokens) {
     line = connection.read_line(max_line_size)
     match protocol.parse_request(line) else fail Refusal.syntax {
       :get(name) => send_draft(edit connection, name)
+      :changes(name, revision) => send_changes(edit connection, name, revision)
       :push(offer) => {
         revision = receive.run(edit connection, user, offer)
         connection.send("DONE {revision}\n")
@@ -58,4 +59,11 @@ fn send_draft(edit connection: listener.Connection, name: Name) {
   latest = database.state().latest(name) else fail Refusal.missing
   connection.send("DRAFT {latest.revision} {codec.hex(latest.checksum)} {latest.text.size}\n")
   connection.send(latest.text.value)
+}
+
+fn send_changes(edit connection: listener.Connection, name: Name, wanted: Revision?) {
+  revision = wanted else database.state().latest(name)?.revision else fail Refusal.missing
+  list = database.state().changes(name, revision) else fail Refusal.missing
+  connection.send("CHANGES {revision} {list.size}\n")
+  connection.send(list.value)
 }
