@@ -4,3 +4,8 @@ limits src/main.stet
   may listen on $--listen
   may edit $--data, data
   may read $BACKUP_SENT
+
+limits src/drafts/main.stet
+  may connect to $--server
+  may read args
+  may edit $--out

@@ -6,6 +6,8 @@ import tasks
 import server/config
 import server/listener
 import server/saved_state
+import ./draft
+import ./protocol
 import ./receive
 import ./state { database }
 import ./talk
@@ -17,7 +19,9 @@ data Options is cli.Cli {
 }
 
 // A draft is saved together with its list of changes, which can be several times as long.
-const store_options = saved_state.Options { max_change_bytes: 256 << 20 }
+const store_options = saved_state.Options {
+  max_change_bytes: draft.max_size + protocol.max_list_size,
+}
 
 fn listen(address: net.Address, tokens: config.Tokens) {
   has_listened = listener.serve(

@@ -6,6 +6,7 @@ import ./pieces { Hash, parse_hash }
 pub const max_line_size = 512
 pub const max_batch_pieces = 1024
 pub const max_batch_size = 48 << 20  // The largest piece of the largest draft fits in this.
+pub const max_list_size = 256 << 20  // So does its longest list of changes in this.
 
 const name_characters = ascii_set_where(c => c.is_letter() or c.is_digit() or c is '-' | '_' | '.')
 
@@ -27,7 +28,7 @@ pub fn Offer.line(self) -> Text {
 pub type Request = get(Name) | changes(Name, Revision?) | push(Offer)
 
 // Why the server refused a request. It's sent as `ERR` and the case's name.
-pub table Refusal | meaning: Str {
+pub table Refusal | meaning: Literal {
   denied          | "the token isn't known"
   syntax          | "the server didn't understand the request"
   missing         | "the server has no such draft or list"

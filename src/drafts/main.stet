@@ -1,0 +1,63 @@
+// The command that senders and editors use to reach the server.
+import cli
+import error
+import io
+import settings
+import system
+import /src/draft
+import /src/protocol { Name, Revision }
+import ./client { Client }
+
+// Sends and fetches drafts. Put your token in DRAFTS_TOKEN.
+data Options {
+  server: settings.Peer,  // the server's HOST:PORT
+  command: Command,
+}
+
+Options is cli.Cli { command as "COMMAND" }
+
+type Command =
+  | push(name: Name, file: cli.File, Push)    // send a revision, or resume sending it
+  | fetch(name: Name, Fetch)                  // save the latest revision
+  | changes(name: Name, revision: Revision?)  // list what a revision changed
+
+data Push {
+  revises: Revision = 0,  // the revision that you started from, unless the draft is new
+}
+
+data Fetch {
+  out: cli.File,  // where to save it
+}
+
+fn main() -> u8 {
+  options = cli.read<Options>("drafts") catch e { return cli.report(e) }
+  run(options) catch e {
+    Log.line("drafts: {e}")
+    return 1
+  }
+
+  0
+}
+
+fn run(options: Options) {
+  match options.command {
+    :push(name, file, push) => {
+      text = io.read(file.path(), draft.max_size).into_text()
+        else fail error.other("the draft isn't UTF-8 text")
+      upload = client.Upload(name, push.revises, text)
+      var session = Client.connect(options.server)
+      sent = session.push(upload)
+      Console.print("{name} is at revision {sent.revision}: sent {sent.size} bytes")
+    }
+    :fetch(name, fetch) => {
+      var session = Client.connect(options.server)
+      (revision, text) = session.fetch(name)
+      io.save(fetch.out.path(), text)
+      Console.print("{name} is at revision {revision}")
+    }
+    :changes(name, revision) => {
+      var session = Client.connect(options.server)
+      Stdout.write(session.changes(name, revision))
+    }
+  }
+}

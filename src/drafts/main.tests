@@ -1,0 +1,63 @@
+// These tests run the real server and the real command together, on simulated machines.
+import server/scenarios { CommandResult, host }
+import /src/main as server
+
+with scenarios
+
+const token = "ann-0123456789abcdef"
+
+fn with_server(scene: fn()) {
+  settings: [Str] = ["--listen", "0.0.0.0:8090", "TOKENS=ann:{token}"]
+  scenarios.run(server.main, settings: settings, other_programs: _ => main(), scene)
+}
+
+fn drafts(arguments: Str, key: Str = token) -> CommandResult {
+  host("desk").run_command("DRAFTS_TOKEN={key} --server server:8090 {arguments}", program: "drafts")
+}
+
+fn push(text: [u8], options: Str = "") -> CommandResult {
+  host("desk").write_file("draft.md", text)
+  drafts("push spec draft.md {options}")
+}
+
+const first = "# 1 Scope\nSee §2.\n\n# 2 Units\n"
+const second = "# 1 Units\n\n## 1.1 Scope\nSee §1.\n"
+
+test "a sender pushes two revisions, and an editor gets the draft and the list" {
+  with_server(() => {
+    expect push(first).stdout.starts_with("spec is at revision 1: sent ")
+    expect push(second, "--revises 1").stdout.starts_with("spec is at revision 2: sent ")
+    expect push(second, "--revises 1").stdout == "spec is at revision 2: sent 0 bytes\n"
+
+    expect drafts("fetch spec --out copy.md").stdout == "spec is at revision 2\n"
+    expect host("desk").read_file("copy.md") == second
+    expect drafts("changes spec").stdout.starts_with("Edits: 0\nMoves: 1\n  moved 1 -> 1.1 Scope\n")
+    expect drafts("changes spec 1").stdout.starts_with("Edits: 2\n")
+  })
+}
+
+fn complains(result: CommandResult, message: Str) -> Bool {
+  result.exit_code == 1 and result.stdout == "" and result.stderr.contains(message)
+}
+
+test "each failure says what went wrong" {
+  with_server(() => {
+    expect complains(drafts("changes spec", key: "guess"), "the token isn't known")
+    expect complains(drafts("fetch spec --out copy.md"), "no such draft")
+    expect complains(push("# 1 A\n# 3 B\n"), "the heading on line 2 should be numbered 2")
+    expect complains(push([0xff]), "isn't UTF-8")
+    expect push(first).exit_code == 0
+    expect complains(push(second), "isn't the draft's latest revision")
+  })
+}
+
+test "whatever fails, pushing again finishes the job" {
+  with_server(() => {
+    expect push(first).exit_code == 0
+    _ = simulate(() => push(second, "--revises 1"))
+
+    expect push(second, "--revises 1").stdout.starts_with("spec is at revision 2:")
+    expect drafts("fetch spec --out copy.md").exit_code == 0
+    expect host("desk").read_file("copy.md") == second
+  })
+}
