@@ -1,0 +1,159 @@
+#!/usr/bin/env python3
+"""Runs the built server and command on a draft of 5,000 pages, and on drafts at each limit."""
+import os
+import random
+import re
+import socket
+import subprocess
+import time
+from dataclasses import dataclass, field
+from pathlib import Path
+
+PORT = int(os.environ["PORT"])
+TOKEN = "ann-0123456789abcdef"
+MAX_SIZE, MAX_SECTIONS, MAX_REFERENCES = 32 << 20, 200_000, 1_000_000
+
+
+@dataclass(eq=False)
+class Clause:
+    words: str
+    cites: list = field(default_factory=list)
+    children: list = field(default_factory=list)
+
+
+def numbered(clauses, prefix=""):
+    for position, clause in enumerate(clauses, 1):
+        yield f"{prefix}{position}", clause
+        yield from numbered(clause.children, f"{prefix}{position}.")
+
+
+def render(chapters):
+    numbers = {clause: number for number, clause in numbered(chapters)}
+    return "\n".join(
+        f"{'#' * (number.count('.') + 1)} {number} {clause.words}"
+        + "".join(f" §{numbers[target]}" for target in clause.cites)
+        + "\n"
+        for clause, number in numbers.items()
+    )
+
+
+def generate(widths, body_size, cites):
+    """Every tenth clause that has no subclauses is a twin."""
+    rng = random.Random(1)
+
+    def level(widths):
+        clauses = []
+        for position in range(widths[0]):
+            title = f"Clause {rng.getrandbits(48):012x}\n"
+            children = level(widths[1:]) if widths[1:] else []
+            is_twin = position % 10 == 9 and not children
+            words = "Reserved" if is_twin else title + rng.randbytes(body_size // 2).hex()
+            clauses.append(Clause(words, children=children))
+        return clauses
+
+    chapters = level(widths)
+    everything = [clause for _, clause in numbered(chapters)]
+    for clause in everything:
+        clause.cites = rng.choices(everything, k=cites)
+    return chapters
+
+
+def start_server():
+    server = subprocess.Popen(
+        [os.environ["PROGRAM"], "--listen", f"127.0.0.1:{PORT}"],
+        env={**os.environ, "TOKENS": f"ann:{TOKEN}"},
+        stdout=subprocess.PIPE,
+    )
+    assert server.stdout.readline().startswith(b"listening")
+    return server
+
+
+def drafts(*arguments, **options):
+    return subprocess.Popen(
+        [f"{os.environ['BIN']}/drafts", "--server", f"127.0.0.1:{PORT}", *arguments],
+        env={**os.environ, "DRAFTS_TOKEN": TOKEN},
+        stdout=subprocess.PIPE,
+        encoding="utf-8",
+        **options,
+    )
+
+
+def output_of(*arguments):
+    command = drafts(*arguments)
+    output = command.communicate()[0]
+    assert command.returncode == 0, arguments
+    return output
+
+
+def push(name, base, text):
+    """Checks that editors get the same text. Returns the bytes sent and the list of changes."""
+    Path("draft.md").write_bytes(text.encode())
+    began = time.monotonic()
+    output = output_of("push", name, "draft.md", "--revises", str(base))
+    print(f"{len(text.encode())} bytes in {time.monotonic() - began:.1f} s: {output}", end="")
+    output_of("fetch", name, "--out", "copy.md")
+    assert Path("copy.md").read_bytes() == text.encode()
+    return int(re.search(r"sent (\d+) bytes", output)[1]), output_of("changes", name)
+
+
+def five_thousand_pages():
+    chapters = generate([50, 10, 10, 10], body_size=250, cites=2)
+    push("spec", 0, render(chapters))
+
+    # One clause becomes the first chapter, which changes nearly every number and reference.
+    chapters.insert(0, chapters[30].children.pop(4))
+    sent, changes = push("spec", 1, render(chapters))
+    assert changes.startswith("Edits: 0\nMoves: 1\n  moved 31.5 -> 1 ") and sent < 10_000
+
+    chapters[7].children[2].children[3].words += " Amended."
+    sent, changes = push("spec", 2, render(chapters))
+    assert changes.startswith("Edits: 1\n  reworded 8.3.4 ") and sent < 10_000
+    assert changes.endswith("Moves: 0\nRenumbering: 0\n")
+
+
+def at_the_limits():
+    # The most sections, nearly the most references and nearly the most bytes, all with one parent.
+    chapters = generate([MAX_SECTIONS - 1], body_size=100, cites=5)
+    push("wide", 0, render(chapters))
+    random.Random(2).shuffle(chapters)
+    _, changes = push("wide", 1, render(chapters))
+    assert not re.search("^  (added|removed|reworded)", changes, re.MULTILINE)
+
+    push("single", 0, "§1" * MAX_REFERENCES + "x" * (MAX_SIZE - 3 * MAX_REFERENCES))
+    push("single", 1, "§2" * MAX_REFERENCES + "x" * (MAX_SIZE - 3 * MAX_REFERENCES))
+
+    too_many_sections = "".join(f"# {number + 1}\n" for number in range(MAX_SECTIONS))
+    for text in ["x" * (MAX_SIZE + 1), "§1" * (MAX_REFERENCES + 1), too_many_sections]:
+        Path("draft.md").write_bytes(text.encode())
+        assert drafts("push", "over", "draft.md", stderr=subprocess.DEVNULL).wait() == 1
+
+
+def many_editors():
+    editors = [drafts("fetch", "spec", "--out", f"copy-{n}.md") for n in range(16)]
+    assert all(editor.wait() == 0 for editor in editors)
+
+
+def a_web_page_runs_no_request():
+    with socket.create_connection(("127.0.0.1", PORT)) as connection:
+        connection.sendall(f"POST / HTTP/1.1\r\n\r\nHELLO {TOKEN}\n".encode())
+        try:
+            assert b"OK" not in connection.recv(100)
+        except ConnectionResetError:
+            pass
+
+
+server = start_server()
+try:
+    five_thousand_pages()
+    server.kill()
+    server.wait()
+    server = start_server()
+    assert output_of("fetch", "spec", "--out", "copy.md") == "spec is at revision 3\n"
+
+    many_editors()
+    a_web_page_runs_no_request()
+    at_the_limits()
+    server.terminate()
+    assert server.wait() == 0
+finally:
+    server.kill()
