@@ -27,9 +27,9 @@ pub data Draft { sections: List<Section> }
 pub type Invalid = too_large | misplaced(line: Int) | misnumbered(line: Int, expected: Text)
 
 pub Invalid is Shown {
-  fn text(self) -> Text {
+  fn text(self) -> LogLine {
     match self {
-      :too_large => "it has too many bytes, sections or references"
+      :too_large => "the draft has too many bytes, sections or references"
       :misplaced(line) => "the heading on line {line} is nested too deeply"
       :misnumbered(line, expected) => "the heading on line {line} should be numbered {expected}"
     }

@@ -4,6 +4,7 @@ import error
 import io
 import settings
 import system
+import server/listener
 import /src/draft
 import /src/protocol { Name, Revision }
 import ./client { Client }
@@ -32,7 +33,12 @@ data Fetch {
 fn main() -> u8 {
   options = cli.read<Options>("drafts") catch e { return cli.report(e) }
   run(options) catch e {
-    Log.line("drafts: {e}")
+    if e is listener.EndReason(_) {
+      Log.line("drafts: the connection was lost. Run this again, and an upload will resume")
+    } else {
+      Log.line("drafts: {e}")
+    }
+
     return 1
   }
 

@@ -1,5 +1,6 @@
 // These tests run the real server and the real command together, on simulated machines.
-import server/scenarios { CommandResult, host }
+import tasks
+import server/scenarios { CommandResult, host, kill, set_disk_fault, wait }
 import /src/main as server
 
 with scenarios
@@ -44,10 +45,24 @@ test "each failure says what went wrong" {
   with_server(() => {
     expect complains(drafts("changes spec", key: "guess"), "the token isn't known")
     expect complains(drafts("fetch spec --out copy.md"), "no such draft")
-    expect complains(push("# 1 A\n# 3 B\n"), "the heading on line 2 should be numbered 2")
+    expect complains(push("# 1 A\n# 3 B\n"), "drafts: the heading on line 2 should be numbered 2")
     expect complains(push([0xff]), "isn't UTF-8")
     expect push(first).exit_code == 0
     expect complains(push(second), "isn't the draft's latest revision")
+  })
+}
+
+test "a sender who is cut off is told to resume" {
+  with_server(() => {
+    set_disk_fault(:slow(2s))
+    (result, _) = tasks.all(
+      () => push(first),
+      () => {
+        wait(3s)
+        kill()
+      },
+    )
+    expect complains(result, "Run this again")
   })
 }
 
