@@ -36,7 +36,33 @@ pub fn Comparison.references(self, before: Index, after: Index) -> List<(Text, T
   List.filled_by(was.targets.size, at => (was.targets[at], now.targets[at]))
 }
 
+// Whether a new section says what its old one did, and each of its references means what it did.
+spec fn Comparison.is_unedited(self, after: Index) -> Bool {
+  some(some(before)) = @matching.pairs.predecessors.get(after) else return false
+  was = @before.sections.get(before) else return false
+  now = @after.sections.get(after) else return false
+  was.wording == now.wording and every at, target in was.targets {
+    now.targets.get(at) is some(new_target) and @means_the_same(target, new_target)
+  }
+}
+
+spec fn Comparison.means_the_same(self, was: Text, now: Text) -> Bool {
+  new_section = @matching.after.by_number.get(now)
+  old_section = @matching.before.by_number.get(was) else return new_section is none and was == now
+  new_section is not none and @matching.pairs.successors.get(old_section) == some(new_section)
+}
+
+spec fn is_edit_of(change: Change, after: Index) -> Bool {
+  match change {
+    :added(index) | :reworded(_, index) | :retargeted(_, index) => index == after
+    else => false
+  }
+}
+
 fn Comparison.edit_of(self, after: Index) -> Change? {
+  claim (result is none) == @is_unedited(after)
+  claim if result is some(change) { is_edit_of(change, after) }
+
   before = @matching.pairs.predecessors[after] else return :added(after)
   if @before.sections[before].wording != @after.sections[after].wording {
     return :reworded(before, after)
@@ -47,6 +73,15 @@ fn Comparison.edit_of(self, after: Index) -> Change? {
 }
 
 pub fn Comparison.edits(self) -> List<Change> {
+  // However the sections were matched, no edit is left out.
+  claim every after in 0..@after.sections.size {
+    @is_unedited(after) or any change in result { is_edit_of(change, after) }
+  }
+
+  claim every before in 0..@before.sections.size {
+    @matching.pairs.successors.get(before) is some(some(_)) or result.has(:removed(before))
+  }
+
   var found = List<Change>()
   for after in 0..@after.sections.size {
     if @edit_of(after) is some(change) { found.push(change) }

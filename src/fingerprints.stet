@@ -5,6 +5,7 @@
 //   section's fingerprint, stays the same wherever the section or its references' targets move.
 // - In the links, the label has all that a move can change: the section's gap and its targets.
 import codec
+import sha256
 import ./draft { Depth, Draft, Section }
 import ./pieces { Hash, Pieces, hash_of }
 import ./references
@@ -56,6 +57,8 @@ pub fn link_nodes(whole: Draft) -> List<Text> { tree(whole, links_label) }
 
 // Adds every piece that it takes to rebuild the draft.
 pub fn add_draft(edit held: Pieces, whole: Draft) -> Roots {
+  claim every section in whole.sections { held.has(sha256.sha256(section.wording)) }
+
   for section in whole.sections { _ = held.add(section.wording) }
 
   outline = add_tree(edit held, tree(whole, outline_label))
@@ -77,6 +80,8 @@ pub data Node { depth: Depth, label: Str }
 // couldn't get past are added to `missing`. A piece may be named any number of times, so a few
 // small ones can describe a huge tree.
 pub fn descend(held: Pieces, root: Hash, edit missing: Set<Hash>) -> List<Node> {
+  claim every hash in missing { (old missing).has(hash) or not held.has(hash) }
+
   var nodes = List<Node>(), pending: List<(Hash, Depth)> = [(root, 0)]
   var tree_size = 0, node_count = 1
   while pending.pop() is some((hash, depth)) {

@@ -3,6 +3,7 @@
 // First comes the outline, with any new wordings. From that the server guesses the links, by having
 // each old reference follow its target. It holds the guess's pieces like any others, so the descent
 // of the sender's links only goes where the guess was wrong.
+import sha256
 import ./draft { Draft, Section }
 import ./fingerprints { Malformed, Node, Roots }
 import ./matching { Matching }
@@ -20,14 +21,27 @@ pub type Outline { sections: Frozen<Draft>, guessed_nodes: List<Text> }
 pub type Step = needs(List<Hash>) | outlined(Outline) | rebuilt(Rebuilt)
 
 pub type Rebuild { base: Frozen<Draft>, roots: Roots, held: Pieces, outline: Frozen<Draft>? = none }
+  claim every section in @base.sections { @held.has(sha256.sha256(section.wording)) }
+  claim every method { @base == old @base }
+  claim every method {
+    every hash: Hash {
+      if (old @held).has(hash) { @held.has(hash) }
+    }
+  }
 
 pub fn Rebuild.new(take base: Draft, roots: Roots) -> Rebuild {
+  claim result.base.value == base
+
   var held = Pieces()
   _ = fingerprints.add_draft(edit held, base)
   Rebuild { base: Frozen.of(base), roots, held }
 }
 
-pub fn Rebuild.receive(edit self, take piece: Text) { _ = @held.add(piece) }
+pub fn Rebuild.receive(edit self, take piece: Text) {
+  claim @held.has(sha256.sha256(piece))
+
+  _ = @held.add(piece)
+}
 
 pub fn Rebuild.accept(edit self, take outline: Outline) {
   Outline { sections, guessed_nodes } = take outline
@@ -38,13 +52,28 @@ pub fn Rebuild.accept(edit self, take outline: Outline) {
 
 // This takes time in proportion to the whole draft. It only reads, so it can run on another thread.
 pub fn Rebuild.next_step(self) -> Step {
+  // It never asks for a piece that it has, or for the wording of any section of the old draft.
+  claim if succeeds and result is :needs(hashes) {
+    every hash in hashes { not @held.has(hash) }
+  }
+
+  claim if succeeds and result is :needs(hashes) {
+    every section in @base.sections { not hashes.has(sha256.sha256(section.wording)) }
+  }
+
   if @outline is some(outline) { @descend_links(outline) } else { @descend_outline() }
 }
 
 fn Rebuild.descend_outline(self) -> Step {
+  claim if succeeds and result is :needs(hashes) {
+    every hash in hashes { not @held.has(hash) }
+  }
+
   var missing = Set<Hash>()
   nodes = fingerprints.descend(@held, @roots.outline, edit missing)
   for node in nodes {
+    invariant every hash in missing { not @held.has(hash) }
+
     wording = node.wording()
     if not @held.has(wording) { missing.add(wording) }
   }

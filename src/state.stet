@@ -11,7 +11,15 @@ const max_drafts = 1000
 const lists_kept = 20  // For each draft.
 
 // A draft's latest revision. Its text is shared, so that a reader doesn't copy it.
-pub data Published { revision: Revision, checksum: Hash, text: Frozen<Text> }
+pub type Published {
+  pub readonly revision: Revision,
+  pub readonly checksum: Hash,
+  pub readonly text: Frozen<Text>,
+}
+  // No draft is ever kept that doesn't match its checksum.
+  claim sha256.sha256(@text.value) == @checksum
+
+pub Published is store.Row
 
 // What one revision changed.
 data ChangeList { text: Frozen<Text> }
@@ -58,6 +66,24 @@ pub fn State.standing(self, offer: Offer) -> Standing {
 
 // Replaces the draft, and returns the revision that now has the offer's checksum.
 pub fn State.publish(edit self, offer: Offer, rebuilt: Rebuilt) -> Revision {
+  spec was = old @drafts.row(offer.name)
+  spec is_repeat = was?.checksum == offer.checksum
+  spec is_on_latest = (was?.revision else 0) == offer.base
+  spec has_room = was is not none or old @drafts.size() < max_drafts
+  spec is_intact = sha256.sha256(rebuilt.text.value) == offer.checksum
+
+  // A draft is replaced exactly when the new one is intact, and revises the latest revision.
+  claim succeeds == (is_repeat or (is_intact and is_on_latest and has_room))
+  claim if fails or is_repeat { identical(self, old self) }
+  claim @drafts.differs_only_at(old @drafts, offer.name)
+
+  // A sender who hears of success can rely on editors' getting what it sent.
+  claim if succeeds {
+    @drafts.row(offer.name) is some(now)
+      and now.revision == result
+      and sha256.sha256(now.text.value) == offer.checksum
+  }
+
   if @standing(offer) is :already_published(revision) { return revision }
   if sha256.sha256(rebuilt.text.value) != offer.checksum { fail Refusal.checksum }
 
