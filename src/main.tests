@@ -169,6 +169,21 @@ test "one person's stalled uploads don't shut out another's" {
   })
 }
 
+test "a sender who goes silent loses their turn" {
+  with_server(() => {
+    for connection in ["a", "b"] {
+      var stalled = Sender(connection, 0, second)
+      stalled.begin()
+    }
+
+    third = Sender("c", 0, first)
+    expect send("c", "HELLO {ann}\n") == "OK ann\n"
+    expect write_bytes("c", third.offer.line(), 30s).bytes() == "ERR busy\n"
+    wait(1m)
+    expect push("d", 0, first) == "DONE 1\n"
+  })
+}
+
 // ## Lists of changes
 
 test "editors get the list of what a revision changed" {

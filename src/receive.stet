@@ -76,7 +76,8 @@ fn compute<R: Copy + Owned>(
   result else fail Refusal.busy
 }
 
-// Waits until the change is on disk. If it fails, none of its edits are kept.
+// Waits until the change is on disk. It's saved whole or not at all, and after `down`, either may
+// have happened.
 fn save<T: Copy + Owned>(change: pure fn(edit State, Moment) -> T fails Refusal uses nothing) -> T {
   database.change(
     rules.no_caller(),
