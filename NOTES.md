@@ -18,3 +18,27 @@ SPEC.md is a brief, so these were decided here.
 4. The list of changes never passes off a real edit as a move or as renumbering.
 5. If my upload is cut off, I don't have to send the batches that were confirmed again.
 6. My revision isn't overwritten by someone who was revising an earlier one.
+
+## Other rules
+- A draft's name has up to 100 ASCII letters, digits, `-`, `_` and `.`. There can be 1,000 drafts,
+  and none can be deleted.
+- Pushing the text that a draft already has succeeds, whatever it says that it revises, and makes no
+  new revision.
+- A section with any edit is uploaded whole, without its subsections. So is one that was removed in
+  an earlier revision and comes back, or that comes from another draft.
+- A reference to a number that no section has is allowed, and is kept as it is.
+- The lists of a draft's last 20 revisions are kept. The first revision's lists every section as
+  added.
+- A move is listed for the section that was moved, and not for its subsections or the sections that
+  it passed. When two neighbors swap, either may be listed.
+- A section counts as reworded if it kept its title, its body or its subsections' titles, and can be
+  told from the others by that. Otherwise it's listed as removed and added. A reworded section's
+  references aren't listed separately.
+- If two twins trade places and only their references show it, the references are listed as
+  retargeted, since that may be what happened.
+- A change in the number of empty lines between two sections is kept, but isn't listed.
+- An unfinished upload belongs to one user and one exact text. It's kept for a week after its last
+  batch, and may take 128 MiB. A user's ninth drops their stalest. Rule 5 holds within those limits.
+- Four pushes run at once, and at most two for one user. Another waits for its turn, and gets
+  `ERR busy` if a wait passes 20 seconds. A connection is closed after a minute of silence, and a push
+  after an hour, when it can be resumed.
