@@ -37,7 +37,7 @@ pub const database = saved_state.Database<State>.new()
 pub State is saved_state.Stored {
   fn rules(before: State, after: State, edit tx: saved_state.Tx) {
     is_in_order = after.drafts.all_changes(before.drafts, (_, was, now) => {
-      now is some(published) and published.revision == (was?.revision else 0) + 1
+      now is some(published) and published.revision - 1 == (was?.revision else 0)
     })
 
     tx.guard_rule("a draft is only replaced by its next revision", is_in_order)
