@@ -39,6 +39,8 @@ SPEC.md is a brief, so these were decided here.
 - A change in the number of empty lines between two sections is kept, but isn't listed.
 - An unfinished upload belongs to one user and one exact text. It's kept for a week after its last
   batch, and may take 128 MiB. A user's ninth drops their stalest. Rule 5 holds within those limits.
+- An upload is dropped once its draft is published. If the user sent batches of the same text for
+  another draft too, it stays until its week is up, and counts among their eight.
 - Four pushes run at once, and at most two for one user. Another waits for its turn, and gets
   `ERR busy` if a wait passes 20 seconds. A connection is closed after a minute of silence, and a push
   after an hour, when it can be resumed.

@@ -249,6 +249,28 @@ test "an upload goes on where it was cut off, and no piece is sent twice" {
   })
 }
 
+test "finishing a text under another name doesn't cost an upload its batches" {
+  with_server(() => {
+    var cut_off = Sender("a", 0, first), other = Sender("b", 0, first)
+    other.offer.name = "annex"
+    if each(true, false) {
+      other.begin()
+      other.answer()
+      close("b")
+    }
+
+    cut_off.begin()
+    cut_off.answer()
+    close("a")
+
+    other.begin()
+    expect other.finish() == "DONE 1\n"
+
+    cut_off.begin()
+    expect cut_off.finish() == "DONE 1\n" and Set.of(cut_off.sent).size == cut_off.sent.size
+  })
+}
+
 test "half a batch is asked for again" {
   with_server(() => {
     var sender = Sender("a", 0, first)

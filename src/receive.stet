@@ -9,7 +9,7 @@ import server/slots
 import ./draft
 import ./fingerprints
 import ./pieces { Hash }
-import ./protocol { Offer, Refusal, Revision, max_line_size }
+import ./protocol { Name, Offer, Refusal, Revision, max_line_size }
 import ./rebuild { Rebuild }
 import ./state { State, database }
 import ./uploads { Batch, UploadId }
@@ -41,10 +41,10 @@ fn transfer(edit connection: listener.Connection, user: Str, offer: Offer) -> Re
   var rebuilding = resume(offer, upload)
   loop {
     match take compute(() => rebuilding.next_step()) {
-      :needs(hashes) => fetch(edit connection, edit rebuilding, upload, hashes)
+      :needs(hashes) => fetch(edit connection, edit rebuilding, upload, offer.name, hashes)
       :outlined(outline) => rebuilding.accept(outline)
       :rebuilt(rebuilt) => return save((state, _) => {
-        state.uploads.remove(upload)
+        state.uploads.finish(upload, offer.name)
         state.publish(offer, rebuilt)
       })
     }
@@ -102,6 +102,7 @@ fn fetch(
   edit connection: listener.Connection,
   edit rebuilding: Rebuild,
   upload: UploadId,
+  name: Name,
   take wanted: List<Hash>,
 ) {
   while not wanted.is_empty() {
@@ -111,7 +112,7 @@ fn fetch(
 
     var unanswered = Set.of(asked)
     batch = Batch { pieces: Frozen.of(read_batch(edit connection, edit unanswered)) }
-    save((state, now) => state.uploads.add(upload, batch, now))
+    save((state, now) => state.uploads.add(upload, name, batch, now))
     for piece in batch.pieces.value { rebuilding.receive(piece) }
 
     wanted.append(unanswered.keys())

@@ -4,9 +4,9 @@ fn batch_of(piece: Str) -> Batch { Batch { pieces: Frozen.of(List.filled(1, copy
 
 test "one upload too many drops that user's stalest, and nobody else's" {
   var uploads = Uploads()
-  uploads.add(id_of("bo", 0), batch_of("b"), Moment.epoch())
+  uploads.add(id_of("bo", 0), "spec", batch_of("b"), Moment.epoch())
   for step, number in [0, 1, 2, 3, 4, 5, 6, 7, 0, 8] {
-    uploads.add(id_of("ann", number), batch_of("a"), Moment.epoch() + 1s * step)
+    uploads.add(id_of("ann", number), "spec", batch_of("a"), Moment.epoch() + 1s * step)
   }
 
   counts = List.filled_by(9, number => uploads.batches_of(id_of("ann", number)).size)
@@ -17,7 +17,20 @@ test "one upload too many drops that user's stalest, and nobody else's" {
 test "an upload can't grow past its quota" {
   var uploads = Uploads()
   megabyte = batch_of("x".repeat((1 << 20) - piece_overhead))
-  for _ in 0..128 { uploads.add(id_of("ann", 0), megabyte, Moment.epoch()) }
+  for _ in 0..128 {
+    uploads.add(id_of("ann", 0), "spec", megabyte, Moment.epoch())
+  }
 
-  expect uploads.add(id_of("ann", 0), batch_of(""), Moment.epoch()) fails Refusal.too_large
+  expect uploads.add(id_of("ann", 0), "spec", batch_of(""), Moment.epoch()) fails Refusal.too_large
+}
+
+test "a finished upload is dropped, unless some of it was sent for another draft" {
+  var uploads = Uploads()
+  names = each(["spec", "spec"], ["annex", "annex"], ["spec", "annex"], ["annex", "spec"])
+  for name in names {
+    uploads.add(id_of("ann", 0), name, batch_of("a"), Moment.epoch())
+  }
+
+  uploads.finish(id_of("ann", 0), "spec")
+  expect uploads.batches_of(id_of("ann", 0)).size == if names.has("annex") { 2 } else { 0 }
 }
