@@ -13,6 +13,9 @@ const piece_overhead = 64
 // The sender's name, and the checksum of the draft that it's sending.
 pub type UploadId = (Text, Hash)
 
+// An upload's id, and how many batches came before this one.
+pub type BatchKey = (Text, Hash, Int)
+
 data Upload {
   size: Size,
   batch_count: Size,
@@ -24,16 +27,38 @@ pub data Batch { pieces: Frozen<List<Text>> }
 
 pub type Uploads {
   open: store.Table<UploadId, Upload> = store.Table(),
-  batches: store.Table<(Text, Hash, Int), Batch> = store.Table(),
+  batches: store.Table<BatchKey, Batch> = store.Table(),
 }
 
 pub Uploads is store.Tables
 
 pub fn Uploads.new() -> Uploads { Uploads {} }
 
-pub fn Uploads.batches_of(self, id: UploadId) -> List<Batch> { @batches.all().under(id).values() }
+pub fn Uploads.batches_of(self, id: UploadId) -> List<Batch> {
+  claim every number: Int {
+    if @batches.row((id.0, id.1, number)) is some(batch) { result.has(batch) }
+  }
+
+  @batches.all().under(id).values()
+}
 
 pub fn Uploads.add(edit self, id: UploadId, name: Name, batch: Batch, now: Moment) {
+  spec was = (old @open).row(id)
+
+  // A batch is saved exactly when it's within the quota, and starts the upload's week again.
+  claim succeeds == ((was?.size else 0) + batch.pieces.sum(piece => piece.size + 64) <= 128 << 20)
+  claim if fails { identical(self, old self) }
+  claim if succeeds {
+    @batches.row((id.0, id.1, was?.batch_count else 0)) == batch
+      and @open.row(id)?.last_batch_at == now
+  }
+
+  // Every other batch stays, unless a user's ninth upload drops their stalest.
+  claim every key: BatchKey {
+    @keeps_batch(old self, key)
+      or (was is none and key.0 == id.0 and (old self).is_stalest_of_eight((key.0, key.1)))
+  }
+
   so_far = @open.get(id)
   size = (so_far?.size else 0) + batch.pieces.sum(piece => piece.size + piece_overhead)
   if size > max_upload_size { fail Refusal.too_large }
@@ -47,24 +72,93 @@ pub fn Uploads.add(edit self, id: UploadId, name: Name, batch: Batch, now: Momen
 
 // Drops an upload whose text is now the named draft's, unless another draft may still need it.
 pub fn Uploads.finish(edit self, id: UploadId, name: Name) {
+  claim every key: BatchKey {
+    @keeps_batch(old self, key)
+      or ((key.0, key.1) == id and (old @open).row(id)?.sole_draft == name)
+  }
+
   if @open.get(id)?.sole_draft == name { @remove(id) }
 }
 
 // Drops the upload that the user has left for longest, if they have as many as they may.
 fn Uploads.make_room(edit self, user: Text) {
+  claim every key: BatchKey {
+    @keeps_batch(old self, key)
+      or (key.0 == user and (old self).is_stalest_of_eight((key.0, key.1)))
+  }
+
   theirs = @open.all().under(user).to_list()
+  prove every checksum: Hash {
+    if @open.row((user, checksum)) is some(upload) { theirs.has(((user, checksum), upload)) }
+  }
+
+  prove every (id, upload) in theirs { id.0 == user and @open.row(id) == upload }
   if theirs.size < max_uploads_per_user { return }
   if theirs.min_by(((_, upload)) => upload.last_batch_at) is some((id, _)) { @remove(id) }
 }
 
 fn Uploads.remove(edit self, id: UploadId) {
-  for key in @batches.all().under(id).keys() { @batches.remove(key) }
+  claim @open.row(id) is none and @open.differs_only_at(old @open, id)
+  claim every key: BatchKey {
+    if (key.0, key.1) == id {
+      @batches.row(key) is none
+    } else {
+      identical(@batches.row(key), (old @batches).row(key))
+    }
+  }
+
+  keys = @batches.keys_in(:under(id))
+  prove every key in keys { key.0 == id.0 }
+  prove every key in keys { key.1 == id.1 }
+  prove every key in keys { (key.0, key.1) == id }
+  for key in keys { @batches.remove(key) }
 
   @open.remove(id)
 }
 
 pub fn Uploads.remove_expired(edit self, now: Moment) {
-  for (id, upload) in @open.all().to_list() {
+  // It drops just the uploads that have had no batch for a week.
+  claim every key: BatchKey {
+    if (old self).is_week_old((key.0, key.1), now) {
+      @batches.row(key) is none
+    } else {
+      @keeps_batch(old self, key)
+    }
+  }
+
+  rows = @open.all().to_list()
+  for done, (id, upload) in rows {
+    invariant every key: BatchKey {
+      identical(@batches.row(key), (old @batches).row(key))
+        or (@batches.row(key) is none and (old self).is_week_old((key.0, key.1), now))
+    }
+
+    invariant every at in 0..done {
+      every number: Int {
+        if (old self).is_week_old(rows[at].0, now) {
+          @batches.row((rows[at].0.0, rows[at].0.1, number)) is none
+        }
+      }
+    }
+
     if now - upload.last_batch_at >= lifetime { @remove(id) }
+  }
+}
+
+// ## What the claims mean
+// The limits here are from NOTES.md, so that a slip in a constant doesn't change the claims too.
+
+spec fn Uploads.keeps_batch(self, before: Uploads, key: BatchKey) -> Bool {
+  before.batches.row(key) is none or identical(@batches.row(key), before.batches.row(key))
+}
+
+spec fn Uploads.is_week_old(self, id: UploadId, now: Moment) -> Bool {
+  @open.row(id) is some(upload) and now - upload.last_batch_at >= 168h
+}
+
+spec fn Uploads.is_stalest_of_eight(self, id: UploadId) -> Bool {
+  upload = @open.row(id) else return false
+  @open.count_under(id.0) >= 8 and every checksum: Hash {
+    if @open.row((id.0, checksum)) is some(other) { upload.last_batch_at <= other.last_batch_at }
   }
 }
