@@ -40,7 +40,19 @@ pub State is saved_state.Stored {
       now is some(published) and published.revision - 1 == (was?.revision else 0)
     })
 
-    tx.guard_rule("a draft is only replaced by its next revision", is_in_order)
+    kept_order = tx.keeps_rule("a draft is only replaced by its next revision", is_in_order)
+    proved require kept_order
+
+    keeps_batches = after.uploads.keeps_batches(before.uploads, tx.now, (name, checksum) => {
+      after.drafts.get(name)?.checksum == checksum
+    })
+
+    kept_batches = tx.keeps_rule("a saved batch is kept for its sender to resume", keeps_batches)
+    proved require kept_batches
+
+    keeps_time = after.uploads.keeps_time(before.uploads, tx.now)
+    kept_time = tx.keeps_rule("an upload is never backdated", keeps_time)
+    proved require kept_time
   }
 }
 

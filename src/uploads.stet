@@ -59,6 +59,10 @@ pub fn Uploads.add(edit self, id: UploadId, name: Name, batch: Batch, now: Momen
       or (was is none and key.0 == id.0 and (old self).is_stalest_of_eight((key.0, key.1)))
   }
 
+  claim every other: UploadId {
+    other == id or @open.row(other) is none or identical(@open.row(other), (old @open).row(other))
+  }
+
   so_far = @open.get(id)
   size = (so_far?.size else 0) + batch.pieces.sum(piece => piece.size + piece_overhead)
   if size > max_upload_size { fail Refusal.too_large }
@@ -145,20 +149,48 @@ pub fn Uploads.remove_expired(edit self, now: Moment) {
   }
 }
 
-// ## What the claims mean
-// The limits here are from NOTES.md, so that a slip in a constant doesn't change the claims too.
+// ## Rule 5, for any change
+// The limits here are from NOTES.md, so that a slip in a constant doesn't change the rule too.
+
+// Whether a change kept every saved batch, apart from those of an upload that's finished, a week
+// old, or pushed out by its user's ninth. `is_published` says if a draft now has a checksum.
+pub fn Uploads.keeps_batches(
+  self,
+  before: Uploads,
+  now: Moment,
+  is_published: fn(Name, Hash) -> Bool,
+) -> Bool {
+  @batches.all_changes(before.batches, ((user, checksum, _), was, _) => {
+    id = (user, checksum)
+    was is none
+      or (before.open.get(id)?.sole_draft is some(name) and is_published(name, checksum))
+      or before.is_week_old(id, now)
+      or (before.is_stalest_of_eight(id) and @has_begun_another(before, user))
+  })
+}
+
+// Whether each upload that a change saved is dated by that change, so none seems older than it is.
+pub fn Uploads.keeps_time(self, before: Uploads, now: Moment) -> Bool {
+  @open.all_changes(before.open, (_, _, saved) => saved is none or saved?.last_batch_at == now)
+}
+
+fn Uploads.is_week_old(self, id: UploadId, now: Moment) -> Bool {
+  @open.get(id) is some(upload) and now - upload.last_batch_at >= 168h
+}
+
+fn Uploads.is_stalest_of_eight(self, id: UploadId) -> Bool {
+  upload = @open.get(id) else return false
+  theirs = @open.keys_in(:under(id.0))
+  theirs.size >= 8
+    and theirs.all(
+      key => @open.get(key) is some(other) and upload.last_batch_at <= other.last_batch_at
+    )
+}
+
+fn Uploads.has_begun_another(self, before: Uploads, user: Text) -> Bool {
+  @open.keys_in(:under(user)).any(id => not before.open.has(id))
+}
 
 spec fn Uploads.keeps_batch(self, before: Uploads, key: BatchKey) -> Bool {
   before.batches.row(key) is none or identical(@batches.row(key), before.batches.row(key))
-}
-
-spec fn Uploads.is_week_old(self, id: UploadId, now: Moment) -> Bool {
-  @open.row(id) is some(upload) and now - upload.last_batch_at >= 168h
-}
-
-spec fn Uploads.is_stalest_of_eight(self, id: UploadId) -> Bool {
-  upload = @open.row(id) else return false
-  @open.count_under(id.0) >= 8 and every checksum: Hash {
-    if @open.row((id.0, checksum)) is some(other) { upload.last_batch_at <= other.last_batch_at }
-  }
 }

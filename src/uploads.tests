@@ -34,3 +34,18 @@ test "a finished upload is dropped, unless some of it was sent for another draft
   uploads.finish(id_of("ann", 0), "spec")
   expect uploads.batches_of(id_of("ann", 0)).size == if names.has("annex") { 2 } else { 0 }
 }
+
+test "the rule only lets an upload be pushed out by its user's ninth, and only the stalest" {
+  (count, dropped, newcomer) = (each(7, 8), each(0, 1), each("ann", "bo"))
+  var before = Uploads()
+  for number in 0..count {
+    before.add(id_of("ann", number), "spec", batch_of("a"), Moment.epoch() + 1s * number)
+  }
+
+  var after = copy before
+  now = Moment.epoch() + 1m
+  after.remove(id_of("ann", dropped))
+  after.add(id_of(newcomer, 8), "spec", batch_of("a"), now)
+  expect after.keeps_batches(before, now, (_, _) => false)
+    == (count == 8 and dropped == 0 and newcomer == "ann")
+}

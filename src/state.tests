@@ -1,0 +1,58 @@
+// These tests break each rule on purpose. The server never does, so nothing else would notice if
+// one were weakened.
+import ./fingerprints { Roots }
+import ./pieces
+import ./uploads { Batch, UploadId }
+
+const week = 24h * 7
+
+fn publish(edit state: State, name: Name, base: Revision, text: Str) {
+  checksum = pieces.hash_of(text)
+  offer = Offer { name, base, checksum, roots: Roots { outline: checksum, links: checksum } }
+  _ = state.publish(offer, Rebuilt { text: Frozen.of(copy text), changes: Frozen.of("") })
+}
+
+fn anns(text: Str) -> UploadId { ("ann", pieces.hash_of(text)) }
+
+fn add_batch(edit state: State, text: Str, time: Duration) {
+  state.uploads.add(anns(text), "spec", Batch { pieces: Frozen.of([]) }, Moment.epoch() + time)
+}
+
+// The draft says "first", and at time 0 Ann sent a batch of "second".
+fn is_allowed(time: Duration, change: fn(edit State) fails Refusal) -> Bool {
+  var before = State {}
+  publish(edit before, "spec", 0, "first")
+  add_batch(edit before, "second", 0s)
+
+  var after = copy before, tx = saved_state.fake_tx("", Moment.epoch() + time)
+  change(edit after)
+  saved_state.run_rules(before, after, edit tx)
+  tx.broken_rule is none
+}
+
+test "a draft can't be removed, or replaced by anything but its next revision" {
+  expect is_allowed(0s, state => publish(edit state, "spec", 1, "second"))
+  expect not is_allowed(0s, state => state.drafts.remove("spec"))
+
+  revision = each(1, 3)
+  other = Published { revision, checksum: pieces.hash_of("other"), text: Frozen.of("other") }
+  expect not is_allowed(0s, state => state.drafts.put("spec", other))
+}
+
+test "an upload is only finished once its own draft has its text" {
+  (name, base, text) = each(("spec", 1, "second"), ("spec", 1, "other"), ("annex", 0, "second"))
+  is_finished = is_allowed(0s, state => {
+    state.uploads.finish(anns("second"), "spec")
+    publish(edit state, name, base, text)
+  })
+
+  expect is_finished == (name == "spec" and text == "second")
+}
+
+test "an upload can't be expired early, or backdated" {
+  expect is_allowed(week, state => state.uploads.remove_expired(Moment.epoch() + week))
+  expect not is_allowed(week - 1ms, state => state.uploads.remove_expired(Moment.epoch() + week))
+
+  expect is_allowed(week, state => add_batch(edit state, "second", week))
+  expect not is_allowed(week, state => add_batch(edit state, "second", 1s))
+}
