@@ -20,7 +20,12 @@ pub type Outline { sections: Frozen<Draft>, guessed_nodes: List<Text> }
 // After `needs`, pass each of those pieces to `receive`. After `outlined`, call `accept`.
 pub type Step = needs(List<Hash>) | outlined(Outline) | rebuilt(Rebuilt)
 
-pub type Rebuild { base: Frozen<Draft>, roots: Roots, held: Pieces, outline: Frozen<Draft>? = none }
+pub type Rebuild {
+  base: Frozen<Draft>,
+  roots: Roots,
+  pub readonly held: Pieces,
+  outline: Frozen<Draft>? = none,
+}
   claim every section in @base.sections { @held.has(sha256.sha256(section.wording)) }
   claim every method { @base == old @base }
   claim every method {

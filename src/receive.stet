@@ -2,12 +2,14 @@
 import codec
 import cores
 import error
+import sha256
 import tasks
 import server/listener
 import server/rules
+import server/saved_state
 import server/slots
-import ./draft
-import ./fingerprints
+import ./draft { Draft }
+import ./fingerprints { Roots }
 import ./pieces { Hash }
 import ./protocol { Name, Offer, Refusal, Revision, max_line_size }
 import ./rebuild { Rebuild }
@@ -55,14 +57,21 @@ fn transfer(edit connection: listener.Connection, user: Str, offer: Offer) -> Re
 fn resume(offer: Offer, upload: UploadId) -> Rebuild {
   base = database.state().latest(offer.name)?.text else Frozen.of("")
   batches = database.state().uploads.batches_of(upload)
-  compute(() => {
-    var rebuilding = Rebuild(draft.parse(base.value), offer.roots)
-    for batch in batches {
-      for piece in batch.pieces.value { rebuilding.receive(piece) }
-    }
+  compute(() => rebuild_from(draft.parse(base.value), offer.roots, batches))
+}
 
-    rebuilding
-  })
+fn rebuild_from(take base: Draft, roots: Roots, batches: [Batch]) -> Rebuild {
+  // It holds every piece that was saved, so it won't ask for any of them.
+  claim every batch in batches {
+    every piece in batch.pieces.value { result.held.has(sha256.sha256(piece)) }
+  }
+
+  var rebuilding = Rebuild(base, roots)
+  for batch in batches {
+    for piece in batch.pieces.value { rebuilding.receive(piece) }
+  }
+
+  rebuilding
 }
 
 // Runs a step of the rebuild on another thread, so that other clients don't wait for it.
@@ -105,6 +114,9 @@ fn fetch(
   name: Name,
   take wanted: List<Hash>,
 ) {
+  claim before listener.Connection.send(_, _) { is_last_batch_saved(upload) }
+  claim if succeeds { is_last_batch_saved(upload) }
+
   while not wanted.is_empty() {
     asked = wanted.split_off(max(wanted.size - protocol.max_batch_pieces, 0))
     connection.send("NEED {asked.size}\n" + asked.map(hash => "{codec.hex(hash)}\n").join(""))
@@ -112,11 +124,29 @@ fn fetch(
 
     var unanswered = Set.of(asked)
     batch = Batch { pieces: Frozen.of(read_batch(edit connection, edit unanswered)) }
-    save((state, now) => state.uploads.add(upload, name, batch, now))
+    save_batch(upload, name, batch)
     for piece in batch.pieces.value { rebuilding.receive(piece) }
 
     wanted.append(unanswered.keys())
   }
+}
+
+spec fn is_last_batch_saved(upload: UploadId) -> Bool {
+  read_batch never called
+    or (last read_batch returned received
+      and last save_batch(id, _, batch) returned _
+      and id == upload
+      and batch.pieces.value == received)
+}
+
+fn save_batch(upload: UploadId, name: Name, batch: Batch) {
+  claim if succeeds {
+    any uploads.Uploads.add(_, id, _, added, _) returned _ { id == upload and added == batch }
+  }
+
+  claim if succeeds { saved_state.Database.change returned _ }
+
+  save((state, now) => state.uploads.add(upload, name, batch, now))
 }
 
 fn read_batch(edit connection: listener.Connection, edit unanswered: Set<Hash>) -> List<Text> {
