@@ -1,4 +1,5 @@
 // References in a section's text. A reference is a section sign and a number, as in §4.2.
+part proofs/references
 
 pub const sign = "§"
 
@@ -10,38 +11,74 @@ const digits = ascii_set("0123456789")
 
 // Returns the number that `text` begins with, such as "4.2" of "4.2. Then", or "" if it has none.
 pub fn leading_number(text: Str) -> Str {
+  claim result == text.bytes[..number_size(text)]
+
   var end = text.skip(0, digits)
   while end > 0 and text.get(end) == '.' and text.get(end + 1) is some(next) and next.is_digit() {
+    invariant every at in 0..end { is_in_number(text, at) }
+    invariant end == text.size or not text[end].is_digit()
+
     end = text.skip(end + 1, digits)
   }
 
   text[..end]
 }
 
-// Copies `text`, with each reference's number replaced by what `replacement` returns for it.
-fn replace_numbers(text: Str, replacement: fn(Str) -> Text) -> Text {
-  var output = "", rest = text
-  while rest.find_bytes(sign) is some(at) {
-    output.add(rest[..at + sign.size])
-    rest = rest[at + sign.size..]
-    number = leading_number(rest)
-    if not number.is_empty() { output.add(replacement(number)) }
-    rest = rest[number.size..]
+// A text that's cut at its first sign. `before` ends with the sign, and `number` may be "".
+data Cut { before: Str, number: Str, after: Str }
+
+fn cut_at_sign(text: Str) -> Cut? {
+  claim if result is some(cut) {
+    blanked(text)
+      == cut.before + (if cut.number.is_empty() { "" } else { "0" }) + blanked(cut.after)
+  } else {
+    blanked(text) == text
   }
 
-  output + rest
+  claim if result is some(cut) {
+    if cut.number.is_empty() {
+      cited(text) == cited(cut.after)
+    } else {
+      cited(text) == [cut.number.bytes] + cited(cut.after)
+    }
+  } else {
+    cited(text).is_empty()
+  }
+
+  at = text.find_bytes(sign) else {
+    proof skips_plain_text(text, text.size)
+    return none
+  }
+
+  proof skips_plain_text(text, at)
+  rest = text[at + sign.size..]
+  number = leading_number(rest)
+  prove appears_at(text.bytes[at..], "§", 0) and text.bytes[at..][2..] == rest
+  prove text.bytes[..at + 2] == text.bytes[..at] + "§"
+  Cut { before: text[..at + sign.size], number, after: rest[number.size..] }
 }
 
 // Returns the text's wording, in which every reference is blank, and the numbers that it referred
 // to.
 pub fn split(text: Str) -> (Text, List<Text>) {
-  var targets = List<Text>()
-  wording = replace_numbers(text, number => {
-    targets.push(number)
-    blank
-  })
+  claim result.0 == blanked(text)
+  claim result.1.map(target => target.bytes) == cited(text)
 
-  (wording, targets)
+  var wording = "", targets = List<Text>(), rest = text
+  while cut_at_sign(rest) is some(cut) {
+    invariant wording + blanked(rest) == blanked(text)
+    invariant targets.map(target => target.bytes) + cited(rest) == cited(text)
+
+    wording.add(cut.before)
+    if not cut.number.is_empty() {
+      wording.add(blank)
+      targets.push(cut.number)
+    }
+
+    rest = cut.after
+  }
+
+  (wording + rest, targets)
 }
 
 pub fn count(text: Str) -> Size { split(text).1.size }
@@ -50,11 +87,98 @@ pub fn count(text: Str) -> Size { split(text).1.size }
 pub fn fill(wording: Str, targets: [Text]) -> Text {
   require count(wording) <= targets.size
 
-  var used = 0
-  replace_numbers(wording, _ => {
-    used += 1
-    targets[used - 1]
-  })
+  var text = "", used = 0, rest = wording
+  while cut_at_sign(rest) is some(cut) {
+    text.add(cut.before)
+    if not cut.number.is_empty() {
+      text.add(targets[used])
+      used += 1
+    }
+
+    rest = cut.after
+  }
+
+  text + rest
+}
+
+// ## What the claims mean
+
+// A number is a run of digits, and of dots that have a digit on both sides.
+pub spec fn is_in_number(text: [u8], at: Int) -> Bool {
+  is_digit_at(text, at)
+    or (text.get(at) == '.' and is_digit_at(text, at - 1) and is_digit_at(text, at + 1))
+}
+
+pub spec fn is_digit_at(text: [u8], at: Int) -> Bool {
+  0 <= at < text.size and '0' <= text[at] <= '9'
+}
+
+// The size of the number that `text` begins with.
+pub spec fn number_size(text: [u8]) -> Int { number_end(text, 0) }
+
+pub spec fn number_end(text: [u8], from: Int) -> Int {
+  require 0 <= from <= text.size
+  decreases text.size - from
+  claim from <= result <= text.size and not is_in_number(text, result)
+  claim every at in from..result { is_in_number(text, at) }
+
+  if is_in_number(text, from) { number_end(text, from + 1) } else { from }
+}
+
+// The text with 0 for each reference's number, and every other byte as it was.
+pub spec fn blanked(text: [u8]) -> [u8] {
+  decreases text.size
+
+  if text.is_empty() { return [] }
+  if not appears_at(text, "§", 0) { return [text[0]] + blanked(text[1..]) }
+  rest = text[2..]
+  size = number_size(rest)
+  if size == 0 { "§" + blanked(rest) } else { "§0" + blanked(rest[size..]) }
+}
+
+// The number of each reference in the text, in order.
+pub spec fn cited(text: [u8]) -> [[u8]] {
+  decreases text.size
+
+  if text.is_empty() { return [] }
+  if not appears_at(text, "§", 0) { return cited(text[1..]) }
+  rest = text[2..]
+  size = number_size(rest)
+  if size == 0 { cited(rest) } else { [rest[..size]] + cited(rest[size..]) }
+}
+
+// Whether `text` is one whole number, such as "4.2".
+pub spec fn is_number(text: [u8]) -> Bool { 0 < number_size(text) == text.size }
+
+// Whether `text` would be read as more of a number that came just before it.
+pub spec fn continues_number(text: [u8]) -> Bool {
+  is_digit_at(text, 0) or (text.get(0) == '.' and is_digit_at(text, 1))
+}
+
+// Whichever number a reference gives, the text is blanked alike.
+pub proof fn any_number_is_blanked(before: [u8], number: [u8], after: [u8]) {
+  require is_number(number), not continues_number(after)
+  claim blanked(before + "§" + number + after) == blanked(before) + "§0" + blanked(after)
+
+  blanks_each_side(before, number + after)
+  prove every at in 0..number.size {
+    is_in_number(number, at) and is_in_number(number + after, at)
+  }
+
+  prove is_in_number(number, number.size - 1) and not is_in_number(number + after, number.size)
+  prove number_size(number + after) == number.size
+  prove before + "§" + number + after == before + ("§" + (number + after))
+  prove ("§" + (number + after))[2..] == number + after and (number + after)[number.size..] == after
+}
+
+// Blanking hides nothing but the numbers: texts that differ in any other byte are blanked
+// differently.
+pub proof fn only_numbers_are_blanked(first: [u8], second: [u8]) {
+  require blanked(first) == blanked(second), cited(first) == cited(second)
+  claim first == second
+
+  restores(first)
+  restores(second)
 }
 
 expect split("See §4.2, §10. Or § 3 and §§7.")
