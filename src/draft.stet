@@ -1,6 +1,8 @@
 // A draft as a list of sections with their numbering set aside, and how it's read and written.
 import ./references
 
+part layout, proofs/draft
+
 pub const max_size = 32 << 20  // About 10,000 pages.
 pub const max_sections = 200_000
 pub const max_references = 1_000_000
@@ -64,6 +66,9 @@ pub fn Draft.numbers(self) -> List<Text> {
 data Heading { depth: Int, number: Str, size: Int }
 
 fn heading_of(line: Str) -> Heading? {
+  claim result?.size == heading_size(line)
+  claim if result is some(heading) { heading.depth == line.skip(0, hashes) }
+
   depth = line.skip(0, hashes)
   if depth == 0 { return none }
   rest = try line[depth..].strip_prefix(" ")
@@ -74,20 +79,50 @@ fn heading_of(line: Str) -> Heading? {
 }
 
 fn section_of(depth: Depth, text: Str) -> Section {
+  claim result.is_read_from(text) and result.depth == depth
+
   var end = text.size
-  while end > 0 and line_ends.has(text[end - 1]) { end -= 1 }
+  while end > 0 and line_ends.has(text[end - 1]) {
+    invariant 0 <= end <= text.size and trimmed(text.bytes[..end]) == trimmed(text)
+
+    end -= 1
+  }
+
   (wording, targets) = references.split(text[..end])
   Section { depth, wording, targets, gap: text[end..] }
 }
 
 // Fails unless every heading has the number that `render` would give it.
 pub fn parse(text: Str) -> Draft {
+  // Each section is read from its own text alone, whatever its number is and wherever it stands.
+  claim if succeeds {
+    result.sections.size == headings(text).size + 1 and every index, section in result.sections {
+      section.is_read_from(section_text(text, index))
+    }
+  }
+
   if text.size > max_size or text.count(references.sign) > max_references { fail Invalid.too_large }
 
   var sections = List<Section>(), counter = Counter {}
   var depth: Depth = 0, section_start = 0, line_number = 0
   var line_start = text.size - text.trim_prefix(byte_order_mark).size
+  prove line_start == first_line(text)
+  proof skips_no_heading(text, 0, line_start)
   for line in text[line_start..].split('\n') {
+    invariant first_line(text) <= line_start <= text.size + 1
+    invariant if line_start <= text.size {
+      is_line_start(text, line_start) and _rest.remaining() == text.bytes[line_start..].parts('\n')
+    } else {
+      _rest.remaining().is_empty()
+    }
+
+    invariant sections.size <= headings(text).size
+    invariant headings(text)[sections.size..] == headings_from(text, line_start)
+    invariant section_start == start_of(text, sections.size)
+    invariant every index, section in sections { section.is_read_from(section_text(text, index)) }
+
+    prove line == line_at(text, line_start)
+    proof reads_line(text, line_start)
     line_number += 1
     if heading_of(line) is some(heading) {
       if not counter.allows(heading.depth) { fail Invalid.misplaced(line_number) }

@@ -69,6 +69,16 @@ pub fn Rebuild.next_step(self) -> Step {
   if @outline is some(outline) { @descend_links(outline) } else { @descend_outline() }
 }
 
+// Rule 2, from the old revision's text. layout.stet shows that a move keeps `wording_of` the same.
+pub proof fn old_text_is_never_asked_for(rebuild: Rebuild, old_text: Str, index: Size) {
+  require index <= draft.headings(old_text).size
+  claim if draft.parse(old_text) returns base
+      and rebuild.base.value == base
+      and rebuild.next_step() returns :needs(hashes) {
+    not hashes.has(sha256.sha256(draft.wording_of(draft.section_text(old_text, index))))
+  }
+}
+
 fn Rebuild.descend_outline(self) -> Step {
   claim if succeeds and result is :needs(hashes) {
     every hash in hashes { not @held.has(hash) }

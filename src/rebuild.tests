@@ -67,6 +67,19 @@ test "a reference that goes to a twin takes only links" {
   expect synced.changes.starts_with("Edits: 1\n  retargeted in 8: §7.1 -> §8.1\n")
 }
 
+test "an awkward section that moves to the end, or from it, isn't uploaded again" {
+  // Each §# is a reference that the move renumbers.
+  body = each("", ".", ". §#.", "\r\n§#\r\n\r\n §§#..#x", " A\n# Annex §#\n#1\n ", "\t§ §.#")
+  (gap, last_gap) = each(("\n", ""), ("\r\n\r\n", "\r"))
+  at_front = "\u{feff}# 1{body.replace("§#", "§2.1")}{gap}# 2 B\n## 2.1 C{last_gap}"
+  at_end = "\u{feff}# 1 B\n## 1.1 C{gap}### 1.1.1{body.replace("§#", "§1.1")}{last_gap}"
+  (before, after) = each((at_front, at_end), (at_end, at_front))
+
+  synced = sync(before, after)
+  expect synced.text == after and synced.changes.starts_with("Edits: 0\nMoves: 1\n")
+  expect synced.uploaded.all(piece => piece.ends_with("\n"))  // Only nodes do.
+}
+
 // ## Against a model of an editor
 
 test "moves upload no text, and aren't listed as edits" (

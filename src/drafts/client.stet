@@ -25,6 +25,11 @@ pub fn Upload.new(name: Name, base: Revision, text: Str) -> Upload {
 
 // Returns the first few of the pieces that were asked for.
 fn Upload.batch(self, asked: [Hash]) -> List<Text> {
+  // Nothing is uploaded unless the server asked for it.
+  claim if succeeds {
+    every piece in result { asked.has(sha256.sha256(piece)) }
+  }
+
   var batch = List<Text>(), size = 0
   for hash in asked {
     piece = @held.by_hash.get(hash) else fail unexpected_reply()

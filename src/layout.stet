@@ -1,0 +1,107 @@
+// Where a text's sections are and what their wordings are, as README.md has it. Only claims use
+// this.
+part of draft
+
+// Where the first line starts, which is after any byte order mark.
+pub spec fn first_line(text: [u8]) -> Int {
+  if appears_at(text, "\u{feff}", 0) { 3 } else { 0 }
+}
+
+pub spec fn is_line_start(text: [u8], at: Int) -> Bool {
+  0 <= at <= text.size and (at == first_line(text) or (at > 0 and text[at - 1] == '\n'))
+}
+
+pub spec fn line_at(text: [u8], at: Int) -> [u8] {
+  if 0 <= at <= text.size { text[at..].cut('\n').0 } else { [] }
+}
+
+// How much of a line its hashes and its number take, or none if it isn't a heading.
+pub spec fn heading_size(line: [u8]) -> Int? {
+  claim if result is some(size) { 0 < size <= line.size }
+
+  depth = line.skip(0, hashes)
+  if depth == 0 or line.get(depth) != ' ' { return none }
+  end = depth + 1 + references.number_size(line[depth + 1..])
+  following = line.get(if line.get(end) == '.' { end + 1 } else { end })
+  if end == depth + 1 or (following is some(byte) and not byte.is_space()) { none } else { end }
+}
+
+pub spec fn is_heading_at(text: [u8], at: Int) -> Bool {
+  is_line_start(text, at) and heading_size(line_at(text, at)) is not none
+}
+
+// Where each heading starts, in order.
+pub spec fn headings(text: [u8]) -> [Int] { headings_from(text, 0) }
+
+pub spec fn headings_from(text: [u8], at: Int) -> [Int] {
+  decreases text.size - at
+
+  if at >= text.size { return [] }
+  later = headings_from(text, at + 1)
+  if is_heading_at(text, at) { [at] + later } else { later }
+}
+
+// A section's text runs from just after its heading's number to the next heading.
+pub spec fn section_text(text: [u8], index: Int) -> [u8] {
+  start = start_of(text, index)
+  end = headings(text).get(index) else text.size
+  if 0 <= start <= end <= text.size { text[start..end] } else { [] }
+}
+
+pub spec fn start_of(text: [u8], index: Int) -> Int {
+  heading = headings(text).get(index - 1) else return 0
+  heading + (heading_size(line_at(text, heading)) else 0)
+}
+
+// The text without the CRs and LFs at its end.
+pub spec fn trimmed(text: [u8]) -> [u8] {
+  decreases text.size
+  claim result.is_prefix_of(text)
+
+  if text.last() is some('\r' | '\n') { trimmed(text[..text.size - 1]) } else { text }
+}
+
+pub spec fn wording_of(text: [u8]) -> [u8] { references.blanked(trimmed(text)) }
+
+pub spec fn Section.is_read_from(self, text: [u8]) -> Bool {
+  @wording == wording_of(text)
+    and @targets.map(target => target.bytes) == references.cited(trimmed(text))
+}
+
+// ## What a move can do to a section's text
+// Its heading's hashes and number aren't part of that text, so a move can only change the numbers
+// in its references, and the line ends after it. Neither changes its wording.
+
+pub proof fn renumbering_keeps_the_wording(before: [u8], was: [u8], now: [u8], after: [u8]) {
+  require references.is_number(was), references.is_number(now)
+  require not references.continues_number(after)
+  claim wording_of(before + "§" + was + after) == wording_of(before + "§" + now + after)
+
+  wording_around(before, was, after)
+  wording_around(before, now, after)
+}
+
+pub proof fn line_ends_keep_the_wording(text: [u8], gap: [u8]) {
+  require every byte in gap { byte is '\r' | '\n' }
+  decreases gap.size
+  claim wording_of(text + gap) == wording_of(text)
+
+  if gap.is_empty() {
+    prove text + gap == text
+    return
+  }
+
+  prove (text + gap)[..text.size + gap.size - 1] == text + gap[..gap.size - 1]
+  line_ends_keep_the_wording(text, gap[..gap.size - 1])
+}
+
+// ## What else can
+
+// Any other difference between two sections' texts shows in their wordings or their targets.
+pub proof fn any_other_edit_shows(was: Section, old_text: [u8], now: Section, new_text: [u8]) {
+  require was.is_read_from(old_text), now.is_read_from(new_text)
+  require was.wording == now.wording, was.targets == now.targets
+  claim trimmed(old_text) == trimmed(new_text)
+
+  references.only_numbers_are_blanked(trimmed(old_text), trimmed(new_text))
+}
