@@ -1,7 +1,7 @@
 // A draft as a list of sections with their numbering set aside, and how it's read and written.
 import ./references
 
-part layout, proofs/draft
+part layout, numbering, proofs/draft
 
 pub const max_size = 32 << 20  // About 10,000 pages.
 pub const max_sections = 200_000
@@ -47,6 +47,7 @@ fn Counter.allows(self, depth: Int) -> Bool { depth <= min(@parts.size + 1, max_
 
 fn Counter.next(edit self, depth: Depth) -> Text {
   require @allows(depth)
+  claim @parts == next_path(old @parts, depth) and result == dotted(@parts)
 
   @parts.truncate(depth)
   if depth > @parts.size { @parts.push(0) }
@@ -56,8 +57,18 @@ fn Counter.next(edit self, depth: Depth) -> Text {
 
 // Each section's number, which is "" for the front matter.
 pub fn Draft.numbers(self) -> List<Text> {
-  var counter = Counter {}
-  @sections.map(section => counter.next(section.depth))
+  claim result.size == @sections.size
+  claim every index, number in result { number == number_of(@depths(), index) }
+
+  var counter = Counter {}, numbers = List<Text>()
+  for index, section in @sections {
+    invariant counter.parts == path(@depths(), index - 1) and numbers.size == index
+    invariant every at, number in numbers { number == number_of(@depths(), at) }
+
+    numbers.push(counter.next(section.depth))
+  }
+
+  numbers
 }
 
 // ## Reading
@@ -67,7 +78,9 @@ data Heading { depth: Int, number: Str, size: Int }
 
 fn heading_of(line: Str) -> Heading? {
   claim result?.size == heading_size(line)
-  claim if result is some(heading) { heading.depth == line.skip(0, hashes) }
+  claim if result is some(heading) {
+    heading.depth == line.skip(0, hashes) and heading.number == number_in(line)
+  }
 
   depth = line.skip(0, hashes)
   if depth == 0 { return none }
@@ -101,6 +114,14 @@ pub fn parse(text: Str) -> Draft {
     }
   }
 
+  // The depths are the headings', and give each section the number that its heading shows.
+  claim if succeeds { result.depths() == depths_in(text) }
+  claim if succeeds {
+    every index, at in headings(text) {
+      number_in(line_at(text, at)) == number_of(depths_in(text), index + 1)
+    }
+  }
+
   if text.size > max_size or text.count(references.sign) > max_references { fail Invalid.too_large }
 
   var sections = List<Section>(), counter = Counter {}
@@ -120,6 +141,13 @@ pub fn parse(text: Str) -> Draft {
     invariant headings(text)[sections.size..] == headings_from(text, line_start)
     invariant section_start == start_of(text, sections.size)
     invariant every index, section in sections { section.is_read_from(section_text(text, index)) }
+
+    invariant depth == depths_in(text)[sections.size]
+    invariant every index, section in sections { section.depth == depths_in(text)[index] }
+    invariant counter.parts == path(depths_in(text), sections.size)
+    invariant every index in 0..sections.size {
+      number_in(line_at(text, headings(text)[index])) == number_of(depths_in(text), index + 1)
+    }
 
     prove line == line_at(text, line_start)
     proof reads_line(text, line_start)

@@ -17,13 +17,20 @@ pub spec fn line_at(text: [u8], at: Int) -> [u8] {
 
 // How much of a line its hashes and its number take, or none if it isn't a heading.
 pub spec fn heading_size(line: [u8]) -> Int? {
-  claim if result is some(size) { 0 < size <= line.size }
+  claim if result is some(size) { line.skip(0, hashes) < size <= line.size }
 
   depth = line.skip(0, hashes)
   if depth == 0 or line.get(depth) != ' ' { return none }
   end = depth + 1 + references.number_size(line[depth + 1..])
   following = line.get(if line.get(end) == '.' { end + 1 } else { end })
   if end == depth + 1 or (following is some(byte) and not byte.is_space()) { none } else { end }
+}
+
+// The number that a heading's line shows.
+pub spec fn number_in(line: [u8]) -> [u8] {
+  start = line.skip(0, hashes) + 1
+  end = heading_size(line) else return []
+  line[start..end]
 }
 
 pub spec fn is_heading_at(text: [u8], at: Int) -> Bool {
@@ -39,6 +46,11 @@ pub spec fn headings_from(text: [u8], at: Int) -> [Int] {
   if at >= text.size { return [] }
   later = headings_from(text, at + 1)
   if is_heading_at(text, at) { [at] + later } else { later }
+}
+
+// Each section's depth, beginning with the front matter's.
+pub spec fn depths_in(text: [u8]) -> [Int] {
+  [0] + headings(text).map(at => line_at(text, at).skip(0, hashes))
 }
 
 // A section's text runs from just after its heading's number to the next heading.

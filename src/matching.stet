@@ -10,6 +10,10 @@ import ./pairs { Pairs }
 pub data Matching { before: Contents, after: Contents, pairs: Pairs }
 
 pub fn Matching.new(before: Draft, after: Draft) -> Matching {
+  claim result.before.is_of(before) and result.after.is_of(after)
+  claim result.pairs.successors.size == before.sections.size
+  claim result.pairs.predecessors.size == after.sections.size
+
   var matcher = Matcher(before, after)
   matcher.run()
   Matching { before: matcher.before.contents, after: matcher.after.contents, pairs: matcher.pairs }

@@ -55,3 +55,55 @@ proof fn wording_around(before: [u8], number: [u8], after: [u8]) {
   trims_only_the_end(before + "§" + number, after)
   references.any_number_is_blanked(before, number, trimmed(after))
 }
+
+// Whether `later` goes on from `earlier`, or has a larger part where they first differ.
+spec fn is_later(later: [Int], earlier: [Int]) -> Bool {
+  any at in 0..later.size {
+    at <= earlier.size
+      and (every i in 0..at { later[i] == earlier[i] })
+      and (at == earlier.size or earlier[at] < later[at])
+  }
+}
+
+proof fn stays_later(later: [Int], earlier: [Int], depth: Int) {
+  require depth > 0, later == earlier or is_later(later, earlier)
+  claim is_later(next_path(later, depth), earlier)
+
+  next = next_path(later, depth)
+  last = next.size - 1
+  prove every i in 0..last { next[i] == later[i] }
+  prove last == later.size or later[last] < next[last]
+}
+
+proof fn paths_rise(depths: [Int], first: Int, second: Int) {
+  require 0 <= first < second < depths.size
+  require every index in 1..depths.size { depths[index] > 0 }
+  decreases second
+  claim is_later(path(depths, second), path(depths, first))
+
+  if first < second - 1 { paths_rise(depths, first, second - 1) }
+  stays_later(path(depths, second - 1), path(depths, first), depths[second])
+}
+
+proof fn dotted_parts(parts: [Int]) {
+  require not parts.is_empty()
+  decreases parts.size
+  claim dotted(parts).parts('.') == parts.map(part => signed_decimal(part))
+
+  prove not signed_decimal(parts[0]).has('.')
+
+  if parts.size == 1 {
+    parts_one(signed_decimal(parts[0]), '.')
+    return
+  }
+
+  parts_join(signed_decimal(parts[0]), '.', dotted(parts[1..]))
+  dotted_parts(parts[1..])
+}
+
+proof fn dotted_differently(first: [Int], second: [Int]) {
+  claim if dotted(first) == dotted(second) { first == second }
+
+  if not first.is_empty() { dotted_parts(first) }
+  if not second.is_empty() { dotted_parts(second) }
+}
