@@ -4,6 +4,8 @@ import ./contents { Index }
 import ./draft { Draft }
 import ./matching { Matching }
 
+part meaning, proofs/changes
+
 pub type Change =
   | added(after: Index)
   | removed(before: Index)
@@ -13,14 +15,28 @@ pub type Change =
   | renumbered(before: Index, after: Index)
   | references_renumbered(before: Index, after: Index)
 
-pub data Comparison { before: read Draft, after: read Draft, matching: Matching }
+pub type Comparison {
+  pub readonly before: read Draft,
+  pub readonly after: read Draft,
+  pub readonly matching: Matching,
+}
+  // The tables of contents and the pairs are those of these two drafts.
+  claim @matching.before.is_of(@before) and @matching.after.is_of(@after)
+  claim @matching.pairs.successors.size == @before.sections.size
+  claim @matching.pairs.predecessors.size == @after.sections.size
 
 pub fn Comparison.new(before: Draft, after: Draft) -> Comparison {
+  claim result.before == before and result.after == after
+
   Comparison { before, after, matching: Matching(before, after) }
 }
 
 // Whether a reference that gave one number and now gives another still means the same section.
 pub fn Comparison.keeps_target(self, was: Str, now: Str) -> Bool {
+  claim result == @means_the_same(was, now)
+
+  proof looks_up(@matching.before, @before, was)
+  proof looks_up(@matching.after, @after, now)
   match (@matching.before.resolve(was), @matching.after.resolve(now)) {
     (some(before), some(after)) => @matching.pairs.successors[before] == after
     (none, none) => was == now
@@ -36,32 +52,9 @@ pub fn Comparison.references(self, before: Index, after: Index) -> List<(Text, T
   List.filled_by(was.targets.size, at => (was.targets[at], now.targets[at]))
 }
 
-// Whether a new section says what its old one did, and each of its references means what it did.
-spec fn Comparison.is_unedited(self, after: Index) -> Bool {
-  some(some(before)) = @matching.pairs.predecessors.get(after) else return false
-  was = @before.sections.get(before) else return false
-  now = @after.sections.get(after) else return false
-  was.wording == now.wording and every at, target in was.targets {
-    now.targets.get(at) is some(new_target) and @means_the_same(target, new_target)
-  }
-}
-
-spec fn Comparison.means_the_same(self, was: Text, now: Text) -> Bool {
-  new_section = @matching.after.by_number.get(now)
-  old_section = @matching.before.by_number.get(was) else return new_section is none and was == now
-  new_section is not none and @matching.pairs.successors.get(old_section) == some(new_section)
-}
-
-spec fn is_edit_of(change: Change, after: Index) -> Bool {
-  match change {
-    :added(index) | :reworded(_, index) | :retargeted(_, index) => index == after
-    else => false
-  }
-}
-
 fn Comparison.edit_of(self, after: Index) -> Change? {
   claim (result is none) == @is_unedited(after)
-  claim if result is some(change) { is_edit_of(change, after) }
+  claim if result is some(change) { is_edit_of(change, after) and @is_edit(change) }
 
   before = @matching.pairs.predecessors[after] else return :added(after)
   if @before.sections[before].wording != @after.sections[after].wording {
@@ -82,12 +75,36 @@ pub fn Comparison.edits(self) -> List<Change> {
     @matching.pairs.successors.get(before) is some(some(_)) or result.has(:removed(before))
   }
 
+  // Each one has the right sections and the right kind, and none is listed twice.
+  claim every change: Change { result.has(change) == @is_edit(change) }
+  claim result.all_distinct(change => change)
+
   var found = List<Change>()
   for after in 0..@after.sections.size {
+    invariant every change: Change {
+      found.has(change)
+        == (@is_edit(change) and new_section_of(change) is some(index) and index < after)
+    }
+
+    invariant found.all_distinct(change => change)
+    invariant every index in 0..after {
+      @is_unedited(index) or any change in found { is_edit_of(change, index) }
+    }
+
     if @edit_of(after) is some(change) { found.push(change) }
   }
 
   for before in 0..@before.sections.size {
+    invariant every change: Change {
+      found.has(change)
+        == (@is_edit(change) and not (change is :removed(index) and index >= before))
+    }
+
+    invariant found.all_distinct(change => change)
+    invariant every index in 0..@after.sections.size {
+      @is_unedited(index) or any change in found { is_edit_of(change, index) }
+    }
+
     if @matching.pairs.successors[before] is none { found.push(:removed(before)) }
   }
 
@@ -117,8 +134,18 @@ pub fn Comparison.moves(self) -> List<Change> {
 }
 
 pub fn Comparison.renumbering(self) -> List<Change> {
+  claim every change: Change { result.has(change) == @is_renumbering(change) }
+  claim result.all_distinct(change => change)
+
   var found = List<Change>()
   for after, predecessor in @matching.pairs.predecessors {
+    invariant every change: Change {
+      found.has(change)
+        == (@is_renumbering(change) and new_section_of(change) is some(index) and index < after)
+    }
+
+    invariant found.all_distinct(change => change)
+
     before = predecessor else continue
     if @matching.before.numbers[before] != @matching.after.numbers[after] {
       found.push(:renumbered(before, after))

@@ -117,3 +117,16 @@ pub proof fn any_other_edit_shows(was: Section, old_text: [u8], now: Section, ne
 
   references.only_numbers_are_blanked(trimmed(old_text), trimmed(new_text))
 }
+
+// So comparing two such sections' references one by one leaves none out.
+pub proof fn same_wording_has_as_many_targets(
+  was: Section,
+  old_text: [u8],
+  now: Section,
+  new_text: [u8],
+) {
+  require was.is_read_from(old_text), now.is_read_from(new_text), was.wording == now.wording
+  claim was.targets.size == now.targets.size
+
+  references.only_numbers_are_blanked(trimmed(old_text), trimmed(new_text))
+}

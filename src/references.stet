@@ -174,8 +174,9 @@ pub proof fn any_number_is_blanked(before: [u8], number: [u8], after: [u8]) {
 // Blanking hides nothing but the numbers: texts that differ in any other byte are blanked
 // differently.
 pub proof fn only_numbers_are_blanked(first: [u8], second: [u8]) {
-  require blanked(first) == blanked(second), cited(first) == cited(second)
-  claim first == second
+  require blanked(first) == blanked(second)
+  claim cited(first).size == cited(second).size
+  claim if cited(first) == cited(second) { first == second }
 
   restores(first)
   restores(second)

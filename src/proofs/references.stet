@@ -55,11 +55,20 @@ spec fn restored(wording: [u8], numbers: [[u8]]) -> [u8] {
   "§" + numbers[0] + restored(wording[3..], numbers[1..])
 }
 
+spec fn count_blanks(wording: [u8]) -> Int {
+  decreases wording.size
+
+  if wording.is_empty() { return 0 }
+  if not appears_at(wording, "§", 0) { return count_blanks(wording[1..]) }
+  if wording.get(2) != '0' { count_blanks(wording[2..]) } else { 1 + count_blanks(wording[3..]) }
+}
+
 proof fn keeps_first_byte(text: [u8]) { claim blanked(text).get(0) == text.get(0) }
 
 proof fn restores(text: [u8]) {
   decreases text.size
   claim restored(blanked(text), cited(text)) == text
+  claim count_blanks(blanked(text)) == cited(text).size
 
   if text.is_empty() { return }
   if not appears_at(text, "§", 0) {

@@ -1,0 +1,78 @@
+// What each kind of change means, given just the two drafts and which section became which. Only
+// claims use this.
+part of changes
+
+pub spec fn Comparison.is_pair(self, before: Int, after: Int) -> Bool {
+  @matching.pairs.predecessors.get(after) is some(some(partner)) and partner == before
+}
+
+// The section that has a number, going by its position alone.
+pub spec fn section_numbered(whole: Draft, number: [u8]) -> Int? {
+  range_list(0, whole.sections.size)
+    .find_where(index => draft.number_of(whole.depths(), index) == number)
+}
+
+// Whether two references lead to the same section, or are the same number that leads nowhere.
+pub spec fn Comparison.means_the_same(self, was: [u8], now: [u8]) -> Bool {
+  new_section = section_numbered(@after, now)
+  old_section = section_numbered(@before, was) else return new_section is none and was == now
+  new_section is some(after) and @is_pair(old_section, after)
+}
+
+// Whether a new section says what its old one did, and each of its references means what it did.
+pub spec fn Comparison.is_unedited(self, after: Index) -> Bool {
+  some(some(before)) = @matching.pairs.predecessors.get(after) else return false
+  was = @before.sections.get(before) else return false
+  now = @after.sections.get(after) else return false
+  was.wording == now.wording and every at, target in was.targets {
+    now.targets.get(at) is some(new_target) and @means_the_same(target, new_target)
+  }
+}
+
+pub spec fn is_edit_of(change: Change, after: Index) -> Bool {
+  match change {
+    :added(index) | :reworded(_, index) | :retargeted(_, index) => index == after
+    else => false
+  }
+}
+
+pub spec fn Comparison.keeps_wording(self, before: Index, after: Index) -> Bool {
+  @before.sections.get(before)?.wording == @after.sections.get(after)?.wording
+}
+
+pub spec fn Comparison.is_edit(self, change: Change) -> Bool {
+  match change {
+    :added(after) => @matching.pairs.predecessors.get(after) is some(none)
+    :removed(before) => @matching.pairs.successors.get(before) is some(none)
+    :reworded(before, after) => @is_pair(before, after) and not @keeps_wording(before, after)
+    :retargeted(before, after) => {
+      @is_pair(before, after) and @keeps_wording(before, after) and not @is_unedited(after)
+    }
+    :moved(_, _) | :renumbered(_, _) | :references_renumbered(_, _) => false
+  }
+}
+
+pub spec fn Comparison.is_renumbering(self, change: Change) -> Bool {
+  match change {
+    :renumbered(before, after) => {
+      @is_pair(before, after)
+        and draft.number_of(@before.depths(), before) != draft.number_of(@after.depths(), after)
+    }
+    :references_renumbered(before, after) => {
+      @is_pair(before, after)
+        and @keeps_wording(before, after)
+        and @has_renumbered_reference(before, after)
+    }
+    :added(_) | :removed(_) | :reworded(_, _) | :retargeted(_, _) | :moved(_, _) => false
+  }
+}
+
+pub spec fn Comparison.has_renumbered_reference(self, before: Index, after: Index) -> Bool {
+  was = @before.sections.get(before) else return false
+  now = @after.sections.get(after) else return false
+  any at, target in was.targets {
+    now.targets.get(at) is some(new_target)
+      and target != new_target
+      and @means_the_same(target, new_target)
+  }
+}
