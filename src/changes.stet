@@ -114,23 +114,58 @@ pub fn Comparison.edits(self) -> List<Change> {
 // A section has moved if it has another parent, or is out of order among its siblings. Its
 // subsections, and the siblings that it passed, have only been renumbered.
 pub fn Comparison.moves(self) -> List<Change> {
+  claim every change in result { change is :moved(before, after) and @is_pair(before, after) }
+  claim result.all_distinct(change => change)
+
+  // No move is left out: the other sections have the parents that they had, and are in the same
+  // order under them.
+  claim @has_no_other_moves(result, @after.sections.size)
+
+  // Nothing is proved of the diff, so this checks each section that it says has stayed.
+  is_in_order = @find_in_order()
   predecessors = @matching.pairs.predecessors
-  var has_stayed = List.filled(@before.sections.size, false)
+  var found = List<Change>(), last_to_stay = List<Index>.filled(@after.sections.size, 0)
+  for after in 1..@after.sections.size {
+    invariant every change in found {
+      change is :moved(before, index) and @is_pair(before, index) and index < after
+    }
+
+    invariant found.all_distinct(change => change)
+    invariant last_to_stay.size == @after.sections.size
+    invariant every index in 1..after {
+      if @unlisted_origin(found, index) is some(before) {
+        before <= last_to_stay[@matching.after.parents[index]]
+      }
+    }
+
+    invariant @has_no_other_moves(found, after)
+
+    before = predecessors[after] else continue
+    parent = @matching.after.parents[after]
+    has_same_parent = predecessors[parent] == @matching.before.parents[before]
+    if is_in_order[before] and has_same_parent and before > last_to_stay[parent] {
+      last_to_stay[parent] = before
+    } else {
+      found.push(:moved(before, after))
+    }
+  }
+
+  found
+}
+
+// For each old section, whether it's among the siblings that a diff finds still in order.
+fn Comparison.find_in_order(self) -> List<Bool> {
+  predecessors = @matching.pairs.predecessors
+  var is_in_order = List.filled(@before.sections.size, false)
   for parent, children in @matching.after.children {
     old_parent = predecessors[parent] else continue
     old_children = @matching.before.children[old_parent]
     for step in diff.items(old_children, children.filter_map(child => predecessors[child])) {
-      if step is :same(at, _) { has_stayed[old_children[at]] = true }
+      if step is :same(at, _) { is_in_order[old_children[at]] = true }
     }
   }
 
-  var found = List<Change>()
-  for after in 1..@after.sections.size {
-    before = predecessors[after] else continue
-    if not has_stayed[before] { found.push(:moved(before, after)) }
-  }
-
-  found
+  is_in_order
 }
 
 pub fn Comparison.renumbering(self) -> List<Change> {

@@ -52,6 +52,31 @@ pub spec fn Comparison.is_edit(self, change: Change) -> Bool {
   }
 }
 
+// The old section that a new one was, unless it's listed as having moved.
+pub spec fn Comparison.unlisted_origin(self, moves: [Change], after: Index) -> Index? {
+  some(some(before)) = @matching.pairs.predecessors.get(after) else return none
+  if moves.has(:moved(before, after)) { none } else { before }
+}
+
+// Whether the first `count` new sections are where they were, apart from these moves.
+pub spec fn Comparison.has_no_other_moves(self, moves: [Change], count: Size) -> Bool {
+  old_parents = @matching.before.parents
+  new_parents = @matching.after.parents
+  every after in 1..count {
+    if @unlisted_origin(moves, after) is some(before) {
+      old_parents.get(before) is some(old_parent)
+        and new_parents.get(after) is some(new_parent)
+        and @is_pair(old_parent, new_parent)
+        and every sibling in 1..after {
+          if new_parents[sibling] == new_parent
+              and @unlisted_origin(moves, sibling) is some(earlier) {
+            earlier < before
+          }
+        }
+    }
+  }
+}
+
 pub spec fn Comparison.is_renumbering(self, change: Change) -> Bool {
   match change {
     :renumbered(before, after) => {
