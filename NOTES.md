@@ -36,6 +36,8 @@ SPEC.md is a brief, so these were decided here.
   references aren't listed separately.
 - If two twins trade places and only their references show it, the references are listed as
   retargeted, since that may be what happened.
+- A list shows the first 80 bytes of a title, with a space for each control character or mark that
+  changes the direction of text.
 - A change in the number of empty lines between two sections is kept, but isn't listed.
 - An unfinished upload belongs to one user and one exact text. It's kept for a week after its last
   batch, and may take 128 MiB. A user's ninth drops their stalest. Rule 5 holds within those limits.

@@ -45,9 +45,15 @@ fn describe(comparison: Comparison, change: Change) -> Text {
   }
 }
 
+// The list is read on a terminal, where a CR or an escape in a title could write over an edit.
 fn title(section: Section) -> Text {
   line = references.fill(section.wording.cut('\n').0, section.targets)
-  line.trim_prefix(".").trim().first_bytes(max_title_size)
+  var shown = ""
+  for char in line.trim_prefix(".").trim().first_bytes(max_title_size).chars {
+    shown.push_char(if char.is_unsafe_to_print() { ' ' } else { char })
+  }
+
+  shown
 }
 
 // For example "4.2 -> 2.1 Units", or "4.2 Units" if its number is the same.

@@ -60,3 +60,13 @@ test "a reference that was left behind by its target is an edit" {
 test "line ends between sections aren't listed" {
   expect listed("# 1 A\n# 2 B", "# 1 A\n\n\n# 2 B\n") == "Edits: 0\nMoves: 0\nRenumbering: 0"
 }
+
+test "a title can't write over its edit on a terminal" {
+  control = each("\r", "\u{1b}", "\u{8}", "\u{85}", "\u{2028}", "\u{202e}")
+  expect listed("# 1 A\nShall.", "# 1 A{control}  moved 2 -> 1 A\nShall.") == """
+    Edits: 1
+      reworded 1 A   moved 2 -> 1 A
+    Moves: 0
+    Renumbering: 0
+    """
+}
