@@ -66,6 +66,11 @@ pub fn Rebuild.next_step(self) -> Step {
     every section in @base.sections { not hashes.has(sha256.sha256(section.wording)) }
   }
 
+  // The list compares the old draft with the very text that editors will get.
+  claim if succeeds and result is :rebuilt(done) {
+    done.changes.value == report.write(@base, draft.parse(done.text.value))
+  }
+
   if @outline is some(outline) { @descend_links(outline) } else { @descend_outline() }
 }
 

@@ -7,6 +7,14 @@ import ./references
 const max_title_size = 80
 
 pub fn write(before: Draft, after: Draft) -> Text {
+  // Each group has its own heading and count, and then a line for each of its changes.
+  claim if Comparison(before, after) returns compared {
+    result
+      == group_text(compared, "Edits", compared.edits())
+        + group_text(compared, "Moves", compared.moves())
+        + group_text(compared, "Renumbering", compared.renumbering())
+  }
+
   comparison = Comparison(before, after)
   var output = ""
   add_group(edit output, comparison, "Edits", comparison.edits())
@@ -16,60 +24,79 @@ pub fn write(before: Draft, after: Draft) -> Text {
 }
 
 fn add_group(edit output: Text, comparison: Comparison, heading: Str, group: [Change]) {
+  claim output == old output + group_text(comparison, heading, group)
+
   output.add("{heading}: {group.size}\n")
-  for change in group { output.add("  {describe(comparison, change).trim_end()}\n") }
+  spec start = output
+  for at, change in group {
+    invariant output == start + group[..at].flat_map(done => line_of(comparison, done))
+
+    output.add("  {subject(comparison, change)}{details(comparison, change)}\n")
+  }
 }
 
-fn describe(comparison: Comparison, change: Change) -> Text {
+// What happened, and to which section, as in "moved 4.2 -> 2.1".
+fn subject(comparison: Comparison, change: Change) -> Text {
+  claim result == subject_of(comparison, change)
+
   match change {
-    :added(after) => {
-      "added {comparison.matching.after.numbers[after]} {title(comparison.after.sections[after])}"
+    :added(after) => "added {comparison.matching.after.numbers[after]}"
+    :removed(before) => "removed {comparison.matching.before.numbers[before]}"
+    :reworded(before, after) => "reworded {numbers(comparison, before, after)}"
+    :moved(before, after) => "moved {numbers(comparison, before, after)}"
+    :renumbered(before, after) => "renumbered {numbers(comparison, before, after)}"
+    :retargeted(_, after) => "retargeted in {place(comparison, after)}"
+    :references_renumbered(_, after) => "references in {place(comparison, after)}"
+  }
+}
+
+fn place(comparison: Comparison, after: Index) -> Text {
+  if after == 0 { "front matter" } else { comparison.matching.after.numbers[after] }
+}
+
+// For example "4.2 -> 2.1", or "4.2" if its number is the same.
+fn numbers(comparison: Comparison, before: Index, after: Index) -> Text {
+  was = comparison.matching.before.numbers[before]
+  now = comparison.matching.after.numbers[after]
+  if after == 0 or was == now { place(comparison, after) } else { "{was} -> {now}" }
+}
+
+// The rest of a change's line: the section's title, or the references in question.
+fn details(comparison: Comparison, change: Change) -> Text {
+  match change {
+    :removed(before) => title(comparison.before.sections[before])
+    :added(after) | :reworded(_, after) | :moved(_, after) | :renumbered(_, after) => {
+      if after == 0 { "" } else { title(comparison.after.sections[after]) }
     }
-    :removed(before) => {
-      number = comparison.matching.before.numbers[before]
-      "removed {number} {title(comparison.before.sections[before])}"
-    }
-    :reworded(before, after) => "reworded {heading(comparison, before, after)}"
-    :moved(before, after) => "moved {heading(comparison, before, after)}"
-    :renumbered(before, after) => "renumbered {heading(comparison, before, after)}"
     :retargeted(before, after) => {
       changed = comparison.references(before, after)
         .filter(((was, now)) => { not comparison.keeps_target(was, now) })
-      "retargeted {describe_references(comparison, after, changed)}"
+      describe_references(comparison, changed)
     }
     :references_renumbered(before, after) => {
       changed = comparison.references(before, after)
         .filter(((was, now)) => { was != now and comparison.keeps_target(was, now) })
-      "references {describe_references(comparison, after, changed)}"
+      describe_references(comparison, changed)
     }
   }
 }
 
-// The list is read on a terminal, where a CR or an escape in a title could write over an edit.
+// Returns a space and the section's title, or "" if it has none. The list is read on a terminal,
+// where a CR or an escape in a title could write over an edit.
 fn title(section: Section) -> Text {
   line = references.fill(section.wording.cut('\n').0, section.targets)
-  var shown = ""
+  var shown = " "
   for char in line.trim_prefix(".").trim().first_bytes(max_title_size).chars {
     shown.push_char(if char.is_unsafe_to_print() { ' ' } else { char })
   }
 
-  shown
+  shown.trim_end()
 }
 
-// For example "4.2 -> 2.1 Units", or "4.2 Units" if its number is the same.
-fn heading(comparison: Comparison, before: Index, after: Index) -> Text {
-  if after == 0 { return "front matter" }
-  was = comparison.matching.before.numbers[before]
-  now = comparison.matching.after.numbers[after]
-  numbers = if was == now { now } else { "{was} -> {now}" }
-  "{numbers} {title(comparison.after.sections[after])}"
-}
-
-// For example "in 3.1: §5 -> §6, §7 -> §7 (no such section)".
-fn describe_references(comparison: Comparison, after: Index, changed: [(Text, Text)]) -> Text {
-  contents = comparison.matching.after
+// For example ": §5 -> §6, §7 -> §7 (no such section)".
+fn describe_references(comparison: Comparison, changed: [(Text, Text)]) -> Text {
   described = changed.map(((was, now)) => {
-    remark = if contents.resolve(now) is none {
+    remark = if comparison.matching.after.resolve(now) is none {
       " (no such section)"
     } else if was == now {
       " (now another section)"
@@ -80,5 +107,44 @@ fn describe_references(comparison: Comparison, after: Index, changed: [(Text, Te
     "{references.sign}{was} -> {references.sign}{now}{remark}"
   })
 
-  "in {if after == 0 { "front matter" } else { contents.numbers[after] }}: {described.join(", ")}"
+  ": {described.join(", ")}"
+}
+
+// ## What the claims mean
+
+pub spec fn group_text(comparison: Comparison, heading: [u8], group: [Change]) -> [u8] {
+  heading
+    + ": "
+    + signed_decimal(group.size)
+    + "\n"
+    + group.flat_map(change => line_of(comparison, change))
+}
+
+// What `details` says is only tested.
+pub spec fn line_of(comparison: Comparison, change: Change) -> [u8] {
+  "  " + subject_of(comparison, change) + details(comparison, change) + "\n"
+}
+
+pub spec fn subject_of(comparison: Comparison, change: Change) -> [u8] {
+  match change {
+    :added(after) => "added " + number_in(comparison.after, after)
+    :removed(before) => "removed " + number_in(comparison.before, before)
+    :reworded(before, after) => "reworded " + both_numbers(comparison, before, after)
+    :moved(before, after) => "moved " + both_numbers(comparison, before, after)
+    :renumbered(before, after) => "renumbered " + both_numbers(comparison, before, after)
+    :retargeted(_, after) => "retargeted in " + name_in(comparison.after, after)
+    :references_renumbered(_, after) => "references in " + name_in(comparison.after, after)
+  }
+}
+
+pub spec fn number_in(whole: Draft, index: Index) -> [u8] { draft.number_of(whole.depths(), index) }
+
+pub spec fn name_in(whole: Draft, index: Index) -> [u8] {
+  if index == 0 { "front matter" } else { number_in(whole, index) }
+}
+
+pub spec fn both_numbers(comparison: Comparison, before: Index, after: Index) -> [u8] {
+  was = number_in(comparison.before, before)
+  now = number_in(comparison.after, after)
+  if after == 0 or was == now { name_in(comparison.after, after) } else { was + " -> " + now }
 }

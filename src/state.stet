@@ -96,6 +96,9 @@ pub fn State.publish(edit self, offer: Offer, rebuilt: Rebuilt) -> Revision {
       and sha256.sha256(now.text.value) == offer.checksum
   }
 
+  // Its list is saved with it.
+  claim if succeeds and not is_repeat { @lists.row((offer.name, result))?.text == rebuilt.changes }
+
   if @standing(offer) is :already_published(revision) { return revision }
   if sha256.sha256(rebuilt.text.value) != offer.checksum { fail Refusal.checksum }
 
