@@ -1,8 +1,8 @@
 // A plain model of a word processor, which knows each clause by an id. It shares no code with the
 // server, and says what really happened between two revisions.
 
-// `words` picks a wording, and `cites` has the ids of the clauses that it refers to.
-pub data Clause { id: Int, depth: Int, words: Int, cites: List<Int> }
+// `title` and `words` pick a wording, and `cites` has the ids of the clauses that it refers to.
+pub data Clause { id: Int, depth: Int, title: Int, words: Int, cites: List<Int> }
 pub data Document { clauses: List<Clause> }
 
 pub data Seed { depth: u8, words: u8, cites: (u8?, u8?) }
@@ -18,7 +18,7 @@ pub type Action =
 // With twins, there are only three choices of words.
 pub fn Document.new(seeds: [Seed], has_twins: Bool) -> Document {
   some_seeds = seeds.first_items(9)  // With six insertions, that is still too few to nest 17 deep.
-  var clauses: List<Clause> = [Clause { id: 0, depth: 1, words: 0, cites: [] }]
+  var clauses: List<Clause> = [Clause { id: 0, depth: 1, title: 0, words: 0, cites: [] }]
   for seed in some_seeds {
     id = clauses.size
     var cites = List<Int>()
@@ -27,10 +27,19 @@ pub fn Document.new(seeds: [Seed], has_twins: Bool) -> Document {
     }
 
     depth = 1 + Int(seed.depth) % (clauses[id - 1].depth + 1)
-    clauses.push(Clause { id, depth, words: if has_twins { seed.words % 3 } else { id }, cites })
+    words: Int = if has_twins { seed.words % 3 } else { id }
+    clauses.push(Clause { id, depth, title: words / 2, words, cites })
   }
 
   Document { clauses }
+}
+
+// A document in which no two clauses have the same title or the same words.
+pub fn Document.distinct(seeds: [Seed]) -> Document {
+  var document = Document(seeds, has_twins: false)
+  for edit clause in document.clauses { clause.title = clause.id }
+
+  document
 }
 
 fn Document.position(self, choice: u8) -> Int { Int(choice) % @clauses.size }
@@ -59,22 +68,57 @@ pub fn Document.move(edit self, move: Move) {
 pub fn Document.apply(edit self, action: Action, new_id: Int) {
   match action {
     :move(move) => @move(move)
-    :reword(at, words) => @clauses[@position(at)].words = words % 5
+    :reword(at, words) => {
+      edit clause = @clauses[@position(at)]
+      clause.words = words % 5
+      clause.title = clause.words / 2
+    }
     :retarget(at, to) => {
       target = @clauses[@position(to)].id
       if edit @clauses[@position(at)].cites.get(0) is some(cite) { cite = target }
     }
     :insert(at, words) => {
       position = @position(at)
-      clause = Clause { id: new_id, depth: @clauses[position].depth, words: words % 5, cites: [] }
+      depth = @clauses[position].depth
+      clause = Clause { id: new_id, depth, title: words % 5 / 2, words: words % 5, cites: [] }
       @clauses.insert(position, clause)
     }
     :delete(at) => if @position(at) > 0 { _ = @cut(@position(at)) }
   }
 }
 
+// Does the same, but keeps the clauses distinct. Each keeps either its title or its words for good,
+// so it can always be recognized.
+pub fn Document.apply_distinctly(edit self, action: Action, new_id: Int) {
+  match action {
+    :reword(at, _) => {
+      edit clause = @clauses[@position(at)]
+      if clause.id % 2 == 0 { clause.words = 100 + new_id } else { clause.title = 100 + new_id }
+    }
+    :insert(at, _) => {
+      position = @position(at)
+      depth = @clauses[position].depth
+      @clauses.insert(position, Clause {
+        id: new_id,
+        depth,
+        title: new_id,
+        words: new_id,
+        cites: [],
+      })
+    }
+    :move(_) | :retarget(_, _) | :delete(_) => @apply(action, new_id)
+  }
+}
+
+pub fn Document.find(self, id: Int) -> Clause? { @clauses.first_where(clause => clause.id == id) }
+
+// Returns the id of a clause's parent, or none at the top level.
+pub fn Document.parent(self, clause: Clause) -> Int? {
+  @clauses[..try @clauses.find(clause)].last_where(other => other.depth < clause.depth)?.id
+}
+
 // Counts the earlier siblings of the clause and of each of its ancestors.
-fn Document.number(self, id: Int) -> Text {
+pub fn Document.number(self, id: Int) -> Text {
   at = @clauses.find_where(clause => clause.id == id) else return "99"
   var number = "", depth = @clauses[at].depth, count = 0
   for clause in reverse @clauses[..at + 1] {
@@ -94,7 +138,7 @@ pub fn Document.text(self) -> Text {
   @clauses
     .map(clause => {
       cites = clause.cites.map(id => " §{@number(id)}").join("")
-      "{"#".repeat(clause.depth)} {@number(clause.id)} Title {clause.words / 2}\n"
+      "{"#".repeat(clause.depth)} {@number(clause.id)} Title {clause.title}\n"
         + "Shall {clause.words}{cites}."
     })
     .join("\n\n")
@@ -108,4 +152,17 @@ pub fn Document.meaning(self) -> List<(Int, List<Int>)> {
       (clause.words, targets)
     })
     .sorted()
+}
+
+// The clauses' wordings, as README.md describes them.
+pub fn Document.wordings(self) -> Set<Text> {
+  Set.of(
+    @clauses.map(
+      clause => " Title {clause.title}\nShall {clause.words}{" §0".repeat(clause.cites.size)}."
+    )
+  )
+}
+
+pub fn Document.subtitles(self, clause: Clause) -> List<Int> {
+  @clauses.filter(other => @parent(other) == clause.id).map(other => other.title)
 }

@@ -1,5 +1,6 @@
 import codec
 import ./editor { Action, Document, Move, Seed }
+import ./proofreader { Proofreader }
 
 pub data Synced { text: Text, changes: Text, uploaded: List<Text> }
 
@@ -121,6 +122,50 @@ test "any revision is rebuilt exactly, and a change of meaning is listed as an e
     expect synced.text == document.text()
     expect Set.of(synced.uploaded).size == synced.uploaded.size
     if document.meaning() != before.meaning() { expect not synced.changes.starts_with("Edits: 0") }
+    _ = proofread(before, document, synced.changes)
+  }
+}
+
+fn proofread(before: Document, after: Document, list: Str) -> Proofreader {
+  reader = Proofreader(before, after, list)
+  expect list == reader.corrected_list()
+  expect reader.is_one_to_one() and reader.has_fewest_moves()
+  reader
+}
+
+test "a revision of many actions is listed exactly, and uploads only new wordings" (
+  seeds: List<Seed>,
+  actions: List<Action>,
+  has_twins: Bool,
+) {
+  before = Document(seeds, has_twins)
+  var after = copy before
+  for index, action in actions.first_items(6) { after.apply(action, new_id: 100 + index) }
+
+  synced = sync(before.text(), after.text())
+  expect synced.text == after.text()
+  _ = proofread(before, after, synced.changes)
+
+  uploaded = synced.uploaded.filter(piece => piece.contains("Shall"))
+  expect Set.of(uploaded) == after.wordings().difference(before.wordings())
+}
+
+test "without twins, the list says what the editor really did to each clause" (
+  seeds: List<Seed>,
+  actions: List<Action>,
+) {
+  before = Document.distinct(seeds)
+  var after = copy before
+  for index, action in actions.first_items(6) { after.apply_distinctly(action, 100 + index) }
+
+  reader = proofread(before, after, sync(before.text(), after.text()).changes)
+  for clause in after.clauses {
+    origin = reader.origins.get(clause.id)
+
+    // A new clause that took over a deleted one's subclauses counts as its rewording.
+    titles = after.subtitles(clause)
+    is_heir = origin is some(was) and not titles.is_empty() and titles == before.subtitles(was)
+    expect origin == before.find(clause.id) or (before.find(clause.id) is none and is_heir)
   }
 }
 

@@ -1,0 +1,160 @@
+// Checks a printed list of changes against the editor's two documents. It shares no code with the
+// server. The list itself says which clause became which, since with twins there may be several
+// right answers. Given that, there's just one right list of edits and of renumbering.
+import ./editor { Clause, Document }
+
+pub data Proofreader {
+  before: Document,
+  after: Document,
+  list: Text,
+  origins: Map<Int, Clause>,  // For each new clause's id, the old clause that the list says it was.
+}
+
+pub fn Proofreader.new(before: Document, after: Document, list: Str) -> Proofreader {
+  var origins = Map<Int, Clause>()
+  for clause in after.clauses {
+    now = after.number(clause.id)
+    if list.contains("\n  added {now} ") { continue }
+    renumbered = before.clauses.first_where(old_clause => {
+      list.contains("\n  renumbered {before.number(old_clause.id)} -> {now} ")
+    })
+
+    in_place = before.clauses.first_where(old_clause => before.number(old_clause.id) == now)
+    origins[clause.id] = renumbered else in_place else continue
+  }
+
+  Proofreader { before, after, list, origins }
+}
+
+fn Proofreader.heading(self, was: Clause, now: Clause) -> Text {
+  (from, to) = (@before.number(was.id), @after.number(now.id))
+  if from == to { "{to} Title {now.title}" } else { "{from} -> {to} Title {now.title}" }
+}
+
+fn is_reworded(was: Clause, now: Clause) -> Bool {
+  (was.title, was.words, was.cites.size) != (now.title, now.words, now.cites.size)
+}
+
+// Describes a clause's references that now mean another clause, and those that were just
+// renumbered.
+fn Proofreader.references(self, was: Clause, now: Clause) -> (List<Text>, List<Text>) {
+  var retargeted = List<Text>(), renumbered = List<Text>()
+  if is_reworded(was, now) { return (retargeted, renumbered) }
+  for at, new_target in now.cites {
+    old_target = was.cites[at]
+    (from, to) = (@before.number(old_target), @after.number(new_target))
+    if @after.find(new_target) is none {
+      if @before.find(old_target) is not none {
+        retargeted.push("§{from} -> §{to} (no such section)")
+      }
+    } else if @origins.get(new_target)?.id != old_target {
+      retargeted.push("§{from} -> §{to}{if from == to { " (now another section)" } else { "" }}")
+    } else if from != to {
+      renumbered.push("§{from} -> §{to}")
+    }
+  }
+
+  (retargeted, renumbered)
+}
+
+fn Proofreader.is_listed_as_moved(self, was: Clause, now: Clause) -> Bool {
+  @list.contains("\n  moved {@heading(was, now)}\n")
+}
+
+// The list as it should be. Its moves are taken as they're listed, and checked below.
+pub fn Proofreader.corrected_list(self) -> Text {
+  var edits = List<Text>(), moves = List<Text>(), renumbering = List<Text>()
+  for now in @after.clauses {
+    number = @after.number(now.id)
+    was = @origins.get(now.id) else {
+      edits.push("added {number} Title {now.title}")
+      continue
+    }
+
+    (retargeted, renumbered) = @references(was, now)
+    if is_reworded(was, now) { edits.push("reworded {@heading(was, now)}") }
+    if retargeted.size > 0 {
+      edits.push("retargeted in {number}: {retargeted.join(", ")}")
+    }
+
+    if @is_listed_as_moved(was, now) { moves.push("moved {@heading(was, now)}") }
+    if @before.number(was.id) != number { renumbering.push("renumbered {@heading(was, now)}") }
+    if renumbered.size > 0 {
+      renumbering.push("references in {number}: {renumbered.join(", ")}")
+    }
+  }
+
+  for was in @before.clauses {
+    if not @origins.values().has(was) {
+      edits.push("removed {@before.number(was.id)} Title {was.title}")
+    }
+  }
+
+  group("Edits", edits) + group("Moves", moves) + group("Renumbering", renumbering)
+}
+
+fn group(heading: Str, lines: [Text]) -> Text {
+  "{heading}: {lines.size}\n" + lines.map(line => "  {line}\n").join("")
+}
+
+// Whether the clauses that aren't listed as moved have their old parents and their old order, and
+// no shorter list of moves would do.
+pub fn Proofreader.has_fewest_moves(self) -> Bool {
+  parents: List<Int?> = [none]
+  for parent in parents + @after.clauses.map(clause => some(clause.id)) {
+    var kept = List<Int>(), unlisted = List<Int>()  // Its children's old positions.
+    for now in @after.clauses.filter(clause => @after.parent(clause) == parent) {
+      was = @origins.get(now.id) else continue
+      position = @before.clauses.find(was) else return false
+      if @is_same_parent(@before.parent(was), parent) { kept.push(position) }
+      if not @is_listed_as_moved(was, now) { unlisted.push(position) }
+    }
+
+    if not unlisted.is_sorted() or not unlisted.all(position => kept.has(position)) { return false }
+    if unlisted.size != longest_rise(kept) { return false }
+  }
+
+  true
+}
+
+fn Proofreader.is_same_parent(self, was: Int?, now: Int?) -> Bool {
+  id = now else return was is none
+  was is not none and @origins.get(id)?.id == was
+}
+
+// The most of these numbers that can be kept, if they have to rise.
+fn longest_rise(numbers: [Int]) -> Int {
+  var ending_at = List<Int>()
+  for at, number in numbers {
+    var longest = 1
+    for earlier in 0..at {
+      if numbers[earlier] < number { longest = max(longest, ending_at[earlier] + 1) }
+    }
+
+    ending_at.push(longest)
+  }
+
+  ending_at.max() else 0
+}
+
+pub fn Proofreader.is_one_to_one(self) -> Bool {
+  Set.of(@origins.map((_, clause) => clause.id)).size == @origins.size
+}
+
+test "a list that names the wrong section, the wrong kind of change or an extra move is caught" {
+  (a, b) = (
+    Clause { id: 0, depth: 1, title: 0, words: 0, cites: [] },
+    Clause { id: 1, depth: 1, title: 1, words: 1, cites: [] },
+  )
+  before = Document { clauses: [a, b] }
+  after = Document { clauses: [a, Clause { ..b, words: 2 }] }
+  right = "Edits: 1\n  reworded 2 Title 1\nMoves: 0\nRenumbering: 0\n"
+  list = each(
+    right,
+    right.replace("2 Title 1", "1 Title 0"),
+    right.replace("reworded", "added"),
+    right.replace("Moves: 0", "Moves: 1\n  moved 2 Title 1"),
+  )
+  reader = Proofreader(before, after, list)
+  expect (reader.corrected_list() == list and reader.has_fewest_moves()) == (list == right)
+}
