@@ -271,6 +271,35 @@ test "finishing a text under another name doesn't cost an upload its batches" {
   })
 }
 
+test "uploads that run at once keep their own batches, even if they're of the same text" {
+  with_server(() => {
+    var bos = Sender("bo", 0, first)
+    bos.offer.name = "annex"
+    results = simulate(only: [], () => {
+      tasks.all(
+        () => push("a", 0, first),
+        () => push("b", 0, first),
+        () => {
+          var cut_off = copy bos
+          cut_off.begin(bo)
+          for _ in 0..3 { cut_off.answer(at_most: 1) }
+
+          cut_off
+        },
+      )
+    })
+
+    expect results.0 == "DONE 1\n" and results.1 == "DONE 1\n" and serves("editor", 1, first)
+    power_loss()
+    start([])
+
+    bos.connection = "bo again"
+    bos.begin(bo)
+    expect bos.finish() == "DONE 1\n" and results.2.confirmed.size == 3
+    expect not bos.sent.any(piece => results.2.confirmed.has(piece))
+  })
+}
+
 test "half a batch is asked for again" {
   with_server(() => {
     var sender = Sender("a", 0, first)
@@ -309,6 +338,29 @@ test "an upload is kept for a week" {
     wait(2h, jumps: 4)
     sender.begin()
     expect (sender.reply == from_scratch) == (days == 7)
+  })
+}
+
+test "each batch starts an upload's week again, and one upload's expiry spares another" {
+  with_server(() => {
+    var active = Sender("a", 0, first), idle = Sender("b", 0, second)
+    idle.begin()
+    from_scratch = copy idle.reply
+    idle.answer()
+    close("b")
+
+    for _ in 0..2 {
+      active.begin()
+      active.answer(at_most: 1)
+      close("a")
+      move_clock(day * 4)
+      wait(2h, jumps: 4)
+    }
+
+    idle.begin()
+    expect idle.reply == from_scratch
+    active.begin()
+    expect active.finish() == "DONE 1\n" and Set.of(active.sent).size == active.sent.size
   })
 }
 
