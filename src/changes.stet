@@ -86,7 +86,6 @@ pub fn Comparison.edits(self) -> List<Change> {
         == (@is_edit(change) and new_section_of(change) is some(index) and index < after)
     }
 
-    invariant found.all_distinct(change => change)
     invariant every index in 0..after {
       @is_unedited(index) or any change in found { is_edit_of(change, index) }
     }
@@ -98,11 +97,6 @@ pub fn Comparison.edits(self) -> List<Change> {
     invariant every change: Change {
       found.has(change)
         == (@is_edit(change) and not (change is :removed(index) and index >= before))
-    }
-
-    invariant found.all_distinct(change => change)
-    invariant every index in 0..@after.sections.size {
-      @is_unedited(index) or any change in found { is_edit_of(change, index) }
     }
 
     if @matching.pairs.successors[before] is none { found.push(:removed(before)) }
@@ -130,14 +124,13 @@ pub fn Comparison.moves(self) -> List<Change> {
       change is :moved(before, index) and @is_pair(before, index) and index < after
     }
 
-    invariant found.all_distinct(change => change)
-    invariant last_to_stay.size == @after.sections.size
     invariant every index in 1..after {
       if @unlisted_origin(found, index) is some(before) {
         before <= last_to_stay[@matching.after.parents[index]]
       }
     }
 
+    // A section only stays if it came after every sibling that has stayed so far.
     invariant @has_no_other_moves(found, after)
 
     before = predecessors[after] else continue

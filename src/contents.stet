@@ -40,7 +40,6 @@ pub fn Contents.new(whole: Draft) -> Contents {
   var by_number = Map<Text, Index>()
   for index, number in numbers {
     invariant every at in 0..index { by_number.get(numbers[at]) == at }
-    invariant every key, at in by_number { at < index and numbers[at] == key }
 
     prove every at in 0..index { numbers[at] != number } by {
       draft.numbers_differ(whole.depths(), at, index)

@@ -63,7 +63,6 @@ pub fn Draft.numbers(self) -> List<Text> {
   var counter = Counter {}, numbers = List<Text>()
   for index, section in @sections {
     invariant counter.parts == path(@depths(), index - 1) and numbers.size == index
-    invariant every at, number in numbers { number == number_of(@depths(), at) }
 
     numbers.push(counter.next(section.depth))
   }
@@ -95,11 +94,7 @@ fn section_of(depth: Depth, text: Str) -> Section {
   claim result.is_read_from(text) and result.depth == depth
 
   var end = text.size
-  while end > 0 and line_ends.has(text[end - 1]) {
-    invariant 0 <= end <= text.size and trimmed(text.bytes[..end]) == trimmed(text)
-
-    end -= 1
-  }
+  while end > 0 and line_ends.has(text[end - 1]) { end -= 1 }
 
   (wording, targets) = references.split(text[..end])
   Section { depth, wording, targets, gap: text[end..] }

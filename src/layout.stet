@@ -89,7 +89,10 @@ pub proof fn renumbering_keeps_the_wording(before: [u8], was: [u8], now: [u8], a
   require not references.continues_number(after)
   claim wording_of(before + "§" + was + after) == wording_of(before + "§" + now + after)
 
+  // The old text has the wordings of its two sides, with a blank between them.
   wording_around(before, was, after)
+
+  // So does the new one.
   wording_around(before, now, after)
 }
 
@@ -98,12 +101,8 @@ pub proof fn line_ends_keep_the_wording(text: [u8], gap: [u8]) {
   decreases gap.size
   claim wording_of(text + gap) == wording_of(text)
 
-  if gap.is_empty() {
-    prove text + gap == text
-    return
-  }
+  if gap.is_empty() { return }
 
-  prove (text + gap)[..text.size + gap.size - 1] == text + gap[..gap.size - 1]
   line_ends_keep_the_wording(text, gap[..gap.size - 1])
 }
 

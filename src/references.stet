@@ -45,16 +45,11 @@ fn cut_at_sign(text: Str) -> Cut? {
     cited(text).is_empty()
   }
 
-  at = text.find_bytes(sign) else {
-    proof skips_plain_text(text, text.size)
-    return none
-  }
+  at = text.find_bytes(sign) else return none
 
   proof skips_plain_text(text, at)
   rest = text[at + sign.size..]
   number = leading_number(rest)
-  prove appears_at(text.bytes[at..], "§", 0) and text.bytes[at..][2..] == rest
-  prove text.bytes[..at + 2] == text.bytes[..at] + "§"
   Cut { before: text[..at + sign.size], number, after: rest[number.size..] }
 }
 
@@ -66,6 +61,7 @@ pub fn split(text: Str) -> (Text, List<Text>) {
 
   var wording = "", targets = List<Text>(), rest = text
   while cut_at_sign(rest) is some(cut) {
+    // What's done and what's left make up the whole.
     invariant wording + blanked(rest) == blanked(text)
     invariant targets.map(target => target.bytes) + cited(rest) == cited(text)
 
@@ -161,14 +157,8 @@ pub proof fn any_number_is_blanked(before: [u8], number: [u8], after: [u8]) {
   claim blanked(before + "§" + number + after) == blanked(before) + "§0" + blanked(after)
 
   blanks_each_side(before, number + after)
-  prove every at in 0..number.size {
-    is_in_number(number, at) and is_in_number(number + after, at)
-  }
 
-  prove is_in_number(number, number.size - 1) and not is_in_number(number + after, number.size)
   prove number_size(number + after) == number.size
-  prove before + "§" + number + after == before + ("§" + (number + after))
-  prove ("§" + (number + after))[2..] == number + after and (number + after)[number.size..] == after
 }
 
 // Blanking hides nothing but the numbers: texts that differ in any other byte are blanked

@@ -17,9 +17,7 @@ proof fn looks_up(found: contents.Contents, whole: Draft, number: Str) {
   claim (section_numbered(whole, number) is none) == (found.by_number.get(number) is none)
   claim if section_numbered(whole, number) is some(index) { found.by_number.get(number) == index }
 
-  if section_numbered(whole, number) is some(index) { prove found.numbers[index] == number }
   if found.by_number.get(number) is some(index) {
     prove range_list(0, whole.sections.size)[index] == index
-    prove draft.number_of(whole.depths(), index) == number
   }
 }

@@ -26,23 +26,7 @@ proof fn reads_line(text: [u8], start: Int) {
     == [line] + if next <= text.size { text[next..].parts('\n') } else { [] }
   claim next > text.size or is_line_start(text, next)
 
-  prove every at in start..next - 1 { text[at] == line[at - start] and text[at] != '\n' }
   skips_no_heading(text, start + 1, next)
-  prove if next <= text.size { text[start..][line.size + 1..] == text[next..] }
-}
-
-proof fn trims_only_the_end(start: [u8], end: [u8]) {
-  require start.last() is not some('\r' | '\n')
-  decreases end.size
-  claim trimmed(start + end) == start + trimmed(end)
-
-  if end.is_empty() {
-    prove start + end == start
-    return
-  }
-
-  prove (start + end)[..start.size + end.size - 1] == start + end[..end.size - 1]
-  trims_only_the_end(start, end[..end.size - 1])
 }
 
 proof fn wording_around(before: [u8], number: [u8], after: [u8]) {
@@ -50,9 +34,6 @@ proof fn wording_around(before: [u8], number: [u8], after: [u8]) {
   claim wording_of(before + "§" + number + after)
     == references.blanked(before) + "§0" + wording_of(after)
 
-  prove references.is_in_number(number, number.size - 1)
-
-  trims_only_the_end(before + "§" + number, after)
   references.any_number_is_blanked(before, number, trimmed(after))
 }
 
@@ -65,16 +46,6 @@ spec fn is_later(later: [Int], earlier: [Int]) -> Bool {
   }
 }
 
-proof fn stays_later(later: [Int], earlier: [Int], depth: Int) {
-  require depth > 0, later == earlier or is_later(later, earlier)
-  claim is_later(next_path(later, depth), earlier)
-
-  next = next_path(later, depth)
-  last = next.size - 1
-  prove every i in 0..last { next[i] == later[i] }
-  prove last == later.size or later[last] < next[last]
-}
-
 proof fn paths_rise(depths: [Int], first: Int, second: Int) {
   require 0 <= first < second < depths.size
   require every index in 1..depths.size { depths[index] > 0 }
@@ -82,7 +53,6 @@ proof fn paths_rise(depths: [Int], first: Int, second: Int) {
   claim is_later(path(depths, second), path(depths, first))
 
   if first < second - 1 { paths_rise(depths, first, second - 1) }
-  stays_later(path(depths, second - 1), path(depths, first), depths[second])
 }
 
 proof fn dotted_parts(parts: [Int]) {
@@ -90,20 +60,17 @@ proof fn dotted_parts(parts: [Int]) {
   decreases parts.size
   claim dotted(parts).parts('.') == parts.map(part => signed_decimal(part))
 
-  prove not signed_decimal(parts[0]).has('.')
+  if parts.size == 1 { return }
 
-  if parts.size == 1 {
-    parts_one(signed_decimal(parts[0]), '.')
-    return
-  }
-
-  parts_join(signed_decimal(parts[0]), '.', dotted(parts[1..]))
   dotted_parts(parts[1..])
 }
 
 proof fn dotted_differently(first: [Int], second: [Int]) {
   claim if dotted(first) == dotted(second) { first == second }
 
-  if not first.is_empty() { dotted_parts(first) }
-  if not second.is_empty() { dotted_parts(second) }
+  // Each can be split at its dots and read back.
+  if not first.is_empty() {
+    dotted_parts(first)
+    if not second.is_empty() { dotted_parts(second) }
+  }
 }

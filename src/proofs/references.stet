@@ -7,13 +7,7 @@ proof fn skips_plain_text(text: [u8], size: Int) {
   claim blanked(text) == text[..size] + blanked(text[size..])
   claim cited(text) == cited(text[size..])
 
-  if size > 0 {
-    prove every at in 0..size - 1 {
-      appears_at(text[1..], "§", at) == appears_at(text, "§", at + 1)
-    }
-
-    skips_plain_text(text[1..], size - 1)
-  }
+  if size > 0 { skips_plain_text(text[1..], size - 1) }
 }
 
 // No reference or number runs on past a sign.
@@ -22,26 +16,16 @@ proof fn blanks_each_side(before: [u8], after: [u8]) {
   claim blanked(before + ("§" + after)) == blanked(before) + blanked("§" + after)
 
   tail = "§" + after
-  whole = before + tail
-  if before.is_empty() {
-    prove whole == tail
-    return
-  }
+  if before.is_empty() { return }
 
-  prove appears_at(whole, "§", 0) == appears_at(before, "§", 0)
   if not appears_at(before, "§", 0) {
-    prove whole[1..] == before[1..] + tail
     blanks_each_side(before[1..], after)
     return
   }
 
   rest = before[2..]
   size = number_size(rest)
-  prove whole[2..] == rest + tail
-  prove every at in 0..=rest.size { is_in_number(rest + tail, at) == is_in_number(rest, at) }
   prove number_size(rest + tail) == size
-  prove (rest + tail)[size..] == rest[size..] + tail
-  prove rest[0..] == rest
   blanks_each_side(rest[size..], after)
 }
 
@@ -63,8 +47,6 @@ spec fn count_blanks(wording: [u8]) -> Int {
   if wording.get(2) != '0' { count_blanks(wording[2..]) } else { 1 + count_blanks(wording[3..]) }
 }
 
-proof fn keeps_first_byte(text: [u8]) { claim blanked(text).get(0) == text.get(0) }
-
 proof fn restores(text: [u8]) {
   decreases text.size
   claim restored(blanked(text), cited(text)) == text
@@ -72,7 +54,6 @@ proof fn restores(text: [u8]) {
 
   if text.is_empty() { return }
   if not appears_at(text, "§", 0) {
-    keeps_first_byte(text[1..])
     prove not appears_at(blanked(text), "§", 0)
     prove blanked(text)[1..] == blanked(text[1..])
     restores(text[1..])
@@ -81,15 +62,5 @@ proof fn restores(text: [u8]) {
 
   rest = text[2..]
   size = number_size(rest)
-  prove appears_at(blanked(text), "§", 0)
-  prove text == "§" + rest[..size] + rest[size..]
   restores(rest[size..])
-  if size == 0 {
-    keeps_first_byte(rest)
-    prove rest[size..] == rest
-    prove blanked(text)[2..] == blanked(rest) and blanked(text).get(2) != '0'
-  } else {
-    prove blanked(text)[3..] == blanked(rest[size..]) and blanked(text).get(2) == '0'
-    prove cited(text)[1..] == cited(rest[size..])
-  }
 }
