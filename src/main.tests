@@ -209,6 +209,25 @@ test "editors get the list of what a revision changed" {
   })
 }
 
+test "each draft is rebuilt from its own latest revision, and compared with it" {
+  with_server(() => {
+    expect push("a", 0, rival) == "DONE 1\n"
+    for base, text in [rival + "Once.\n", first, second] {
+      var sender = Sender("annex {base}", base, text)
+      sender.offer.name = "annex"
+      sender.begin()
+      expect sender.finish() == "DONE {base + 1}\n"
+      if text == second {
+        expect sender.sent.filter(piece => piece.starts_with(" ")) == [" Terms\nNone."]
+      }
+    }
+
+    list = send("editor", "HELLO {bo}\nCHANGES annex\n")
+    expect list.contains("\nEdits: 1\n  reworded 2 -> 3 Terms\nMoves: 1\n")
+    expect serves("other editor", 1, rival)
+  })
+}
+
 test "the last twenty lists are kept" {
   with_server(() => {
     for base in 0..21 {
