@@ -88,22 +88,55 @@ target, and descends the sender's links only where the guess was wrong. Then it 
 numbers, and compares the checksum.
 
 ## What's proved, and what's tested
-The rules are in NOTES.md. These are proved, taking the store's word for what its tables do:
-- Every draft that's kept matches its checksum. Publishing replaces a draft exactly when the new one
-  matches the sender's checksum, revises the latest revision, differs from it, and there's room for
-  its name. Otherwise it changes nothing. The checksum is compared on every push.
-- A rebuild never asks for a piece that it holds, or for the wording of any section of the old
-  revision. That a move leaves a section's wording the same is only tested.
-- No two sections are ever matched to the same section of the other revision, even if they read the
-  same. Which twin is matched to which is a best guess, and is only tested. It affects the list and
-  the size of the upload, but never the draft.
-- However the sections were matched, each one that was added, removed or reworded, or has a reference
-  that now means another section, is among the edits. Looking up a number's section, and writing the
-  edits out as text, are only tested.
+The rules are in NOTES.md. The proofs take the store's word for what its tables do and for what
+reaches the disk, and are about calls that finish without a panic.
 
-Every save also checks that a draft is only replaced by its next revision.
+**Replacing a draft (rules 1 and 6).** Every draft that's kept matches its checksum. Publishing
+replaces a draft exactly when the new one matches the sender's checksum, revises the latest revision,
+differs from it, and there's room for its name. Otherwise it changes nothing. The checksum is compared
+on every push. That an honest sender's draft is rebuilt, and so passes, is only tested.
 
-The rest is only tested: reading and writing drafts, that an honest sender's draft is rebuilt, the
-lists of moves and renumbering, sign-in, the protocol and the command. Generated revisions are compared
-with a model of an editor. Simulations cover resuming, crashes, power failures, a full disk and senders
-who race. test/large.py runs the built programs on 5,000 pages and on the largest drafts.
+**Moving a section (rule 2).** A section's wording depends only on its text from just after its
+heading's number to the next heading. Giving a reference another number, or changing the line ends
+after the section, leaves that wording the same. A rebuild never asks for the wording of any section
+of the old revision, and the command only puts pieces that were asked for in a batch. That the rebuild
+starts from the draft's latest revision, and that the other pieces hold no text, are only tested.
+
+**Twins (rule 3).** Each section has the number that its heading shows, no two have the same one, and
+looking a number up finds just that section. No two sections are matched to the same section of the
+other revision, even if they read the same. Which section is matched to which is a best guess, and is
+only tested. It affects the list and the size of the upload, but never the draft.
+
+**The list of changes (rule 4).** However the sections were matched:
+- The edits are exactly the sections that were added, removed or reworded, or have a reference that
+  now means another section, each once and under the right kind. A wording hides nothing of a
+  section's text but its references' numbers and its last line ends.
+- The renumbering is exactly the sections whose numbers changed, and those that kept their wording and
+  have a reference that followed its target to a new number.
+- No move is left out: the matched sections that aren't listed have the same parents, and are in the
+  same order under them. That no more are listed than necessary is only tested.
+- The printed list has each of those changes under its group's heading and count, beginning with its
+  kind and its section's number. The rest of each line, which is a title or some references, is only
+  tested.
+- The list compares the old draft with the text that the rebuild gives, and is saved with that text.
+
+**Resuming (rule 5).** The server doesn't ask for more pieces, or go on with a rebuild, until the batch
+that it last read is saved. A batch is accepted exactly when it's within the upload's quota. No change
+to the store alters or drops a saved batch, unless one of these is true of its upload:
+- The one draft that it was sent for now has its checksum.
+- It has had no batch for a week. No change backdates an upload.
+- Its user has eight and begins another, and it's their stalest.
+
+Reading an upload's batches leaves none out, and a rebuild that's given them never asks for their
+pieces. That a repeated `PUSH` finds its upload is only tested.
+
+Those limits on dropping a batch, and that a draft is only replaced by its next revision, are proved
+for every change to the store, and also checked at each save.
+
+**The rest is only tested:** which texts are accepted as drafts, writing a draft out, sign-in, the
+protocol and the command. Generated revisions come from a model of an editor, and every line of their
+lists is proofread against it. Simulations cover resuming, crashes, power failures, a full disk and
+senders who race. test/large.py runs the built programs on 5,000 pages and on the largest drafts.
+
+The claims' terms are defined in src/layout.stet, src/numbering.stet and src/meaning.stet, or at the
+end of the module that uses them. `stet prove --list-claims` prints them all.
