@@ -53,6 +53,11 @@ pub fn Uploads.add(edit self, id: UploadId, name: Name, batch: Batch, now: Momen
       and @open.row(id)?.last_batch_at == now
   }
 
+  // An upload only names a draft if each of its batches was sent for that one.
+  claim if succeeds and @open.row(id)?.sole_draft is some(sole) {
+    sole == name and (was is none or was?.sole_draft == name)
+  }
+
   // Every other batch stays, unless a user's ninth upload drops their stalest.
   claim every key: BatchKey {
     @keeps_batch(old self, key)
