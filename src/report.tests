@@ -43,6 +43,40 @@ test "a reference that goes from one twin to the other is an edit" {
     """
 }
 
+// The edits and the moves, without the renumbering.
+fn done(before: Str, after: Str) -> Text { listed(before, after).cut_text("\nRenumbering").0 }
+
+test "twins don't trade places to explain a changed reference" {
+  before = "# 1 Scope\nSee §3.\n# 2 Terms\n# 3 Void\n# 4 Void\n"
+  expect done(before, "# 1 Terms\n# 2 Scope\nSee §4.\n# 3 Void\n# 4 Void\n") == """
+    Edits: 1
+      retargeted in 2: §3 -> §4
+    Moves: 1
+      moved 1 -> 2 Scope
+    """
+}
+
+test "nor do they when their parents are replaced" {
+  before = "§1.1\n# 1 A\n## 1.1 Void\n# 2 B\n## 2.1 Void\n"
+  after = "§2.1\n# 1 C\n## 1.1 Void\n# 2 D\n## 2.1 Void\n"
+  expect done(before, after).starts_with("Edits: 5\n  retargeted in front matter: §1.1 -> §2.1\n")
+}
+
+test "a clause that moves from one twin's side to the other's takes neither with it" {
+  before = "# 1 Scope\nSee §3.\n# 2 Terms\n# 3 Void\n# 4 Units\n# 5 Void\n"
+  after = "# 1 Scope\nSee §2.\n# 2 Void\n# 3 Units\n# 4 Terms\n# 5 Void\n"
+  expect done(before, after) == "Edits: 0\nMoves: 1\n  moved 2 -> 4 Terms"
+  expect done(before, after.replace("§2", "§5"))
+    == "Edits: 1\n  retargeted in 1: §3 -> §5\nMoves: 1\n  moved 2 -> 4 Terms"
+}
+
+test "an edit to one twin isn't listed against its neighbor" {
+  expect done("# 1 Test §3\n# 2 Test §4\n# 3 A\n# 4 B", "# 1 Test §4\n# 2 Test §4\n# 3 A\n# 4 B")
+    == "Edits: 1\n  retargeted in 1: §3 -> §4\nMoves: 0"
+  expect done("# 1 Void\n# 2 Void\n", "# 1 Void\nNot now.\n# 2 Void\n")
+    == "Edits: 1\n  reworded 1 Void\nMoves: 0"
+}
+
 test "a reference that was left behind by its target is an edit" {
   before = "# 1 A\n§2 §3 §4 §9\n# 2 B\n# 3 C\n# 4 D\n"
   expect listed(before, "# 1 A\n§2 §2 §4 §9\n# 2 C\n# 3 D\n") == """
