@@ -42,6 +42,18 @@ pub fn Document.distinct(seeds: [Seed]) -> Document {
   document
 }
 
+// A document with one level. About two thirds of its clauses are twins, and the others cite.
+pub fn Document.flat(seeds: [Seed]) -> Document {
+  var document = Document(seeds, has_twins: true)
+  for edit clause in document.clauses {
+    clause.depth = 1
+    if clause.words == 0 { clause.words = 10 + clause.id } else { clause.cites = [] }
+    clause.title = clause.words
+  }
+
+  document
+}
+
 fn Document.position(self, choice: u8) -> Int { Int(choice) % @clauses.size }
 
 // Removes a clause with its subclauses.

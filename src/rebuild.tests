@@ -169,6 +169,92 @@ test "without twins, the list says what the editor really did to each clause" (
   }
 }
 
+// ## Which twin is which
+// The proofreader takes the list's word for that. These tests don't.
+
+// The fewest moves that turn one row of items into another, besides adding and removing some.
+fn fewest_moves(before: [Int], after: [Int]) -> Int {
+  var staying = List.filled(before.size + 1, List.filled(after.size + 1, 0))
+  for i, was in before {
+    for j, now in after {
+      staying[i + 1][j + 1] = if was == now {
+        staying[i][j] + 1
+      } else {
+        max(staying[i][j + 1], staying[i + 1][j])
+      }
+    }
+  }
+
+  in_both = Set.of(before).keys().sum(item => {
+    min(before.count(was => was == item), after.count(now => now == item))
+  })
+
+  in_both - staying[before.size][after.size]
+}
+
+fn words(document: Document) -> List<Int> { document.clauses.map(clause => clause.words) }
+
+fn ids(document: Document) -> List<Int> { document.clauses.map(clause => clause.id) }
+
+test "whatever the references say, no more siblings move than their wordings show" (
+  seeds: List<Seed>,
+  actions: List<Action>,
+) {
+  original = Document.flat(seeds)
+  var revised = copy original
+  for action in actions.first_items(6) {
+    match action {
+      :move(move) => revised.move(Move { ..move, depth: 0 })
+      :retarget(_, _) | :delete(_) => revised.apply(action, new_id: 0)
+      :reword(_, _) | :insert(_, _) => {}
+    }
+  }
+
+  // Backwards, a deletion is an insertion.
+  for (before, after) in [(original, revised), (revised, original)] {
+    list = sync(before.text(), after.text()).changes
+    _ = proofread(before, after, list)
+    expect list.contains("\nMoves: {fewest_moves(words(before), words(after))}\n")
+  }
+}
+
+test "moves among twins aren't listed as edits, unless fewer moves give the same wordings" (
+  seeds: List<Seed>,
+  moves: List<Move>,
+) {
+  before = Document.flat(seeds)
+  var after = copy before
+  for move in moves.first_items(3) {
+    after.move(Move { ..move, depth: 0 })
+    count = fewest_moves(ids(before), ids(after))
+    if count == fewest_moves(words(before), words(after)) {
+      expect sync(before.text(), after.text()).changes.starts_with("Edits: 0\nMoves: {count}\n")
+    }
+  }
+}
+
+test "one edit among twins is listed where it was made, and nothing moves" (
+  seeds: List<Seed>,
+  at: u8,
+  new_target: u8?,
+) {
+  before = Document(seeds, has_twins: true)
+  var after = copy before
+  after.apply(
+    match new_target {
+      some(to) => :retarget(at, to)
+      // Same title.
+      none => :reword(at, u8(before.clauses[Int(at) % before.clauses.size].words) ^ 1)
+    },
+    new_id: 0,
+  )
+
+  list = sync(before.text(), after.text()).changes
+  _ = proofread(before, after, list)
+  expect list.starts_with(if after == before { "Edits: 0\n" } else { "Edits: 1\n" })
+  expect list.ends_with("Moves: 0\nRenumbering: 0\n")
+}
+
 // ## Senders that break the format
 
 fn add_node(edit sent: Pieces, label: Str, children: [Hash] = []) -> Hash {
