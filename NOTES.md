@@ -32,10 +32,12 @@ SPEC.md is a brief, so these were decided here.
 - A move is listed for the section that was moved, and not for its subsections or the sections that
   it passed. When two neighbors swap, either may be listed.
 - A section counts as reworded if it kept its title, its body or its subsections' titles, and can be
-  told from the others by that. Otherwise it's listed as removed and added. A reworded section's
-  references aren't listed separately.
-- If two twins trade places and only their references show it, the references are listed as
-  retargeted, since that may be what happened.
+  told from the others by that or by its place. Otherwise it's listed as removed and added. A
+  reworded section's references aren't listed separately.
+- Twins are taken to keep their order, and references to them only choose between readings that move
+  as many siblings. So if two twins trade places and only the references to them show it, those are
+  listed as retargeted, since that may be what happened. Twins that cite different clauses can be
+  told apart, so they're listed as moved.
 - A list shows the first 80 bytes of a title, with a space for each control character or mark that
   changes the direction of text.
 - A change in the number of empty lines between two sections is kept, but isn't listed.

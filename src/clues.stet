@@ -14,6 +14,7 @@ pub type Clue =
   | title
   | body
   | subsections  // The titles of its subsections.
+  | referrers
 
 // These digests only decide which sections are compared, so a collision can't hide an edit.
 pub type Profile {
@@ -37,7 +38,17 @@ pub fn Profile.key(self, clue: Clue) -> u64? {
     :title => @title
     :body => @body
     :subsections => @subsections
+    :referrers => @referrers
   }
+}
+
+pub fn Profile.shares(self, clue: Clue, other: Profile) -> Bool {
+  @key(clue) is some(key) and other.key(clue) == key
+}
+
+// Whether one section could be the other, perhaps reworded.
+pub fn Profile.resembles(self, other: Profile) -> Bool {
+  @shares(:wording, other) or @shares(:title, other) or @shares(:body, other)
 }
 
 fn combine(first: u64, second: u64) -> u64 { splitmix.mix(first) +% second }
@@ -59,19 +70,33 @@ pub fn profiles(whole: Draft, table_of_contents: Contents) -> List<Profile> {
     })
   }
 
-  for index, section in whole.sections {
-    for child in table_of_contents.children[index] {
+  for index, children in table_of_contents.children {
+    for child in children {
       found[index].subsections = combine(found[index].subsections else 0, found[child].title else 0)
-    }
-
-    for number in section.targets {
-      target: Index = table_of_contents.resolve(number) else continue
-      found[index].targets = combine(found[index].targets, found[target].wording)
-
-      // A sum doesn't depend on the order of the referrers, which may have moved.
-      found[target].referrers = found[target].referrers +% found[index].wording
     }
   }
 
   found
+}
+
+// Adds what each section refers to, and what refers to it. The section at a reference's other end
+// goes by its wording, unless that may have been edited, which mustn't disguise this one too.
+pub fn add_references(
+  edit found: [Profile],
+  whole: Draft,
+  table_of_contents: Contents,
+  may_be_edited: fn(u64) -> Bool,
+) {
+  names = found.map(profile => if may_be_edited(profile.wording) { 1 } else { profile.wording })
+  for index, section in whole.sections {
+    for position, number in section.targets {
+      target: Index = table_of_contents.resolve(number) else continue
+      found[index].targets = combine(found[index].targets, names[target])
+
+      // The position tells apart twins that one section refers to. A sum doesn't depend on the
+      // order of the referrers, which may have moved.
+      reference = splitmix.mix(combine(names[index], u64(position)))
+      found[target].referrers = found[target].referrers +% reference
+    }
+  }
 }

@@ -1,6 +1,7 @@
 // Works out which old section each new one is. Sections have no ids, so this goes by clues, from
 // the surest to the weakest. Twins, which have the same wording, are told apart by their parents,
-// their neighbors and their references.
+// then by their order, and only then by what refers to them.
+import ./alignment
 import ./clues { Clue, Profile }
 import ./contents { Contents, Index }
 import ./draft { Draft }
@@ -31,25 +32,20 @@ fn Side.new(whole: Draft) -> Side {
   Side { profiles: clues.profiles(whole, found), contents: found }
 }
 
-// A section to find a partner for. It's only offered those with the same `place`.
-data Candidate { index: Index, place: Index = 0 }
+type Groups = Map<u64, Deque<Index>>
 
-type Groups = Map<(u64, Index), Deque<Index>>
-
-// Groups the candidates that share a clue and a place, keeping their order.
-fn Side.group(self, clue: Clue, candidates: [Candidate]) -> Groups {
+// Groups the sections that share a clue, keeping their order.
+fn Side.group(self, clue: Clue, sections: [Index]) -> Groups {
   var groups = Groups()
-  for candidate in candidates {
-    key = @profiles[candidate.index].key(clue) else continue
-    groups.get_or_insert((key, candidate.place), Deque()).push_back(candidate.index)
+  for index in sections {
+    key = @profiles[index].key(clue) else continue
+    groups.get_or_insert(key, Deque()).push_back(index)
   }
 
   groups
 }
 
-fn Side.everything(self) -> List<Candidate> {
-  List.filled_by(@profiles.size, index => Candidate { index })
-}
+fn Side.everything(self) -> List<Index> { List.filled_by(@profiles.size, index => index) }
 
 type Matcher {
   before: Side,
@@ -59,12 +55,13 @@ type Matcher {
 }
 
 fn Matcher.new(old_draft: Draft, new_draft: Draft) -> Matcher {
-  before = Side(old_draft)
-  after = Side(new_draft)
+  var before = Side(old_draft), after = Side(new_draft)
   var surplus = Map<u64, Int>()
   for profile in before.profiles { surplus.get_or_insert(profile.wording, 0) += 1 }
   for profile in after.profiles { surplus.get_or_insert(profile.wording, 0) -= 1 }
 
+  clues.add_references(edit before.profiles, old_draft, before.contents, it => surplus[it] != 0)
+  clues.add_references(edit after.profiles, new_draft, after.contents, it => surplus[it] != 0)
   Matcher { pairs: Pairs(before.profiles.size, after.profiles.size), before, after, surplus }
 }
 
@@ -93,7 +90,7 @@ fn Matcher.may_join(self, before: Index, after: Index) -> Bool {
 fn Matcher.join_groups(
   edit self,
   clue: Clue,
-  candidates: (List<Candidate>, List<Candidate>),
+  candidates: (List<Index>, List<Index>),
   is_sure: fn(Size, Size) -> Bool,
 ) {
   old_groups = @before.group(clue, candidates.0)
@@ -112,39 +109,61 @@ fn Matcher.join_unique(edit self, clue: Clue) {
   @join_groups(clue, everything, (befores, afters) => befores == 1 and afters == 1)
 }
 
-// Returns the children of two joined sections that have no partner yet. With `by_place`, each is
-// placed after the last sibling that has one, which both sides name by its old index.
-fn Matcher.single_children(
-  self,
-  before: Index,
-  after: Index,
-  by_place: Bool,
-) -> (List<Candidate>, List<Candidate>) {
-  var befores = List<Candidate>(), afters = List<Candidate>()
-  var old_place: Index = 0, new_place: Index = 0
-  for index in @before.contents.children[before] {
-    match @pairs.successors[index] {
-      none => befores.push(Candidate { index, place: old_place })
-      some(partner) => if by_place and @after.contents.parents[partner] == after {
-        old_place = index
-      }
-    }
-  }
-
-  for index in @after.contents.children[after] {
-    match @pairs.predecessors[index] {
-      none => afters.push(Candidate { index, place: new_place })
-      some(partner) => if by_place and @before.contents.parents[partner] == before {
-        new_place = partner
-      }
-    }
-  }
-
-  (befores, afters)
+// Returns those of the old and the new sections that have no partner yet.
+fn Matcher.singles(self, befores: [Index], afters: [Index]) -> (List<Index>, List<Index>) {
+  (
+    befores.filter(before => @pairs.successors[before] is none),
+    afters.filter(after => @pairs.predecessors[after] is none),
+  )
 }
 
-// Each row is a clue, and whether it only joins siblings that are still in the same place. Twins
-// that stayed put come first, so a reference that went from one to the other shows as an edit.
+// What a diff sees of a section. Both of a joined pair go by the old one's index.
+type Token = joined(Index) | single(u64?)
+
+// Each outweighs any number of the next, as a draft has fewer than 2^20 sections.
+const staying_score = 1 << 40
+const resembling_score = 1 << 20
+const cited_score = 1
+
+// What it's worth for two sections to be one that stayed in its place. References only break ties,
+// or a reference that went from one twin to the other would pass for a move of the twins.
+fn Matcher.score(self, clue: Clue, before: Index, after: Index) -> Size {
+  if @pairs.successors[before] == after { return staying_score + resembling_score + cited_score }
+  if @pairs.successors[before] is not none or @pairs.predecessors[after] is not none { return 0 }
+
+  was = @before.profiles[before]
+  now = @after.profiles[after]
+  if not was.resembles(now) or not @may_join(before, after) { return 0 }
+  (if was.shares(clue, now) { staying_score } else { 0 })
+    + resembling_score
+    + (if was.shares(:referrers, now) { cited_score } else { 0 })
+}
+
+// Joins the sections that share a clue, so that as many as possible keep their order. Those that
+// only resemble each other keep their places for a later clue.
+fn Matcher.join_in_order(edit self, clue: Clue, befores: [Index], afters: [Index]) {
+  single = @singles(befores, afters)
+  old_groups = @before.group(clue, single.0)
+  if not @after.group(clue, single.1).any((key, _) => old_groups.has(key)) { return }
+
+  old_tokens = befores.map(before => match @pairs.successors[before] {
+    some(_) => Token.joined(before)
+    none => Token.single(@before.profiles[before].key(clue))
+  })
+
+  new_tokens = afters.map(after => match @pairs.predecessors[after] {
+    some(before) => Token.joined(before)
+    none => Token.single(@after.profiles[after].key(clue))
+  })
+
+  staying = alignment.best(old_tokens, new_tokens, (i, j) => @score(clue, befores[i], afters[j]))
+  for (i, j) in staying {
+    if @score(clue, befores[i], afters[j]) >= staying_score { @join(befores[i], afters[j]) }
+  }
+}
+
+// Each row is a clue, and whether it only joins siblings that kept their order. Twins that stayed
+// put come first, so a reference that went from one to the other shows as an edit.
 const sibling_steps: [(Clue, Bool)] = [
   (:citing, true),
   (:cited, false),
@@ -160,22 +179,31 @@ const sibling_steps: [(Clue, Bool)] = [
 // Joins a section's children to those of its partner.
 fn Matcher.join_children(edit self, after: Index) {
   before = @pairs.predecessors[after] else return
-  for (clue, by_place) in sibling_steps {
-    single = @single_children(before, after, by_place)
+  befores = @before.contents.children[before]
+  afters = @after.contents.children[after]
+  for (clue, is_in_order) in sibling_steps {
+    single = @singles(befores, afters)
     if single.0.is_empty() or single.1.is_empty() { return }
-    @join_groups(clue, single, (befores, afters) => not by_place or befores == afters)
+    if is_in_order {
+      @join_in_order(clue, befores, afters)
+    } else {
+      @join_groups(clue, single, (_, _) => true)
+    }
   }
 }
 
-// Joins the twins that went to another parent. Their children are joined before they're reached.
+// Joins the twins that went to another parent, beginning with those that kept their place in the
+// text. Their children are joined before they're reached.
 fn Matcher.join_strays(edit self) {
+  @join_in_order(:citing, @before.everything(), @after.everything())
+
   var pools = [Clue.cited, :subtree, :wording].map(clue => {
     (clue, @before.group(clue, @before.everything()))
   })
 
   for after in 0..@after.profiles.size {
     for edit pool in pools {
-      edit twins = pool.1.get((@after.profiles[after].key(pool.0) else continue, 0)) else continue
+      edit twins = pool.1.get(@after.profiles[after].key(pool.0) else continue) else continue
       while @pairs.predecessors[after] is none and twins.pop_front() is some(before) {
         @join(before, after)
       }

@@ -39,3 +39,13 @@ test "a twin that moved isn't taken for the section that has its title in its ol
   before = "# 1 A\n## 1.1 G\nx\n# 2 B\n## 2.1 G\nx\n"
   expect origins(before, "# 1 A\n## 1.1 G\ny\n# 2 B\n## 2.1 G\nx\n# 3 G\nx\n") == "1 new 2 2.1 1.1"
 }
+
+test "twins that one section refers to are told apart by which reference is whose" {
+  before = "§1 §3\n# 1 Void\n# 2 A\n# 3 Void\n"
+  expect origins(before, "§3 §2\n# 1 A\n# 2 Void\n# 3 Void\n") == "2 3 1"
+}
+
+test "rewording a section doesn't disguise one that refers to it" {
+  before = "# 1 G\ny §2\n# 2 G\nx §3\n# 3 G\nx §3\n"
+  expect origins(before, "# 1 G\ny §2\n# 2 G\ny §3\n# 3 G\nx §3\n") == "1 2 3"
+}
