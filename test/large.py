@@ -111,10 +111,18 @@ def five_thousand_pages():
     assert changes.endswith("Moves: 0\nRenumbering: 0\n")
 
 
+def push_twice_at_once(name, text):
+    Path("draft.md").write_bytes(text.encode())
+    senders = [drafts("push", name, "draft.md") for _ in range(2)]
+    assert [sender.wait() for sender in senders] == [0, 0]
+
+
 def at_the_limits():
     # The most sections, nearly the most references and nearly the most bytes, all with one parent.
     chapters = generate([MAX_SECTIONS - 1], body_size=100, cites=5)
-    push("wide", 0, render(chapters))
+    text = render(chapters)
+    push_twice_at_once("wide", text)
+    push("wide", 0, text)
     random.Random(2).shuffle(chapters)
     _, changes = push("wide", 1, render(chapters))
     assert not re.search("^  (added|removed|reworded)", changes, re.MULTILINE)
