@@ -319,6 +319,28 @@ test "uploads that run at once keep their own batches, even if they're of the sa
   })
 }
 
+// The upload's quota rests on this.
+test "however pushes of one text overlap, only those that run at once save the same piece" (
+  batch_counts: [u8; 5],
+) {
+  text = List.filled_by(10, index => "# {index + 1} Clause {index}\n").join("")
+  with_server(() => {
+    saved = simulate(only: [], () => tasks.map_index(batch_counts.size, index => {
+      var cut_off = Sender("{index}", 0, text)
+      cut_off.begin()
+      for _ in 0..=batch_counts[index] % 4 { cut_off.answer(at_most: 1) }
+
+      close(cut_off.connection)
+      cut_off.confirmed
+    }))
+
+    expect saved.all(confirmed => not confirmed.is_empty())
+    for piece in saved.flat_map(confirmed => confirmed) {
+      expect saved.sum(theirs => theirs.count(it => it == piece)) <= protocol.max_pushes_per_user
+    }
+  })
+}
+
 test "half a batch is asked for again" {
   with_server(() => {
     var sender = Sender("a", 0, first)

@@ -7,6 +7,7 @@ pub const max_line_size = 512
 pub const max_batch_pieces = 1024
 pub const max_batch_size = 48 << 20  // The largest piece of the largest draft fits in this.
 pub const max_list_size = 256 << 20  // So does its longest list of changes in this.
+pub const max_pushes_per_user = 2    // At once.
 
 const name_characters = ascii_set_where(c => c.is_letter() or c.is_digit() or c is '-' | '_' | '.')
 

@@ -18,14 +18,13 @@ import ./uploads { Batch, UploadId }
 
 // A rebuild holds both revisions in memory, so only a few run at once, and none runs forever.
 const max_rebuilds = 4
-const max_rebuilds_per_user = 2
 const max_wait_for_turn = 20s
 const max_transfer_time = 1h
 
 // Returns the revision that has the offer's checksum, once that's on disk.
 pub fn run(edit connection: listener.Connection, user: Str, offer: Offer) -> Revision {
   connection.flush()
-  in_turn("rebuilds by {user}", max_rebuilds_per_user, () => {
+  in_turn("rebuilds by {user}", protocol.max_pushes_per_user, () => {
     in_turn("rebuilds", max_rebuilds, () => {
       tasks.limit_waits(max_transfer_time, () => transfer(edit connection, user, offer))
     })

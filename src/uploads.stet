@@ -1,5 +1,6 @@
 // The batches of uploads that haven't finished, so that a sender can go on where it was cut off.
 import server/store
+import ./draft
 import ./pieces { Hash }
 import ./protocol { Name, Refusal }
 
@@ -44,9 +45,13 @@ pub fn Uploads.batches_of(self, id: UploadId) -> List<Batch> {
 
 pub fn Uploads.add(edit self, id: UploadId, name: Name, batch: Batch, now: Moment) {
   spec was = (old @open).row(id)
+  spec total = (was?.size else 0) + batch.pieces.sum(piece => piece.size + 64)
+
+  // There's room for any draft, even if each push that its sender may run at once sends all of it.
+  claim if total <= protocol.max_pushes_per_user * largest_draft() { succeeds }
 
   // A batch is saved exactly when it's within the quota, and starts the upload's week again.
-  claim succeeds == ((was?.size else 0) + batch.pieces.sum(piece => piece.size + 64) <= 128 << 20)
+  claim succeeds == (total <= 128 << 20)
   claim if fails { identical(self, old self) }
   claim if succeeds {
     @batches.row((id.0, id.1, was?.batch_count else 0)) == batch
@@ -194,6 +199,12 @@ fn Uploads.is_stalest_of_eight(self, id: UploadId) -> Bool {
 
 fn Uploads.has_begun_another(self, before: Uploads, user: Text) -> Bool {
   @open.keys_in(:under(user)).any(id => not before.open.has(id))
+}
+
+// The most that one draft's pieces count for. Besides its text, a reference takes a blank and a
+// space, and a section takes three pieces and three lines of hashes.
+spec fn largest_draft() -> Int {
+  draft.max_size + 2 * draft.max_references + 3 * (64 + 65) * draft.max_sections
 }
 
 spec fn Uploads.keeps_batch(self, before: Uploads, key: BatchKey) -> Bool {
