@@ -42,7 +42,8 @@ SPEC.md is a brief, so these were decided here.
   changes the direction of text.
 - A change in the number of empty lines between two sections is kept, but isn't listed.
 - An unfinished upload belongs to one user and one exact text. It's kept for a week after its last
-  batch, and may take 128 MiB. A user's ninth drops their stalest. Rule 5 holds within those limits.
+  batch, and may take 256 MiB, which is enough for two pushes of the largest draft at once. A user's
+  ninth drops their stalest. Rule 5 holds within those limits.
 - An upload is dropped once its draft is published. If the user sent batches of the same text for
   another draft too, it stays until its week is up, and counts among their eight.
 - Four pushes run at once, and at most two for one user. Another waits for its turn, and gets

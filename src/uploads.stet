@@ -7,8 +7,9 @@ import ./protocol { Name, Refusal }
 const max_uploads_per_user = 8
 const lifetime = 24h * 7
 
-// The largest draft's pieces come to about 110 MB, counting this much for keeping each one.
-const max_upload_size = 128 << 20
+// The largest draft's pieces come to about 110 MB, counting `piece_overhead` for keeping each one.
+// Pushes of one text that run at once share an upload, and each may save every piece in it.
+const max_upload_size = protocol.max_pushes_per_user * (128 << 20)
 const piece_overhead = 64
 
 // The sender's name, and the checksum of the draft that it's sending.
@@ -51,7 +52,7 @@ pub fn Uploads.add(edit self, id: UploadId, name: Name, batch: Batch, now: Momen
   claim if total <= protocol.max_pushes_per_user * largest_draft() { succeeds }
 
   // A batch is saved exactly when it's within the quota, and starts the upload's week again.
-  claim succeeds == (total <= 128 << 20)
+  claim succeeds == (total <= 256 << 20)
   claim if fails { identical(self, old self) }
   claim if succeeds {
     @batches.row((id.0, id.1, was?.batch_count else 0)) == batch

@@ -17,7 +17,7 @@ test "one upload too many drops that user's stalest, and nobody else's" {
 test "an upload can't grow past its quota" {
   var uploads = Uploads()
   megabyte = batch_of("x".repeat((1 << 20) - piece_overhead))
-  for _ in 0..128 {
+  for _ in 0..256 {
     uploads.add(id_of("ann", 0), "spec", megabyte, Moment.epoch())
   }
 
