@@ -150,18 +150,19 @@ def a_web_page_runs_no_request():
             pass
 
 
-server = start_server()
-try:
-    five_thousand_pages()
-    server.kill()
-    server.wait()
+if __name__ == "__main__":
     server = start_server()
-    assert output_of("fetch", "spec", "--out", "copy.md") == "spec is at revision 3\n"
+    try:
+        five_thousand_pages()
+        server.kill()
+        server.wait()
+        server = start_server()
+        assert output_of("fetch", "spec", "--out", "copy.md") == "spec is at revision 3\n"
 
-    many_editors()
-    a_web_page_runs_no_request()
-    at_the_limits()
-    server.terminate()
-    assert server.wait() == 0
-finally:
-    server.kill()
+        many_editors()
+        a_web_page_runs_no_request()
+        at_the_limits()
+        server.terminate()
+        assert server.wait() == 0
+    finally:
+        server.kill()
