@@ -2,6 +2,7 @@
 import sha256
 import server/saved_state
 import server/store
+import ./draft
 import ./pieces { Hash }
 import ./protocol { Name, Offer, Refusal, Revision }
 import ./rebuild { Rebuilt }
@@ -9,6 +10,12 @@ import ./uploads { Uploads }
 
 const max_drafts = 1000
 const lists_kept = 20  // For each draft.
+
+// The store can't save a row of over 64 MiB, whatever its options say. This leaves room for the
+// rest of the row. A draft and a batch each take one.
+const max_row_text = 60 << 20
+
+claim draft.max_size <= max_row_text and protocol.max_batch_size <= max_row_text
 
 // A draft's latest revision. Its text is shared, so that a reader doesn't copy it.
 pub type Published {
@@ -53,6 +60,13 @@ pub State is saved_state.Stored {
     keeps_time = after.uploads.keeps_time(before.uploads, tx.now)
     kept_time = tx.keeps_rule("an upload is never backdated", keeps_time)
     proved require kept_time
+
+    fits = after.lists.all_changes(before.lists, (_, _, now) => {
+      (now?.text.size else 0) <= max_row_text
+    })
+
+    kept_fit = tx.keeps_rule("no list of changes is too long to be saved", fits)
+    proved require kept_fit
   }
 }
 
