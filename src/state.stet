@@ -10,6 +10,7 @@ import ./uploads { Uploads }
 
 const max_drafts = 1000
 const lists_kept = 20  // For each draft.
+const list_part_size = 1_000_000
 
 // The store can't save a row of over 64 MiB, whatever its options say. This leaves room for the
 // rest of the row. A draft and a batch each take one.
@@ -28,16 +29,22 @@ pub type Published {
 
 pub Published is store.Row
 
-// What one revision changed.
+// What one revision changed, or a part of that.
 data ChangeList { text: Frozen<Text> }
+
+// A draft's name, a revision, and how many parts of its list come before this one.
+type ListKey = (Name, Int, Int)
 
 pub type State {
   drafts: store.Table<Name, Published> = store.Table(),
-  lists: store.Table<(Name, Int), ChangeList> = store.Table(),
+  lists: store.Table<ListKey, ChangeList> = store.Table(),
   pub uploads: Uploads = Uploads(),
 }
 
-pub State is store.Tables
+pub State is store.Tables { lists as store.key_version(2, by: as_first_part) }
+
+// Under the first version of the keys, a list has just one part.
+fn as_first_part(key: (Name, Int)) -> ListKey? { (key.0, key.1, 0) }
 
 pub const database = saved_state.Database<State>.new()
 
@@ -72,8 +79,9 @@ pub State is saved_state.Stored {
 
 pub fn State.latest(self, name: Name) -> Published? { @drafts.get(name) }
 
-pub fn State.changes(self, name: Name, revision: Revision) -> Frozen<Text>? {
-  @lists.get((name, revision))?.text
+// Returns the parts of a revision's list in order, or nothing if it isn't kept.
+pub fn State.changes(self, name: Name, revision: Revision) -> List<Frozen<Text>> {
+  @lists.all().under((name, revision)).values().map(part => part.text)
 }
 
 // An offer may be repeated by a sender who never heard that it was published.
@@ -111,14 +119,42 @@ pub fn State.publish(edit self, offer: Offer, rebuilt: Rebuilt) -> Revision {
   }
 
   // Its list is saved with it.
-  claim if succeeds and not is_repeat { @lists.row((offer.name, result))?.text == rebuilt.changes }
+  claim if succeeds and not is_repeat {
+    every number, part in parts_of(rebuilt.changes) {
+      @lists.row((offer.name, result, number))?.text == part
+    }
+  }
+
+  claim every key: ListKey {
+    identical(@lists.row(key), (old @lists).row(key))
+      or (@lists.row(key)?.text.size else 0) <= list_part_size
+  }
 
   if @standing(offer) is :already_published(revision) { return revision }
   if sha256.sha256(rebuilt.text.value) != offer.checksum { fail Refusal.checksum }
 
   revision = offer.base + 1
   @drafts.put(offer.name, Published { revision, checksum: offer.checksum, text: rebuilt.text })
-  @lists.put((offer.name, revision), ChangeList { text: rebuilt.changes })
-  @lists.remove((offer.name, revision - lists_kept))
+  _ = @lists.remove_range(:under((offer.name, revision - lists_kept)))
+  for number, part in parts_of(rebuilt.changes) {
+    @lists.put((offer.name, revision, number), ChangeList { text: part })
+  }
+
   revision
+}
+
+fn parts_of(list: Str) -> List<Frozen<Text>> {
+  claim result.flat_map(part => part.value.bytes) == list.bytes
+  claim every part in result { part.size <= list_part_size }
+
+  var parts = List<Frozen<Text>>(), rest = list
+  while not rest.is_empty() {
+    invariant parts.flat_map(part => part.value.bytes) + rest.bytes == list.bytes
+
+    part = rest.first_bytes(list_part_size)
+    parts.push(Frozen.of(copy part))
+    rest = rest[part.size..]
+  }
+
+  parts
 }

@@ -6,10 +6,10 @@ import ./uploads { Batch, UploadId }
 
 const week = 24h * 7
 
-fn publish(edit state: State, name: Name, base: Revision, text: Str) {
+fn publish(edit state: State, name: Name, base: Revision, text: Str, list: Str = "") {
   checksum = pieces.hash_of(text)
   offer = Offer { name, base, checksum, roots: Roots { outline: checksum, links: checksum } }
-  _ = state.publish(offer, Rebuilt { text: Frozen.of(copy text), changes: Frozen.of("") })
+  _ = state.publish(offer, Rebuilt { text: Frozen.of(copy text), changes: Frozen.of(copy list) })
 }
 
 fn anns(text: Str) -> UploadId { ("ann", pieces.hash_of(text)) }
@@ -37,6 +37,22 @@ test "a draft can't be removed, or replaced by anything but its next revision" {
   revision = each(1, 3)
   other = Published { revision, checksum: pieces.hash_of("other"), text: Frozen.of("other") }
   expect not is_allowed(0s, state => state.drafts.put("spec", other))
+}
+
+test "a long list is saved in parts, read back whole and dropped whole" {
+  list = "x" + "§".repeat(list_part_size)  // The first part would end inside a character.
+  var state = State {}
+  for base in 0..=lists_kept {
+    publish(edit state, "spec", base, "{base}", if base < 2 { list } else { "short" })
+  }
+
+  expect state.changes("spec", 2).map(part => part.value).join("") == list
+  expect state.changes("spec", 1).is_empty() and state.lists.size() == 3 + lists_kept - 1
+}
+
+test "a list can't be put in one row if it's too long for that" {
+  whole = ChangeList { text: Frozen.of("x".repeat(max_row_text + 1)) }
+  expect not is_allowed(0s, state => state.lists.put(("spec", 1, 0), whole))
 }
 
 test "an upload is only finished once its own draft has its text" {

@@ -63,7 +63,8 @@ fn send_draft(edit connection: listener.Connection, name: Name) {
 
 fn send_changes(edit connection: listener.Connection, name: Name, wanted: Revision?) {
   revision = wanted else database.state().latest(name)?.revision else fail Refusal.missing
-  list = database.state().changes(name, revision) else fail Refusal.missing
-  connection.send("CHANGES {revision} {list.size}\n")
-  connection.send(list.value)
+  parts = database.state().changes(name, revision)
+  if parts.is_empty() { fail Refusal.missing }
+  connection.send("CHANGES {revision} {parts.sum(part => part.size)}\n")
+  for part in parts { connection.send(part.value) }
 }
