@@ -9,6 +9,18 @@ SPEC.md is a brief, so these were decided here.
   refused. Nothing is merged.
 - **Who may send and read?** Anyone who has a token may send and read every draft.
 - **Are old revisions kept?** No. SPEC.md says that the new draft replaces the old one.
+- **Did a twin move, or did a reference change?** Sometimes the text allows both. If `Void, A, Void`
+  becomes `A, Void, Void` and §1 becomes §3, the list says that the first twin moved, with no edit.
+  And a subsection that goes from one twin to another that had none is listed as the twins' trading
+  places. The alternatives are to give sections ids, or to list every reference to a moved twin as
+  an edit.
+- **Should a code block be able to hold a line like `# 2 retries`?** It's taken for a heading, so the
+  draft is refused unless the number happens to fit. The alternative is to skip fenced blocks.
+- **Is spacing and punctuation part of the wording?** All but the last line ends is. So a section is
+  uploaded again and listed as reworded if a move turns `2.` into `1.1`, drops a line of spaces after
+  it, or renumbers `§ 4.2` or the end of `§§2-3`, which aren't references.
+- **Should there be a quota on drafts?** There's none for each user, and drafts and their lists are
+  held in memory. So one sender can fill the server, and then large pushes fail for everyone.
 
 ## Rules that must always hold
 1. A draft is only ever replaced by one that matches the sender's checksum, byte for byte.
@@ -44,8 +56,8 @@ SPEC.md is a brief, so these were decided here.
 - An unfinished upload belongs to one user and one exact text. It's kept for a week after its last
   batch, and may take 256 MiB, which is enough for two pushes of the largest draft at once. A user's
   ninth drops their stalest. Rule 5 holds within those limits.
-- An upload is dropped once its draft is published. If the user sent batches of the same text for
+- An upload is dropped when its own push finishes. If the user sent batches of the same text for
   another draft too, it stays until its week is up, and counts among their eight.
 - Four pushes run at once, and at most two for one user. Another waits for its turn, and gets
-  `ERR busy` if a wait passes 20 seconds. A connection is closed after a minute of silence, and a push
-  after an hour, when it can be resumed.
+  `ERR busy` if a wait passes 20 seconds. A connection is closed after a minute of silence, or if one
+  batch takes ten minutes, and a push after an hour, when it can be resumed.

@@ -45,7 +45,7 @@ The other edits are `added`, `removed` and `retargeted`, for a reference that no
 section. If a push is cut off, run it again, and it resumes.
 
 Nothing is encrypted, so use a tunnel on a network that you don't trust. Drafts are held in memory as
-well as on disk. Allow up to 700 MB more for each push of the largest draft, and four run at once.
+well as on disk. Allow up to 1 GB more for each push of the largest draft, and four run at once.
 
 ## Drafts
 A draft is UTF-8 text.
@@ -105,7 +105,8 @@ starts from the draft's latest revision, and that the other pieces hold no text,
 **Twins (rule 3).** Each section has the number that its heading shows, no two have the same one, and
 looking a number up finds just that section. No two sections are matched to the same section of the
 other revision, even if they read the same. Which section is matched to which is a best guess, and is
-only tested. It affects the list and the size of the upload, but never the draft.
+only tested. It affects the list and the size of the upload, but never the draft. If one twin is taken
+for the other, a changed reference can be listed as renumbering, and NOTES.md says when that happens.
 
 **The list of changes (rule 4).** However the sections were matched:
 - The edits are exactly the sections that were added, removed or reworded, or have a reference that
@@ -118,10 +119,12 @@ only tested. It affects the list and the size of the upload, but never the draft
 - The printed list has each of those changes under its group's heading and count, beginning with its
   kind and its section's number. The rest of each line, which is a title or some references, is only
   tested.
-- The list compares the old draft with the text that the rebuild gives, and is saved with that text.
+- The list compares the old draft with the text that the rebuild gives, and is saved with that text,
+  in parts that aren't too long for the store. Reading the parts back is only tested.
 
 **Resuming (rule 5).** The server doesn't ask for more pieces, or go on with a rebuild, until the batch
-that it last read is saved. A batch is accepted exactly when it's within the upload's quota. No change
+that it last read is saved. A batch is accepted exactly when it's within the upload's quota, which has
+room for the largest draft twice over. That no piece is saved more than twice is only tested. No change
 to the store alters or drops a saved batch, unless one of these is true of its upload:
 - The one draft that it was sent for now has its checksum.
 - It has had no batch for a week. No change backdates an upload.
@@ -135,8 +138,9 @@ for every change to the store, and also checked at each save.
 
 **The rest is only tested:** which texts are accepted as drafts, writing a draft out, sign-in, the
 protocol and the command. Generated revisions come from a model of an editor, and every line of their
-lists is proofread against it. Simulations cover resuming, crashes, power failures, a full disk and
-senders who race. test/large.py runs the built programs on 5,000 pages and on the largest drafts.
+lists is proofread against it. Among twins with one parent, the number of moves is checked against a
+slow model. Simulations cover resuming, crashes, power failures, a full disk and senders who race. The
+scripts in test/ run the built programs on 5,000 pages, the largest drafts and a list of over 64 MiB.
 
 The claims' terms are defined in src/layout.stet, src/numbering.stet and src/meaning.stet, or at the
 end of the module that uses them. `stet prove --list-claims` prints them all.
