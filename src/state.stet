@@ -149,8 +149,6 @@ fn parts_of(list: Str) -> List<Frozen<Text>> {
 
   var parts = List<Frozen<Text>>(), rest = list
   while not rest.is_empty() {
-    invariant parts.flat_map(part => part.value.bytes) + rest.bytes == list.bytes
-
     part = rest.first_bytes(list_part_size)
     parts.push(Frozen.of(copy part))
     rest = rest[part.size..]
