@@ -239,6 +239,53 @@ test "the last twenty lists are kept" {
   })
 }
 
+// ## Spellings
+
+data Revised { wordings: List<Text>, list: Text }
+
+// Publishes a revision, and checks that editors get its bytes. Returns the wordings that the server
+// asked for, and the list.
+fn revise(base: Size, text: Str) -> Revised {
+  var sender = Sender("sender {base}", base, text)
+  sender.begin()
+  expect sender.finish() == "DONE {base + 1}\n" and serves("editor {base}", base + 1, text)
+  Revised {
+    wordings: sender.sent.filter(piece => not piece.ends_with("\n")),
+    list: send("editor {base}", "CHANGES spec\n").cut('\n').1 else "",
+  }
+}
+
+const empty_list = "Edits: 0\nMoves: 0\nRenumbering: 0\n"
+
+fn only_edit(line: Str) -> Text { "Edits: 1\n  {line}\nMoves: 0\nRenumbering: 0\n" }
+
+test "a dot after a heading's number belongs to the numbering" {
+  with_server(() => {
+    _ = revise(0, "# 1. Scope\nText a.\n\n# 2. Terms\nText b.\n")
+    expect revise(1, "# 1. Scope\nText a.\n\n## 1.1 Terms\nText b.\n") == Revised {
+      wordings: [],
+      list: "Edits: 0\nMoves: 1\n  moved 2 -> 1.1 Terms\n"
+        + "Renumbering: 1\n  renumbered 2 -> 1.1 Terms\n",
+    }
+
+    expect revise(2, "# 1 Scope\nText a.\n\n## 1.1 Terms\nText b.\n")
+      == Revised { wordings: [], list: empty_list }
+  })
+}
+
+test "a line of spaces after a section is an empty line, but spaces after its text are wording" {
+  with_server(() => {
+    _ = revise(0, "# 1 A\nText a.\n  \n# 2 B\nText b.\n")
+    swapped = revise(1, "# 1 B\nText b.\n  \n# 2 A\nText a.\n")
+    expect swapped.wordings.is_empty() and swapped.list.starts_with("Edits: 0\nMoves: 1\n")
+    expect swapped.list.contains("\nRenumbering: 2\n")
+
+    expect revise(2, "# 1 B\nText b.\n  \n# 2 A\nText a.  \n").list == only_edit("reworded 2 A")
+    expect revise(3, " \t\n# 1 B\nText b.\n\t\r\n\n# 2 A\nText a.  \n ")
+      == Revised { wordings: [], list: empty_list }
+  })
+}
+
 // ## Resuming
 
 test "an upload goes on where it was cut off, and no piece is sent twice" {
