@@ -8,6 +8,11 @@ pub data Document { clauses: List<Clause> }
 pub data Seed { depth: u8, words: u8, cites: (u8?, u8?) }
 pub data Move { from: u8, to: u8, depth: u8 }
 
+// How the clause at one position is set out. It stays there when the clause moves.
+pub data Layout { has_dot: Bool, gap: u8 }
+
+const gaps: [Str] = ["\n\n", "\n", "\r\n\r\n", "\n  \n", "\r\n\t\r\n", "\n\n \t\n \n"]
+
 pub type Action =
   | move(Move)
   | reword(at: u8, words: u8)
@@ -146,14 +151,18 @@ pub fn Document.number(self, id: Int) -> Text {
   "{count}{number}"
 }
 
-pub fn Document.text(self) -> Text {
-  @clauses
-    .map(clause => {
-      cites = clause.cites.map(id => " §{@number(id)}").join("")
-      "{"#".repeat(clause.depth)} {@number(clause.id)} Title {clause.title}\n"
-        + "Shall {clause.words}{cites}."
-    })
-    .join("\n\n")
+pub fn Document.text(self, layouts: [Layout] = []) -> Text {
+  var text = ""
+  for at, clause in @clauses {
+    layout = layouts.get(at) else Layout { has_dot: false, gap: 0 }
+    dot = if layout.has_dot { "." } else { "" }
+    cites = clause.cites.map(id => " §{@number(id)}").join("")
+    text.add("{"#".repeat(clause.depth)} {@number(clause.id)}{dot} Title {clause.title}\n")
+    text.add("Shall {clause.words}{cites}.")
+    if at < @clauses.size - 1 or at < layouts.size { text.add(gaps[Int(layout.gap) % gaps.size]) }
+  }
+
+  text
 }
 
 // What the clauses say, whatever their order: each one's words, and those of its targets.

@@ -15,22 +15,27 @@ pub spec fn line_at(text: [u8], at: Int) -> [u8] {
   if 0 <= at <= text.size { text[at..].cut('\n').0 } else { [] }
 }
 
-// How much of a line its hashes and its number take, or none if it isn't a heading.
+// How much of a line its numbering takes, or none if it isn't a heading. That's its hashes, its
+// number and any dot just after that.
 pub spec fn heading_size(line: [u8]) -> Int? {
   claim if result is some(size) { line.skip(0, hashes) < size <= line.size }
+
+  // So nothing that's joined to the number is left for the wording.
+  claim if result is some(size) and line.get(size) is some(byte) { byte.is_space() }
 
   depth = line.skip(0, hashes)
   if depth == 0 or line.get(depth) != ' ' { return none }
   end = depth + 1 + references.number_size(line[depth + 1..])
-  following = line.get(if line.get(end) == '.' { end + 1 } else { end })
-  if end == depth + 1 or (following is some(byte) and not byte.is_space()) { none } else { end }
+  size = if line.get(end) == '.' { end + 1 } else { end }
+  if end == depth + 1 or (line.get(size) is some(byte) and not byte.is_space()) { return none }
+  size
 }
 
 // The number that a heading's line shows.
 pub spec fn number_in(line: [u8]) -> [u8] {
   start = line.skip(0, hashes) + 1
-  end = heading_size(line) else return []
-  line[start..end]
+  if heading_size(line) is none { return [] }
+  line[start..start + references.number_size(line[start..])]
 }
 
 pub spec fn is_heading_at(text: [u8], at: Int) -> Bool {
@@ -53,7 +58,7 @@ pub spec fn depths_in(text: [u8]) -> [Int] {
   [0] + headings(text).map(at => line_at(text, at).skip(0, hashes))
 }
 
-// A section's text runs from just after its heading's number to the next heading.
+// A section's text runs from just after its heading's numbering to the next heading.
 pub spec fn section_text(text: [u8], index: Int) -> [u8] {
   start = start_of(text, index)
   end = headings(text).get(index) else text.size
@@ -65,56 +70,107 @@ pub spec fn start_of(text: [u8], index: Int) -> Int {
   heading + (heading_size(line_at(text, heading)) else 0)
 }
 
-// The text without the CRs and LFs at its end.
-pub spec fn trimmed(text: [u8]) -> [u8] {
+// Whether a section's last line has nothing but spaces and tabs. Only the front matter's first line
+// is a whole one, as any other section's goes on from its numbering.
+pub spec fn ends_in_empty_line(text: [u8], is_front: Bool) -> Bool {
+  decreases text.size
+
+  if text.last() is some(' ' | '\t') { return ends_in_empty_line(text[..text.size - 1], is_front) }
+  text.last() == '\n' or (is_front and text.size == first_line(text))
+}
+
+// A section's text without the CRs, LFs and lines of only spaces and tabs at its end.
+pub spec fn trimmed(text: [u8], is_front: Bool) -> [u8] {
   decreases text.size
   claim result.is_prefix_of(text)
 
-  if text.last() is some('\r' | '\n') { trimmed(text[..text.size - 1]) } else { text }
+  // No word is ever trimmed off.
+  claim every at in result.size..text.size { text[at] is '\r' | '\n' | ' ' | '\t' }
+
+  last = text.last() else return text
+  is_gap = last is '\r' | '\n' or (last is ' ' | '\t' and ends_in_empty_line(text, is_front))
+  if is_gap { trimmed(text[..text.size - 1], is_front) } else { text }
 }
 
-pub spec fn wording_of(text: [u8]) -> [u8] { references.blanked(trimmed(text)) }
+pub spec fn wording_of(text: [u8], is_front: Bool) -> [u8] {
+  references.blanked(trimmed(text, is_front))
+}
 
 pub spec fn Section.is_read_from(self, text: [u8]) -> Bool {
-  @wording == wording_of(text)
-    and @targets.map(target => target.bytes) == references.cited(trimmed(text))
+  @wording == wording_of(text, @depth == 0)
+    and @targets.map(target => target.bytes) == references.cited(trimmed(text, @depth == 0))
 }
 
 // ## What a move can do to a section's text
-// Its heading's hashes and number aren't part of that text, so a move can only change the numbers
-// in its references, and the line ends after it. Neither changes its wording.
+// Its heading's numbering isn't part of that text, so a move can only change the numbers in its
+// references, and the line ends and empty lines after it. None of those changes its wording.
 
-pub proof fn renumbering_keeps_the_wording(before: [u8], was: [u8], now: [u8], after: [u8]) {
+pub proof fn renumbering_keeps_the_wording(
+  before: [u8],
+  was: [u8],
+  now: [u8],
+  after: [u8],
+  is_front: Bool,
+) {
   require references.is_number(was), references.is_number(now)
   require not references.continues_number(after)
-  claim wording_of(before + "§" + was + after) == wording_of(before + "§" + now + after)
+  claim wording_of(before + "§" + was + after, is_front)
+    == wording_of(before + "§" + now + after, is_front)
 
   // The old text has the wordings of its two sides, with a blank between them.
-  wording_around(before, was, after)
+  wording_around(before, was, after, is_front)
 
   // So does the new one.
-  wording_around(before, now, after)
+  wording_around(before, now, after, is_front)
 }
 
-pub proof fn line_ends_keep_the_wording(text: [u8], gap: [u8]) {
+pub proof fn line_ends_keep_the_wording(text: [u8], gap: [u8], is_front: Bool) {
   require every byte in gap { byte is '\r' | '\n' }
   decreases gap.size
-  claim wording_of(text + gap) == wording_of(text)
+  claim wording_of(text + gap, is_front) == wording_of(text, is_front)
 
   if gap.is_empty() { return }
 
-  line_ends_keep_the_wording(text, gap[..gap.size - 1])
+  line_ends_keep_the_wording(text, gap[..gap.size - 1], is_front)
+}
+
+// `text` ends where a line begins.
+pub proof fn a_line_of_spaces_keeps_the_wording(text: [u8], line: [u8], is_front: Bool) {
+  require text.last() == '\n' or (is_front and text.size == first_line(text))
+  require every byte in line { byte is ' ' | '\t' }
+  decreases line.size
+  claim ends_in_empty_line(text + line, is_front)
+  claim wording_of(text + line, is_front) == wording_of(text, is_front)
+
+  if line.is_empty() { return }
+
+  a_line_of_spaces_keeps_the_wording(text, line[..line.size - 1], is_front)
 }
 
 // ## What else can
+
+pub proof fn spaces_after_text_are_wording(text: [u8], spaces: [u8], is_front: Bool) {
+  require text.size > first_line(text), text.last() is not some('\r' | '\n' | ' ' | '\t')
+  require every byte in spaces { byte is ' ' | '\t' }
+  decreases spaces.size
+  claim not ends_in_empty_line(text + spaces, is_front)
+  claim trimmed(text + spaces, is_front) == text + spaces
+
+  if spaces.is_empty() { return }
+
+  spaces_after_text_are_wording(text, spaces[..spaces.size - 1], is_front)
+}
 
 // Any other difference between two sections' texts shows in their wordings or their targets.
 pub proof fn any_other_edit_shows(was: Section, old_text: [u8], now: Section, new_text: [u8]) {
   require was.is_read_from(old_text), now.is_read_from(new_text)
   require was.wording == now.wording, was.targets == now.targets
-  claim trimmed(old_text) == trimmed(new_text)
+  claim trimmed(old_text, was.depth == 0) == trimmed(new_text, now.depth == 0)
 
-  references.only_numbers_are_blanked(trimmed(old_text), trimmed(new_text))
+  references.only_numbers_are_blanked(
+    trimmed(old_text, was.depth == 0),
+    trimmed(new_text, now.depth == 0),
+  )
 }
 
 // So comparing two such sections' references one by one leaves none out.
@@ -127,5 +183,8 @@ pub proof fn same_wording_has_as_many_targets(
   require was.is_read_from(old_text), now.is_read_from(new_text), was.wording == now.wording
   claim was.targets.size == now.targets.size
 
-  references.only_numbers_are_blanked(trimmed(old_text), trimmed(new_text))
+  references.only_numbers_are_blanked(
+    trimmed(old_text, was.depth == 0),
+    trimmed(new_text, now.depth == 0),
+  )
 }

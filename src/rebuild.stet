@@ -80,7 +80,7 @@ pub proof fn old_text_is_never_asked_for(rebuild: Rebuild, old_text: Str, index:
   claim if draft.parse(old_text) returns base
       and rebuild.base.value == base
       and rebuild.next_step() returns :needs(hashes) {
-    not hashes.has(sha256.sha256(draft.wording_of(draft.section_text(old_text, index))))
+    not hashes.has(sha256.sha256(draft.wording_of(draft.section_text(old_text, index), index == 0)))
   }
 }
 

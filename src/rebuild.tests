@@ -1,5 +1,5 @@
 import codec
-import ./editor { Action, Document, Move, Seed }
+import ./editor { Action, Document, Layout, Move, Seed }
 import ./proofreader { Proofreader }
 
 pub data Synced { text: Text, changes: Text, uploaded: List<Text> }
@@ -87,13 +87,14 @@ test "moves upload no text, and aren't listed as edits" (
   seeds: List<Seed>,
   moves: List<Move>,
   has_twins: Bool,
+  layouts: (List<Layout>, List<Layout>),
 ) {
   before = Document(seeds, has_twins)
   var after = copy before
   for move in moves { after.move(move) }
 
-  synced = sync(before.text(), after.text())
-  expect synced.text == after.text()
+  synced = sync(before.text(layouts.0), after.text(layouts.1))
+  expect synced.text == after.text(layouts.1)
   expect not synced.uploaded.any(piece => piece.contains("Shall"))
   for kind in ["added", "removed", "reworded"] { expect not synced.changes.contains(kind) }
 
@@ -137,13 +138,14 @@ test "a revision of many actions is listed exactly, and uploads only new wording
   seeds: List<Seed>,
   actions: List<Action>,
   has_twins: Bool,
+  layouts: (List<Layout>, List<Layout>),
 ) {
   before = Document(seeds, has_twins)
   var after = copy before
   for index, action in actions.first_items(6) { after.apply(action, new_id: 100 + index) }
 
-  synced = sync(before.text(), after.text())
-  expect synced.text == after.text()
+  synced = sync(before.text(layouts.0), after.text(layouts.1))
+  expect synced.text == after.text(layouts.1)
   _ = proofread(before, after, synced.changes)
 
   uploaded = synced.uploaded.filter(piece => piece.contains("Shall"))

@@ -29,12 +29,23 @@ proof fn reads_line(text: [u8], start: Int) {
   skips_no_heading(text, start + 1, next)
 }
 
-proof fn wording_around(before: [u8], number: [u8], after: [u8]) {
+proof fn wording_around(before: [u8], number: [u8], after: [u8], is_front: Bool) {
   require references.is_number(number), not references.continues_number(after)
-  claim wording_of(before + "§" + number + after)
-    == references.blanked(before) + "§0" + wording_of(after)
+  claim wording_of(before + "§" + number + after, is_front)
+    == references.blanked(before) + "§0" + wording_of(after, false)
 
-  references.any_number_is_blanked(before, number, trimmed(after))
+  trims_after_digit(before + "§" + number, after, is_front)
+  references.any_number_is_blanked(before, number, trimmed(after, false))
+}
+
+// Trimming never goes back past a digit, and doesn't depend on what's before it.
+proof fn trims_after_digit(before: [u8], after: [u8], is_front: Bool) {
+  require references.is_digit_at(before, before.size - 1)
+  decreases after.size
+  claim ends_in_empty_line(before + after, is_front) == ends_in_empty_line(after, false)
+  claim trimmed(before + after, is_front) == before + trimmed(after, false)
+
+  if not after.is_empty() { trims_after_digit(before, after[..after.size - 1], is_front) }
 }
 
 // Whether `later` goes on from `earlier`, or has a larger part where they first differ.
