@@ -16,15 +16,15 @@ SPEC.md is a brief, so these were decided here.
   an edit.
 - **Should a code block be able to hold a line like `# 2 retries`?** It's taken for a heading, so the
   draft is refused unless the number happens to fit. The alternative is to skip fenced blocks.
-- **Is spacing and punctuation part of the wording?** All but the last line ends is. So a section is
-  uploaded again and listed as reworded if a move turns `2.` into `1.1`, drops a line of spaces after
-  it, or renumbers `§ 4.2` or the end of `§§2-3`, which aren't references.
+- **Is `§ 4.2` a reference?** No, and nor is the end of `§§2-3`. So a section is uploaded again and
+  listed as reworded if a move renumbers them.
 - **Should there be a quota on drafts?** There's none for each user, and drafts and their lists are
   held in memory. So one sender can fill the server, and then large pushes fail for everyone.
 
 ## Rules that must always hold
 1. A draft is only ever replaced by one that matches the sender's checksum, byte for byte.
-2. If I only move a section, I never have to upload its text again.
+2. If I only move a section, I never have to upload its text again, whichever of README.md's
+   spellings my draft uses.
 3. Two clauses with the same wording stay two clauses, and a reference to one never turns into a
    reference to the other.
 4. The list of changes never passes off a real edit as a move or as renumbering.
@@ -52,7 +52,8 @@ SPEC.md is a brief, so these were decided here.
   told apart, so they're listed as moved.
 - A list shows the first 80 bytes of a title, with a space for each control character or mark that
   changes the direction of text.
-- A change in the number of empty lines between two sections is kept, but isn't listed.
+- A change to the empty lines at a section's end, which include lines of only spaces and tabs, or to
+  the dot after a heading's number, is kept and makes a revision, but isn't listed.
 - An unfinished upload belongs to one user and one exact text. It's kept for a week after its last
   batch, and may take 256 MiB, which is enough for two pushes of the largest draft at once. A user's
   ninth drops their stalest. Rule 5 holds within those limits.

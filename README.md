@@ -48,9 +48,12 @@ Nothing is encrypted, so use a tunnel on a network that you don't trust. Drafts 
 well as on disk. Allow up to 1 GB more for each push of the largest draft, and four run at once.
 
 ## Drafts
-A draft is UTF-8 text.
+A draft is UTF-8 text. Its first line begins after any byte order mark, and each other after an LF.
+A number is digits, with single dots between them.
 - A **heading** is a line with a `#` for each level, a space and a number, as in `## 4.2 Title` or
-  `## 4.2. Title`. Its number has to follow from its position. Any other line is text.
+  `## 4.2. Title`. Those, with any dot just after the number, are its **numbering**, and ASCII white
+  space or the text's end has to come next. Its number has to follow from its position. Any other
+  line is text.
 - A **reference** is `§` and a number, as in `§4.2`, so write a range as `§4.2 to §4.5`.
 - It may have 32 MiB, 16 levels, a million `§` signs, and 200,000 sections counting the front matter
   before the first heading.
@@ -72,15 +75,22 @@ text. A batch has one or more of the pieces that were asked for, and at most 48 
 the same `PUSH`. Any reply may be `ERR word` instead, which closes the connection. src/protocol.stet
 explains each word.
 
-A piece is a text that's named by its hash. The front matter is the root section, and each section has
-three pieces:
-- Its **wording** runs from just after its heading's number to the next heading, without the CRs and
-  LFs at its end, and with each reference's number replaced by `0`.
+A piece is a text that's named by its hash. A section's text runs from just after its heading's
+numbering to the next heading. The front matter is the root section, and its text begins at the
+draft's first byte.
+
+A section's **gap** is what comes off the end of its text by these two steps, repeated until neither
+applies: take off a last CR or LF, and take off a last line that has only spaces and tabs. The rest of
+a heading's line isn't such a line, but the front matter's first line can be. So spaces after the last
+line's text aren't in the gap.
+
+Each section has three pieces:
+- Its **wording** is its text without the gap, and with each reference's number replaced by `0`.
 - Its **outline** node is a line with its wording's hash, and a line with the hash of each
   subsection's outline node. The hash of this is the section's fingerprint.
-- Its **links** node is a line that spells those last CRs and LFs as `r` and `n`, followed by a space
-  and a number for each reference, as in `nn 4.2 7`. Then comes a line with the hash of each
-  subsection's links node.
+- Its **links** node is a line with `.` if its numbering ends in a dot, then its gap with each CR, LF,
+  space and tab spelled `r`, `n`, `s` and `t`, and then a space and a number for each reference, as in
+  `nn 4.2 7` or `.nssn`. Then comes a line with the hash of each subsection's links node.
 
 `outline` and `links` are the hashes of the root's nodes. The server descends the outline, asking for
 the pieces that the old revision lacks. It guesses the links by having each old reference follow its
@@ -97,10 +107,11 @@ differs from it, and there's room for its name. Otherwise it changes nothing. Th
 on every push. That an honest sender's draft is rebuilt, and so passes, is only tested.
 
 **Moving a section (rule 2).** A section's wording depends only on its text from just after its
-heading's number to the next heading. Giving a reference another number, or changing the line ends
-after the section, leaves that wording the same. A rebuild never asks for the wording of any section
-of the old revision, and the command only puts pieces that were asked for in a batch. That the rebuild
-starts from the draft's latest revision, and that the other pieces hold no text, are only tested.
+heading's numbering, dot included, to the next heading. Giving a reference another number, or changing
+the line ends or the lines of spaces and tabs after the section, leaves that wording the same. A
+rebuild never asks for the wording of any section of the old revision, and the command only puts
+pieces that were asked for in a batch. That the rebuild starts from the draft's latest revision, and
+that the other pieces hold no text, are only tested.
 
 **Twins (rule 3).** Each section has the number that its heading shows, no two have the same one, and
 looking a number up finds just that section. No two sections are matched to the same section of the
@@ -111,7 +122,8 @@ for the other, a changed reference can be listed as renumbering, and NOTES.md sa
 **The list of changes (rule 4).** However the sections were matched:
 - The edits are exactly the sections that were added, removed or reworded, or have a reference that
   now means another section, each once and under the right kind. A wording hides nothing of a
-  section's text but its references' numbers and its last line ends.
+  section's text but its references' numbers and its gap, which has only CRs, LFs, spaces and tabs. It
+  keeps the spaces after the last line's text.
 - The renumbering is exactly the sections whose numbers changed, and those that kept their wording and
   have a reference that followed its target to a new number.
 - No move is left out: the matched sections that aren't listed have the same parents, and are in the

@@ -11,15 +11,17 @@ pub const max_depth = 16
 const byte_order_mark = "\u{feff}"
 const hashes = ascii_set("#")
 const line_ends = ascii_set("\r\n")
+const space_or_tab = ascii_set(" \t")
 
 pub type Depth = Int where 0 <= it <= max_depth
 
 // A section's own content, without its subsections. Moving it never changes its `wording`.
 pub data Section {
   depth: Depth,
-  wording: Text,        // All that follows the heading's number, with each reference blank.
+  has_dot: Bool,        // Whether a dot follows its heading's number.
+  wording: Text,        // All that follows that numbering, with each reference blank.
   targets: List<Text>,  // The numbers that its references give, in order.
-  gap: Text,            // The line ends after it, of which a draft's last section often has fewer.
+  gap: Text,            // The line ends and empty lines after it, which a move may change.
 }
 
 // The sections are in reading order. The first is the front matter, which has depth 0 and no
@@ -72,8 +74,8 @@ pub fn Draft.numbers(self) -> List<Text> {
 
 // ## Reading
 
-// `size` is how much of the line its hashes and its number take.
-data Heading { depth: Int, number: Str, size: Int }
+// `size` is how much of the line its hashes, its number and any dot take.
+data Heading { depth: Int, number: Str, has_dot: Bool, size: Int }
 
 fn heading_of(line: Str) -> Heading? {
   claim result?.size == heading_size(line)
@@ -85,19 +87,49 @@ fn heading_of(line: Str) -> Heading? {
   if depth == 0 { return none }
   rest = try line[depth..].strip_prefix(" ")
   number = references.leading_number(rest)
-  following = rest[number.size..].trim_prefix(".").get(0)
-  if number.is_empty() or (following is some(byte) and not byte.is_space()) { return none }
-  Heading { depth, number, size: depth + 1 + number.size }
+  has_dot = rest.get(number.size) == '.'
+  size = depth + 1 + number.size + (if has_dot { 1 } else { 0 })
+  if number.is_empty() or (line.get(size) is some(byte) and not byte.is_space()) { return none }
+  Heading { depth, number, has_dot, size }
 }
 
-fn section_of(depth: Depth, text: Str) -> Section {
-  claim result.is_read_from(text) and result.depth == depth
+fn byte_order_mark_size(text: Str) -> Size {
+  claim result == first_line(text)
+
+  text.size - text.trim_prefix(byte_order_mark).size
+}
+
+// Where the line ends and the empty lines at the end of a section's text begin.
+fn gap_start(text: Str, is_front: Bool) -> Size {
+  claim result <= text.size and text.bytes[..result] == trimmed(text, is_front)
 
   var end = text.size
-  while end > 0 and line_ends.has(text[end - 1]) { end -= 1 }
+  while end > 0 {
+    invariant end <= text.size and trimmed(text.bytes[..end], is_front) == trimmed(text, is_front)
 
+    if line_ends.has(text[end - 1]) {
+      end -= 1
+      continue
+    }
+
+    var start = end
+    while start > 0 and space_or_tab.has(text[start - 1]) { start -= 1 }
+
+    starts_line = text.get(start - 1) == '\n' or (is_front and start == byte_order_mark_size(text))
+    proof trims_spaces(text.bytes[..end], start, is_front)
+    if start == end or not starts_line { break }
+    end = start
+  }
+
+  end
+}
+
+fn section_of(depth: Depth, has_dot: Bool, text: Str) -> Section {
+  claim result.is_read_from(text) and result.depth == depth
+
+  end = gap_start(text, is_front: depth == 0)
   (wording, targets) = references.split(text[..end])
-  Section { depth, wording, targets, gap: text[end..] }
+  Section { depth, has_dot, wording, targets, gap: text[end..] }
 }
 
 // Fails unless every heading has the number that `render` would give it.
@@ -120,9 +152,8 @@ pub fn parse(text: Str) -> Draft {
   if text.size > max_size or text.count(references.sign) > max_references { fail Invalid.too_large }
 
   var sections = List<Section>(), counter = Counter {}
-  var depth: Depth = 0, section_start = 0, line_number = 0
-  var line_start = text.size - text.trim_prefix(byte_order_mark).size
-  prove line_start == first_line(text)
+  var depth: Depth = 0, has_dot = false, section_start = 0, line_number = 0
+  var line_start: Int = byte_order_mark_size(text)
   proof skips_no_heading(text, 0, line_start)
   for line in text[line_start..].split('\n') {
     invariant first_line(text) <= line_start <= text.size + 1
@@ -149,10 +180,11 @@ pub fn parse(text: Str) -> Draft {
     line_number += 1
     if heading_of(line) is some(heading) {
       if not counter.allows(heading.depth) { fail Invalid.misplaced(line_number) }
-      sections.push(section_of(depth, text[section_start..line_start]))
+      sections.push(section_of(depth, has_dot, text[section_start..line_start]))
       if sections.size >= max_sections { fail Invalid.too_large }
 
       depth = heading.depth
+      has_dot = heading.has_dot
       section_start = line_start + heading.size
       expected = counter.next(depth)
       if heading.number != expected { fail Invalid.misnumbered(line_number, expected) }
@@ -161,7 +193,7 @@ pub fn parse(text: Str) -> Draft {
     line_start += line.size + 1
   }
 
-  sections.push(section_of(depth, text[section_start..]))
+  sections.push(section_of(depth, has_dot, text[section_start..]))
   Draft { sections }
 }
 
@@ -173,6 +205,7 @@ pub fn Draft.render(self) -> Text {
   for section in @sections {
     number = counter.next(section.depth)
     if section.depth > 0 { output.add("{"#".repeat(section.depth)} {number}") }
+    if section.has_dot { output.add(".") }
     output.add(references.fill(section.wording, section.targets))
     output.add(section.gap)
   }

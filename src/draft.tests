@@ -2,11 +2,29 @@ test "numbers and references are set aside" {
   parsed = parse("Draft\n\n# 1 Scope\nSee §2.\n\n## 1.1. Aims\r\n# 2\nNot §9.9 but §1.1")
   expect parsed.numbers() == ["", "1", "1.1", "2"]
   expect parsed.sections == [
-    Section { depth: 0, wording: "Draft", targets: [], gap: "\n\n" },
-    Section { depth: 1, wording: " Scope\nSee §0.", targets: ["2"], gap: "\n\n" },
-    Section { depth: 2, wording: ". Aims", targets: [], gap: "\r\n" },
-    Section { depth: 1, wording: "\nNot §0 but §0", targets: ["9.9", "1.1"], gap: "" },
+    Section { depth: 0, has_dot: false, wording: "Draft", targets: [], gap: "\n\n" },
+    Section { depth: 1, has_dot: false, wording: " Scope\nSee §0.", targets: ["2"], gap: "\n\n" },
+    Section { depth: 2, has_dot: true, wording: " Aims", targets: [], gap: "\r\n" },
+    Section {
+      depth: 1,
+      has_dot: false,
+      wording: "\nNot §0 but §0",
+      targets: ["9.9", "1.1"],
+      gap: "",
+    },
   ]
+}
+
+test "a gap has the lines of only spaces and tabs at a section's end, and no other spaces" {
+  (kept, gap) = each(
+    ("# 1 A ", "\n \t\r\n\n  "),
+    ("# 1. ", "\n \n"),
+    ("# 1\n \nA\r ", "\n"),
+    ("# 1 A\n\u{a0}", "\n"),
+    ("", " \n\t"),
+    ("\u{feff}", " \n"),
+  )
+  expect parse(kept + gap).sections.last()?.gap == gap
 }
 
 test "a line that only looks like a heading is text" {
@@ -46,6 +64,7 @@ const fragments: [Str] = [
   "1",
   ".",
   " ",
+  "\t",
   "é",
   "#",
   "\u{feff}",

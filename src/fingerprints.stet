@@ -3,7 +3,7 @@
 //
 // - In the outline, the label is the hash of the section's wording. So a node's hash, which is the
 //   section's fingerprint, stays the same wherever the section or its references' targets move.
-// - In the links, the label has all that a move can change: the section's gap and its targets.
+// - In the links, the label has all that a move can change: the section's dot, gap and targets.
 import codec
 import sha256
 import ./draft { Depth, Draft, Section }
@@ -16,10 +16,11 @@ pub data Roots { outline: Hash, links: Hash }
 
 fn outline_label(section: Section) -> Text { codec.hex(hash_of(section.wording)) }
 
-// For example "nn 4.2 7", where the gap's line ends are spelled r and n.
+// For example ".nssn 4.2 7", where the gap's CRs, LFs, spaces and tabs are spelled r, n, s and t.
 fn links_label(section: Section) -> Text {
-  gap = section.gap.replace("\r", "r").replace("\n", "n")
-  gap + section.targets.map(target => " {target}").join("")
+  dot = if section.has_dot { "." } else { "" }
+  gap = section.gap.replace("\r", "r").replace("\n", "n").replace(" ", "s").replace("\t", "t")
+  dot + gap + section.targets.map(target => " {target}").join("")
 }
 
 // Returns each section's node.
@@ -108,13 +109,15 @@ pub fn descend(held: Pieces, root: Hash, edit missing: Set<Hash>) -> List<Node> 
 // Returns the hash of the wording that an outline's node names.
 pub fn Node.wording(self) -> Hash { pieces.parse_hash(@label) else fail Malformed {} }
 
-// Gives a section the gap and the targets that its node in the links has.
+// Gives a section the dot, the gap and the targets that its node in the links has.
 pub fn Node.link(self, edit section: Section) {
   if @depth != section.depth or @label.count(" ") != references.count(section.wording) {
     fail Malformed {}
   }
 
   fields = @label.split(' ').list()
-  section.gap = fields[0].replace("r", "\r").replace("n", "\n")
+  section.has_dot = fields[0].starts_with(".")
+  gap = fields[0].trim_prefix(".")
+  section.gap = gap.replace("r", "\r").replace("n", "\n").replace("s", " ").replace("t", "\t")
   section.targets = fields[1..].map(target => copy target)
 }

@@ -27,3 +27,9 @@ test "the pieces are as README.md describes them" {
   expect found.links == hash_of("\n{codec.hex(hash_of("rn 1 7\n"))}\n")
   expect held.by_hash.size == 6
 }
+
+test "a heading's dot and the lines of spaces after a section are spelled in its links" {
+  found = roots("# 1. A §1\n \t\r\n")
+  expect found.outline == roots("# 1 A §1").outline
+  expect found.links == hash_of("\n{codec.hex(hash_of(".nstrn 1\n"))}\n")
+}

@@ -117,7 +117,7 @@ fn assemble(held: Pieces, nodes: [Node]) -> Draft {
     size += wording.size
     signs += wording.count(references.sign)
     if size > draft.max_size or signs > draft.max_references { fail draft.Invalid.too_large }
-    sections.push(Section { depth: node.depth, wording, targets: [], gap: "\n\n" })
+    sections.push(Section { depth: node.depth, has_dot: false, wording, targets: [], gap: "\n\n" })
   }
 
   Draft { sections }
@@ -130,6 +130,7 @@ fn guess_links(base: Draft, outline: Draft) -> Draft {
   for after, edit section in guess.sections {
     was = base.sections[matching.pairs.predecessors[after] else continue]
     section.targets = was.targets.map(target => matching.follow(target) else target)
+    section.has_dot = was.has_dot
     section.gap = was.gap
   }
 

@@ -86,7 +86,7 @@ fn details(comparison: Comparison, change: Change) -> Text {
 fn title(section: Section) -> Text {
   line = references.fill(section.wording.cut('\n').0, section.targets)
   var shown = " "
-  for char in line.trim_prefix(".").trim().first_bytes(max_title_size).chars {
+  for char in line.trim().first_bytes(max_title_size).chars {
     shown.push_char(if char.is_unsafe_to_print() { ' ' } else { char })
   }
 

@@ -29,6 +29,18 @@ proof fn reads_line(text: [u8], start: Int) {
   skips_no_heading(text, start + 1, next)
 }
 
+// The spaces and tabs at a text's end are trimmed together or not at all.
+proof fn trims_spaces(text: [u8], start: Int, is_front: Bool) {
+  require 0 <= start <= text.size, every at in start..text.size { text[at] is ' ' | '\t' }
+  decreases text.size
+
+  spec is_empty_line = ends_in_empty_line(text[..start], is_front)
+  claim ends_in_empty_line(text, is_front) == is_empty_line
+  claim if is_empty_line { trimmed(text, is_front) == trimmed(text[..start], is_front) }
+
+  if start < text.size { trims_spaces(text[..text.size - 1], start, is_front) }
+}
+
 proof fn wording_around(before: [u8], number: [u8], after: [u8], is_front: Bool) {
   require references.is_number(number), not references.continues_number(after)
   claim wording_of(before + "§" + number + after, is_front)
