@@ -286,6 +286,27 @@ test "a line of spaces after a section is an empty line, but spaces after its te
   })
 }
 
+test "a reference with a space after its sign follows its target, and the space is wording" {
+  with_server(() => {
+    space = each(" ", "\u{a0}")
+    _ = revise(0, "# 1 A\nSee §{space}2.\n\n# 2 B\nb\n")
+    swapped = revise(1, "# 1 B\nb\n\n# 2 A\nSee §{space}1.\n")
+    expect swapped.wordings.is_empty() and swapped.list.starts_with("Edits: 0\nMoves: 1\n")
+    expect swapped.list.contains("\nRenumbering: 3\n")
+    expect swapped.list.contains("\n  references in 2: §2 -> §1\n")
+
+    expect revise(2, "# 1 B\nb\n\n# 2 A\nSee §1.\n").list == only_edit("reworded 2 A")
+  })
+}
+
+test "a reference with a space after its sign is an edit if it's left behind" {
+  with_server(() => {
+    _ = revise(0, "# 1 A\nSee § 2.\n\n# 2 B\nb\n\n# 3 C\nc\n")
+    list = revise(1, "# 1 A\nSee § 2.\n\n# 2 C\nc\n\n# 3 B\nb\n").list
+    expect list.starts_with("Edits: 1\n  retargeted in 1: §2 -> §2 (now another section)\nMoves: ")
+  })
+}
+
 // ## Resuming
 
 test "an upload goes on where it was cut off, and no piece is sent twice" {
