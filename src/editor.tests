@@ -151,12 +151,15 @@ pub fn Document.number(self, id: Int) -> Text {
   "{count}{number}"
 }
 
+// How a clause's references begin. That's part of its wording, so it goes by its words.
+fn Clause.sign(self) -> Str { [" §", " § ", " §\u{a0}"][@words % 3] }
+
 pub fn Document.text(self, layouts: [Layout] = []) -> Text {
   var text = ""
   for at, clause in @clauses {
     layout = layouts.get(at) else Layout { has_dot: false, gap: 0 }
     dot = if layout.has_dot { "." } else { "" }
-    cites = clause.cites.map(id => " §{@number(id)}").join("")
+    cites = clause.cites.map(id => "{clause.sign()}{@number(id)}").join("")
     text.add("{"#".repeat(clause.depth)} {@number(clause.id)}{dot} Title {clause.title}\n")
     text.add("Shall {clause.words}{cites}.")
     if at < @clauses.size - 1 or at < layouts.size { text.add(gaps[Int(layout.gap) % gaps.size]) }
@@ -177,11 +180,10 @@ pub fn Document.meaning(self) -> List<(Int, List<Int>)> {
 
 // The clauses' wordings, as README.md describes them.
 pub fn Document.wordings(self) -> Set<Text> {
-  Set.of(
-    @clauses.map(
-      clause => " Title {clause.title}\nShall {clause.words}{" §0".repeat(clause.cites.size)}."
-    )
-  )
+  Set.of(@clauses.map(clause => {
+    cites = "{clause.sign()}0".repeat(clause.cites.size)
+    " Title {clause.title}\nShall {clause.words}{cites}."
+  }))
 }
 
 pub fn Document.subtitles(self, clause: Clause) -> List<Int> {

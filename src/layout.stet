@@ -107,21 +107,22 @@ pub spec fn Section.is_read_from(self, text: [u8]) -> Bool {
 
 pub proof fn renumbering_keeps_the_wording(
   before: [u8],
+  lead: [u8],
   was: [u8],
   now: [u8],
   after: [u8],
   is_front: Bool,
 ) {
-  require references.is_number(was), references.is_number(now)
+  require references.is_lead(lead), references.is_number(was), references.is_number(now)
   require not references.continues_number(after)
-  claim wording_of(before + "§" + was + after, is_front)
-    == wording_of(before + "§" + now + after, is_front)
+  claim wording_of(before + lead + was + after, is_front)
+    == wording_of(before + lead + now + after, is_front)
 
   // The old text has the wordings of its two sides, with a blank between them.
-  wording_around(before, was, after, is_front)
+  wording_around(before, lead, was, after, is_front)
 
   // So does the new one.
-  wording_around(before, now, after, is_front)
+  wording_around(before, lead, now, after, is_front)
 }
 
 pub proof fn line_ends_keep_the_wording(text: [u8], gap: [u8], is_front: Bool) {

@@ -121,15 +121,27 @@ pub spec fn number_end(text: [u8], from: Int) -> Int {
   if is_in_number(text, from) { number_end(text, from + 1) } else { from }
 }
 
+// What comes before a reference's number: a sign, and perhaps one space or no-break space.
+pub spec fn is_lead(text: [u8]) -> Bool { text == "§" or text == "§ " or text == "§\u{a0}" }
+
+// The size of the longest lead that `text` begins with, or 0 if it doesn't begin with a sign.
+pub spec fn lead_size(text: [u8]) -> Int {
+  claim 0 <= result <= text.size and (result == 0 or is_lead(text[..result]))
+
+  if not appears_at(text, "§", 0) { return 0 }
+  if appears_at(text, " ", 2) { 3 } else if appears_at(text, "\u{a0}", 2) { 4 } else { 2 }
+}
+
 // The text with 0 for each reference's number, and every other byte as it was.
 pub spec fn blanked(text: [u8]) -> [u8] {
   decreases text.size
 
   if text.is_empty() { return [] }
-  if not appears_at(text, "§", 0) { return [text[0]] + blanked(text[1..]) }
-  rest = text[2..]
+  if lead_size(text) == 0 { return [text[0]] + blanked(text[1..]) }
+  lead = text[..lead_size(text)]
+  rest = text[lead.size..]
   size = number_size(rest)
-  if size == 0 { "§" + blanked(rest) } else { "§0" + blanked(rest[size..]) }
+  if size == 0 { lead + blanked(rest) } else { lead + "0" + blanked(rest[size..]) }
 }
 
 // The number of each reference in the text, in order.
@@ -137,8 +149,8 @@ pub spec fn cited(text: [u8]) -> [[u8]] {
   decreases text.size
 
   if text.is_empty() { return [] }
-  if not appears_at(text, "§", 0) { return cited(text[1..]) }
-  rest = text[2..]
+  if lead_size(text) == 0 { return cited(text[1..]) }
+  rest = text[lead_size(text)..]
   size = number_size(rest)
   if size == 0 { cited(rest) } else { [rest[..size]] + cited(rest[size..]) }
 }
@@ -151,13 +163,15 @@ pub spec fn continues_number(text: [u8]) -> Bool {
   is_digit_at(text, 0) or (text.get(0) == '.' and is_digit_at(text, 1))
 }
 
-// Whichever number a reference gives, the text is blanked alike.
-pub proof fn any_number_is_blanked(before: [u8], number: [u8], after: [u8]) {
-  require is_number(number), not continues_number(after)
-  claim blanked(before + "§" + number + after) == blanked(before) + "§0" + blanked(after)
+// However a reference is spelled and wherever it stands, its number is blanked, and is cited.
+pub proof fn any_number_is_blanked(before: [u8], lead: [u8], number: [u8], after: [u8]) {
+  require is_lead(lead), is_number(number), not continues_number(after)
+  claim blanked(before + lead + number + after) == blanked(before) + lead + "0" + blanked(after)
+  claim cited(before + lead + number + after) == cited(before) + [number] + cited(after)
 
-  blanks_each_side(before, number + after)
+  reads_each_side(before, lead + number + after)
 
+  prove lead_size(lead + number + after) == lead.size
   prove number_size(number + after) == number.size
 }
 

@@ -41,13 +41,14 @@ proof fn trims_spaces(text: [u8], start: Int, is_front: Bool) {
   if start < text.size { trims_spaces(text[..text.size - 1], start, is_front) }
 }
 
-proof fn wording_around(before: [u8], number: [u8], after: [u8], is_front: Bool) {
-  require references.is_number(number), not references.continues_number(after)
-  claim wording_of(before + "§" + number + after, is_front)
-    == references.blanked(before) + "§0" + wording_of(after, false)
+proof fn wording_around(before: [u8], lead: [u8], number: [u8], after: [u8], is_front: Bool) {
+  require references.is_lead(lead), references.is_number(number)
+  require not references.continues_number(after)
+  claim wording_of(before + lead + number + after, is_front)
+    == references.blanked(before) + lead + "0" + wording_of(after, false)
 
-  trims_after_digit(before + "§" + number, after, is_front)
-  references.any_number_is_blanked(before, number, trimmed(after, false))
+  trims_after_digit(before + lead + number, after, is_front)
+  references.any_number_is_blanked(before, lead, number, trimmed(after, false))
 }
 
 // Trimming never goes back past a digit, and doesn't depend on what's before it.
