@@ -16,8 +16,8 @@ SPEC.md is a brief, so these were decided here.
   an edit.
 - **Should a code block be able to hold a line like `# 2 retries`?** It's taken for a heading, so the
   draft is refused unless the number happens to fit. The alternative is to skip fenced blocks.
-- **Is `§ 4.2` a reference?** No, and nor is the end of `§§2-3`. So a section is uploaded again and
-  listed as reworded if a move renumbers them.
+- **Is the end of `§§2-3` a reference?** No. So a section is uploaded again and listed as reworded if
+  a move renumbers it.
 - **Should there be a quota on drafts?** There's none for each user, and drafts and their lists are
   held in memory. So one sender can fill the server, and then large pushes fail for everyone.
 

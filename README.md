@@ -54,7 +54,9 @@ A number is digits, with single dots between them.
   `## 4.2. Title`. Those, with any dot just after the number, are its **numbering**, and ASCII white
   space or the text's end has to come next. Its number has to follow from its position. Any other
   line is text.
-- A **reference** is `§` and a number, as in `§4.2`, so write a range as `§4.2 to §4.5`.
+- A **reference** is `§`, at most one space or no-break space (U+00A0), and the longest number that
+  follows, as in `§4.2` or `§ 4.2`. Write a range as `§4.2 to §4.5`. A list names a reference without
+  its space.
 - It may have 32 MiB, 16 levels, a million `§` signs, and 200,000 sections counting the front matter
   before the first heading.
 
@@ -85,7 +87,8 @@ a heading's line isn't such a line, but the front matter's first line can be. So
 line's text aren't in the gap.
 
 Each section has three pieces:
-- Its **wording** is its text without the gap, and with each reference's number replaced by `0`.
+- Its **wording** is its text without the gap, and with each reference's number replaced by `0`. The
+  space in a reference stays, so `§ 4.2` becomes `§ 0`.
 - Its **outline** node is a line with its wording's hash, and a line with the hash of each
   subsection's outline node. The hash of this is the section's fingerprint.
 - Its **links** node is a line with `.` if its numbering ends in a dot, then its gap with each CR, LF,
@@ -107,11 +110,11 @@ differs from it, and there's room for its name. Otherwise it changes nothing. Th
 on every push. That an honest sender's draft is rebuilt, and so passes, is only tested.
 
 **Moving a section (rule 2).** A section's wording depends only on its text from just after its
-heading's numbering, dot included, to the next heading. Giving a reference another number, or changing
-the line ends or the lines of spaces and tabs after the section, leaves that wording the same. A
-rebuild never asks for the wording of any section of the old revision, and the command only puts
-pieces that were asked for in a batch. That the rebuild starts from the draft's latest revision, and
-that the other pieces hold no text, are only tested.
+heading's numbering, dot included, to the next heading. Giving a reference another number, with or
+without a space after its sign, or changing the line ends or the lines of spaces and tabs after the
+section, leaves that wording the same. A rebuild never asks for the wording of any section of the old
+revision, and the command only puts pieces that were asked for in a batch. That the rebuild starts
+from the draft's latest revision, and that the other pieces hold no text, are only tested.
 
 **Twins (rule 3).** Each section has the number that its heading shows, no two have the same one, and
 looking a number up finds just that section. No two sections are matched to the same section of the

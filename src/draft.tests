@@ -65,6 +65,7 @@ const fragments: [Str] = [
   ".",
   " ",
   "\t",
+  "\u{a0}",
   "é",
   "#",
   "\u{feff}",

@@ -1,4 +1,5 @@
-// References in a section's text. A reference is a section sign and a number, as in §4.2.
+// References in a section's text. A reference is a section sign and a number, as in §4.2. One space
+// or no-break space may come between them.
 part proofs/references
 
 pub const sign = "§"
@@ -7,6 +8,7 @@ pub const sign = "§"
 // wording can be mistaken for a blank.
 const blank = "0"
 
+const no_break_space = "\u{a0}"
 const digits = ascii_set("0123456789")
 
 // Returns the number that `text` begins with, such as "4.2" of "4.2. Then", or "" if it has none.
@@ -24,7 +26,8 @@ pub fn leading_number(text: Str) -> Str {
   text[..end]
 }
 
-// A text that's cut at its first sign. `before` ends with the sign, and `number` may be "".
+// A text that's cut at its first sign. `before` ends with the sign or the space after it, and
+// `number` may be "".
 data Cut { before: Str, number: Str, after: Str }
 
 fn cut_at_sign(text: Str) -> Cut? {
@@ -48,9 +51,10 @@ fn cut_at_sign(text: Str) -> Cut? {
   at = text.find_bytes(sign) else return none
 
   proof skips_plain_text(text, at)
-  rest = text[at + sign.size..]
+  after_sign = text[at + sign.size..]
+  rest = after_sign.strip_prefix(" ") else after_sign.trim_prefix(no_break_space)
   number = leading_number(rest)
-  Cut { before: text[..at + sign.size], number, after: rest[number.size..] }
+  Cut { before: text[..text.size - rest.size], number, after: rest[number.size..] }
 }
 
 // Returns the text's wording, in which every reference is blank, and the numbers that it referred
@@ -187,7 +191,10 @@ pub proof fn only_numbers_are_blanked(first: [u8], second: [u8]) {
 }
 
 expect split("See §4.2, §10. Or § 3 and §§7.")
-  == ("See §0, §0. Or § 3 and §§0.", ["4.2", "10", "7"])
+  == ("See §0, §0. Or § 0 and §§0.", ["4.2", "10", "3", "7"])
+
+expect split("§\u{a0}1 §  2 §\t3 § \u{a0}4 §\n5 §§ 6-7 § ")
+  == ("§\u{a0}0 §  2 §\t3 § \u{a0}4 §\n5 §§ 0-7 § ", ["1", "6"])
 
 expect split("§0 §1..2 §.5") == ("§0 §0..2 §.5", ["0", "1"])
 expect fill("See §0 and §0.", ["2.1", "3"]) == "See §2.1 and §3."
