@@ -1,12 +1,14 @@
 // These tests run the real main on a simulated network, disk and clock.
 import codec
 import tasks
+import server/rules
 import server/scenarios {
   close, day, kill, move_clock, power_loss, send_sigterm, set_disk_fault, start, wait, write_bytes,
 }
 import ./pieces { Pieces }
 import ./protocol { Offer }
-import ./fingerprints
+import ./rebuild { Rebuilt }
+import ./fingerprints { Roots }
 import ./draft
 
 with scenarios
@@ -14,9 +16,9 @@ with scenarios
 const ann = "ann-0123456789abcdef"
 const bo = "bo-0123456789abcdef"
 
-fn with_server(scene: fn()) {
-  scenarios.run(main, settings: ["--listen", "127.0.0.1:8090", "TOKENS=ann:{ann},bo:{bo}"], scene)
-}
+const settings: [Str] = ["--listen", "127.0.0.1:8090", "TOKENS=ann:{ann},bo:{bo}"]
+
+fn with_server(scene: fn()) { scenarios.run(main, settings: settings, scene) }
 
 // Sends text on the named connection, which stays open, and returns the reply.
 fn send(connection: Str, text: Str) -> Text {
@@ -304,6 +306,52 @@ test "a reference with a space after its sign is an edit if it's left behind" {
     _ = revise(0, "# 1 A\nSee § 2.\n\n# 2 B\nb\n\n# 3 C\nc\n")
     list = revise(1, "# 1 A\nSee § 2.\n\n# 2 C\nc\n\n# 3 B\nb\n").list
     expect list.starts_with("Edits: 1\n  retargeted in 1: §2 -> §2 (now another section)\nMoves: ")
+  })
+}
+
+test "no line in a code block is a heading, and a change to one is an edit" {
+  text = """
+    # 1 A
+    ````sh
+    # 3 retries
+    ```
+    ~~~~
+    # 2 retries
+    ````
+    ```x``` is not a block.
+    # 2 B
+
+    """
+  with_server(() => {
+    expect revise(0, text).list == "Edits: 2\n  added 1 A\n  added 2 B\nMoves: 0\nRenumbering: 0\n"
+    expect revise(1, text.replace("# 3 retries", "# 4 retries")).list == only_edit("reworded 1 A")
+  })
+}
+
+// Runs the server on the data of a build that knew nothing of code blocks, and accepted this text.
+fn main_after_storing(text: Str) -> u8 {
+  checksum = pieces.hash_of(text)
+  offer = Offer {
+    name: "spec",
+    base: 0,
+    checksum,
+    roots: Roots { outline: checksum, links: checksum },
+  }
+
+  rebuilt = Rebuilt { text: Frozen.of(copy text), changes: Frozen.of("") }
+  with saved_state.Store = database.open_in("data", store_options) {
+    _ = database.change(rules.no_caller(), (saved, _) => saved.publish(offer, rebuilt))
+  }
+
+  main()
+}
+
+test "a stored draft that would now be refused can be fetched and revised, with no text uploaded" {
+  stored = "# 1 A\n~~~\n# 2 retries\n~~~\n# 3 B\n"
+  revised = each(stored.replace("# 3 B", "# 2 B"), "# 1 B\n# 2 A\n~~~\n# 2 retries\n~~~\n")
+  scenarios.run(() => main_after_storing(stored), settings: settings, () => {
+    expect serves("editor", 1, stored)
+    expect revise(1, revised).wordings.is_empty()
   })
 }
 

@@ -52,6 +52,13 @@ test "each failure says what went wrong" {
   })
 }
 
+test "a code block that's never closed is refused, and its first line is named" {
+  text = "# 1 A\n````sh\n# 3 retries\n```\n~~~~\n# 2 retries\n```x``` is not a block.\n# 2 B\n"
+  with_server(() => {
+    expect complains(push(text), "drafts: the code block that opens on line 2 is never closed")
+  })
+}
+
 test "a sender who is cut off is told to resume" {
   with_server(() => {
     set_disk_fault(:slow(2s))
