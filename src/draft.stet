@@ -1,4 +1,5 @@
 // A draft as a list of sections with their numbering set aside, and how it's read and written.
+import ./blocks
 import ./references
 
 part layout, numbering, proofs/draft
@@ -148,6 +149,9 @@ pub fn parse(text: Str) -> Draft {
       number_in(line_at(text, at)) == number_of(depths_in(text), index + 1)
     }
   }
+
+  // Every code block is closed, so none runs on into whatever section comes next.
+  claim if succeeds { open_fence(text, text.size + 1) is none }
 
   if text.size > max_size or text.count(references.sign) > max_references { fail Invalid.too_large }
 

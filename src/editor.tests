@@ -151,17 +151,29 @@ pub fn Document.number(self, id: Int) -> Text {
   "{count}{number}"
 }
 
-// How a clause's references begin. That's part of its wording, so it goes by its words.
-fn Clause.sign(self) -> Str { [" §", " § ", " §\u{a0}"][@words % 3] }
+// What's written around a clause's words. The code blocks have lines that look like headings.
+const frames: [(Str, Str)] = [
+  ("", ""),
+  ("```sh\n# 2 retries\n", "\n## 1.1\n```"),
+  ("``` is no `block`.\n", ""),
+  ("  ~~~~ `\r\n~~~\r\n````\n# 1\n    ~~~~\n~~~~ x\n# 3\n   ~~~~~\t\r\n", ""),
+]
+
+// All that follows a clause's numbering. Its words decide how it's spelled.
+fn Clause.text(self, numbers: [Text]) -> Text {
+  sign = [" §", " § ", " §\u{a0}"][@words % 3]
+  (opening, closing) = frames[@words % frames.size]
+  cites = numbers.map(number => "{sign}{number}").join("")
+  " Title {@title}\n{opening}Shall {@words}{cites}.{closing}"
+}
 
 pub fn Document.text(self, layouts: [Layout] = []) -> Text {
   var text = ""
   for at, clause in @clauses {
     layout = layouts.get(at) else Layout { has_dot: false, gap: 0 }
     dot = if layout.has_dot { "." } else { "" }
-    cites = clause.cites.map(id => "{clause.sign()}{@number(id)}").join("")
-    text.add("{"#".repeat(clause.depth)} {@number(clause.id)}{dot} Title {clause.title}\n")
-    text.add("Shall {clause.words}{cites}.")
+    text.add("{"#".repeat(clause.depth)} {@number(clause.id)}{dot}")
+    text.add(clause.text(clause.cites.map(id => @number(id))))
     if at < @clauses.size - 1 or at < layouts.size { text.add(gaps[Int(layout.gap) % gaps.size]) }
   }
 
@@ -180,10 +192,7 @@ pub fn Document.meaning(self) -> List<(Int, List<Int>)> {
 
 // The clauses' wordings, as README.md describes them.
 pub fn Document.wordings(self) -> Set<Text> {
-  Set.of(@clauses.map(clause => {
-    cites = "{clause.sign()}0".repeat(clause.cites.size)
-    " Title {clause.title}\nShall {clause.words}{cites}."
-  }))
+  Set.of(@clauses.map(clause => clause.text(clause.cites.map(_ => "0"))))
 }
 
 pub fn Document.subtitles(self, clause: Clause) -> List<Int> {

@@ -38,8 +38,21 @@ pub spec fn number_in(line: [u8]) -> [u8] {
   line[start..start + references.number_size(line[start..])]
 }
 
+// The fence of the code block that's open after all the lines that start before `at`.
+pub spec fn open_fence(text: [u8], at: Int) -> [u8]? {
+  decreases at
+
+  if at <= 0 { return none }
+  open = open_fence(text, at - 1)
+  if not is_line_start(text, at - 1) { return open }
+  line = line_at(text, at - 1)
+  blocks.fence_after(open, line, is_last: at + line.size > text.size)
+}
+
 pub spec fn is_heading_at(text: [u8], at: Int) -> Bool {
-  is_line_start(text, at) and heading_size(line_at(text, at)) is not none
+  is_line_start(text, at)
+    and heading_size(line_at(text, at)) is not none
+    and open_fence(text, at) is none
 }
 
 // Where each heading starts, in order.
