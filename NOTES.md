@@ -14,8 +14,10 @@ SPEC.md is a brief, so these were decided here.
   And a subsection that goes from one twin to another that had none is listed as the twins' trading
   places. The alternatives are to give sections ids, or to list every reference to a moved twin as
   an edit.
-- **Should a code block be able to hold a line like `# 2 retries`?** It's taken for a heading, so the
-  draft is refused unless the number happens to fit. The alternative is to skip fenced blocks.
+- **What's the list for a stored draft that its code blocks would now get refused?** It's compared
+  with the next revision as it was numbered, with the headings in its blocks, so that its references
+  keep their meaning. So that one list has those headings as removed, and their sections as reworded.
+  The alternative is to ignore them, which could hide a reference that was left behind.
 - **Is the end of `§§2-3` a reference?** No. So a section is uploaded again and listed as reworded if
   a move renumbers it.
 - **Should there be a quota on drafts?** There's none for each user, and drafts and their lists are
@@ -27,7 +29,8 @@ SPEC.md is a brief, so these were decided here.
    spellings my draft uses.
 3. Two clauses with the same wording stay two clauses, and a reference to one never turns into a
    reference to the other.
-4. The list of changes never passes off a real edit as a move or as renumbering.
+4. The list of changes never passes off a real edit as a move or as renumbering. A change to any
+   word, in a code block or outside one, is listed as an edit.
 5. If my upload is cut off, I don't have to send the batches that were confirmed again.
 6. My revision isn't overwritten by someone who was revising an earlier one.
 
@@ -35,7 +38,8 @@ SPEC.md is a brief, so these were decided here.
 - A draft's name has up to 100 ASCII letters, digits, `-`, `_` and `.`. There can be 1,000 drafts,
   and none can be deleted.
 - Pushing the text that a draft already has succeeds, whatever it says that it revises, and makes no
-  new revision.
+  new revision. The command still refuses a stored text that's no longer a valid draft.
+- A draft that's stored can always be fetched and revised, even if its text would now be refused.
 - A section with any edit is uploaded whole, without its subsections. So is one that was removed in
   an earlier revision and comes back, or that comes from another draft.
 - A reference to a number that no section has is allowed, and is kept as it is.

@@ -53,7 +53,12 @@ A number is digits, with single dots between them.
 - A **heading** is a line with a `#` for each level, a space and a number, as in `## 4.2 Title` or
   `## 4.2. Title`. Those, with any dot just after the number, are its **numbering**, and ASCII white
   space or the text's end has to come next. Its number has to follow from its position. Any other
-  line is text.
+  line is text, and so is every line of a code block.
+- A **code block** opens at a line that begins, after at most three spaces, with three or more
+  backticks or tildes, unless they're backticks and the line has another later. It closes at the next
+  line that has, after at most three spaces, at least as many of the same mark, and then only spaces
+  or tabs before its LF or CRLF, or the text's end. A draft with a block that's never closed is
+  refused. References in a block are still references.
 - A **reference** is `§`, at most one space or no-break space (U+00A0), and the longest number that
   follows, as in `§4.2` or `§ 4.2`. Write a range as `§4.2 to §4.5`. A list names a reference without
   its space.
@@ -110,11 +115,12 @@ differs from it, and there's room for its name. Otherwise it changes nothing. Th
 on every push. That an honest sender's draft is rebuilt, and so passes, is only tested.
 
 **Moving a section (rule 2).** A section's wording depends only on its text from just after its
-heading's numbering, dot included, to the next heading. Giving a reference another number, with or
-without a space after its sign, or changing the line ends or the lines of spaces and tabs after the
-section, leaves that wording the same. A rebuild never asks for the wording of any section of the old
-revision, and the command only puts pieces that were asked for in a batch. That the rebuild starts
-from the draft's latest revision, and that the other pieces hold no text, are only tested.
+heading's numbering, dot included, to the next heading outside a code block. Giving a reference
+another number, with or without a space after its sign, or changing the line ends or the lines of
+spaces and tabs after the section, leaves that wording the same. A rebuild never asks for the wording
+of any section of the old revision, even one whose text would now be refused, and the command only
+puts pieces that were asked for in a batch. That the rebuild starts from the draft's latest revision,
+and that the other pieces hold no text, are only tested.
 
 **Twins (rule 3).** Each section has the number that its heading shows, no two have the same one, and
 looking a number up finds just that section. No two sections are matched to the same section of the
@@ -151,10 +157,11 @@ pieces. That a repeated `PUSH` finds its upload is only tested.
 Those limits on dropping a batch, and that a draft is only replaced by its next revision, are proved
 for every change to the store, and also checked at each save.
 
-**The rest is only tested:** which texts are accepted as drafts, writing a draft out, sign-in, the
-protocol and the command. Generated revisions come from a model of an editor, and every line of their
-lists is proofread against it. Among twins with one parent, the number of moves is checked against a
-slow model. Simulations cover resuming, crashes, power failures, a full disk and senders who race. The
+**The rest is only tested:** which texts are accepted as drafts (though none is with a block left
+open), that any stored draft can be revised, writing a draft out, sign-in, the protocol and the
+command. Generated revisions come from a model of an editor, and every line of their lists is
+proofread against it. Among twins with one parent, the number of moves is checked against a slow
+model. Simulations cover resuming, crashes, power failures, a full disk and senders who race. The
 scripts in test/ run the built programs on 5,000 pages, the largest drafts and a list of over 64 MiB.
 
 The claims' terms are defined in src/layout.stet, src/numbering.stet and src/meaning.stet, or at the

@@ -29,7 +29,11 @@ pub data Section {
 // heading, and is the parent of the top-level sections.
 pub data Draft { sections: List<Section> }
 
-pub type Invalid = too_large | misplaced(line: Int) | misnumbered(line: Int, expected: Text)
+pub type Invalid =
+  | too_large
+  | misplaced(line: Int)
+  | misnumbered(line: Int, expected: Text)
+  | unclosed(line: Int)
 
 pub Invalid is Shown {
   fn text(self) -> LogLine {
@@ -37,6 +41,7 @@ pub Invalid is Shown {
       :too_large => "the draft has too many bytes, sections or references"
       :misplaced(line) => "the heading on line {line} is nested too deeply"
       :misnumbered(line, expected) => "the heading on line {line} should be numbered {expected}"
+      :unclosed(line) => "the code block that opens on line {line} is never closed"
     }
   }
 }
@@ -133,32 +138,47 @@ fn section_of(depth: Depth, has_dot: Bool, text: Str) -> Section {
   Section { depth, has_dot, wording, targets, gap: text[end..] }
 }
 
-// Fails unless every heading has the number that `render` would give it.
-pub fn parse(text: Str) -> Draft {
+// How a text is read. Only a stored draft that the current rules refuse needs the others. Without
+// the checks, the sections may not make a draft, so just their wordings are of use.
+pub table Rules  | has_blocks: Bool | is_checked: Bool {
+  current        | true             | true
+  unchecked      | true             | false
+  without_blocks | false            | true
+}
+
+// Fails unless every heading has the number that `render` would give it, and every block is closed.
+pub fn parse(text: Str, rules: Rules = :current) -> Draft {
+  spec starts = headings(text, rules.has_blocks)
+  spec depths = depths_in(text, starts)
+
   // Each section is read from its own text alone, whatever its number is and wherever it stands.
   claim if succeeds {
-    result.sections.size == headings(text).size + 1 and every index, section in result.sections {
-      section.is_read_from(section_text(text, index))
+    result.sections.size == starts.size + 1 and every index, section in result.sections {
+      section.is_read_from(section_text(text, starts, index))
     }
+  }
+
+  // Only the first is read as front matter.
+  claim if succeeds {
+    every index, section in result.sections { (section.depth == 0) == (index == 0) }
   }
 
   // The depths are the headings', and give each section the number that its heading shows.
-  claim if succeeds { result.depths() == depths_in(text) }
-  claim if succeeds {
-    every index, at in headings(text) {
-      number_in(line_at(text, at)) == number_of(depths_in(text), index + 1)
-    }
+  claim if succeeds { result.depths() == depths }
+  claim if succeeds and rules.is_checked {
+    every index, at in starts { number_in(line_at(text, at)) == number_of(depths, index + 1) }
   }
 
   // Every code block is closed, so none runs on into whatever section comes next.
-  claim if succeeds { open_fence(text, text.size + 1) is none }
+  claim if succeeds and rules == :current { open_fence(text, text.size + 1) is none }
 
   if text.size > max_size or text.count(references.sign) > max_references { fail Invalid.too_large }
 
   var sections = List<Section>(), counter = Counter {}
   var depth: Depth = 0, has_dot = false, section_start = 0, line_number = 0
+  var fence: Str? = none, fence_line_number = 0
   var line_start: Int = byte_order_mark_size(text)
-  proof skips_no_heading(text, 0, line_start)
+  proof skips_no_line(text, 0, line_start, rules.has_blocks)
   for line in text[line_start..].split('\n') {
     invariant first_line(text) <= line_start <= text.size + 1
     invariant if line_start <= text.size {
@@ -167,36 +187,52 @@ pub fn parse(text: Str) -> Draft {
       _rest.remaining().is_empty()
     }
 
-    invariant sections.size <= headings(text).size
-    invariant headings(text)[sections.size..] == headings_from(text, line_start)
-    invariant section_start == start_of(text, sections.size)
-    invariant every index, section in sections { section.is_read_from(section_text(text, index)) }
+    invariant fence?.bytes == if rules.has_blocks { open_fence(text, line_start) } else { none }
+    invariant sections.size <= starts.size
+    invariant starts[sections.size..] == headings_from(text, line_start, rules.has_blocks)
+    invariant section_start == start_of(text, starts, sections.size)
+    invariant every index, section in sections {
+      section.is_read_from(section_text(text, starts, index))
+    }
 
-    invariant depth == depths_in(text)[sections.size]
-    invariant every index, section in sections { section.depth == depths_in(text)[index] }
-    invariant counter.parts == path(depths_in(text), sections.size)
-    invariant every index in 0..sections.size {
-      number_in(line_at(text, headings(text)[index])) == number_of(depths_in(text), index + 1)
+    invariant (depth == 0) == sections.is_empty()
+    invariant every index, section in sections { (section.depth == 0) == (index == 0) }
+    invariant depth == depths[sections.size]
+    invariant every index, section in sections { section.depth == depths[index] }
+    invariant if rules.is_checked { counter.parts == path(depths, sections.size) }
+    invariant if rules.is_checked {
+      every index in 0..sections.size {
+        number_in(line_at(text, starts[index])) == number_of(depths, index + 1)
+      }
     }
 
     prove line == line_at(text, line_start)
-    proof reads_line(text, line_start)
+    proof reads_line(text, line_start, rules.has_blocks)
     line_number += 1
-    if heading_of(line) is some(heading) {
-      if not counter.allows(heading.depth) { fail Invalid.misplaced(line_number) }
+    if fence is some(open) {
+      is_last = line_start + line.size == text.size
+      if blocks.is_closed_by(open, line, is_last) { fence = none }
+    } else if heading_of(line) is some(heading) {
       sections.push(section_of(depth, has_dot, text[section_start..line_start]))
       if sections.size >= max_sections { fail Invalid.too_large }
 
-      depth = heading.depth
+      depth = Depth.of(heading.depth) else fail Invalid.misplaced(line_number)
       has_dot = heading.has_dot
       section_start = line_start + heading.size
-      expected = counter.next(depth)
-      if heading.number != expected { fail Invalid.misnumbered(line_number, expected) }
+      if rules.is_checked {
+        if not counter.allows(depth) { fail Invalid.misplaced(line_number) }
+        expected = counter.next(depth)
+        if heading.number != expected { fail Invalid.misnumbered(line_number, expected) }
+      }
+    } else if rules.has_blocks {
+      fence = blocks.opened_by(line)
+      fence_line_number = line_number
     }
 
     line_start += line.size + 1
   }
 
+  if rules.is_checked and fence is not none { fail Invalid.unclosed(fence_line_number) }
   sections.push(section_of(depth, has_dot, text[section_start..]))
   Draft { sections }
 }

@@ -43,6 +43,28 @@ test "numbering that couldn't be regenerated is refused" {
   expect parse("# 1 A\n### 1.1.1 B\n") fails Invalid.misplaced(2)
 }
 
+test "a block opens at three or more backticks or tildes, after at most three spaces" {
+  opening = each("```", "   ~~~", "````sh", "~~~ `x` ~", "``` ~\r")
+  expect parse("# 1 A\n{opening}\n# 2 B\n") fails Invalid.unclosed(2)
+  expect parse("\u{feff}{opening}") fails Invalid.unclosed(1)
+
+  text = each("``", "~~", "    ```", "\t~~~", "``` `", "`~~~", "x```")
+  expect parse("{text}\n# 1 A\n").sections.size == 2
+}
+
+test "a block closes at as many of its own marks, with only spaces and tabs after them" {
+  closing = each("~~~~", "   ~~~~~", "~~~~ \t")
+  expect parse("~~~~\n# 7\n{closing}{each("\n", "\r\n")}# 1 A").sections.size == 2
+  expect parse("~~~~\n# 7\n{closing}").sections.size == 1
+
+  other = each("~~~\n", "````\n", "    ~~~~\n", "~~~~ x\n", "~~~~ ~\n", "~~~~\r\r\n", "~~~~\r")
+  expect parse("```\n```\n~~~~\n{other}") fails Invalid.unclosed(3)
+}
+
+test "a reference in a block is a reference" {
+  expect parse("```\n# 2 See § 4.2\n```").sections[0].targets == ["4.2"]
+}
+
 fn nested(depth: Size) -> Text {
   List.filled_by(depth, i => "{"#".repeat(i + 1)} 1{".1".repeat(i)}\n").join("")
 }
@@ -68,11 +90,13 @@ const fragments: [Str] = [
   "\u{a0}",
   "é",
   "#",
+  "\n```",
+  "\n~~~\n# 1\n~~~\n",
   "\u{feff}",
 ]
 
 test "whatever is read is written back byte for byte" (choices: List<u8>) {
   text = choices.map(choice => fragments[Int(choice) % fragments.size]).join("")
-  parsed = parse(text) catch :misplaced(_) | :misnumbered(_, _) { return }
+  parsed = parse(text) catch :misplaced(_) | :misnumbered(_, _) | :unclosed(_) { return }
   expect parsed.render() == text
 }

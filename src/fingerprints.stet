@@ -59,6 +59,9 @@ pub fn link_nodes(whole: Draft) -> List<Text> { tree(whole, links_label) }
 // Adds every piece that it takes to rebuild the draft.
 pub fn add_draft(edit held: Pieces, whole: Draft) -> Roots {
   claim every section in whole.sections { held.has(sha256.sha256(section.wording)) }
+  claim every hash: Hash {
+    if (old held).has(hash) { held.has(hash) }
+  }
 
   for section in whole.sections { _ = held.add(section.wording) }
 

@@ -49,37 +49,37 @@ pub spec fn open_fence(text: [u8], at: Int) -> [u8]? {
   blocks.fence_after(open, line, is_last: at + line.size > text.size)
 }
 
-pub spec fn is_heading_at(text: [u8], at: Int) -> Bool {
+pub spec fn is_heading_at(text: [u8], at: Int, has_blocks: Bool) -> Bool {
   is_line_start(text, at)
     and heading_size(line_at(text, at)) is not none
-    and open_fence(text, at) is none
+    and (not has_blocks or open_fence(text, at) is none)
 }
 
 // Where each heading starts, in order.
-pub spec fn headings(text: [u8]) -> [Int] { headings_from(text, 0) }
+pub spec fn headings(text: [u8], has_blocks: Bool) -> [Int] { headings_from(text, 0, has_blocks) }
 
-pub spec fn headings_from(text: [u8], at: Int) -> [Int] {
+pub spec fn headings_from(text: [u8], at: Int, has_blocks: Bool) -> [Int] {
   decreases text.size - at
 
   if at >= text.size { return [] }
-  later = headings_from(text, at + 1)
-  if is_heading_at(text, at) { [at] + later } else { later }
+  later = headings_from(text, at + 1, has_blocks)
+  if is_heading_at(text, at, has_blocks) { [at] + later } else { later }
 }
 
-// Each section's depth, beginning with the front matter's.
-pub spec fn depths_in(text: [u8]) -> [Int] {
-  [0] + headings(text).map(at => line_at(text, at).skip(0, hashes))
+// Each section's depth, beginning with the front matter's, given where the headings start.
+pub spec fn depths_in(text: [u8], starts: [Int]) -> [Int] {
+  [0] + starts.map(at => line_at(text, at).skip(0, hashes))
 }
 
 // A section's text runs from just after its heading's numbering to the next heading.
-pub spec fn section_text(text: [u8], index: Int) -> [u8] {
-  start = start_of(text, index)
-  end = headings(text).get(index) else text.size
+pub spec fn section_text(text: [u8], starts: [Int], index: Int) -> [u8] {
+  start = start_of(text, starts, index)
+  end = starts.get(index) else text.size
   if 0 <= start <= end <= text.size { text[start..end] } else { [] }
 }
 
-pub spec fn start_of(text: [u8], index: Int) -> Int {
-  heading = headings(text).get(index - 1) else return 0
+pub spec fn start_of(text: [u8], starts: [Int], index: Int) -> Int {
+  heading = starts.get(index - 1) else return 0
   heading + (heading_size(line_at(text, heading)) else 0)
 }
 
@@ -107,6 +107,10 @@ pub spec fn trimmed(text: [u8], is_front: Bool) -> [u8] {
 
 pub spec fn wording_of(text: [u8], is_front: Bool) -> [u8] {
   references.blanked(trimmed(text, is_front))
+}
+
+pub spec fn wording_at(text: [u8], starts: [Int], index: Int) -> [u8] {
+  wording_of(section_text(text, starts, index), is_front: index == 0)
 }
 
 pub spec fn Section.is_read_from(self, text: [u8]) -> Bool {

@@ -34,10 +34,27 @@ pub type Rebuild {
     }
   }
 
-pub fn Rebuild.new(take base: Draft, roots: Roots) -> Rebuild {
-  claim result.base.value == base
+pub fn Rebuild.new(old_text: Str, roots: Roots) -> Rebuild {
+  claim if draft.parse(old_text) returns base { succeeds and result.base.value == base }
+
+  // It holds each section's wording, even if the old text would now be refused.
+  spec starts = draft.headings(old_text, true)
+  claim if succeeds {
+    every index in 0..=starts.size {
+      result.held.has(sha256.sha256_of(draft.wording_at(old_text, starts, index)))
+    }
+  }
 
   var held = Pieces()
+  base = draft.parse(old_text) catch _ {
+    // It was stored when a line in a code block could be a heading, and its numbers and references
+    // count such lines. So it's compared as it was read then. The wordings that a sender would now
+    // find in it are held as well.
+    for section in draft.parse(old_text, :unchecked).sections { _ = held.add(section.wording) }
+
+    draft.parse(old_text, :without_blocks)
+  }
+
   _ = fingerprints.add_draft(edit held, base)
   Rebuild { base: Frozen.of(base), roots, held }
 }
@@ -76,11 +93,13 @@ pub fn Rebuild.next_step(self) -> Step {
 
 // Rule 2, from the old revision's text. layout.stet shows that a move keeps `wording_of` the same.
 pub proof fn old_text_is_never_asked_for(rebuild: Rebuild, old_text: Str, index: Size) {
-  require index <= draft.headings(old_text).size
+  require index <= draft.headings(old_text, true).size
+
+  spec wording = draft.wording_at(old_text, draft.headings(old_text, true), index)
   claim if draft.parse(old_text) returns base
       and rebuild.base.value == base
       and rebuild.next_step() returns :needs(hashes) {
-    not hashes.has(sha256.sha256(draft.wording_of(draft.section_text(old_text, index), index == 0)))
+    not hashes.has(sha256.sha256_of(wording))
   }
 }
 

@@ -6,7 +6,7 @@ pub data Synced { text: Text, changes: Text, uploaded: List<Text> }
 
 // Plays a sender that has these pieces.
 fn send_pieces(before: Str, sent: Pieces, roots: Roots) -> Synced {
-  var rebuild = Rebuild(draft.parse(before), roots), uploaded = List<Text>()
+  var rebuild = Rebuild(before, roots), uploaded = List<Text>()
   loop {
     match rebuild.next_step() {
       :needs(hashes) => for hash in hashes {
@@ -79,6 +79,49 @@ test "an awkward section that moves to the end, or from it, isn't uploaded again
   synced = sync(before, after)
   expect synced.text == after and synced.changes.starts_with("Edits: 0\nMoves: 1\n")
   expect synced.uploaded.all(piece => piece.ends_with("\n"))  // Only nodes do.
+}
+
+// ## Drafts that were stored before code blocks were known
+
+test "a stored draft that would now be refused is compared as it was numbered" {
+  stored = "§3\n# 1 A\n~~~\n# 2 retries\n~~~\n# 3 B\n# 4 C\n"
+  left_behind = "§3\n# 1 A\n~~~\n# 2 retries\n~~~\n# 2 B\n# 3 C\n"
+  expect sync(stored, left_behind).changes.starts_with("""
+    Edits: 3
+      retargeted in front matter: §3 -> §3 (now another section)
+      reworded 1 A
+      removed 2 retries
+    Moves: 0
+    """)
+  expect sync(stored, left_behind.replace("§3", "§2")).changes.starts_with("Edits: 2\n")
+}
+
+test "closing a stored draft's open block uploads no other section" {
+  synced = sync("# 1 A\n```\n# 2 B\n", "# 1 B\n# 2 A\n```\n```\n")
+  expect synced.uploaded.filter(piece => piece.starts_with(" ")) == [" A\n```\n```"]
+}
+
+type Line = clause | subclause | backticks | tildes
+
+test "whatever was stored can be revised" (lines: List<Line>) {
+  var stored = "# 1 A\n", clause = 1, subclause = 0
+  for line in lines {
+    match line {
+      :clause => {
+        clause += 1
+        subclause = 0
+        stored.add("# {clause} A\n")
+      }
+      :subclause => {
+        subclause += 1
+        stored.add("## {clause}.{subclause} B\n")
+      }
+      :backticks => stored.add("```\n")
+      :tildes => stored.add("~~~\n")
+    }
+  }
+
+  expect sync(stored, "# 1 New\n").text == "# 1 New\n"
 }
 
 // ## Against a model of an editor

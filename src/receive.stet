@@ -8,7 +8,7 @@ import server/listener
 import server/rules
 import server/saved_state
 import server/slots
-import ./draft { Draft }
+import ./draft
 import ./fingerprints { Roots }
 import ./pieces { Hash }
 import ./protocol { Name, Offer, Refusal, Revision, max_line_size }
@@ -56,13 +56,15 @@ fn transfer(edit connection: listener.Connection, user: Str, offer: Offer) -> Re
 fn resume(offer: Offer, upload: UploadId) -> Rebuild {
   base = database.state().latest(offer.name)?.text else Frozen.of("")
   batches = database.state().uploads.batches_of(upload)
-  compute(() => rebuild_from(draft.parse(base.value), offer.roots, batches))
+  compute(() => rebuild_from(base.value, offer.roots, batches))
 }
 
-fn rebuild_from(take base: Draft, roots: Roots, batches: [Batch]) -> Rebuild {
+fn rebuild_from(base: Str, roots: Roots, batches: [Batch]) -> Rebuild {
   // It holds every piece that was saved, so it won't ask for any of them.
-  claim every batch in batches {
-    every piece in batch.pieces.value { result.held.has(sha256.sha256(piece)) }
+  claim if succeeds {
+    every batch in batches {
+      every piece in batch.pieces.value { result.held.has(sha256.sha256(piece)) }
+    }
   }
 
   var rebuilding = Rebuild(base, roots)

@@ -1,32 +1,37 @@
 part of draft
 
-proof fn skips_no_heading(text: [u8], from: Int, to: Int) {
-  require from <= to, every at in from..to { not is_heading_at(text, at) }
+proof fn skips_no_line(text: [u8], from: Int, to: Int, has_blocks: Bool) {
+  require from <= to, every at in from..to { not is_line_start(text, at) }
   decreases to - from
-  claim headings_from(text, from) == headings_from(text, to)
+  claim headings_from(text, from, has_blocks) == headings_from(text, to, has_blocks)
+  claim open_fence(text, from) == open_fence(text, to)
 
-  if from < to { skips_no_heading(text, from + 1, to) }
+  if from < to { skips_no_line(text, from + 1, to, has_blocks) }
 }
 
 // A line has at most one heading, which is at its start.
-proof fn reads_line(text: [u8], start: Int) {
+proof fn reads_line(text: [u8], start: Int, has_blocks: Bool) {
   require first_line(text) <= start, is_line_start(text, start)
 
   spec line = line_at(text, start)
   spec next = start + line.size + 1
   claim next <= text.size + 1
-  claim headings_from(text, start)
-    == if heading_size(line) is none {
-      headings_from(text, next)
+  claim headings_from(text, start, has_blocks)
+    == if is_heading_at(text, start, has_blocks) {
+      [start] + headings_from(text, next, has_blocks)
     } else {
-      [start] + headings_from(text, next)
+      headings_from(text, next, has_blocks)
     }
+
+  claim open_fence(text, next)
+    == blocks.fence_after(open_fence(text, start), line, next > text.size)
+  claim if heading_size(line) is not none { not blocks.opens(line) }
 
   claim text[start..].parts('\n')
     == [line] + if next <= text.size { text[next..].parts('\n') } else { [] }
   claim next > text.size or is_line_start(text, next)
 
-  skips_no_heading(text, start + 1, next)
+  skips_no_line(text, start + 1, next, has_blocks)
 }
 
 // The spaces and tabs at a text's end are trimmed together or not at all.
