@@ -1,0 +1,55 @@
+#!/usr/bin/env python3
+"""Fills the built server's memory, which a scene can't do."""
+import os
+import random
+import subprocess
+import sys
+from itertools import count
+from pathlib import Path
+
+sys.dont_write_bytecode = True
+from large import drafts, output_of, start_server
+
+
+def draft(seed, size, sections):
+    """No two drafts have a section in common."""
+    rng = random.Random(seed)
+    body_size = size // sections
+    return "".join(
+        f"# {number + 1}\n{rng.randbytes(body_size // 2).hex()}\n\n" for number in range(sections)
+    )
+
+
+def is_pushed(seed, size, sections):
+    """The only way that it may fail is by saying that there's no room."""
+    Path(f"{seed}.md").write_text(draft(seed, size, sections))
+    command = drafts("push", str(seed), f"{seed}.md", stderr=subprocess.PIPE)
+    complaint = command.communicate()[1]
+    Path(f"{seed}.md").unlink()
+    outcome = (command.returncode, complaint)
+    assert outcome in [(0, ""), (1, "drafts: the server has no room\n")], outcome
+    return command.returncode == 0
+
+
+def is_fetched(seed, size, sections):
+    output_of("fetch", str(seed), "--out", "copy.md")
+    return Path("copy.md").read_text() == draft(seed, size, sections)
+
+
+def drafts_of_16_mb():
+    shape = (16_000_000, 20_000)
+    refused = next(seed for seed in count() if not is_pushed(seed, *shape))
+    assert refused >= 10 and is_fetched(0, *shape)
+
+
+for memory, scene in [("512M", drafts_of_16_mb)]:
+    os.environ.update(STET_MEMORY=memory)
+    os.mkdir(scene.__name__)
+    os.chdir(scene.__name__)
+    server = start_server()
+    try:
+        scene()
+    finally:
+        server.kill()
+        server.wait()
+    os.chdir("..")
