@@ -4,6 +4,7 @@ import os
 import random
 import subprocess
 import sys
+from concurrent.futures import ThreadPoolExecutor
 from itertools import count
 from pathlib import Path
 
@@ -42,7 +43,33 @@ def drafts_of_16_mb():
     assert refused >= 10 and is_fetched(0, *shape)
 
 
-for memory, scene in [("512M", drafts_of_16_mb)]:
+def drafts_of_every_shape():
+    """Three at once, so that memory runs out at any step of a push, while an editor reads."""
+    first = (3_000_000, 1)
+    assert is_pushed(0, *first)
+    rng = random.Random(1)
+    with ThreadPoolExecutor(3) as senders:
+        pushes = {}
+        for seed in range(1, 80):
+            shape = (seed, rng.choice([300_000, 2_000_000, 8_000_000]), rng.choice([1, 30, 20_000]))
+            pushes[shape] = senders.submit(is_pushed, *shape)
+        for _ in range(10):
+            assert is_fetched(0, *first)
+
+    published = [shape for shape, push in pushes.items() if push.result()]
+    assert 0 < len(published) < len(pushes) and all(is_fetched(*shape) for shape in published)
+
+
+def a_piece_too_large_to_read():
+    assert not is_pushed(0, 32_000_000, 1)
+    assert is_pushed(1, 1000, 1)
+
+
+for memory, scene in [
+    ("512M", drafts_of_16_mb),
+    ("128M", drafts_of_every_shape),
+    ("40M", a_piece_too_large_to_read),
+]:
     os.environ.update(STET_MEMORY=memory)
     os.mkdir(scene.__name__)
     os.chdir(scene.__name__)

@@ -1,7 +1,11 @@
 // These tests run the real server and the real command together, on simulated machines.
+import codec
 import tasks
-import server/scenarios { CommandResult, host, kill, set_disk_fault, wait }
+import server/scenarios {
+  CommandResult, close, host, kill, listen_at, set_disk_fault, wait, write_bytes,
+}
 import /src/main as server
+import /src/pieces
 
 with scenarios
 
@@ -81,5 +85,35 @@ test "whatever fails, pushing again finishes the job" {
     expect push(second, "--revises 1").stdout.starts_with("spec is at revision 2:")
     expect drafts("fetch spec --out copy.md").exit_code == 0
     expect host("desk").read_file("copy.md") == second
+  })
+}
+
+// ## Against a server that the test plays
+
+fn without_server(scene: fn()) {
+  scenarios.run(server.main, autostart: false, other_programs: _ => main(), scene)
+}
+
+// The server accepts the token, gives this reply to the request, and hangs up without reading on.
+fn answered_with(reply: [u8], arguments: Str) -> CommandResult {
+  listen_at("server", 8090)
+  (result, _) = tasks.all(
+    () => drafts(arguments),
+    () => {
+      _ = write_bytes("server", "", 5s)
+      _ = write_bytes("server", "OK ann\n", 5s)
+      _ = write_bytes("server", reply, 0s)
+      close("server")
+    },
+  )
+  result
+}
+
+test "a refusal is reported, even if the server hangs up while a batch is being sent" {
+  without_server(() => {
+    text = "x".repeat(each(10, 1_000_000))
+    host("desk").write_file("draft.md", text)
+    reply = "NEED 1\n{codec.hex(pieces.hash_of(text))}\nERR full\n"
+    expect complains(answered_with(reply, "push spec draft.md"), "the server has no room")
   })
 }
