@@ -63,6 +63,8 @@ SPEC.md is a brief, so these were decided here.
   ninth drops their stalest. Rule 5 holds within those limits.
 - An upload is dropped when its own push finishes. If the user sent batches of the same text for
   another draft too, it stays until its week is up, and counts among their eight.
+- A push gets `ERR full` as soon as there's no memory for its next step, even if other pushes hold
+  that memory just for now. Its confirmed batches are kept like any others.
 - Four pushes run at once, and at most two for one user. Another waits for its turn, and gets
   `ERR busy` if a wait passes 20 seconds. A connection is closed after a minute of silence, or if one
   batch takes ten minutes, and a push after an hour, when it can be resumed.

@@ -46,6 +46,8 @@ section. If a push is cut off, run it again, and it resumes.
 
 Nothing is encrypted, so use a tunnel on a network that you don't trust. Drafts are held in memory as
 well as on disk. Allow up to 1 GB more for each push of the largest draft, and four run at once.
+A push that the server hasn't the memory for gets `ERR full`, and the command says that the server has
+no room. `STET_MEMORY`, as in `STET_MEMORY=8G`, sets the server's limit.
 
 ## Drafts
 A draft is UTF-8 text. Its first line begins after any byte order mark, and each other after an LF.
@@ -79,8 +81,8 @@ hex.
 
 `base` is the revision that was revised, or 0 for a new draft, and `checksum` is the hash of the whole
 text. A batch has one or more of the pieces that were asked for, and at most 48 MiB. To resume, send
-the same `PUSH`. Any reply may be `ERR word` instead, which closes the connection. src/protocol.stet
-explains each word.
+the same `PUSH`. Any reply may be `ERR word` instead, which closes the connection. `ERR full` may come
+before all of a batch has been sent. src/protocol.stet explains each word.
 
 A piece is a text that's named by its hash. A section's text runs from just after its heading's
 numbering to the next heading. The front matter is the root section, and its text begins at the
@@ -162,7 +164,8 @@ open), that any stored draft can be revised, writing a draft out, sign-in, the p
 command. Generated revisions come from a model of an editor, and every line of their lists is
 proofread against it. Among twins with one parent, the number of moves is checked against a slow
 model. Simulations cover resuming, crashes, power failures, a full disk and senders who race. The
-scripts in test/ run the built programs on 5,000 pages, the largest drafts and a list of over 64 MiB.
+scripts in test/ run the built programs on 5,000 pages, the largest drafts and a list of over 64 MiB,
+and fill the server's memory.
 
 The claims' terms are defined in src/layout.stet, src/numbering.stet and src/meaning.stet, or at the
 end of the module that uses them. `stet prove --list-claims` prints them all.

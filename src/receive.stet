@@ -158,10 +158,20 @@ fn read_batch(edit connection: listener.Connection, edit unanswered: Set<Hash>) 
     if size > room { fail Refusal.too_large }
     room -= size
 
-    piece = connection.read_exact(size).into_text() else fail Refusal.malformed
+    piece = read_piece(edit connection, size).into_text() else fail Refusal.malformed
     if not unanswered.swap_remove(pieces.hash_of(piece)) { fail Refusal.unasked }
     batch.push(piece)
   }
 
   batch
+}
+
+// If there's no memory for the piece, this stops the connection at once, and the sender is told so.
+// `read_exact` would hold its turn for half a minute, and then fail as if the server were busy.
+fn read_piece(edit connection: listener.Connection, size: Size) -> List<u8> {
+  var bytes = List<u8>()
+  bytes.reserve(size)
+  while bytes.size < size { bytes.extend(connection.read_some(size - bytes.size)) }
+
+  bytes
 }

@@ -21,6 +21,7 @@ pub fn handle_connection(edit connection: listener.Connection, tokens: config.To
 pub fn send_goodbye(socket: net.Conn, reason: listener.EndReason) {
   match reason {
     :full => _ = Net.write(socket, Refusal.busy.line())
+    :stopped(:memory) => _ = Net.write(socket, Refusal.full.line())
     :too_long => _ = Net.write(socket, Refusal.syntax.line())
     :draining | :idle | :stopped(_) | :closed | :aborted => {}
   }
@@ -57,14 +58,26 @@ fn sign_in(edit connection: listener.Connection, tokens: config.Tokens) -> Text 
 
 fn send_draft(edit connection: listener.Connection, name: Name) {
   latest = database.state().latest(name) else fail Refusal.missing
-  connection.send("DRAFT {latest.revision} {codec.hex(latest.checksum)} {latest.text.size}\n")
-  connection.send(latest.text.value)
+  line = "DRAFT {latest.revision} {codec.hex(latest.checksum)} {latest.text.size}\n"
+  send_text(edit connection, line, [latest.text])
 }
 
 fn send_changes(edit connection: listener.Connection, name: Name, wanted: Revision?) {
   revision = wanted else database.state().latest(name)?.revision else fail Refusal.missing
   parts = database.state().changes(name, revision)
   if parts.is_empty() { fail Refusal.missing }
-  connection.send("CHANGES {revision} {parts.sum(part => part.size)}\n")
+  send_text(edit connection, "CHANGES {revision} {parts.sum(part => part.size)}\n", parts)
+}
+
+// If the connection is stopped partway through a text, nothing more may be sent, or the client
+// could take `send_goodbye`'s refusal for the end of that text.
+unique type UnfinishedReply { socket: net.ConnId } cleanup Net.shutdown(socket)
+
+fn send_text(edit connection: listener.Connection, first_line: Str, parts: [Frozen<Text>]) {
+  unfinished = UnfinishedReply { socket: connection.socket }
+  connection.send(first_line)
   for part in parts { connection.send(part.value) }
+
+  connection.flush()
+  unfinished.cancel_cleanup()
 }

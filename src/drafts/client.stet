@@ -53,7 +53,14 @@ pub fn Client.connect(server: settings.Peer) -> Client {
 
 // Sends a message, and returns the words of the reply's first line. Fails if it's a refusal.
 fn Client.ask(edit self, message: Str) -> List<Text> {
-  @connection.send(message)
+  // A server that runs out of memory refuses and hangs up without reading the rest of a batch.
+  @connection.send(message) catch e {
+    var reply = copy @connection.buffered()
+    _ = Net.read_some(@socket, edit reply, max_line_size)
+    if not reply.starts_with(Refusal.full.line()) { fail e }
+    fail error.other("{Refusal.full.meaning}")
+  }
+
   words = @read_line().words().map(word => copy word)
   ["ERR", name] = words else return words
   refusal = Refusal.from_name(name) else fail unexpected_reply()
