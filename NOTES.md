@@ -33,6 +33,7 @@ SPEC.md is a brief, so these were decided here.
    word, in a code block or outside one, is listed as an edit.
 5. If my upload is cut off, I don't have to send the batches that were confirmed again.
 6. My revision isn't overwritten by someone who was revising an earlier one.
+7. Editors get exactly the bytes that I sent, or an error.
 
 ## Other rules
 - A draft's name has up to 100 ASCII letters, digits, `-`, `_` and `.`. There can be 1,000 drafts,

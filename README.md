@@ -159,13 +159,16 @@ pieces. That a repeated `PUSH` finds its upload is only tested.
 Those limits on dropping a batch, and that a draft is only replaced by its next revision, are proved
 for every change to the store, and also checked at each save.
 
+**Fetching (rule 7).** The command saves no file but a fetched text that has the checksum which the
+server gave with it. That the server sends the draft that it keeps is only tested.
+
 **The rest is only tested:** which texts are accepted as drafts (though none is with a block left
-open), that any stored draft can be revised, writing a draft out, sign-in, the protocol and the
-command. Generated revisions come from a model of an editor, and every line of their lists is
-proofread against it. Among twins with one parent, the number of moves is checked against a slow
-model. Simulations cover resuming, crashes, power failures, a full disk and senders who race. The
-scripts in test/ run the built programs on 5,000 pages, the largest drafts and a list of over 64 MiB,
-and fill the server's memory.
+open), that any stored draft can be revised, writing a draft out, sign-in, the protocol, the rest of
+the command, and the reply when memory runs out. Generated revisions come from a model of an editor,
+and every line of their lists is proofread against it. Among twins with one parent, the number of
+moves is checked against a slow model. Simulations cover resuming, crashes, power failures, a full
+disk and senders who race. The scripts in test/ run the built programs on 5,000 pages, the largest
+drafts and a list of over 64 MiB, and fill the server's memory.
 
 The claims' terms are defined in src/layout.stet, src/numbering.stet and src/meaning.stet, or at the
 end of the module that uses them. `stet prove --list-claims` prints them all.

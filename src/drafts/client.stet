@@ -97,6 +97,13 @@ pub fn Client.push(edit self, upload: Upload) -> Sent {
 
 // Returns the latest revision and its text.
 pub fn Client.fetch(edit self, name: Name) -> (Revision, List<u8>) {
+  // The text has the checksum that the server gave for it.
+  claim if succeeds {
+    last Client.ask returned reply
+      and reply is [_, _, given, _]
+      and pieces.parse_hash(given) == sha256.sha256(result.1)
+  }
+
   ["DRAFT", revision, checksum, size] = @ask("GET {name}\n") else fail unexpected_reply()
   text = @read_body(size, draft.max_size)
   if pieces.parse_hash(checksum) != sha256.sha256(text) {

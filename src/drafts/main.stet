@@ -46,6 +46,10 @@ fn main() -> u8 {
 }
 
 fn run(options: Options) {
+  // Nothing is saved but the text that `fetch` has checked.
+  claim before io.save(_, saved) { last Client.fetch returned fetched and fetched.1 == saved }
+  claim never uses files except [io.read, io.save]
+
   match options.command {
     :push(name, file, push) => {
       text = io.read(file.path(), draft.max_size).into_text()

@@ -117,3 +117,30 @@ test "a refusal is reported, even if the server hangs up while a batch is being 
     expect complains(answered_with(reply, "push spec draft.md"), "the server has no room")
   })
 }
+
+// Fetches over an earlier copy. The server gives the checksum of one text, and sends these bytes.
+fn fetch_from_server(text: Str, sent: [u8]) -> CommandResult {
+  host("desk").write_file("copy.md", "earlier")
+  reply = concat(["DRAFT 1 {codec.hex(pieces.hash_of(text))} {text.size}\n", sent])
+  answered_with(reply, "fetch spec --out copy.md")
+}
+
+test "a damaged draft isn't saved" {
+  without_server(() => {
+    expect complains(fetch_from_server("# 1 A\n", "# 1 B\n"), "the draft was damaged")
+    expect host("desk").read_file("copy.md") == "earlier"
+  })
+}
+
+test "a copy is only saved if no byte of it was changed or cut off" {
+  without_server(() => {
+    var sent = copy first.bytes
+    at = each(0, 10, first.size - 1)
+    damage = each("none", "changed", "cut off")
+    if damage == "changed" { sent[at] ^= 1 }
+    if damage == "cut off" { sent.truncate(at) }
+
+    expect fetch_from_server(first, sent).exit_code == if damage == "none" { 0 } else { 1 }
+    expect host("desk").read_file("copy.md") == if damage == "none" { first } else { "earlier" }
+  })
+}
