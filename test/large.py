@@ -130,6 +130,13 @@ def at_the_limits():
     push("single", 0, "§1" * MAX_REFERENCES + "x" * (MAX_SIZE - 3 * MAX_REFERENCES))
     push("single", 1, "§2" * MAX_REFERENCES + "x" * (MAX_SIZE - 3 * MAX_REFERENCES))
 
+    # One gap, and one code block, that each take nearly all of a draft.
+    push("spaces", 0, "# 1. A" + "\n \t" * (MAX_SIZE // 3 - 2))
+    block = "# 1 A\n~~~\n" + "# 2 § 1\n" * MAX_REFERENCES + "```\n" * 6_000_000 + "~~~\n"
+    push("block", 0, block)
+    sent, changes = push("block", 1, "# 1 B\n# 2" + block[3:].replace("§ 1", "§ 2"))
+    assert changes.startswith("Edits: 1\n  added 1 B\nMoves: 0\n") and sent < 10_000
+
     too_many_sections = "".join(f"# {number + 1}\n" for number in range(MAX_SECTIONS))
     for text in ["x" * (MAX_SIZE + 1), "§1" * (MAX_REFERENCES + 1), too_many_sections]:
         Path("draft.md").write_bytes(text.encode())
