@@ -2,6 +2,11 @@
 
 ## Open questions
 SPEC.md is a brief, so these were decided here.
+- **What's the next list of a stored draft that its code blocks would now get refused?** The draft is
+  compared as it was numbered, with the headings in its blocks, so that its references keep their
+  meaning. So that one list has those headings as removed, and the sections around them as reworded,
+  though their text isn't uploaded again. The alternative is to skip those headings, which could hide
+  a reference that was left behind. A stored draft that isn't refused is read like a new one.
 - **What is a draft's format?** UTF-8 text with headings such as `## 4.2 Title` and references such
   as `§4.2`. Sections have no ids, so the server has to recognize them by their wording. Lettered
   annexes, and numbered figures and tables, are ordinary text and aren't renumbered.
@@ -9,19 +14,15 @@ SPEC.md is a brief, so these were decided here.
   refused. Nothing is merged.
 - **Who may send and read?** Anyone who has a token may send and read every draft.
 - **Are old revisions kept?** No. SPEC.md says that the new draft replaces the old one.
-- **Did a twin move, or did a reference change?** Sometimes the text allows both. If `Void, A, Void`
-  becomes `A, Void, Void` and §1 becomes §3, the list says that the first twin moved, with no edit.
-  And a subsection that goes from one twin to another that had none is listed as the twins' trading
-  places. The alternatives are to give sections ids, or to list every reference to a moved twin as
-  an edit.
-- **What's the list for a stored draft that its code blocks would now get refused?** It's compared
-  with the next revision as it was numbered, with the headings in its blocks, so that its references
-  keep their meaning. So that one list has those headings as removed, and their sections as reworded.
-  The alternative is to ignore them, which could hide a reference that was left behind.
-- **Is the end of `§§2-3` a reference?** No. So a section is uploaded again and listed as reworded if
-  a move renumbers it.
-- **Should there be a quota on drafts?** There's none for each user, and drafts and their lists are
-  held in memory. So one sender can fill the server, and then large pushes fail for everyone.
+
+The owner has settled these.
+- **Did a twin move, or did a reference change?** Where the text allows both, the list says that it
+  moved. If `Void, A, Void` becomes `A, Void, Void` and §1 becomes §3, the list says that the first
+  twin moved, with no edit. And a subsection that goes from one twin to another that had none is
+  listed as the twins' trading places. README.md gives this limit.
+- **How is a range written?** As `§2 to §3`. The end of `§§2-3` is text.
+- **Is there a quota for each user?** No, since those who hold tokens are trusted. One sender can
+  fill the server.
 
 ## Rules that must always hold
 1. A draft is only ever replaced by one that matches the sender's checksum, byte for byte.

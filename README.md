@@ -53,9 +53,9 @@ no room. `STET_MEMORY`, as in `STET_MEMORY=8G`, sets the server's limit.
 A draft is UTF-8 text. Its first line begins after any byte order mark, and each other after an LF.
 A number is digits, with single dots between them.
 - A **heading** is a line with a `#` for each level, a space and a number, as in `## 4.2 Title` or
-  `## 4.2. Title`. Those, with any dot just after the number, are its **numbering**, and ASCII white
-  space or the text's end has to come next. Its number has to follow from its position. Any other
-  line is text, and so is every line of a code block.
+  `## 4.2. Title`. Those, with any dot just after the number, are its **numbering**, and a space, tab,
+  CR, LF or form feed, or the text's end, has to come next. Its number has to follow from its
+  position. Any other line is text, and so is every line of a code block.
 - A **code block** opens at a line that begins, after at most three spaces, with three or more
   backticks or tildes, unless they're backticks and the line has another later. It closes at the next
   line that has, after at most three spaces, at least as many of the same mark, and then only spaces
@@ -64,8 +64,8 @@ A number is digits, with single dots between them.
 - A **reference** is `§`, at most one space or no-break space (U+00A0), and the longest number that
   follows, as in `§4.2` or `§ 4.2`. Write a range as `§4.2 to §4.5`. A list names a reference without
   its space.
-- It may have 32 MiB, 16 levels, a million `§` signs, and 200,000 sections counting the front matter
-  before the first heading.
+- A draft may have 32 MiB, 16 levels, a million `§` signs, and 200,000 sections counting the front
+  matter before the first heading.
 
 ## The protocol
 Lines end with LF. A size counts the bytes that follow its line, and a hash is SHA-256 in lower-case
