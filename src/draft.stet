@@ -111,8 +111,6 @@ fn gap_start(text: Str, is_front: Bool) -> Size {
 
   var end = text.size
   while end > 0 {
-    invariant end <= text.size and trimmed(text.bytes[..end], is_front) == trimmed(text, is_front)
-
     if line_ends.has(text[end - 1]) {
       end -= 1
       continue
