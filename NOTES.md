@@ -2,20 +2,27 @@
 
 ## Open questions
 SPEC.md is a brief, so these were decided here.
-- **What's the next list of a stored draft that its code blocks would now get refused?** The draft is
-  compared as it was numbered, with the headings in its blocks, so that its references keep their
-  meaning. So that one list has those headings as removed, and the sections around them as reworded,
-  though their text isn't uploaded again. The alternative is to skip those headings, which could hide
-  a reference that was left behind. A stored draft that isn't refused is read like a new one.
+- **Is `Table 4.1: Sizes` a caption?** No. A table's or a figure's number is like `3` or `A.3`, as it
+  is in a reference, so that line is text, as `Table 4-1: Sizes` is. The alternative is to refuse every
+  draft that numbers its tables by clause.
+- **How are the captions of a stored draft that's now refused numbered?** Each has the number that it
+  shows, so putting them right is only renumbering. A number that two of them show names neither, so
+  a reference that gave it is listed as retargeted once it has a target.
+- **Does a caption keep its title if a reference in the title is renumbered?** Yes. An old title is
+  first compared with its references following their targets, and then as it was written.
 - **What is a draft's format?** UTF-8 text with headings such as `## 4.2 Title` and references such
-  as `§4.2`. Sections have no ids, so the server has to recognize them by their wording. Lettered
-  annexes, and numbered figures and tables, are ordinary text and aren't renumbered.
+  as `§4.2`. Sections have no ids, so the server has to recognize them by their wording.
 - **What if two people revise the same revision?** The first to finish wins, and the second is
   refused. Nothing is merged.
 - **Who may send and read?** Anyone who has a token may send and read every draft.
 - **Are old revisions kept?** No. SPEC.md says that the new draft replaces the old one.
 
 The owner has settled these.
+- **What's the next list of a stored draft that would now be refused?** The draft is compared as it
+  was numbered, so that its references keep their meaning. If its headings are refused, its annexes
+  are read as text, and if that isn't enough, the headings in its code blocks count. So that one list
+  can have sections added, removed and reworded that nobody touched, though their text isn't uploaded
+  again. A stored draft that isn't refused is read like a new one.
 - **Did a twin move, or did a reference change?** Where the text allows both, the list says that it
   moved. If `Void, A, Void` becomes `A, Void, Void` and §1 becomes §3, the list says that the first
   twin moved, with no edit. And a subsection that goes from one twin to another that had none is
@@ -27,9 +34,11 @@ The owner has settled these.
 ## Rules that must always hold
 1. A draft is only ever replaced by one that matches the sender's checksum, byte for byte.
 2. If I only move a section, I never have to upload its text again, whichever of README.md's
-   spellings my draft uses.
+   spellings my draft uses. If only the numbers of my sections, tables and figures change, I upload no
+   wording.
 3. Two clauses with the same wording stay two clauses, and a reference to one never turns into a
-   reference to the other.
+   reference to the other. Two tables with the same title stay two, and if a reference to one comes to
+   mean the other, its section is listed under Edits.
 4. The list of changes never passes off a real edit as a move or as renumbering. A change to any
    word, in a code block or outside one, is listed as an edit.
 5. If my upload is cut off, I don't have to send the batches that were confirmed again.
@@ -44,7 +53,11 @@ The owner has settled these.
 - A draft that's stored can always be fetched and revised, even if its text would now be refused.
 - A section with any edit is uploaded whole, without its subsections. So is one that was removed in
   an earlier revision and comes back, or that comes from another draft.
-- A reference to a number that no section has is allowed, and is kept as it is.
+- A reference to a number that no section or caption has is allowed, and is kept as it is.
+- An annex's heading has one `#`, and a plain space before its letter. Any other line with `Annex A`
+  in it is text with a reference. So is a caption's line with a no-break space before its dash.
+- A caption whose old self can't be found by README.md's three steps is a new one, so the references
+  to it are listed as retargeted.
 - The lists of a draft's last 20 revisions are kept. The first revision's lists every section as
   added.
 - A move is listed for the section that was moved, and not for its subsections or the sections that
@@ -54,12 +67,12 @@ The owner has settled these.
   reworded section's references aren't listed separately.
 - Twins are taken to keep their order, and references to them only choose between readings that move
   as many siblings. So if two twins trade places and only the references to them show it, those are
-  listed as retargeted, since that may be what happened. Twins that cite different clauses can be
-  told apart, so they're listed as moved.
+  listed as retargeted, since that may be what happened. Twins that cite different clauses or
+  captions can be told apart, so they're listed as moved.
 - A list shows the first 80 bytes of a title, with a space for each control character or mark that
   changes the direction of text.
 - A change to the empty lines at a section's end, which include lines of only spaces and tabs, or to
-  the dot after a heading's number, is kept and makes a revision, but isn't listed.
+  the dot or colon after a heading's number, is kept and makes a revision, but isn't listed.
 - An unfinished upload belongs to one user and one exact text. It's kept for a week after its last
   batch, and may take 256 MiB, which is enough for two pushes of the largest draft at once. A user's
   ninth drops their stalest. Rule 5 holds within those limits.
