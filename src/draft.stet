@@ -95,7 +95,8 @@ fn heading_of(line: Str) -> Heading? {
   number = references.leading_number(rest)
   has_dot = rest.get(number.size) == '.'
   size = depth + 1 + number.size + (if has_dot { 1 } else { 0 })
-  if number.is_empty() or (line.get(size) is some(byte) and not byte.is_space()) { return none }
+  if number.is_empty() or references.is_lettered(number) { return none }
+  if line.get(size) is some(byte) and not byte.is_space() { return none }
   Heading { depth, number, has_dot, size }
 }
 

@@ -28,7 +28,8 @@ test "a gap has the lines of only spaces and tabs at a section's end, and no oth
 }
 
 test "a line that only looks like a heading is text" {
-  line = each("#include <a>", "# 3D models", "# Annex A", " # 1 Indented", "#1 Scope", "# ")
+  line =
+    each("#include <a>", "# 3D models", "# A note", "# Annex A", " # 1 Indented", "#1 Scope", "# ")
   expect parse("{line}\n").sections.size == 1
 }
 
@@ -84,6 +85,7 @@ const fragments: [Str] = [
   "§",
   "0",
   "1",
+  "A",
   ".",
   " ",
   "\t",

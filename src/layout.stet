@@ -24,7 +24,10 @@ pub spec fn heading_size(line: [u8]) -> Int? {
   claim if result is some(size) and line.get(size) is some(byte) { byte.is_space() }
 
   depth = line.skip(0, hashes)
-  if depth == 0 or line.get(depth) != ' ' { return none }
+  if depth == 0 or line.get(depth) != ' ' or references.is_capital_at(line, depth + 1) {
+    return none
+  }
+
   end = depth + 1 + references.number_size(line[depth + 1..])
   size = if line.get(end) == '.' { end + 1 } else { end }
   if end == depth + 1 or (line.get(size) is some(byte) and not byte.is_space()) { return none }

@@ -11,11 +11,13 @@ const blank = "0"
 const no_break_space = "\u{a0}"
 const digits = ascii_set("0123456789")
 
-// Returns the number that `text` begins with, such as "4.2" of "4.2. Then", or "" if it has none.
+// Returns the number that `text` begins with, such as "4.2" of "4.2. Then" or "A.1" of "A.1)", or
+// "" if it has none.
 pub fn leading_number(text: Str) -> Str {
   claim result == text.bytes[..number_size(text)]
 
-  var end = text.skip(0, digits)
+  has_letter = text.get(0) is some('A'..='Z') and not is_alphanumeric(text, 1)
+  var end = if has_letter { 1 } else { text.skip(0, digits) }
   while end > 0 and text.get(end) == '.' and text.get(end + 1) is some(next) and next.is_digit() {
     invariant every at in 0..end { is_in_number(text, at) }
     invariant end == text.size or not text[end].is_digit()
@@ -24,6 +26,12 @@ pub fn leading_number(text: Str) -> Str {
   }
 
   text[..end]
+}
+
+pub fn is_lettered(number: Str) -> Bool { number.get(0) is some('A'..='Z') }
+
+fn is_alphanumeric(text: [u8], at: Int) -> Bool {
+  text.get(at) is some(byte) and (byte.is_letter() or byte.is_digit())
 }
 
 // A text that's cut at its first sign. `before` ends with the sign or the space after it, and
@@ -103,14 +111,24 @@ pub fn fill(wording: Str, targets: [Text]) -> Text {
 
 // ## What the claims mean
 
-// A number is a run of digits, and of dots that have a digit on both sides.
+// A number is a run of digits, and of dots that have a digit after them. It begins with a digit, or
+// with a capital that no letter or digit follows.
 pub spec fn is_in_number(text: [u8], at: Int) -> Bool {
   is_digit_at(text, at)
-    or (text.get(at) == '.' and is_digit_at(text, at - 1) and is_digit_at(text, at + 1))
+    or (at > 0 and text.get(at) == '.' and is_digit_at(text, at + 1))
+    or (at == 0 and is_capital_at(text, 0) and not is_alphanumeric_at(text, 1))
 }
 
 pub spec fn is_digit_at(text: [u8], at: Int) -> Bool {
   0 <= at < text.size and '0' <= text[at] <= '9'
+}
+
+pub spec fn is_capital_at(text: [u8], at: Int) -> Bool {
+  0 <= at < text.size and 'A' <= text[at] <= 'Z'
+}
+
+pub spec fn is_alphanumeric_at(text: [u8], at: Int) -> Bool {
+  0 <= at < text.size and text[at] is '0'..='9' | 'A'..='Z' | 'a'..='z'
 }
 
 // The size of the number that `text` begins with.
@@ -197,4 +215,9 @@ expect split("§\u{a0}1 §  2 §\t3 § \u{a0}4 §\n5 §§ 6-7 § ")
   == ("§\u{a0}0 §  2 §\t3 § \u{a0}4 §\n5 §§ 0-7 § ", ["1", "6"])
 
 expect split("§0 §1..2 §.5") == ("§0 §0..2 §.5", ["0", "1"])
+
+expect split("§A, § B.1.2x, §C.D and §Z..1")
+  == ("§0, § 0x, §0.D and §0..1", ["A", "B.1.2", "C", "Z"])
+
+expect split("§ABNF §A1 §Ab §a §É") == ("§ABNF §A1 §Ab §a §É", [])
 expect fill("See §0 and §0.", ["2.1", "3"]) == "See §2.1 and §3."
