@@ -42,7 +42,7 @@ pub fn Contents.new(whole: Draft) -> Contents {
     invariant every at in 0..index { by_number.get(numbers[at]) == at }
 
     prove every at in 0..index { numbers[at] != number } by {
-      draft.numbers_differ(whole.depths(), at, index)
+      draft.numbers_differ(whole, at, index)
     }
 
     by_number[number] = index
@@ -60,7 +60,7 @@ pub fn Contents.resolve(self, target: Str) -> Index? { @by_number.get(target) }
 // finds the one section that has it, so twins are separate targets.
 pub spec fn Contents.is_of(self, whole: Draft) -> Bool {
   @numbers.size == whole.sections.size
-    and (every index, number in @numbers { number == draft.number_of(whole.depths(), index) })
+    and (every index, number in @numbers { number == whole.number_at(index) })
     and (every index, number in @numbers { @by_number.get(number) == index })
     and (every number, index in @by_number { @numbers.get(index) == number })
     and @parents.size == whole.sections.size

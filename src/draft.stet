@@ -10,29 +10,42 @@ pub const max_references = 1_000_000
 pub const max_depth = 16
 
 const byte_order_mark = "\u{feff}"
+const annex_word = "Annex "
+const annex_letters = "ABCDEFGHIJKLMNOPQRSTUVWXYZ"
 const hashes = ascii_set("#")
 const line_ends = ascii_set("\r\n")
 const space_or_tab = ascii_set(" \t")
 
 pub type Depth = Int where 0 <= it <= max_depth
 
+// What follows a heading's number. Only an annex's letter can have a colon.
+pub table Punctuation | text: Str {
+  bare                | ""
+  dot                 | "."
+  colon               | ":"
+}
+
 // A section's own content, without its subsections. Moving it never changes its `wording`.
 pub data Section {
   depth: Depth,
-  has_dot: Bool,        // Whether a dot follows its heading's number.
-  wording: Text,        // All that follows that numbering, with each reference blank.
+  punctuation: Punctuation,
+  wording: Text,        // All that follows its heading's numbering, with each reference blank.
   targets: List<Text>,  // The numbers that its references give, in order.
   gap: Text,            // The line ends and empty lines after it, which a move may change.
 }
 
 // The sections are in reading order. The first is the front matter, which has depth 0 and no
 // heading, and is the parent of the top-level sections.
-pub data Draft { sections: List<Section> }
+pub data Draft {
+  sections: List<Section>,
+  annexes_after: Size? = none,  // How many clauses come before Annex A, if there is one.
+}
 
 pub type Invalid =
   | too_large
   | misplaced(line: Int)
   | misnumbered(line: Int, expected: Text)
+  | past_last_annex(line: Int)
   | unclosed(line: Int)
 
 pub Invalid is Shown {
@@ -41,6 +54,7 @@ pub Invalid is Shown {
       :too_large => "the draft has too many bytes, sections or references"
       :misplaced(line) => "the heading on line {line} is nested too deeply"
       :misnumbered(line, expected) => "the heading on line {line} should be numbered {expected}"
+      :past_last_annex(line) => "the heading on line {line} comes after Annex Z"
       :unclosed(line) => "the code block that opens on line {line} is never closed"
     }
   }
@@ -49,28 +63,39 @@ pub Invalid is Shown {
 // ## Numbering
 
 // Hands out the sections' numbers in reading order.
-type Counter { parts: List<Int> = [] }
+// The first part counts the clauses and the annexes together.
+type Counter { parts: List<Int> = [], annexes_after: Size? = none }
 
 fn Counter.allows(self, depth: Int) -> Bool { depth <= min(@parts.size + 1, max_depth) }
 
 fn Counter.next(edit self, depth: Depth) -> Text {
   require @allows(depth)
-  claim @parts == next_path(old @parts, depth) and result == dotted(@parts)
+  claim @parts == next_path(old @parts, depth) and result == spelled(@parts, @annexes_after)
+  claim @annexes_after == old @annexes_after
 
   @parts.truncate(depth)
   if depth > @parts.size { @parts.push(0) }
   if depth > 0 { @parts[depth - 1] += 1 }
-  @parts.map(part => "{part}").join(".")
+  var names = @parts.map(part => "{part}")
+  if @annex_letter() is some(letter) { names[0] = letter }
+  names.join(".")
+}
+
+// The letter of the annex that the last number was in.
+fn Counter.annex_letter(self) -> Str? {
+  count = (try @parts.first()) - (try @annexes_after)
+  annex_letters.slice(count - 1, count)
 }
 
 // Each section's number, which is "" for the front matter.
 pub fn Draft.numbers(self) -> List<Text> {
   claim result.size == @sections.size
-  claim every index, number in result { number == number_of(@depths(), index) }
+  claim every index, number in result { number == @number_at(index) }
 
-  var counter = Counter {}, numbers = List<Text>()
+  var counter = Counter { annexes_after: @annexes_after }, numbers = List<Text>()
   for index, section in @sections {
     invariant counter.parts == path(@depths(), index - 1) and numbers.size == index
+    invariant counter.annexes_after == @annexes_after
 
     numbers.push(counter.next(section.depth))
   }
@@ -80,24 +105,40 @@ pub fn Draft.numbers(self) -> List<Text> {
 
 // ## Reading
 
-// `size` is how much of the line its hashes, its number and any dot take.
-data Heading { depth: Int, number: Str, has_dot: Bool, size: Int }
+// `size` is how much of the line its numbering takes.
+data Heading { depth: Int, is_annex: Bool, number: Str, punctuation: Punctuation, size: Int }
 
+// Goes by the line alone. Whether it counts as a heading also depends on what came before it.
 fn heading_of(line: Str) -> Heading? {
   claim result?.size == heading_size(line)
   claim if result is some(heading) {
-    heading.depth == line.skip(0, hashes) and heading.number == number_in(line)
+    heading.depth == line.skip(0, hashes)
+      and heading.is_annex == is_annex_line(line)
+      and heading.number == number_in(line)
   }
 
   depth = line.skip(0, hashes)
-  if depth == 0 { return none }
-  rest = try line[depth..].strip_prefix(" ")
-  number = references.leading_number(rest)
-  has_dot = rest.get(number.size) == '.'
-  size = depth + 1 + number.size + (if has_dot { 1 } else { 0 })
-  if number.is_empty() or references.is_lettered(number) { return none }
+  if depth == 0 or line.get(depth) != ' ' { return none }
+  is_annex = depth == 1 and line[2..].starts_with(annex_word)
+  start = depth + 1 + (if is_annex { annex_word.size } else { 0 })
+  number = references.leading_number(line[start..])
+  is_letter = number.size == 1 and references.is_lettered(number)
+  if number.is_empty() or is_letter != is_annex { return none }
+
+  punctuation: Punctuation = match line.get(start + number.size) {
+    some('.') => :dot
+    some(':') if is_annex => :colon
+    else => :bare
+  }
+
+  size = start + number.size + punctuation.text.size
   if line.get(size) is some(byte) and not byte.is_space() { return none }
-  Heading { depth, number, has_dot, size }
+  Heading { depth, is_annex, number, punctuation, size }
+}
+
+// A lettered subheading before the first annex is text.
+fn Heading.counts(self, rules: Rules, is_in_annexes: Bool) -> Bool {
+  if @is_annex { rules.has_annexes } else { is_in_annexes or not references.is_lettered(@number) }
 }
 
 fn byte_order_mark_size(text: Str) -> Size {
@@ -129,25 +170,27 @@ fn gap_start(text: Str, is_front: Bool) -> Size {
   end
 }
 
-fn section_of(depth: Depth, has_dot: Bool, text: Str) -> Section {
+fn section_of(depth: Depth, punctuation: Punctuation, text: Str) -> Section {
   claim result.is_read_from(text) and result.depth == depth
 
   end = gap_start(text, is_front: depth == 0)
   (wording, targets) = references.split(text[..end])
-  Section { depth, has_dot, wording, targets, gap: text[end..] }
+  Section { depth, punctuation, wording, targets, gap: text[end..] }
 }
 
 // How a text is read. Only a stored draft that the current rules refuse needs the others. Without
-// the checks, the sections may not make a draft, so just their wordings are of use.
-pub table Rules  | has_blocks: Bool | is_checked: Bool {
-  current        | true             | true
-  unchecked      | true             | false
-  without_blocks | false            | true
+// the checks, the sections may not make a draft, so just their wordings are of use, and
+// no text that was stored is refused.
+pub table Rules   | has_blocks: Bool | has_annexes: Bool | is_checked: Bool {
+  current         | true             | true              | true
+  unchecked       | true             | true              | false
+  without_annexes | true             | false             | true
+  without_blocks  | false            | false             | true
 }
 
 // Fails unless every heading has the number that `render` would give it, and every block is closed.
 pub fn parse(text: Str, rules: Rules = :current) -> Draft {
-  spec starts = headings(text, rules.has_blocks)
+  spec starts = headings(text, rules)
   spec depths = depths_in(text, starts)
 
   // Each section is read from its own text alone, whatever its number is and wherever it stands.
@@ -163,9 +206,9 @@ pub fn parse(text: Str, rules: Rules = :current) -> Draft {
   }
 
   // The depths are the headings', and give each section the number that its heading shows.
-  claim if succeeds { result.depths() == depths }
+  claim if succeeds and rules.is_checked { result.depths() == depths }
   claim if succeeds and rules.is_checked {
-    every index, at in starts { number_in(line_at(text, at)) == number_of(depths, index + 1) }
+    every index, at in starts { number_in(line_at(text, at)) == result.number_at(index + 1) }
   }
 
   // Every code block is closed, so none runs on into whatever section comes next.
@@ -174,10 +217,10 @@ pub fn parse(text: Str, rules: Rules = :current) -> Draft {
   if text.size > max_size or text.count(references.sign) > max_references { fail Invalid.too_large }
 
   var sections = List<Section>(), counter = Counter {}
-  var depth: Depth = 0, has_dot = false, section_start = 0, line_number = 0
+  var depth: Depth = 0, punctuation = Punctuation.bare, section_start = 0, line_number = 0
   var fence: Str? = none, fence_line_number = 0
   var line_start: Int = byte_order_mark_size(text)
-  proof skips_no_line(text, 0, line_start, rules.has_blocks)
+  proof skips_no_line(text, 0, line_start, rules)
   for line in text[line_start..].split('\n') {
     invariant first_line(text) <= line_start <= text.size + 1
     invariant if line_start <= text.size {
@@ -187,8 +230,9 @@ pub fn parse(text: Str, rules: Rules = :current) -> Draft {
     }
 
     invariant fence?.bytes == if rules.has_blocks { open_fence(text, line_start) } else { none }
+    invariant (counter.annexes_after is not none) == has_annex_before(text, line_start, rules)
     invariant sections.size <= starts.size
-    invariant starts[sections.size..] == headings_from(text, line_start, rules.has_blocks)
+    invariant starts[sections.size..] == headings_from(text, line_start, rules)
     invariant section_start == start_of(text, starts, sections.size)
     invariant every index, section in sections {
       section.is_read_from(section_text(text, starts, index))
@@ -196,33 +240,36 @@ pub fn parse(text: Str, rules: Rules = :current) -> Draft {
 
     invariant (depth == 0) == sections.is_empty()
     invariant every index, section in sections { (section.depth == 0) == (index == 0) }
-    invariant depth == depths[sections.size]
-    invariant every index, section in sections { section.depth == depths[index] }
+    invariant if rules.is_checked { depth == depths[sections.size] }
+    invariant if rules.is_checked {
+      every index, section in sections { section.depth == depths[index] }
+    }
+
     invariant if rules.is_checked { counter.parts == path(depths, sections.size) }
     invariant if rules.is_checked {
       every index in 0..sections.size {
-        number_in(line_at(text, starts[index])) == number_of(depths, index + 1)
+        number_in(line_at(text, starts[index]))
+          == spelled(path(depths, index + 1), counter.annexes_after)
       }
     }
 
     prove line == line_at(text, line_start)
-    proof reads_line(text, line_start, rules.has_blocks)
+    proof reads_line(text, line_start, rules)
     line_number += 1
     if fence is some(open) {
       is_last = line_start + line.size == text.size
       if blocks.is_closed_by(open, line, is_last) { fence = none }
-    } else if heading_of(line) is some(heading) {
-      sections.push(section_of(depth, has_dot, text[section_start..line_start]))
-      if sections.size >= max_sections { fail Invalid.too_large }
-
-      depth = Depth.of(heading.depth) else fail Invalid.misplaced(line_number)
-      has_dot = heading.has_dot
+    } else if heading_of(line) is some(heading)
+        and heading.counts(rules, is_in_annexes: counter.annexes_after is not none) {
+      sections.push(section_of(depth, punctuation, text[section_start..line_start]))
+      punctuation = heading.punctuation
       section_start = line_start + heading.size
-      if rules.is_checked {
-        if not counter.allows(depth) { fail Invalid.misplaced(line_number) }
-        expected = counter.next(depth)
-        if heading.number != expected { fail Invalid.misnumbered(line_number, expected) }
+      if heading.is_annex and counter.annexes_after is none {
+        counter.annexes_after = counter.parts.first() else 0
       }
+
+      if rules.is_checked and sections.size >= max_sections { fail Invalid.too_large }
+      depth = if rules.is_checked { counter.check(heading, line_number) } else { 1 }
     } else if rules.has_blocks {
       fence = blocks.opened_by(line)
       fence_line_number = line_number
@@ -232,19 +279,34 @@ pub fn parse(text: Str, rules: Rules = :current) -> Draft {
   }
 
   if rules.is_checked and fence is not none { fail Invalid.unclosed(fence_line_number) }
-  sections.push(section_of(depth, has_dot, text[section_start..]))
-  Draft { sections }
+  sections.push(section_of(depth, punctuation, text[section_start..]))
+  Draft { sections, annexes_after: counter.annexes_after }
+}
+
+// Returns the next heading's depth. Fails unless its number is the next one at that depth.
+fn Counter.check(edit self, heading: Heading, line_number: Int) -> Depth {
+  depth = Depth.of(heading.depth) else fail Invalid.misplaced(line_number)
+  if not @allows(depth) { fail Invalid.misplaced(line_number) }
+
+  expected = @next(depth)
+  if @annexes_after is not none and @annex_letter() is none {
+    fail Invalid.past_last_annex(line_number)
+  }
+
+  if heading.number != expected { fail Invalid.misnumbered(line_number, expected) }
+  depth
 }
 
 // ## Writing
 
 // Writes the draft out, with every heading's number regenerated from its position.
 pub fn Draft.render(self) -> Text {
-  var output = "", counter = Counter {}
+  var output = "", counter = Counter { annexes_after: @annexes_after }
   for section in @sections {
     number = counter.next(section.depth)
-    if section.depth > 0 { output.add("{"#".repeat(section.depth)} {number}") }
-    if section.has_dot { output.add(".") }
+    word = if section.depth == 1 and references.is_lettered(number) { annex_word } else { "" }
+    if section.depth > 0 { output.add("{"#".repeat(section.depth)} {word}{number}") }
+    output.add(section.punctuation.text)
     output.add(references.fill(section.wording, section.targets))
     output.add(section.gap)
   }

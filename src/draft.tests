@@ -2,12 +2,18 @@ test "numbers and references are set aside" {
   parsed = parse("Draft\n\n# 1 Scope\nSee §2.\n\n## 1.1. Aims\r\n# 2\nNot §9.9 but §1.1")
   expect parsed.numbers() == ["", "1", "1.1", "2"]
   expect parsed.sections == [
-    Section { depth: 0, has_dot: false, wording: "Draft", targets: [], gap: "\n\n" },
-    Section { depth: 1, has_dot: false, wording: " Scope\nSee §0.", targets: ["2"], gap: "\n\n" },
-    Section { depth: 2, has_dot: true, wording: " Aims", targets: [], gap: "\r\n" },
+    Section { depth: 0, punctuation: :bare, wording: "Draft", targets: [], gap: "\n\n" },
     Section {
       depth: 1,
-      has_dot: false,
+      punctuation: :bare,
+      wording: " Scope\nSee §0.",
+      targets: ["2"],
+      gap: "\n\n",
+    },
+    Section { depth: 2, punctuation: :dot, wording: " Aims", targets: [], gap: "\r\n" },
+    Section {
+      depth: 1,
+      punctuation: :bare,
       wording: "\nNot §0 but §0",
       targets: ["9.9", "1.1"],
       gap: "",
@@ -29,7 +35,7 @@ test "a gap has the lines of only spaces and tabs at a section's end, and no oth
 
 test "a line that only looks like a heading is text" {
   line =
-    each("#include <a>", "# 3D models", "# A note", "# Annex A", " # 1 Indented", "#1 Scope", "# ")
+    each("#include <a>", "# 3D models", "# A note", "# Annex AB", " # 1 Indented", "#1 Scope", "# ")
   expect parse("{line}\n").sections.size == 1
 }
 
@@ -42,6 +48,42 @@ test "numbering that couldn't be regenerated is refused" {
   expect parse("# 1 A\n## 2 B\n") fails Invalid.misnumbered(2, "1.1")
   expect parse("# 01 A\n") fails Invalid.misnumbered(1, "1")
   expect parse("# 1 A\n### 1.1.1 B\n") fails Invalid.misplaced(2)
+}
+
+test "annexes are lettered after the last clause, with any dot or colon set aside" {
+  text = "# 1 S\n# Annex A\n## A.1. T\n### A.1.1 U\n# Annex B: V\n# Annex C. W\n## C.1 X"
+  parsed = parse(text)
+  expect parsed.numbers() == ["", "1", "A", "A.1", "A.1.1", "B", "C", "C.1"]
+  expect parsed.sections.map(section => section.wording).join("") == " S T U V W X"
+  expect parsed.render() == text
+}
+
+test "a lettered subheading before the first annex is text" {
+  expect parse("## A.1 T\n# 1 S\n## A.1 T\n# Annex A X\n## A.1 T").numbers()
+    == ["", "1", "A", "A.1"]
+}
+
+test "a line that only looks like an annex's heading is text, even among the annexes" {
+  line =
+    each("# B X", "## A X", "## Annex B", "# Annex 2", "# Annex B.1", "# Annex B:X", "## A.1: X")
+  expect parse("# Annex A\n{line}\n~~~\n# Annex B\n~~~").sections.size == 2
+}
+
+test "a misnumbered annex, or a clause after one, is refused" {
+  expect parse("# 1 S\n# Annex B X\n") fails Invalid.misnumbered(2, "A")
+  expect parse(
+    "# Annex A X\n{each("# 1", "# 2", "# Annex A", "# A.1")} S\n"
+  ) fails Invalid.misnumbered(2, "B")
+  expect parse("# Annex A X\n## {each("B.1", "1.1", "A.2")} S\n") fails Invalid.misnumbered(
+    2,
+    "A.1",
+  )
+}
+
+test "the annexes end at Z" {
+  text = annex_letters.char_list().map(letter => "# Annex {letter}\n").join("")
+  expect parse(text + "## Z.1").numbers().last() == "Z.1"
+  expect parse(text + each("# Annex A", "# Annex Z", "# 27")) fails Invalid.past_last_annex(27)
 }
 
 test "a block opens at three or more backticks or tildes, after at most three spaces" {
@@ -79,6 +121,8 @@ const fragments: [Str] = [
   "\n# 1",
   "\n## 1.1",
   "\n# 2",
+  "\n# Annex A",
+  "\n## A.1",
   "# 1",
   "\n",
   "\r\n",
@@ -87,6 +131,7 @@ const fragments: [Str] = [
   "1",
   "A",
   ".",
+  ":",
   " ",
   "\t",
   "\u{a0}",

@@ -3,7 +3,10 @@
 //
 // - In the outline, the label is the hash of the section's wording. So a node's hash, which is the
 //   section's fingerprint, stays the same wherever the section or its references' targets move.
-// - In the links, the label has all that a move can change: the section's dot, gap and targets.
+//   The root's label also says where the annexes begin, so the outline gives every section's
+//   number.
+// - In the links, the label has all that a move can change: the section's punctuation, gap and
+//   targets.
 import codec
 import sha256
 import ./draft { Depth, Draft, Section }
@@ -14,13 +17,15 @@ pub data Roots { outline: Hash, links: Hash }
 
 // ## Cutting a draft up
 
-fn outline_label(section: Section) -> Text { codec.hex(hash_of(section.wording)) }
+fn outline_label(section: Section, annexes_after: Size?) -> Text {
+  wording = codec.hex(hash_of(section.wording))
+  if section.depth == 0 and annexes_after is some(count) { "{wording} {count}" } else { wording }
+}
 
 // For example ".nssn 4.2 7", where the gap's CRs, LFs, spaces and tabs are spelled r, n, s and t.
 fn links_label(section: Section) -> Text {
-  dot = if section.has_dot { "." } else { "" }
   gap = section.gap.replace("\r", "r").replace("\n", "n").replace(" ", "s").replace("\t", "t")
-  dot + gap + section.targets.map(target => " {target}").join("")
+  section.punctuation.text + gap + section.targets.map(target => " {target}").join("")
 }
 
 // Returns each section's node.
@@ -42,10 +47,12 @@ fn tree(whole: Draft, label: fn(Section) -> Text) -> List<Text> {
   nodes
 }
 
-// Returns each section's fingerprint, which covers its subsections.
-pub fn of_sections(whole: Draft) -> List<Hash> {
-  tree(whole, outline_label).map(node => hash_of(node))
+fn outline_nodes(whole: Draft) -> List<Text> {
+  tree(whole, section => outline_label(section, whole.annexes_after))
 }
+
+// Returns each section's fingerprint, which covers its subsections.
+pub fn of_sections(whole: Draft) -> List<Hash> { outline_nodes(whole).map(node => hash_of(node)) }
 
 // Returns the root's hash.
 fn add_tree(edit held: Pieces, take nodes: List<Text>) -> Hash {
@@ -65,7 +72,7 @@ pub fn add_draft(edit held: Pieces, whole: Draft) -> Roots {
 
   for section in whole.sections { _ = held.add(section.wording) }
 
-  outline = add_tree(edit held, tree(whole, outline_label))
+  outline = add_tree(edit held, outline_nodes(whole))
   Roots { outline, links: add_tree(edit held, link_nodes(whole)) }
 }
 
@@ -110,17 +117,31 @@ pub fn descend(held: Pieces, root: Hash, edit missing: Set<Hash>) -> List<Node> 
 }
 
 // Returns the hash of the wording that an outline's node names.
-pub fn Node.wording(self) -> Hash { pieces.parse_hash(@label) else fail Malformed {} }
+pub fn Node.wording(self) -> Hash {
+  hash = if @depth == 0 { @label.cut(' ').0 } else { @label }
+  pieces.parse_hash(hash) else fail Malformed {}
+}
 
-// Gives a section the dot, the gap and the targets that its node in the links has.
+// Returns how many clauses the outline's root puts before Annex A, if there is one.
+pub fn Node.annexes_after(self) -> Size? {
+  count = try @label.cut(' ').1
+  Size.of(count.parse_digits(10) else fail Malformed {}) else fail Malformed {}
+}
+
+// Gives a section the punctuation, the gap and the targets that its node in the links has.
 pub fn Node.link(self, edit section: Section) {
   if @depth != section.depth or @label.count(" ") != references.count(section.wording) {
     fail Malformed {}
   }
 
   fields = @label.split(' ').list()
-  section.has_dot = fields[0].starts_with(".")
-  gap = fields[0].trim_prefix(".")
+  section.punctuation = match fields[0].get(0) {
+    some('.') => :dot
+    some(':') => :colon
+    else => :bare
+  }
+
+  gap = fields[0][section.punctuation.text.size..]
   section.gap = gap.replace("r", "\r").replace("n", "\n").replace("s", " ").replace("t", "\t")
   section.targets = fields[1..].map(target => copy target)
 }

@@ -33,3 +33,10 @@ test "a heading's dot and the lines of spaces after a section are spelled in its
   expect found.outline == roots("# 1 A §1").outline
   expect found.links == hash_of("\n{codec.hex(hash_of(".nstrn 1\n"))}\n")
 }
+
+test "where the annexes begin is in the outline's root, and an annex's colon is in its links" {
+  found = roots("# 1 A\n# Annex A: B")
+  leaves = [" A", " B"].map(wording => codec.hex(hash_of("{codec.hex(hash_of(wording))}\n")))
+  expect found.outline == hash_of("{codec.hex(hash_of(""))} 1\n{leaves.join("\n")}\n")
+  expect found.links == hash_of("\n{codec.hex(hash_of("n\n"))}\n{codec.hex(hash_of(":\n"))}\n")
+}

@@ -15,28 +15,37 @@ pub spec fn line_at(text: [u8], at: Int) -> [u8] {
   if 0 <= at <= text.size { text[at..].cut('\n').0 } else { [] }
 }
 
-// How much of a line its numbering takes, or none if it isn't a heading. That's its hashes, its
-// number and any dot just after that.
+pub spec fn is_annex_line(line: [u8]) -> Bool { appears_at(line, "# Annex ", 0) }
+
+// Where a heading's number begins.
+pub spec fn number_start(line: [u8]) -> Int {
+  if is_annex_line(line) { 8 } else { line.skip(0, hashes) + 1 }
+}
+
+// How much of a line its numbering takes, or none if it can't be a heading. That's its hashes, any
+// `Annex`, its number, and any dot just after that, or a colon after an annex's letter.
 pub spec fn heading_size(line: [u8]) -> Int? {
-  claim if result is some(size) { line.skip(0, hashes) < size <= line.size }
+  claim if result is some(size) {
+    line.skip(0, hashes) < number_start(line) < size <= line.size
+  }
 
   // So nothing that's joined to the number is left for the wording.
   claim if result is some(size) and line.get(size) is some(byte) { byte.is_space() }
 
   depth = line.skip(0, hashes)
-  if depth == 0 or line.get(depth) != ' ' or references.is_capital_at(line, depth + 1) {
-    return none
-  }
+  if depth == 0 or line.get(depth) != ' ' { return none }
+  start = number_start(line)
+  end = start + references.number_size(line[start..])
+  is_letter = end == start + 1 and references.is_capital_at(line, start)
+  if end == start or is_letter != is_annex_line(line) { return none }
 
-  end = depth + 1 + references.number_size(line[depth + 1..])
-  size = if line.get(end) == '.' { end + 1 } else { end }
-  if end == depth + 1 or (line.get(size) is some(byte) and not byte.is_space()) { return none }
-  size
+  size = if line.get(end) == '.' or (is_letter and line.get(end) == ':') { end + 1 } else { end }
+  if line.get(size) is some(byte) and not byte.is_space() { none } else { size }
 }
 
 // The number that a heading's line shows.
 pub spec fn number_in(line: [u8]) -> [u8] {
-  start = line.skip(0, hashes) + 1
+  start = number_start(line)
   if heading_size(line) is none { return [] }
   line[start..start + references.number_size(line[start..])]
 }
@@ -52,21 +61,38 @@ pub spec fn open_fence(text: [u8], at: Int) -> [u8]? {
   blocks.fence_after(open, line, is_last: at + line.size > text.size)
 }
 
-pub spec fn is_heading_at(text: [u8], at: Int, has_blocks: Bool) -> Bool {
+// Whether a line that has a heading's form starts at `at`, outside any code block.
+pub spec fn has_numbering_at(text: [u8], at: Int, rules: Rules) -> Bool {
   is_line_start(text, at)
     and heading_size(line_at(text, at)) is not none
-    and (not has_blocks or open_fence(text, at) is none)
+    and (not rules.has_blocks or open_fence(text, at) is none)
+}
+
+pub spec fn is_annex_at(text: [u8], at: Int, rules: Rules) -> Bool {
+  rules.has_annexes and has_numbering_at(text, at, rules) and is_annex_line(line_at(text, at))
+}
+
+pub spec fn has_annex_before(text: [u8], at: Int, rules: Rules) -> Bool {
+  decreases at
+
+  at > 0 and (is_annex_at(text, at - 1, rules) or has_annex_before(text, at - 1, rules))
+}
+
+// A heading can only be lettered from the first annex on.
+pub spec fn is_heading_at(text: [u8], at: Int, rules: Rules) -> Bool {
+  is_lettered = references.is_capital_at(number_in(line_at(text, at)), 0)
+  has_numbering_at(text, at, rules) and (not is_lettered or has_annex_before(text, at + 1, rules))
 }
 
 // Where each heading starts, in order.
-pub spec fn headings(text: [u8], has_blocks: Bool) -> [Int] { headings_from(text, 0, has_blocks) }
+pub spec fn headings(text: [u8], rules: Rules) -> [Int] { headings_from(text, 0, rules) }
 
-pub spec fn headings_from(text: [u8], at: Int, has_blocks: Bool) -> [Int] {
+pub spec fn headings_from(text: [u8], at: Int, rules: Rules) -> [Int] {
   decreases text.size - at
 
   if at >= text.size { return [] }
-  later = headings_from(text, at + 1, has_blocks)
-  if is_heading_at(text, at, has_blocks) { [at] + later } else { later }
+  later = headings_from(text, at + 1, rules)
+  if is_heading_at(text, at, rules) { [at] + later } else { later }
 }
 
 // Each section's depth, beginning with the front matter's, given where the headings start.

@@ -8,8 +8,7 @@ pub spec fn Comparison.is_pair(self, before: Int, after: Int) -> Bool {
 
 // The section that has a number, going by its position alone.
 pub spec fn section_numbered(whole: Draft, number: [u8]) -> Int? {
-  range_list(0, whole.sections.size)
-    .find_where(index => draft.number_of(whole.depths(), index) == number)
+  range_list(0, whole.sections.size).find_where(index => whole.number_at(index) == number)
 }
 
 // Whether two references lead to the same section, or are the same number that leads nowhere.
@@ -80,8 +79,7 @@ pub spec fn Comparison.has_no_other_moves(self, moves: [Change], count: Size) ->
 pub spec fn Comparison.is_renumbering(self, change: Change) -> Bool {
   match change {
     :renumbered(before, after) => {
-      @is_pair(before, after)
-        and draft.number_of(@before.depths(), before) != draft.number_of(@after.depths(), after)
+      @is_pair(before, after) and @before.number_at(before) != @after.number_at(after)
     }
     :references_renumbered(before, after) => {
       @is_pair(before, after)

@@ -38,7 +38,7 @@ pub fn Rebuild.new(old_text: Str, roots: Roots) -> Rebuild {
   claim if draft.parse(old_text) returns base { succeeds and result.base.value == base }
 
   // It holds each section's wording, even if the old text would now be refused.
-  spec starts = draft.headings(old_text, true)
+  spec starts = draft.headings(old_text, :current)
   claim if succeeds {
     every index in 0..=starts.size {
       result.held.has(sha256.sha256_of(draft.wording_at(old_text, starts, index)))
@@ -47,16 +47,21 @@ pub fn Rebuild.new(old_text: Str, roots: Roots) -> Rebuild {
 
   var held = Pieces()
   base = draft.parse(old_text) catch _ {
-    // It was stored when a line in a code block could be a heading, and its numbers and references
-    // count such lines. So it's compared as it was read then. The wordings that a sender would now
-    // find in it are held as well.
+    // It was stored under earlier rules, and its numbers and references go by those. So it's
+    // compared as it was numbered. The wordings that a sender would now find in it are held as
+    // well.
     for section in draft.parse(old_text, :unchecked).sections { _ = held.add(section.wording) }
 
-    draft.parse(old_text, :without_blocks)
+    as_numbered(old_text)
   }
 
   _ = fingerprints.add_draft(edit held, base)
   Rebuild { base: Frozen.of(base), roots, held }
+}
+
+// Reads a stored text by the latest of the earlier rules that accept it.
+fn as_numbered(text: Str) -> Draft {
+  draft.parse(text, :without_annexes) catch _ { draft.parse(text, :without_blocks) }
 }
 
 pub fn Rebuild.receive(edit self, take piece: Text) {
@@ -93,9 +98,9 @@ pub fn Rebuild.next_step(self) -> Step {
 
 // Rule 2, from the old revision's text. layout.stet shows that a move keeps `wording_of` the same.
 pub proof fn old_text_is_never_asked_for(rebuild: Rebuild, old_text: Str, index: Size) {
-  require index <= draft.headings(old_text, true).size
+  require index <= draft.headings(old_text, :current).size
 
-  spec wording = draft.wording_at(old_text, draft.headings(old_text, true), index)
+  spec wording = draft.wording_at(old_text, draft.headings(old_text, :current), index)
   claim if draft.parse(old_text) returns base
       and rebuild.base.value == base
       and rebuild.next_step() returns :needs(hashes) {
@@ -136,10 +141,16 @@ fn assemble(held: Pieces, nodes: [Node]) -> Draft {
     size += wording.size
     signs += wording.count(references.sign)
     if size > draft.max_size or signs > draft.max_references { fail draft.Invalid.too_large }
-    sections.push(Section { depth: node.depth, has_dot: false, wording, targets: [], gap: "\n\n" })
+    sections.push(Section {
+      depth: node.depth,
+      punctuation: :bare,
+      wording,
+      targets: [],
+      gap: "\n\n",
+    })
   }
 
-  Draft { sections }
+  Draft { sections, annexes_after: nodes[0].annexes_after() }
 }
 
 // A wrong guess only costs a few more pieces.
@@ -149,7 +160,7 @@ fn guess_links(base: Draft, outline: Draft) -> Draft {
   for after, edit section in guess.sections {
     was = base.sections[matching.pairs.predecessors[after] else continue]
     section.targets = was.targets.map(target => matching.follow(target) else target)
-    section.has_dot = was.has_dot
+    section.punctuation = was.punctuation
     section.gap = was.gap
   }
 

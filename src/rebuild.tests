@@ -81,7 +81,22 @@ test "an awkward section that moves to the end, or from it, isn't uploaded again
   expect synced.uploaded.all(piece => piece.ends_with("\n"))  // Only nodes do.
 }
 
-// ## Drafts that were stored before code blocks were known
+test "the last clause's becoming the first annex is only renumbering, and takes one piece" {
+  synced = sync(
+    "# 1 S\n§2.1 §A\n# 2 T\n## 2.1 U\n# Annex A V\n",
+    "# 1 S\n§A.1 §B\n# Annex A T\n## A.1 U\n# Annex B V\n",
+  )
+  expect synced.uploaded.size == 1 and synced.changes.starts_with("Edits: 0\nMoves: 0\n")
+}
+
+// ## Drafts that were stored under earlier rules
+
+test "a stored draft whose annexes would now be refused is compared with them as text" {
+  stored = "§2\n# 1 S\n# Annex B X\nx\n# 2 T\n"
+  synced = sync(stored, "§2\n# 1 S\n# 2 T\n# Annex A X\nx\n")
+  expect synced.changes == "Edits: 2\n  reworded 1 S\n  added A X\nMoves: 0\nRenumbering: 0\n"
+  expect synced.uploaded.all(piece => piece.ends_with("\n"))
+}
 
 test "a stored draft that would now be refused is compared as it was numbered" {
   stored = "§3\n# 1 A\n~~~\n# 2 retries\n~~~\n# 3 B\n# 4 C\n"
@@ -101,7 +116,7 @@ test "closing a stored draft's open block uploads no other section" {
   expect synced.uploaded.filter(piece => piece.starts_with(" ")) == [" A\n```\n```"]
 }
 
-type Line = clause | subclause | backticks | tildes
+type Line = clause | subclause | backticks | tildes | annex | lettered(u8)
 
 test "whatever was stored can be revised" (lines: List<Line>) {
   var stored = "# 1 A\n", clause = 1, subclause = 0
@@ -118,6 +133,8 @@ test "whatever was stored can be revised" (lines: List<Line>) {
       }
       :backticks => stored.add("```\n")
       :tildes => stored.add("~~~\n")
+      :annex => stored.add("# Annex A\n")
+      :lettered(depth) => stored.add("{"#".repeat(depth % 20)} A.1\n")
     }
   }
 
@@ -332,6 +349,13 @@ test "links that don't fit the outline are refused" {
   leaf = codec.hex(add_node(edit sent, "n"))
   links = sent.add(each("", "n 1", "n\n", "n 1 2\n", "n 1\nxyz\n", "n 1\n{leaf}\n"))
   expect send_pieces("", sent, Roots { outline, links }) fails Malformed {}
+}
+
+test "an outline's root has to give a count of clauses, if it gives anything" {
+  var sent = Pieces()
+  label = codec.hex(sent.add("")) + each(" ", " x", " -1", " 1 1", " {"9".repeat(30)}")
+  roots = Roots { outline: add_node(edit sent, label), links: add_node(edit sent, "") }
+  expect send_pieces("", sent, roots) fails Malformed {}
 }
 
 test "a heading that's hidden in a wording still has to be numbered right" {

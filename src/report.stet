@@ -137,7 +137,7 @@ pub spec fn subject_of(comparison: Comparison, change: Change) -> [u8] {
   }
 }
 
-pub spec fn number_in(whole: Draft, index: Index) -> [u8] { draft.number_of(whole.depths(), index) }
+pub spec fn number_in(whole: Draft, index: Index) -> [u8] { whole.number_at(index) }
 
 pub spec fn name_in(whole: Draft, index: Index) -> [u8] {
   if index == 0 { "front matter" } else { number_in(whole, index) }

@@ -1,37 +1,39 @@
 part of draft
 
-proof fn skips_no_line(text: [u8], from: Int, to: Int, has_blocks: Bool) {
+proof fn skips_no_line(text: [u8], from: Int, to: Int, rules: Rules) {
   require from <= to, every at in from..to { not is_line_start(text, at) }
   decreases to - from
-  claim headings_from(text, from, has_blocks) == headings_from(text, to, has_blocks)
+  claim headings_from(text, from, rules) == headings_from(text, to, rules)
   claim open_fence(text, from) == open_fence(text, to)
+  claim has_annex_before(text, from, rules) == has_annex_before(text, to, rules)
 
-  if from < to { skips_no_line(text, from + 1, to, has_blocks) }
+  if from < to { skips_no_line(text, from + 1, to, rules) }
 }
 
 // A line has at most one heading, which is at its start.
-proof fn reads_line(text: [u8], start: Int, has_blocks: Bool) {
+proof fn reads_line(text: [u8], start: Int, rules: Rules) {
   require first_line(text) <= start, is_line_start(text, start)
 
   spec line = line_at(text, start)
   spec next = start + line.size + 1
   claim next <= text.size + 1
-  claim headings_from(text, start, has_blocks)
-    == if is_heading_at(text, start, has_blocks) {
-      [start] + headings_from(text, next, has_blocks)
+  claim headings_from(text, start, rules)
+    == if is_heading_at(text, start, rules) {
+      [start] + headings_from(text, next, rules)
     } else {
-      headings_from(text, next, has_blocks)
+      headings_from(text, next, rules)
     }
 
   claim open_fence(text, next)
     == blocks.fence_after(open_fence(text, start), line, next > text.size)
+  claim has_annex_before(text, next, rules) == has_annex_before(text, start + 1, rules)
   claim if heading_size(line) is not none { not blocks.opens(line) }
 
   claim text[start..].parts('\n')
     == [line] + if next <= text.size { text[next..].parts('\n') } else { [] }
   claim next > text.size or is_line_start(text, next)
 
-  skips_no_line(text, start + 1, next, has_blocks)
+  skips_no_line(text, start + 1, next, rules)
 }
 
 // The spaces and tabs at a text's end are trimmed together or not at all.
@@ -84,22 +86,20 @@ proof fn paths_rise(depths: [Int], first: Int, second: Int) {
   if first < second - 1 { paths_rise(depths, first, second - 1) }
 }
 
-proof fn dotted_parts(parts: [Int]) {
-  require not parts.is_empty()
-  decreases parts.size
-  claim dotted(parts).parts('.') == parts.map(part => signed_decimal(part))
+proof fn dotted_parts(names: [[u8]]) {
+  require not names.is_empty(), every name in names { not name.has('.') }
+  decreases names.size
+  claim names.join(".").parts('.') == names
 
-  if parts.size == 1 { return }
+  if names.size == 1 { return }
 
-  dotted_parts(parts[1..])
+  dotted_parts(names[1..])
 }
 
-proof fn dotted_differently(first: [Int], second: [Int]) {
-  claim if dotted(first) == dotted(second) { first == second }
+proof fn spelled_differently(first: [Int], second: [Int], annexes_after: Int?) {
+  claim if spelled(first, annexes_after) == spelled(second, annexes_after) { first == second }
 
   // Each can be split at its dots and read back.
-  if not first.is_empty() {
-    dotted_parts(first)
-    if not second.is_empty() { dotted_parts(second) }
-  }
+  if not first.is_empty() { dotted_parts(part_names(first, annexes_after)) }
+  if not second.is_empty() { dotted_parts(part_names(second, annexes_after)) }
 }
