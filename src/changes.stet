@@ -3,6 +3,7 @@ import diff
 import ./contents { Index }
 import ./draft { Draft }
 import ./matching { Matching }
+import ./references { Reference }
 
 part meaning, proofs/changes
 
@@ -32,20 +33,20 @@ pub fn Comparison.new(before: Draft, after: Draft) -> Comparison {
 }
 
 // Whether a reference that gave one number and now gives another still means the same section.
-pub fn Comparison.keeps_target(self, was: Str, now: Str) -> Bool {
+pub fn Comparison.keeps_target(self, was: Reference, now: Reference) -> Bool {
   claim result == @means_the_same(was, now)
 
-  proof looks_up(@matching.before, @before, was)
-  proof looks_up(@matching.after, @after, now)
-  match (@matching.before.resolve(was), @matching.after.resolve(now)) {
+  proof looks_up(@matching.before, @before, was.number)
+  proof looks_up(@matching.after, @after, now.number)
+  match (@matching.before.resolve(was.number), @matching.after.resolve(now.number)) {
     (some(before), some(after)) => @matching.pairs.successors[before] == after
-    (none, none) => was == now
+    (none, none) => was.number == now.number
     else => false
   }
 }
 
-// The old and new number of each reference in a section, or nothing if it was reworded.
-pub fn Comparison.references(self, before: Index, after: Index) -> List<(Text, Text)> {
+// Each reference in a section as it was and as it is, or nothing if it was reworded.
+pub fn Comparison.references(self, before: Index, after: Index) -> List<(Reference, Reference)> {
   was = @before.sections[before]
   now = @after.sections[after]
   if was.wording != now.wording { return [] }
@@ -179,7 +180,8 @@ pub fn Comparison.renumbering(self) -> List<Change> {
       found.push(:renumbered(before, after))
     }
 
-    if @references(before, after).any(((was, now)) => was != now and @keeps_target(was, now)) {
+    if @references(before, after)
+        .any(((was, now)) => was.number != now.number and @keeps_target(was, now)) {
       found.push(:references_renumbered(before, after))
     }
   }

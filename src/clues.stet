@@ -89,14 +89,14 @@ pub fn add_references(
 ) {
   names = found.map(profile => if may_be_edited(profile.wording) { 1 } else { profile.wording })
   for index, section in whole.sections {
-    for position, number in section.targets {
-      target: Index = table_of_contents.resolve(number) else continue
+    for position, reference in section.targets {
+      target: Index = table_of_contents.resolve(reference.number) else continue
       found[index].targets = combine(found[index].targets, names[target])
 
       // The position tells apart twins that one section refers to. A sum doesn't depend on the
       // order of the referrers, which may have moved.
-      reference = splitmix.mix(combine(names[index], u64(position)))
-      found[target].referrers = found[target].referrers +% reference
+      referrer = splitmix.mix(combine(names[index], u64(position)))
+      found[target].referrers = found[target].referrers +% referrer
     }
   }
 }

@@ -1,6 +1,6 @@
 // A draft as a list of sections with their numbering set aside, and how it's read and written.
 import ./blocks
-import ./references
+import ./references { Reference }
 
 part layout, numbering, proofs/draft
 
@@ -29,9 +29,9 @@ pub table Punctuation | text: Str {
 pub data Section {
   depth: Depth,
   punctuation: Punctuation,
-  wording: Text,        // All that follows its heading's numbering, with each reference blank.
-  targets: List<Text>,  // The numbers that its references give, in order.
-  gap: Text,            // The line ends and empty lines after it, which a move may change.
+  wording: Text,             // All that follows its heading's numbering, with each reference blank.
+  targets: List<Reference>,  // Its references, in order.
+  gap: Text,                 // The line ends and empty lines after it, which a move may change.
 }
 
 // The sections are in reading order. The first is the front matter, which has depth 0 and no
@@ -307,7 +307,7 @@ pub fn Draft.render(self) -> Text {
     word = if section.depth == 1 and references.is_lettered(number) { annex_word } else { "" }
     if section.depth > 0 { output.add("{"#".repeat(section.depth)} {word}{number}") }
     output.add(section.punctuation.text)
-    output.add(references.fill(section.wording, section.targets))
+    output.add(references.fill(section.wording, section.targets, 0, section.wording.size))
     output.add(section.gap)
   }
 

@@ -1,3 +1,5 @@
+fn sign(number: Str, at: Size) -> Reference { Reference { kind: :sign, number, at } }
+
 test "numbers and references are set aside" {
   parsed = parse("Draft\n\n# 1 Scope\nSee §2.\n\n## 1.1. Aims\r\n# 2\nNot §9.9 but §1.1")
   expect parsed.numbers() == ["", "1", "1.1", "2"]
@@ -7,7 +9,7 @@ test "numbers and references are set aside" {
       depth: 1,
       punctuation: :bare,
       wording: " Scope\nSee §0.",
-      targets: ["2"],
+      targets: [sign("2", 13)],
       gap: "\n\n",
     },
     Section { depth: 2, punctuation: :dot, wording: " Aims", targets: [], gap: "\r\n" },
@@ -15,7 +17,7 @@ test "numbers and references are set aside" {
       depth: 1,
       punctuation: :bare,
       wording: "\nNot §0 but §0",
-      targets: ["9.9", "1.1"],
+      targets: [sign("9.9", 7), sign("1.1", 15)],
       gap: "",
     },
   ]
@@ -105,7 +107,7 @@ test "a block closes at as many of its own marks, with only spaces and tabs afte
 }
 
 test "a reference in a block is a reference" {
-  expect parse("```\n# 2 See § 4.2\n```").sections[0].targets == ["4.2"]
+  expect parse("```\n# 2 See § 4.2\n```").sections[0].targets == [sign("4.2", 15)]
 }
 
 fn nested(depth: Size) -> Text {
@@ -127,6 +129,9 @@ const fragments: [Str] = [
   "\n",
   "\r\n",
   "§",
+  "Annex ",
+  " of ",
+  "-",
   "0",
   "1",
   "A",

@@ -11,7 +11,6 @@ import codec
 import sha256
 import ./draft { Depth, Draft, Section }
 import ./pieces { Hash, Pieces, hash_of }
-import ./references
 
 pub data Roots { outline: Hash, links: Hash }
 
@@ -25,7 +24,7 @@ fn outline_label(section: Section, annexes_after: Size?) -> Text {
 // For example ".nssn 4.2 7", where the gap's CRs, LFs, spaces and tabs are spelled r, n, s and t.
 fn links_label(section: Section) -> Text {
   gap = section.gap.replace("\r", "r").replace("\n", "n").replace(" ", "s").replace("\t", "t")
-  section.punctuation.text + gap + section.targets.map(target => " {target}").join("")
+  section.punctuation.text + gap + section.targets.map(target => " {target.number}").join("")
 }
 
 // Returns each section's node.
@@ -130,9 +129,7 @@ pub fn Node.annexes_after(self) -> Size? {
 
 // Gives a section the punctuation, the gap and the targets that its node in the links has.
 pub fn Node.link(self, edit section: Section) {
-  if @depth != section.depth or @label.count(" ") != references.count(section.wording) {
-    fail Malformed {}
-  }
+  if @depth != section.depth or @label.count(" ") != section.targets.size { fail Malformed {} }
 
   fields = @label.split(' ').list()
   section.punctuation = match fields[0].get(0) {
@@ -143,5 +140,5 @@ pub fn Node.link(self, edit section: Section) {
 
   gap = fields[0][section.punctuation.text.size..]
   section.gap = gap.replace("r", "\r").replace("n", "\n").replace("s", " ").replace("t", "\t")
-  section.targets = fields[1..].map(target => copy target)
+  for at, edit target in section.targets { target.number = fields[at + 1] }
 }

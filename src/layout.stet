@@ -144,7 +144,7 @@ pub spec fn wording_at(text: [u8], starts: [Int], index: Int) -> [u8] {
 
 pub spec fn Section.is_read_from(self, text: [u8]) -> Bool {
   @wording == wording_of(text, @depth == 0)
-    and @targets.map(target => target.bytes) == references.cited(trimmed(text, @depth == 0))
+    and @targets.map(target => target.citation()) == references.cited(trimmed(text, @depth == 0))
 }
 
 // ## What a move can do to a section's text
@@ -153,22 +153,23 @@ pub spec fn Section.is_read_from(self, text: [u8]) -> Bool {
 
 pub proof fn renumbering_keeps_the_wording(
   before: [u8],
+  kind: references.Kind,
   lead: [u8],
   was: [u8],
   now: [u8],
   after: [u8],
   is_front: Bool,
 ) {
-  require references.is_lead(lead), references.is_number(was), references.is_number(now)
-  require not references.continues_number(after)
+  require references.is_reference(before, kind, lead, was, after)
+  require references.is_reference(before, kind, lead, now, after)
   claim wording_of(before + lead + was + after, is_front)
     == wording_of(before + lead + now + after, is_front)
 
   // The old text has the wordings of its two sides, with a blank between them.
-  wording_around(before, lead, was, after, is_front)
+  wording_around(before, kind, lead, was, after, is_front)
 
   // So does the new one.
-  wording_around(before, lead, now, after, is_front)
+  wording_around(before, kind, lead, now, after, is_front)
 }
 
 pub proof fn line_ends_keep_the_wording(text: [u8], gap: [u8], is_front: Bool) {

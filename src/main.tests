@@ -328,6 +328,36 @@ test "no line in a code block is a heading, and a change to one is an edit" {
   })
 }
 
+test "annexes that trade places are one move, and references in words follow them" {
+  with_server(() => {
+    text = "# 1 Scope\nSee Annex A and §B.1.\n\n# Annex A Codes\nc\n\n# Annex B Tests\nt\n\n## B.1 Setup\ns\n"
+    expect revise(0, text).list == """
+      Edits: 4
+        added 1 Scope
+        added A Codes
+        added B Tests
+        added B.1 Setup
+      Moves: 0
+      Renumbering: 0
+
+      """
+
+    swapped = "# 1 Scope\nSee Annex B and §A.1.\n\n# Annex A Tests\nt\n\n## A.1 Setup\ns\n\n# Annex B: Codes\nc\n"
+    revised = revise(1, swapped)
+    expect revised.wordings.is_empty() and revised.list.starts_with("Edits: 0\nMoves: 1\n")
+    expect revised.list.ends_with("""
+      Renumbering: 4
+        references in 1: Annex A -> Annex B, §B.1 -> §A.1
+        renumbered B -> A Tests
+        renumbered B.1 -> A.1 Setup
+        renumbered A -> B Codes
+
+      """)
+
+    expect revise(2, swapped.replace("\ns\n", "\ns2\n")).list == only_edit("reworded A.1 Setup")
+  })
+}
+
 // Runs the server on the data of a build that knew nothing of code blocks, and accepted this text.
 fn main_after_storing(text: Str) -> u8 {
   checksum = pieces.hash_of(text)

@@ -12,9 +12,10 @@ pub spec fn section_numbered(whole: Draft, number: [u8]) -> Int? {
 }
 
 // Whether two references lead to the same section, or are the same number that leads nowhere.
-pub spec fn Comparison.means_the_same(self, was: [u8], now: [u8]) -> Bool {
-  new_section = section_numbered(@after, now)
-  old_section = section_numbered(@before, was) else return new_section is none and was == now
+pub spec fn Comparison.means_the_same(self, was: Reference, now: Reference) -> Bool {
+  new_section = section_numbered(@after, now.number)
+  old_section = section_numbered(@before, was.number)
+    else return new_section is none and was.number == now.number
   new_section is some(after) and @is_pair(old_section, after)
 }
 
@@ -95,7 +96,7 @@ pub spec fn Comparison.has_renumbered_reference(self, before: Index, after: Inde
   now = @after.sections.get(after) else return false
   any at, target in was.targets {
     now.targets.get(at) is some(new_target)
-      and target != new_target
+      and target.number != new_target.number
       and @means_the_same(target, new_target)
   }
 }

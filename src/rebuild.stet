@@ -8,7 +8,7 @@ import ./draft { Draft, Section }
 import ./fingerprints { Malformed, Node, Roots }
 import ./matching { Matching }
 import ./pieces { Hash, Pieces }
-import ./references
+import ./references { Reference }
 import ./report
 
 // A whole draft, whose checksum has yet to be checked, and its list of changes.
@@ -137,17 +137,12 @@ fn Rebuild.descend_links(self, outline: Draft) -> Step {
 fn assemble(held: Pieces, nodes: [Node]) -> Draft {
   var sections = List<Section>(), size = 0, signs = 0
   for node in nodes {
-    wording = held.by_hash[node.wording()]
-    size += wording.size
-    signs += wording.count(references.sign)
+    piece = held.by_hash[node.wording()]
+    size += piece.size
+    signs += piece.count(references.sign)
     if size > draft.max_size or signs > draft.max_references { fail draft.Invalid.too_large }
-    sections.push(Section {
-      depth: node.depth,
-      punctuation: :bare,
-      wording,
-      targets: [],
-      gap: "\n\n",
-    })
+    (wording, targets) = references.split(piece)
+    sections.push(Section { depth: node.depth, punctuation: :bare, wording, targets, gap: "\n\n" })
   }
 
   Draft { sections, annexes_after: nodes[0].annexes_after() }
@@ -155,11 +150,17 @@ fn assemble(held: Pieces, nodes: [Node]) -> Draft {
 
 // A wrong guess only costs a few more pieces.
 fn guess_links(base: Draft, outline: Draft) -> Draft {
-  matching = Matching(base, outline)
   var guess = copy outline
+  for edit section in guess.sections { section.targets = [] }
+
+  matching = Matching(base, guess)
   for after, edit section in guess.sections {
     was = base.sections[matching.pairs.predecessors[after] else continue]
-    section.targets = was.targets.map(target => matching.follow(target) else target)
+    section.targets = was.targets.map(target => Reference {
+      ..target,
+      number: matching.follow(target.number) else target.number,
+    })
+
     section.punctuation = was.punctuation
     section.gap = was.gap
   }

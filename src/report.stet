@@ -2,7 +2,7 @@
 import ./changes { Change, Comparison }
 import ./contents { Index }
 import ./draft { Draft, Section }
-import ./references
+import ./references { Reference }
 
 const max_title_size = 80
 
@@ -74,8 +74,10 @@ fn details(comparison: Comparison, change: Change) -> Text {
       describe_references(comparison, changed)
     }
     :references_renumbered(before, after) => {
-      changed = comparison.references(before, after)
-        .filter(((was, now)) => { was != now and comparison.keeps_target(was, now) })
+      changed = comparison.references(before, after).filter(((was, now)) => {
+        was.number != now.number and comparison.keeps_target(was, now)
+      })
+
       describe_references(comparison, changed)
     }
   }
@@ -84,7 +86,7 @@ fn details(comparison: Comparison, change: Change) -> Text {
 // Returns a space and the section's title, or "" if it has none. The list is read on a terminal,
 // where a CR or an escape in a title could write over an edit.
 fn title(section: Section) -> Text {
-  line = references.fill(section.wording.cut('\n').0, section.targets)
+  line = references.fill(section.wording, section.targets, 0, section.wording.find_or_end('\n'))
   var shown = " "
   for char in line.trim().first_bytes(max_title_size).chars {
     shown.push_char(if char.is_unsafe_to_print() { ' ' } else { char })
@@ -94,17 +96,17 @@ fn title(section: Section) -> Text {
 }
 
 // For example ": §5 -> §6, §7 -> §7 (no such section)".
-fn describe_references(comparison: Comparison, changed: [(Text, Text)]) -> Text {
+fn describe_references(comparison: Comparison, changed: [(Reference, Reference)]) -> Text {
   described = changed.map(((was, now)) => {
-    remark = if comparison.matching.after.resolve(now) is none {
-      " (no such section)"
-    } else if was == now {
-      " (now another section)"
+    remark = if comparison.matching.after.resolve(now.number) is none {
+      " (no such {now.kind.noun})"
+    } else if was.number == now.number {
+      " (now another {now.kind.noun})"
     } else {
       ""
     }
 
-    "{references.sign}{was} -> {references.sign}{now}{remark}"
+    "{was.name()} -> {now.name()}{remark}"
   })
 
   ": {described.join(", ")}"

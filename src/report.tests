@@ -91,6 +91,17 @@ test "a reference that was left behind by its target is an edit" {
     """
 }
 
+test "a reference to an annex is retargeted as any other is, and its word is wording" {
+  before = "Annex\u{a0}A, Annex B\n# 1 S\n§A\n# Annex A X\n# Annex B Y\n"
+  expect done(before, "Annex\u{a0}A, Annex B\n# 1 S\nAnnex A\n# Annex A Y\n") == """
+    Edits: 3
+      retargeted in front matter: Annex A -> Annex A (now another section), Annex B -> Annex B (no such section)
+      reworded 1 S
+      removed A X
+    Moves: 0
+    """
+}
+
 test "line ends between sections aren't listed" {
   expect listed("# 1 A\n# 2 B", "# 1 A\n\n\n# 2 B\n") == "Edits: 0\nMoves: 0\nRenumbering: 0"
 }

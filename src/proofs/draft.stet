@@ -48,24 +48,34 @@ proof fn trims_spaces(text: [u8], start: Int, is_front: Bool) {
   if start < text.size { trims_spaces(text[..text.size - 1], start, is_front) }
 }
 
-proof fn wording_around(before: [u8], lead: [u8], number: [u8], after: [u8], is_front: Bool) {
-  require references.is_lead(lead), references.is_number(number)
-  require not references.continues_number(after)
+proof fn wording_around(
+  before: [u8],
+  kind: references.Kind,
+  lead: [u8],
+  number: [u8],
+  after: [u8],
+  is_front: Bool,
+) {
+  require references.is_reference(before, kind, lead, number, after)
   claim wording_of(before + lead + number + after, is_front)
-    == references.blanked(before) + lead + "0" + wording_of(after, false)
+    == references.blanked(before + lead)
+      + kind.blank
+      + references.blanked_rest(trimmed(after, false), true)
 
-  trims_after_digit(before + lead + number, after, is_front)
-  references.any_number_is_blanked(before, lead, number, trimmed(after, false))
+  trims_after_number(before + lead + number, after, is_front)
+  references.any_number_is_blanked(before, kind, lead, number, trimmed(after, false))
 }
 
-// Trimming never goes back past a digit, and doesn't depend on what's before it.
-proof fn trims_after_digit(before: [u8], after: [u8], is_front: Bool) {
-  require references.is_digit_at(before, before.size - 1)
+// Trimming never goes back past a letter or a digit, and doesn't depend on what's before it.
+proof fn trims_after_number(before: [u8], after: [u8], is_front: Bool) {
+  require references.is_alphanumeric_at(before, before.size - 1)
   decreases after.size
   claim ends_in_empty_line(before + after, is_front) == ends_in_empty_line(after, false)
   claim trimmed(before + after, is_front) == before + trimmed(after, false)
 
-  if not after.is_empty() { trims_after_digit(before, after[..after.size - 1], is_front) }
+  if not after.is_empty() {
+    trims_after_number(before, after[..after.size - 1], is_front)
+  }
 }
 
 // Whether `later` goes on from `earlier`, or has a larger part where they first differ.

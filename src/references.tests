@@ -1,0 +1,46 @@
+// The text's wording, and its references' numbers.
+fn read(text: Str) -> (Text, List<Text>) {
+  (wording, references) = split(text)
+  expect fill(wording, references, 0, wording.size) == text
+  (wording, references.map(reference => reference.number))
+}
+
+expect read("See §4.2, §10. Or § 3 and §§7.")
+  == ("See §0, §0. Or § 0 and §§0.", ["4.2", "10", "3", "7"])
+
+expect read("§\u{a0}1 §  2 §\t3 § \u{a0}4 §\n5 §§ 6-7 § ")
+  == ("§\u{a0}0 §  2 §\t3 § \u{a0}4 §\n5 §§ 0-7 § ", ["1", "6"])
+
+expect read("§0 §1..2 §.5") == ("§0 §0..2 §.5", ["0", "1"])
+
+expect read("§A, § B.1.2x, §C.D and §Z..1")
+  == ("§0, § 0x, §0.D and §0..1", ["A", "B.1.2", "C", "Z"])
+
+expect read("§ABNF §A1 §Ab §a §É") == ("§ABNF §A1 §Ab §a §É", [])
+expect read("§3 of RFC 9110, x§4-1") == ("§0 of RFC 9110, x§0-1", ["3", "4"])
+
+test "a word, one space and a number are a reference" {
+  (before, space) = (each("", "(", "é", "_", "§", "§1 ", "Annex "), each(" ", "\u{a0}"))
+  after = each("", ".", ".x", "-", "-x", "é", " of ", " of it", " of\u{a0}RFC", " of 9", "  of X")
+  (word, number, blank) = each(("Annex", "B", "A"), ("Annex", "Z.1.20", "A"))
+  (wording, numbers) = read("{before}{word}{space}{number}{after}")
+  expect wording.ends_with("{word}{space}{blank}{after}") and numbers.last() == number
+}
+
+test "a word that's joined to another, or whose number goes on or is another document's, is text" {
+  reference = each("Annex B", "Annex B.1")
+  text = each("x{reference}", "9{reference}", reference + each("a", "Z", "-1", ".1x", " of RFC 1"))
+  expect read(text) == (text, [])
+}
+
+test "a word without its one space and its kind of number is text" {
+  text =
+    each("annex B", "Annexes B", "AnnexB", "Annex  B", "Annex\nB", "Annex 0", "Annex B1", "Annex")
+  expect read(text) == (text, [])
+}
+
+test "part of a wording is filled with its own references" {
+  (wording, references) = split("§11 a\nAnnex B.2 b\n§33")
+  expect fill(wording, references, 6, 15) == "Annex B.2 b"
+  expect fill(wording, split("§2.1 a\nAnnex C b\n§3").1, 0, wording.size) == "§2.1 a\nAnnex C b\n§3"
+}
