@@ -25,6 +25,8 @@ pub type Comparison {
   claim @matching.before.is_of(@before) and @matching.after.is_of(@after)
   claim @matching.pairs.successors.size == @before.sections.size
   claim @matching.pairs.predecessors.size == @after.sections.size
+  claim @matching.caption_pairs.successors.size == @matching.before.captions.all.size
+  claim @matching.caption_pairs.predecessors.size == @matching.after.captions.all.size
 
 pub fn Comparison.new(before: Draft, after: Draft) -> Comparison {
   claim result.before == before and result.after == after
@@ -32,16 +34,17 @@ pub fn Comparison.new(before: Draft, after: Draft) -> Comparison {
   Comparison { before, after, matching: Matching(before, after) }
 }
 
-// Whether a reference that gave one number and now gives another still means the same section.
+// Whether a reference that gave one number and now gives another still means the same section or
+// caption.
 pub fn Comparison.keeps_target(self, was: Reference, now: Reference) -> Bool {
   claim result == @means_the_same(was, now)
 
-  proof looks_up(@matching.before, @before, was.number)
-  proof looks_up(@matching.after, @after, now.number)
-  match (@matching.before.resolve(was.number), @matching.after.resolve(now.number)) {
-    (some(before), some(after)) => @matching.pairs.successors[before] == after
-    (none, none) => was.number == now.number
-    else => false
+  proof looks_up(@matching.before, @before, was)
+  proof looks_up(@matching.after, @after, now)
+  if was.kind != now.kind { return false }
+  match @matching.after.resolve(now) {
+    some(after) => @matching.successor(was) == after
+    none => @matching.before.resolve(was) is none and was.number == now.number
   }
 }
 
@@ -50,7 +53,9 @@ pub fn Comparison.references(self, before: Index, after: Index) -> List<(Referen
   was = @before.sections[before]
   now = @after.sections[after]
   if was.wording != now.wording { return [] }
-  List.filled_by(was.targets.size, at => (was.targets[at], now.targets[at]))
+  List
+    .filled_by(was.targets.size, at => (was.targets[at], now.targets[at]))
+    .filter(pair => not pair.0.is_caption)
 }
 
 fn Comparison.edit_of(self, after: Index) -> Change? {

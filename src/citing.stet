@@ -41,6 +41,11 @@ pub spec fn is_number_of(kind: Kind, number: [u8]) -> Bool {
   match kind {
     :sign => true
     :annex => is_capital_at(number, 0)
+    :table | :figure => {
+      // It's digits, which may come after a capital and a dot.
+      start = if is_capital_at(number, 0) { 2 } else { 0 }
+      start < number.size and every at in start..number.size { is_digit_at(number, at) }
+    }
   }
 }
 
@@ -52,6 +57,8 @@ pub spec fn space_size(text: [u8], at: Int) -> Int {
 pub spec fn kind_of(text: [u8]) -> Kind? {
   if appears_at(text, "§", 0) { return :sign }
   if appears_at(text, "Annex", 0) and space_size(text, 5) > 0 { return :annex }
+  if appears_at(text, "Table", 0) and space_size(text, 5) > 0 { return :table }
+  if appears_at(text, "Figure", 0) and space_size(text, 6) > 0 { return :figure }
   none
 }
 

@@ -90,7 +90,8 @@ pub fn add_references(
   names = found.map(profile => if may_be_edited(profile.wording) { 1 } else { profile.wording })
   for index, section in whole.sections {
     for position, reference in section.targets {
-      target: Index = table_of_contents.resolve(reference.number) else continue
+      if not reference.kind.is_of_section { continue }
+      target: Index = table_of_contents.resolve(reference) else continue
       found[index].targets = combine(found[index].targets, names[target])
 
       // The position tells apart twins that one section refers to. A sum doesn't depend on the

@@ -1,5 +1,7 @@
-// A draft's table of contents. A section's `Index` is its position in the draft's list.
+// A draft's table of contents, and its list of tables and figures. A section's or a caption's
+// `Index` is its position in its list.
 import ./draft { Draft }
+import ./references { Kind, Reference }
 
 pub type Index = Size
 
@@ -8,6 +10,31 @@ pub data Contents {
   parents: List<Index>,  // The front matter is its own parent.
   children: List<List<Index>>,
   by_number: Map<Text, Index>,
+  captions: Captions,
+}
+
+pub data Caption { section: Index, label: Reference }
+
+// Only in a stored draft that would now be refused can two captions show the same number. It then
+// names neither.
+pub data Captions { all: List<Caption>, by_number: Map<(Kind, Text), Index?> }
+
+fn Captions.new(whole: Draft) -> Captions {
+  claim result.is_of(whole)
+
+  var all = List<Caption>(), by_number = Map<(Kind, Text), Index?>()
+  for index, section in whole.sections {
+    all.append(section.targets
+      .filter(it => it.is_caption)
+      .map(label => Caption { section: index, label }))
+  }
+
+  for index, caption in all {
+    key = (caption.label.kind, caption.label.number)
+    by_number[key] = if by_number.has(key) { none } else { index }
+  }
+
+  Captions { all, by_number }
 }
 
 pub fn Contents.new(whole: Draft) -> Contents {
@@ -48,11 +75,14 @@ pub fn Contents.new(whole: Draft) -> Contents {
     by_number[number] = index
   }
 
-  Contents { numbers, parents, children, by_number }
+  Contents { numbers, parents, children, by_number, captions: Captions(whole) }
 }
 
-// Returns the section that a reference points to, or none if the draft has no such number.
-pub fn Contents.resolve(self, target: Str) -> Index? { @by_number.get(target) }
+// Returns the section or the caption that a reference points to, if the draft has that number.
+pub fn Contents.resolve(self, target: Reference) -> Index? {
+  if target.kind.is_of_section { return @by_number.get(target.number) }
+  try @captions.by_number.get((target.kind, target.number))
+}
 
 // ## What the claims mean
 
@@ -63,8 +93,32 @@ pub spec fn Contents.is_of(self, whole: Draft) -> Bool {
     and (every index, number in @numbers { number == whole.number_at(index) })
     and (every index, number in @numbers { @by_number.get(number) == index })
     and (every number, index in @by_number { @numbers.get(index) == number })
+    and @captions.is_of(whole)
     and @parents.size == whole.sections.size
     and every index in 1..@parents.size { is_parent(whole, @parents[index], index) }
+}
+
+// It has each caption, and looking a number up finds the one caption of that kind that shows it.
+pub spec fn Captions.is_of(self, whole: Draft) -> Bool {
+  @all == captions_in(whole) and every kind: Kind, number: Text {
+    (@by_number.get((kind, number)) else none) == caption_numbered(@all, kind, number)
+  }
+}
+
+pub spec fn captions_in(whole: Draft) -> [Caption] { captions_before(whole, whole.sections.size) }
+
+pub spec fn captions_before(whole: Draft, end: Int) -> [Caption] {
+  decreases end
+
+  section = whole.sections.get(end - 1) else return []
+  labels = section.targets.filter(it => it.is_caption)
+  captions_before(whole, end - 1) + labels.map(label => Caption { section: end - 1, label })
+}
+
+pub spec fn caption_numbered(all: [Caption], kind: Kind, number: [u8]) -> Int? {
+  first = all.find_where(it => it.label.kind == kind and it.label.number == number)
+  last = all.find_last_where(it => it.label.kind == kind and it.label.number == number)
+  if first == last { first } else { none }
 }
 
 // A section's parent is the last one before it that's less deep.
@@ -77,5 +131,12 @@ pub spec fn is_parent(whole: Draft, parent: Int, child: Int) -> Bool {
 test "each section has its own number, even among twins" {
   found = Contents(draft.parse("# 1 A\n## 1.1 Void\n## 1.2 Void\n# 2 B\n"))
   expect found.parents == [0, 0, 1, 1, 0] and found.children == [[1, 4], [2, 3], [], [], []]
-  expect found.resolve("1.1") == 2 and found.resolve("1.2") == 3 and found.resolve("3") is none
+  expect references.split("§1.1 §1.2 §3").1.map(it => found.resolve(it)) == [2, 3, none]
+}
+
+test "each caption has its own number, unless a stored draft gave it to two" {
+  text = "# 1\nTable 1: A\nFigure 1: A\nTable 2: A\nTable 3: A\nTable 3: A"
+  found = Contents(draft.parse(text, :any_captions))
+  cited = references.split("Table 1, Figure 1, Table 2, Table 3, Figure 2").1
+  expect cited.map(it => found.resolve(it)) == [0, 1, 2, none, none]
 }

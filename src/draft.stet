@@ -1,12 +1,13 @@
 // A draft as a list of sections with their numbering set aside, and how it's read and written.
 import ./blocks
-import ./references { Reference }
+import ./captions
+import ./references { Kind, Reference }
 
 part layout, numbering, proofs/draft
 
 pub const max_size = 32 << 20  // About 10,000 pages.
 pub const max_sections = 200_000
-pub const max_references = 1_000_000
+pub const max_references = 1_000_000  // Counting captions. It's also the most signs.
 pub const max_depth = 16
 
 const byte_order_mark = "\u{feff}"
@@ -29,8 +30,8 @@ pub table Punctuation | text: Str {
 pub data Section {
   depth: Depth,
   punctuation: Punctuation,
-  wording: Text,             // All that follows its heading's numbering, with each reference blank.
-  targets: List<Reference>,  // Its references, in order.
+  wording: Text,             // All that follows its heading's numbering, with each target blank.
+  targets: List<Reference>,  // Its references and its captions' numbers, in order.
   gap: Text,                 // The line ends and empty lines after it, which a move may change.
 }
 
@@ -45,6 +46,7 @@ pub type Invalid =
   | too_large
   | misplaced(line: Int)
   | misnumbered(line: Int, expected: Text)
+  | misnumbered_caption(line: Int, expected: Text)
   | past_last_annex(line: Int)
   | unclosed(line: Int)
 
@@ -54,6 +56,8 @@ pub Invalid is Shown {
       :too_large => "the draft has too many bytes, sections or references"
       :misplaced(line) => "the heading on line {line} is nested too deeply"
       :misnumbered(line, expected) => "the heading on line {line} should be numbered {expected}"
+      :misnumbered_caption(line, expected) =>
+        "the caption on line {line} should be numbered {expected}"
       :past_last_annex(line) => "the heading on line {line} comes after Annex Z"
       :unclosed(line) => "the code block that opens on line {line} is never closed"
     }
@@ -62,9 +66,13 @@ pub Invalid is Shown {
 
 // ## Numbering
 
-// Hands out the sections' numbers in reading order.
-// The first part counts the clauses and the annexes together.
-type Counter { parts: List<Int> = [], annexes_after: Size? = none }
+// Hands out the sections' and the captions' numbers in reading order.
+type Counter {
+  parts: List<Int> = [],  // The first counts the clauses and the annexes together.
+  annexes_after: Size? = none,
+  tables: Int = 0,
+  figures: Int = 0,
+}
 
 fn Counter.allows(self, depth: Int) -> Bool { depth <= min(@parts.size + 1, max_depth) }
 
@@ -76,6 +84,11 @@ fn Counter.next(edit self, depth: Depth) -> Text {
   @parts.truncate(depth)
   if depth > @parts.size { @parts.push(0) }
   if depth > 0 { @parts[depth - 1] += 1 }
+  if depth == 1 and @annex_letter() is not none {
+    @tables = 0
+    @figures = 0
+  }
+
   var names = @parts.map(part => "{part}")
   if @annex_letter() is some(letter) { names[0] = letter }
   names.join(".")
@@ -85,6 +98,24 @@ fn Counter.next(edit self, depth: Depth) -> Text {
 fn Counter.annex_letter(self) -> Str? {
   count = (try @parts.first()) - (try @annexes_after)
   annex_letters.slice(count - 1, count)
+}
+
+fn Counter.next_caption(edit self, kind: Kind) -> Text {
+  edit count = if kind == :table { @tables } else { @figures }
+  count += 1
+  number = "{count}"
+  if @annex_letter() is some(letter) { "{letter}.{number}" } else { number }
+}
+
+// Gives each caption the number that follows from its position.
+pub fn Draft.number_captions(edit self) {
+  var counter = Counter { annexes_after: @annexes_after }
+  for edit section in @sections {
+    _ = counter.next(section.depth)
+    for edit target in section.targets {
+      if target.is_caption { target.number = counter.next_caption(target.kind) }
+    }
+  }
 }
 
 // Each section's number, which is "" for the front matter.
@@ -174,21 +205,24 @@ fn section_of(depth: Depth, punctuation: Punctuation, text: Str) -> Section {
   claim result.is_read_from(text) and result.depth == depth
 
   end = gap_start(text, is_front: depth == 0)
-  (wording, targets) = references.split(text[..end])
+  (wording, targets) = captions.split(text[..end], is_front: depth == 0)
   Section { depth, punctuation, wording, targets, gap: text[end..] }
 }
 
-// How a text is read. Only a stored draft that the current rules refuse needs the others. Without
+// How a text is read. Only a stored draft that the current rules refuse needs the others, which
+// take any number of references, and let each caption keep the number that it shows. Without
 // the checks, the sections may not make a draft, so just their wordings are of use, and
 // no text that was stored is refused.
 pub table Rules   | has_blocks: Bool | has_annexes: Bool | is_checked: Bool {
   current         | true             | true              | true
   unchecked       | true             | true              | false
+  any_captions    | true             | true              | true
   without_annexes | true             | false             | true
   without_blocks  | false            | false             | true
 }
 
-// Fails unless every heading has the number that `render` would give it, and every block is closed.
+// Fails unless every heading and caption has the number that its position gives it, and every block
+// is closed.
 pub fn parse(text: Str, rules: Rules = :current) -> Draft {
   spec starts = headings(text, rules)
   spec depths = depths_in(text, starts)
@@ -217,7 +251,8 @@ pub fn parse(text: Str, rules: Rules = :current) -> Draft {
   if text.size > max_size or text.count(references.sign) > max_references { fail Invalid.too_large }
 
   var sections = List<Section>(), counter = Counter {}
-  var depth: Depth = 0, punctuation = Punctuation.bare, section_start = 0, line_number = 0
+  var depth: Depth = 0, punctuation = Punctuation.bare, section_start = 0
+  var line_number = 0, section_line_number = 1
   var fence: Str? = none, fence_line_number = 0
   var line_start: Int = byte_order_mark_size(text)
   proof skips_no_line(text, 0, line_start, rules)
@@ -261,7 +296,10 @@ pub fn parse(text: Str, rules: Rules = :current) -> Draft {
       if blocks.is_closed_by(open, line, is_last) { fence = none }
     } else if heading_of(line) is some(heading)
         and heading.counts(rules, is_in_annexes: counter.annexes_after is not none) {
-      sections.push(section_of(depth, punctuation, text[section_start..line_start]))
+      section = section_of(depth, punctuation, text[section_start..line_start])
+      if rules == :current { counter.check_captions(section, section_line_number) }
+      sections.push(section)
+      section_line_number = line_number
       punctuation = heading.punctuation
       section_start = line_start + heading.size
       if heading.is_annex and counter.annexes_after is none {
@@ -278,8 +316,15 @@ pub fn parse(text: Str, rules: Rules = :current) -> Draft {
     line_start += line.size + 1
   }
 
+  last_section = section_of(depth, punctuation, text[section_start..])
+  if rules == :current { counter.check_captions(last_section, section_line_number) }
+  sections.push(last_section)
+
   if rules.is_checked and fence is not none { fail Invalid.unclosed(fence_line_number) }
-  sections.push(section_of(depth, punctuation, text[section_start..]))
+  if rules == :current and sections.sum(section => section.targets.size) > max_references {
+    fail Invalid.too_large
+  }
+
   Draft { sections, annexes_after: counter.annexes_after }
 }
 
@@ -295,6 +340,18 @@ fn Counter.check(edit self, heading: Heading, line_number: Int) -> Depth {
 
   if heading.number != expected { fail Invalid.misnumbered(line_number, expected) }
   depth
+}
+
+// Fails unless each of the section's captions has the next number of its kind.
+fn Counter.check_captions(edit self, section: Section, first_line_number: Int) {
+  for target in section.targets {
+    if not target.is_caption { continue }
+    expected = @next_caption(target.kind)
+    if target.number != expected {
+      line_number = first_line_number + section.wording[..target.at].count("\n")
+      fail Invalid.misnumbered_caption(line_number, expected)
+    }
+  }
 }
 
 // ## Writing

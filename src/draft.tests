@@ -88,6 +88,46 @@ test "the annexes end at Z" {
   expect parse(text + each("# Annex A", "# Annex Z", "# 27")) fails Invalid.past_last_annex(27)
 }
 
+fn captions_of(text: Str) -> List<Text> {
+  parse(text).sections.flat_map(it => it.targets).filter(it => it.is_caption).map(it => it.name())
+}
+
+test "tables and figures count separately, through the clauses and afresh in each annex" {
+  text = "# 1\nTable 1: a\nFigure 1 — b\n# 2\nTable\u{a0}2:\r\n# Annex A\nTable A.1 —\n## A.1\n"
+    + "Table A.2: c\nFigure A.1: d\n# Annex B\nFigure B.1: e"
+  expect captions_of(text).join(", ")
+    == "Table 1, Figure 1, Table 2, Table A.1, Table A.2, Figure A.1, Figure B.1"
+  expect parse(text).render() == text
+}
+
+test "a caption begins a line, outside the front matter and code blocks" {
+  text = each(
+    "Table 7: a",
+    "\nTable 7: a\n# 1",
+    "# 1 Table 7: a",
+    "# 1\n Table 7: a",
+    "# 1\nTable 7 a",
+    "# 1\nTable 7— a",
+    "# 1\nTable 7 - a",
+    "# 1\nTable 7.1: a",
+    "# 1\nAnnex A: a",
+    "# 1\n~~~\n```\nTable 7: a\n~~~",
+  )
+  expect captions_of(text).is_empty()
+  expect captions_of("# 1 ```\nTable 1: a\n~~~\n~~~\r\nTable 2: Table 7: b")
+    == ["Table 1", "Table 2"]
+}
+
+test "a misnumbered caption is refused by its line" {
+  number = each("2", "0", "01", "A.1")
+  expect parse(
+    "§1\n\n# 1\nFigure 1:\n§1\nTable {number}: T\n{each("", "# 3")}"
+  ) fails Invalid.misnumbered_caption(6, "1")
+  expect parse(
+    "# Annex A X\nTable {each("1", "B.1", "A.2")}: T\n"
+  ) fails Invalid.misnumbered_caption(2, "A.1")
+}
+
 test "a block opens at three or more backticks or tildes, after at most three spaces" {
   opening = each("```", "   ~~~", "````sh", "~~~ `x` ~", "``` ~\r")
   expect parse("# 1 A\n{opening}\n# 2 B\n") fails Invalid.unclosed(2)
@@ -130,6 +170,8 @@ const fragments: [Str] = [
   "\r\n",
   "§",
   "Annex ",
+  "Table ",
+  "\nFigure 1",
   " of ",
   "-",
   "0",
@@ -149,6 +191,12 @@ const fragments: [Str] = [
 
 test "whatever is read is written back byte for byte" (choices: List<u8>) {
   text = choices.map(choice => fragments[Int(choice) % fragments.size]).join("")
-  parsed = parse(text) catch :misplaced(_) | :misnumbered(_, _) | :unclosed(_) { return }
+  parsed = parse(text) catch :misplaced(_)
+      | :misnumbered(_, _)
+      | :misnumbered_caption(_, _)
+      | :unclosed(_) {
+    return
+  }
+
   expect parsed.render() == text
 }

@@ -24,7 +24,8 @@ fn outline_label(section: Section, annexes_after: Size?) -> Text {
 // For example ".nssn 4.2 7", where the gap's CRs, LFs, spaces and tabs are spelled r, n, s and t.
 fn links_label(section: Section) -> Text {
   gap = section.gap.replace("\r", "r").replace("\n", "n").replace(" ", "s").replace("\t", "t")
-  section.punctuation.text + gap + section.targets.map(target => " {target.number}").join("")
+  numbers = section.targets.map(target => if target.is_caption { "" } else { " {target.number}" })
+  section.punctuation.text + gap + numbers.join("")
 }
 
 // Returns each section's node.
@@ -127,9 +128,13 @@ pub fn Node.annexes_after(self) -> Size? {
   Size.of(count.parse_digits(10) else fail Malformed {}) else fail Malformed {}
 }
 
-// Gives a section the punctuation, the gap and the targets that its node in the links has.
+// Gives a section the punctuation, the gap and the references' numbers that its node in the links
+// has.
 pub fn Node.link(self, edit section: Section) {
-  if @depth != section.depth or @label.count(" ") != section.targets.size { fail Malformed {} }
+  if @depth != section.depth
+      or @label.count(" ") != section.targets.count(it => not it.is_caption) {
+    fail Malformed {}
+  }
 
   fields = @label.split(' ').list()
   section.punctuation = match fields[0].get(0) {
@@ -140,5 +145,10 @@ pub fn Node.link(self, edit section: Section) {
 
   gap = fields[0][section.punctuation.text.size..]
   section.gap = gap.replace("r", "\r").replace("n", "\n").replace("s", " ").replace("t", "\t")
-  for at, edit target in section.targets { target.number = fields[at + 1] }
+  var used = 1
+  for edit target in section.targets {
+    if target.is_caption { continue }
+    target.number = fields[used]
+    used += 1
+  }
 }

@@ -40,3 +40,9 @@ test "where the annexes begin is in the outline's root, and an annex's colon is 
   expect found.outline == hash_of("{codec.hex(hash_of(""))} 1\n{leaves.join("\n")}\n")
   expect found.links == hash_of("\n{codec.hex(hash_of("n\n"))}\n{codec.hex(hash_of(":\n"))}\n")
 }
+
+test "a caption's number is in no piece" {
+  found = roots("# 1\nTable 1: See Figure 2")
+  expect found.links == hash_of("\n{codec.hex(hash_of(" 2\n"))}\n")
+  expect draft.parse("# 1\nTable 1: See Figure 2").sections[1].wording == "\nTable 0: See Figure 0"
+}

@@ -145,6 +145,9 @@ pub spec fn wording_at(text: [u8], starts: [Int], index: Int) -> [u8] {
 pub spec fn Section.is_read_from(self, text: [u8]) -> Bool {
   @wording == wording_of(text, @depth == 0)
     and @targets.map(target => target.citation()) == references.cited(trimmed(text, @depth == 0))
+    and every target in @targets {
+      target.is_caption == captions.is_caption(@wording, @depth == 0, target)
+    }
 }
 
 // ## What a move can do to a section's text

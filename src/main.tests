@@ -358,7 +358,25 @@ test "annexes that trade places are one move, and references in words follow the
   })
 }
 
-// Runs the server on the data of a build that knew nothing of code blocks, and accepted this text.
+test "two tables with the same title stay two" {
+  with_server(() => {
+    _ = revise(
+      0,
+      "# 1 Scope\nSee Table 1.\n\n# 2 Up\nTable 1: Limits\n\n# 3 Down\nTable 2: Limits\n",
+    )
+    (number, edits) = each(
+      (1, "Edits: 1\n  retargeted in 1: Table 1 -> Table 1 (now another table)\n"),
+      (2, "Edits: 0\n"),
+    )
+    swapped = revise(
+      1,
+      "# 1 Scope\nSee Table {number}.\n\n# 2 Down\nTable 1: Limits\n\n# 3 Up\nTable 2: Limits\n",
+    )
+    expect swapped.wordings.is_empty() and swapped.list.starts_with("{edits}Moves: 1\n")
+  })
+}
+
+// Runs the server on the data of an earlier build, which accepted this text.
 fn main_after_storing(text: Str) -> u8 {
   checksum = pieces.hash_of(text)
   offer = Offer {
@@ -382,6 +400,15 @@ test "a stored draft that would now be refused can be fetched and revised, with 
   scenarios.run(() => main_after_storing(stored), settings: settings, () => {
     expect serves("editor", 1, stored)
     expect revise(1, revised).wordings.is_empty()
+  })
+}
+
+test "a stored draft with a misnumbered caption can be fetched and revised, with no text uploaded" {
+  stored = "# 1 S\nTable 2: T\n"
+  scenarios.run(() => main_after_storing(stored), settings: settings, () => {
+    expect serves("editor", 1, stored)
+    revised = revise(1, "# 1 S\nTable 1: T\n")
+    expect revised.wordings.is_empty() and revised.list.starts_with("Edits: 0\n")
   })
 }
 

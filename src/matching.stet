@@ -3,26 +3,58 @@
 // then by their order, and only then by what refers to them.
 import ./alignment
 import ./clues { Clue, Profile }
-import ./contents { Contents, Index }
+import ./contents { Caption, Contents, Index }
 import ./draft { Draft }
 import ./pairs { Pairs }
+import ./references { Kind, Reference }
+
+part caption_matching
 
 // Two revisions of a draft, side by side.
-pub data Matching { before: Contents, after: Contents, pairs: Pairs }
+pub data Matching { before: Contents, after: Contents, pairs: Pairs, caption_pairs: Pairs }
 
 pub fn Matching.new(before: Draft, after: Draft) -> Matching {
   claim result.before.is_of(before) and result.after.is_of(after)
   claim result.pairs.successors.size == before.sections.size
   claim result.pairs.predecessors.size == after.sections.size
+  claim result.caption_pairs.successors.size == result.before.captions.all.size
+  claim result.caption_pairs.predecessors.size == result.after.captions.all.size
 
   var matcher = Matcher(before, after)
   matcher.run()
-  Matching { before: matcher.before.contents, after: matcher.after.contents, pairs: matcher.pairs }
+  var matching = Matching {
+    caption_pairs: Pairs(
+      matcher.before.contents.captions.all.size, matcher.after.contents.captions.all.size,
+    ),
+    before: matcher.before.contents,
+    after: matcher.after.contents,
+    pairs: matcher.pairs,
+  }
+
+  matching.pair_captions(before, after)
+  matching
 }
 
-// Returns the new number of the section that had this one, if there was one and it's still there.
-pub fn Matching.follow(self, number: Str) -> Text? {
-  @after.numbers[try @pairs.successors[try @before.resolve(number)]]
+// Returns what an old reference's target became, if it had one and that's still there.
+pub fn Matching.successor(self, target: Reference) -> Index? {
+  before = try @before.resolve(target)
+  if target.kind.is_of_section {
+    @pairs.successors[before]
+  } else {
+    @caption_pairs.successors[before]
+  }
+}
+
+// Returns an old reference with its target's new number, or as it was if that has none.
+pub fn Matching.follow(self, target: Reference) -> Reference {
+  after = @successor(target) else return target
+  number = if target.kind.is_of_section {
+    @after.numbers[after]
+  } else {
+    @after.captions.all[after].label.number
+  }
+
+  Reference { ..target, number }
 }
 
 data Side { contents: Contents, profiles: List<Profile> }

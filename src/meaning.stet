@@ -11,12 +11,27 @@ pub spec fn section_numbered(whole: Draft, number: [u8]) -> Int? {
   range_list(0, whole.sections.size).find_where(index => whole.number_at(index) == number)
 }
 
-// Whether two references lead to the same section, or are the same number that leads nowhere.
+pub spec fn Comparison.is_caption_pair(self, before: Int, after: Int) -> Bool {
+  @matching.caption_pairs.predecessors.get(after) is some(some(partner)) and partner == before
+}
+
+// The section or the caption that a reference leads to.
+pub spec fn target_in(whole: Draft, reference: Reference) -> Int? {
+  match reference.kind {
+    :sign | :annex => section_numbered(whole, reference.number)
+    :table | :figure =>
+      contents.caption_numbered(contents.captions_in(whole), reference.kind, reference.number)
+  }
+}
+
+// Whether two references lead to the same section or caption, or are the same number that leads
+// nowhere.
 pub spec fn Comparison.means_the_same(self, was: Reference, now: Reference) -> Bool {
-  new_section = section_numbered(@after, now.number)
-  old_section = section_numbered(@before, was.number)
-    else return new_section is none and was.number == now.number
-  new_section is some(after) and @is_pair(old_section, after)
+  if was.kind != now.kind { return false }
+  new_target = target_in(@after, now)
+  before = target_in(@before, was) else return new_target is none and was.number == now.number
+  after = new_target else return false
+  if was.kind is :sign | :annex { @is_pair(before, after) } else { @is_caption_pair(before, after) }
 }
 
 // Whether a new section says what its old one did, and each of its references means what it did.
@@ -25,7 +40,8 @@ pub spec fn Comparison.is_unedited(self, after: Index) -> Bool {
   was = @before.sections.get(before) else return false
   now = @after.sections.get(after) else return false
   was.wording == now.wording and every at, target in was.targets {
-    now.targets.get(at) is some(new_target) and @means_the_same(target, new_target)
+    target.is_caption
+      or (now.targets.get(at) is some(new_target) and @means_the_same(target, new_target))
   }
 }
 
@@ -96,6 +112,7 @@ pub spec fn Comparison.has_renumbered_reference(self, before: Index, after: Inde
   now = @after.sections.get(after) else return false
   any at, target in was.targets {
     now.targets.get(at) is some(new_target)
+      and not target.is_caption
       and target.number != new_target.number
       and @means_the_same(target, new_target)
   }

@@ -1,4 +1,4 @@
-// Which section of one revision is which section of the next.
+// Which section of one revision is which section of the next. Captions are paired in the same way.
 import ./contents { Index }
 
 pub type Pairs {

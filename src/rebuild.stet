@@ -4,11 +4,12 @@
 // each old reference follow its target. It holds the guess's pieces like any others, so the descent
 // of the sender's links only goes where the guess was wrong.
 import sha256
+import ./captions
 import ./draft { Draft, Section }
 import ./fingerprints { Malformed, Node, Roots }
 import ./matching { Matching }
 import ./pieces { Hash, Pieces }
-import ./references { Reference }
+import ./references
 import ./report
 
 // A whole draft, whose checksum has yet to be checked, and its list of changes.
@@ -59,9 +60,11 @@ pub fn Rebuild.new(old_text: Str, roots: Roots) -> Rebuild {
   Rebuild { base: Frozen.of(base), roots, held }
 }
 
-// Reads a stored text by the latest of the earlier rules that accept it.
+// Reads a stored text by the strictest rules that accept it.
 fn as_numbered(text: Str) -> Draft {
-  draft.parse(text, :without_annexes) catch _ { draft.parse(text, :without_blocks) }
+  draft.parse(text, :any_captions) catch _ {
+    draft.parse(text, :without_annexes) catch _ { draft.parse(text, :without_blocks) }
+  }
 }
 
 pub fn Rebuild.receive(edit self, take piece: Text) {
@@ -135,32 +138,34 @@ fn Rebuild.descend_links(self, outline: Draft) -> Step {
 }
 
 fn assemble(held: Pieces, nodes: [Node]) -> Draft {
-  var sections = List<Section>(), size = 0, signs = 0
+  var sections = List<Section>(), size = 0, signs = 0, target_count = 0
   for node in nodes {
     piece = held.by_hash[node.wording()]
     size += piece.size
     signs += piece.count(references.sign)
     if size > draft.max_size or signs > draft.max_references { fail draft.Invalid.too_large }
-    (wording, targets) = references.split(piece)
+    (wording, targets) = captions.split(piece, is_front: node.depth == 0)
+    target_count += targets.size
+    if target_count > draft.max_references { fail draft.Invalid.too_large }
     sections.push(Section { depth: node.depth, punctuation: :bare, wording, targets, gap: "\n\n" })
   }
 
-  Draft { sections, annexes_after: nodes[0].annexes_after() }
+  var outline = Draft { sections, annexes_after: nodes[0].annexes_after() }
+  outline.number_captions()
+  outline
 }
 
 // A wrong guess only costs a few more pieces.
 fn guess_links(base: Draft, outline: Draft) -> Draft {
   var guess = copy outline
-  for edit section in guess.sections { section.targets = [] }
+  for edit section in guess.sections {
+    section.targets = section.targets.filter(it => it.is_caption)
+  }
 
   matching = Matching(base, guess)
   for after, edit section in guess.sections {
     was = base.sections[matching.pairs.predecessors[after] else continue]
-    section.targets = was.targets.map(target => Reference {
-      ..target,
-      number: matching.follow(target.number) else target.number,
-    })
-
+    section.targets = was.targets.map(target => matching.follow(target))
     section.punctuation = was.punctuation
     section.gap = was.gap
   }

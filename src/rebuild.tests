@@ -116,7 +116,7 @@ test "closing a stored draft's open block uploads no other section" {
   expect synced.uploaded.filter(piece => piece.starts_with(" ")) == [" A\n```\n```"]
 }
 
-type Line = clause | subclause | backticks | tildes | annex | lettered(u8)
+type Line = clause | subclause | backticks | tildes | annex | lettered(u8) | caption
 
 test "whatever was stored can be revised" (lines: List<Line>) {
   var stored = "# 1 A\n", clause = 1, subclause = 0
@@ -133,6 +133,7 @@ test "whatever was stored can be revised" (lines: List<Line>) {
       }
       :backticks => stored.add("```\n")
       :tildes => stored.add("~~~\n")
+      :caption => stored.add("Table 1: See Table 2\n")
       :annex => stored.add("# Annex A\n")
       :lettered(depth) => stored.add("{"#".repeat(depth % 20)} A.1\n")
     }
@@ -337,7 +338,7 @@ test "a few pieces that describe a huge tree are refused" {
 
 test "a long wording that's named many times is refused" {
   var sent = Pieces()
-  label = codec.hex(sent.add(each("x".repeat(100_000), "§0".repeat(2000))))
+  label = codec.hex(sent.add(each("x".repeat(100_000), "§0".repeat(2000), "Table 0 ".repeat(2000))))
   leaf = add_node(edit sent, label)
   outline = add_node(edit sent, label, List.filled(1000, leaf))
   expect send_pieces("", sent, Roots { outline, links: outline }) fails draft.Invalid.too_large

@@ -1,4 +1,4 @@
-// References in a section's text. A reference is a lead and a number, as in §4.2 or Annex A. A lead
+// References in a section's text. A reference is a lead and a number, as in §4.2 or Table 3. A lead
 // is a sign or a word, and then one space or no-break space, which a sign can do without.
 part citing, proofs/references
 
@@ -6,13 +6,16 @@ pub const sign = "§"
 
 // `blank` stands in for the number in a wording. It reads as a number of its kind too, so no other
 // text in a wording can be mistaken for a blank.
-pub table Kind | word: Str | blank: Str | noun: Str {
-  sign         | "§"       | "0"        | "section"
-  annex        | "Annex"   | "A"        | "section"
+pub table Kind | word: Str | blank: Str | noun: Str | is_of_section: Bool {
+  sign         | "§"       | "0"        | "section" | true
+  annex        | "Annex"   | "A"        | "section" | true
+  table        | "Table"   | "0"        | "table"   | false
+  figure       | "Figure"  | "0"        | "figure"  | false
 }
 
-// `at` is where its blank is in the wording.
-pub data Reference { kind: Kind, number: Text, at: Size }
+// `at` is where its blank is in the wording. A caption begins as a reference to itself would, so
+// its number is set aside in the same way, and it's marked `is_caption`.
+pub data Reference { kind: Kind, number: Text, at: Size, is_caption: Bool = false }
 
 // How a list names it, whatever space it was written with.
 pub fn Reference.name(self) -> Text {
@@ -21,7 +24,7 @@ pub fn Reference.name(self) -> Text {
 
 const no_break_space = "\u{a0}"
 const digits = ascii_set("0123456789")
-const begins_no_lead = ascii_set_where(byte => byte != 'A')
+const begins_no_lead = ascii_set_where(byte => byte is not 'A' | 'F' | 'T')
 
 // Returns the number that `text` begins with, such as "4.2" of "4.2. Then" or "A.1" of "A.1)", or
 // "" if it has none.
@@ -47,11 +50,13 @@ fn is_alphanumeric(text: [u8], at: Int) -> Bool {
 }
 
 // Returns the kind and the size of the lead that `text` begins with.
-fn lead_of(text: [u8]) -> (Kind, Size)? {
+pub fn lead_of(text: [u8]) -> (Kind, Size)? {
   claim result?.0 == kind_of(text) and (result?.1 else 0) == lead_size(text)
 
   kind: Kind = match try text.first() {
     'A' => :annex
+    'T' => :table
+    'F' => :figure
     else => :sign
   }
 
@@ -77,6 +82,8 @@ fn Kind.takes(self, number: Str) -> Bool {
   match self {
     :sign => true
     :annex => is_lettered(number)
+    :table | :figure if is_lettered(number) => number.size > 2 and not number.bytes[2..].has('.')
+    :table | :figure => not number.has('.')
   }
 }
 
@@ -121,6 +128,7 @@ fn next_reference(text: Str, from: Size) -> Found? {
 pub fn split(text: Str) -> (Text, List<Reference>) {
   claim result.0 == blanked(text)
   claim result.1.map(reference => reference.citation()) == cited(text)
+  claim every reference in result.1 { not reference.is_caption }
 
   var wording = "", references = List<Reference>(), done: Size = 0
   while next_reference(text, done) is some(found) {

@@ -22,13 +22,18 @@ expect read("§3 of RFC 9110, x§4-1") == ("§0 of RFC 9110, x§0-1", ["3", "4"]
 test "a word, one space and a number are a reference" {
   (before, space) = (each("", "(", "é", "_", "§", "§1 ", "Annex "), each(" ", "\u{a0}"))
   after = each("", ".", ".x", "-", "-x", "é", " of ", " of it", " of\u{a0}RFC", " of 9", "  of X")
-  (word, number, blank) = each(("Annex", "B", "A"), ("Annex", "Z.1.20", "A"))
+  (word, number, blank) = each(
+    ("Annex", "B", "A"),
+    ("Annex", "Z.1.20", "A"),
+    ("Table", "34", "0"),
+    ("Figure", "A.3", "0"),
+  )
   (wording, numbers) = read("{before}{word}{space}{number}{after}")
   expect wording.ends_with("{word}{space}{blank}{after}") and numbers.last() == number
 }
 
 test "a word that's joined to another, or whose number goes on or is another document's, is text" {
-  reference = each("Annex B", "Annex B.1")
+  reference = each("Annex B", "Annex B.1", "Table 9", "Figure A.9")
   text = each("x{reference}", "9{reference}", reference + each("a", "Z", "-1", ".1x", " of RFC 1"))
   expect read(text) == (text, [])
 }
@@ -38,6 +43,9 @@ test "a word without its one space and its kind of number is text" {
     each("annex B", "Annexes B", "AnnexB", "Annex  B", "Annex\nB", "Annex 0", "Annex B1", "Annex")
   expect read(text) == (text, [])
 }
+
+expect read(each("Table 9.1", "Table A", "Figure A.1.2", "Table 4-1", "Tables 9", "Fig 1")).1
+  .is_empty()
 
 test "part of a wording is filled with its own references" {
   (wording, references) = split("§11 a\nAnnex B.2 b\n§33")

@@ -98,7 +98,7 @@ fn title(section: Section) -> Text {
 // For example ": §5 -> §6, §7 -> §7 (no such section)".
 fn describe_references(comparison: Comparison, changed: [(Reference, Reference)]) -> Text {
   described = changed.map(((was, now)) => {
-    remark = if comparison.matching.after.resolve(now.number) is none {
+    remark = if comparison.matching.after.resolve(now) is none {
       " (no such {now.kind.noun})"
     } else if was.number == now.number {
       " (now another {now.kind.noun})"

@@ -12,12 +12,11 @@ spec fn new_section_of(change: Change) -> Index? {
   }
 }
 
-proof fn looks_up(found: contents.Contents, whole: Draft, number: Str) {
+proof fn looks_up(found: contents.Contents, whole: Draft, reference: Reference) {
   require found.is_of(whole)
-  claim (section_numbered(whole, number) is none) == (found.by_number.get(number) is none)
-  claim if section_numbered(whole, number) is some(index) { found.by_number.get(number) == index }
+  claim found.resolve(reference) == target_in(whole, reference)
 
-  if found.by_number.get(number) is some(index) {
+  if found.by_number.get(reference.number) is some(index) {
     prove range_list(0, whole.sections.size)[index] == index
   }
 }
