@@ -16,6 +16,19 @@ fn Matching.pair_captions(edit self, before: Draft, after: Draft) {
     }),
     @new_keys(it => (it.section, it.label.at)),
   )
+
+  // Then they go by their titles. A reference in a title may have been renumbered, or left behind.
+  for is_renumbered in [true, false] {
+    @pair_alone(
+      @old_keys(it => captions.title(before.sections[it.section], it.label, target => {
+        if is_renumbered { @follow(target) } else { target }
+      })),
+      @new_keys(it => captions.title(after.sections[it.section], it.label, target => target)),
+    )
+  }
+
+  // One that was retitled may be the only one left in its section.
+  @pair_alone(@old_keys(it => @pairs.successors[it.section]), @new_keys(it => it.section))
 }
 
 // For each key, the caption that has it, or none if several do.

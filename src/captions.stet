@@ -1,5 +1,6 @@
 // The captions of tables and figures in a section's text, as in "Table 3: Sizes".
 import ./blocks
+import ./draft { Section }
 import ./references { Reference }
 
 const dash = " —"
@@ -55,6 +56,13 @@ fn blank_in(line: [u8]) -> Size? {
   } else {
     none
   }
+}
+
+// Returns a caption's title, with what `update` makes of each reference in it.
+pub fn title(section: Section, label: Reference, update: fn(Reference) -> Reference) -> Text {
+  line =
+    references.fill_line(section.wording, section.targets, label.at + label.kind.blank.size, update)
+  (line.strip_prefix(":") else line.trim_prefix(dash)).trim()
 }
 
 // ## What the claims mean

@@ -15,6 +15,7 @@ pub type Change =
   | moved(before: Index, after: Index)
   | renumbered(before: Index, after: Index)
   | references_renumbered(before: Index, after: Index)
+  | caption_renumbered(before: Index, after: Index)  // These are captions, and not sections.
 
 pub type Comparison {
   pub readonly before: read Draft,
@@ -167,7 +168,50 @@ fn Comparison.find_in_order(self) -> List<Bool> {
   is_in_order
 }
 
+// Each section's own lines come before those of its captions.
 pub fn Comparison.renumbering(self) -> List<Change> {
+  claim every change: Change {
+    result.has(change) == (@is_renumbering(change) or @is_caption_renumbering(change))
+  }
+
+  claim result.all_distinct(change => change)
+
+  var found = @renumbered_sections() + @renumbered_captions()
+  found.sort_by_int(change => match change {
+    :renumbered(_, after) | :references_renumbered(_, after) => after
+    :caption_renumbered(_, after) => @matching.after.captions.all[after].section
+    else => panic("only renumbering was found")
+  })
+
+  found
+}
+
+fn Comparison.renumbered_captions(self) -> List<Change> {
+  claim every change: Change { result.has(change) == @is_caption_renumbering(change) }
+  claim result.all_distinct(change => change)
+
+  var found = List<Change>()
+  for after, predecessor in @matching.caption_pairs.predecessors {
+    invariant every change: Change {
+      found.has(change)
+        == (@is_caption_renumbering(change)
+          and change is :caption_renumbered(_, index)
+          and index < after)
+    }
+
+    invariant found.all_distinct(change => change)
+
+    before = predecessor else continue
+    if @matching.before.captions.all[before].label.number
+        != @matching.after.captions.all[after].label.number {
+      found.push(:caption_renumbered(before, after))
+    }
+  }
+
+  found
+}
+
+fn Comparison.renumbered_sections(self) -> List<Change> {
   claim every change: Change { result.has(change) == @is_renumbering(change) }
   claim result.all_distinct(change => change)
 

@@ -358,6 +358,65 @@ test "annexes that trade places are one move, and references in words follow the
   })
 }
 
+test "the last clause's becoming the first annex renumbers its tables too" {
+  with_server(() => {
+    _ = revise(0, "# 1 Scope\nSee §2.1 and Table 1.\n\n# 2 Codes\n\n## 2.1 Short\nTable 1: Sizes\n")
+    text =
+      "# 1 Scope\nSee §A.1 and Table A.1.\n\n# Annex A Codes\n\n## A.1 Short\nTable A.1: Sizes\n"
+    list = """
+      Edits: 0
+      Moves: 0
+      Renumbering: 4
+        references in 1: §2.1 -> §A.1, Table 1 -> Table A.1
+        renumbered 2 -> A Codes
+        renumbered 2.1 -> A.1 Short
+        renumbered Table 1 -> Table A.1 Sizes
+
+      """
+    expect revise(1, text) == Revised { wordings: [], list }
+  })
+}
+
+test "a new table rewords its own section, and only renumbers the later tables" {
+  space = each(" ", "\u{a0}")
+  before = "# 1 Scope\nSee Table 1 and Figure 1.\n\n# 2 Terms\nt\n\n# 3 Limits\nTable 1 — Sizes\nFigure 1 — Flow\n"
+  after = before.replace("Table 1", "Table 2").replace("\nt\n", "\nt\nTable 1 — Words\n")
+  texts = [before, after].map(
+    it => it.replace("Table ", "Table{space}").replace("Figure ", "Figure{space}")
+  )
+  list = """
+    Edits: 1
+      reworded 2 Terms
+    Moves: 0
+    Renumbering: 2
+      references in 1: Table 1 -> Table 2
+      renumbered Table 1 -> Table 2 Sizes
+
+    """
+  with_server(() => {
+    _ = revise(0, texts[0])
+    expect revise(1, texts[1]) == Revised { wordings: [" Terms\nt\nTable{space}0 — Words"], list }
+  })
+}
+
+test "a reference follows a figure that's moved or retitled, and is retargeted if it's removed" {
+  with_server(() => {
+    _ = revise(0, "# 1 Scope\nSee Figure 1.\n\n# 2 Up\nu\nFigure 1: Flow\n\n# 3 Down\nd\n")
+    text = "# 1 Scope\nSee Figure 1.\n\n# 2 Up\nu\n\n# 3 Down\nd\n"
+    expect revise(1, text + "Figure 1: Flow\n").list
+      == "Edits: 2\n  reworded 2 Up\n  reworded 3 Down\nMoves: 0\nRenumbering: 0\n"
+    expect revise(2, text + "Figure 1: States\n").list == only_edit("reworded 3 Down")
+    expect revise(3, text).list == """
+      Edits: 2
+        retargeted in 1: Figure 1 -> Figure 1 (no such figure)
+        reworded 3 Down
+      Moves: 0
+      Renumbering: 0
+
+      """
+  })
+}
+
 test "two tables with the same title stay two" {
   with_server(() => {
     _ = revise(
@@ -407,8 +466,10 @@ test "a stored draft with a misnumbered caption can be fetched and revised, with
   stored = "# 1 S\nTable 2: T\n"
   scenarios.run(() => main_after_storing(stored), settings: settings, () => {
     expect serves("editor", 1, stored)
-    revised = revise(1, "# 1 S\nTable 1: T\n")
-    expect revised.wordings.is_empty() and revised.list.starts_with("Edits: 0\n")
+    expect revise(1, "# 1 S\nTable 1: T\n") == Revised {
+      wordings: [],
+      list: "Edits: 0\nMoves: 0\nRenumbering: 1\n  renumbered Table 2 -> Table 1 T\n",
+    }
   })
 }
 

@@ -2,6 +2,7 @@
 // the surest to the weakest. Twins, which have the same wording, are told apart by their parents,
 // then by their order, and only then by what refers to them.
 import ./alignment
+import ./captions
 import ./clues { Clue, Profile }
 import ./contents { Caption, Contents, Index }
 import ./draft { Draft }

@@ -49,3 +49,48 @@ test "rewording a section doesn't disguise one that refers to it" {
   before = "# 1 G\ny §2\n# 2 G\nx §3\n# 3 G\nx §3\n"
   expect origins(before, "# 1 G\ny §2\n# 2 G\ny §3\n# 3 G\nx §3\n") == "1 2 3"
 }
+
+// ## Captions
+
+// Returns the old number of each new caption, or "new" for one that has none.
+fn caption_origins(before: Str, after: Str) -> Text {
+  found = Matching(draft.parse(before), draft.parse(after))
+  found.caption_pairs.predecessors
+    .map(predecessor => match predecessor {
+      some(index) => found.before.captions.all[index].label.number
+      none => "new"
+    })
+    .join(" ")
+}
+
+test "captions pair in order in a section that kept its wording" {
+  before = "# 1 A\nTable 1: T\n# 2 B\nTable 2: T\nFigure 1: T\nTable 3: T"
+  expect caption_origins(before, "# 1 B\nTable 1: T\nFigure 1: T\nTable 2: T\n# 2 A\nTable 3: T")
+    == "2 1 3 1"
+}
+
+test "the rest pair by a title that they alone share, even if a paired caption has it too" {
+  before = "# 1 A\nTable 1: T\n# 2 B\nTable 2: T\nTable 3: U"
+  expect caption_origins(before, "# 1 A\nTable 1: T\n# 2 B\nTable 2 — U \r\nTable 3:T") == "1 3 2"
+  expect caption_origins(before, "# 1 A\nTable 1: T\n# 2 B\nTable 2: T\nTable 3: T\nTable 4: U")
+    == "1 new new 3"
+  expect caption_origins(before, "# 1 A\nTable 1: T\n# 2 B\nFigure 1: T\nFigure 2: U")
+    == "1 new new"
+}
+
+test "then a caption pairs with the only one of its kind that's left in its section" {
+  before = "# 1 A\nTable 1: T\nTable 2: U\nFigure 1: V\n# 2 B\nTable 3: W"
+  expect caption_origins(before, "# 1 B\n# 2 A\nFigure 1: X\nTable 1: Y\nTable 2: T") == "1 2 1"
+  expect caption_origins(before, "# 1 A\nTable 1: X\n# 2 B\nTable 2: Y\nTable 3: Z")
+    == "new new new"
+}
+
+test "a reference in a title doesn't disguise it, whether it's renumbered or left behind" {
+  before = "# 1 A\nTable 1: For §2\nTable 2: For §3\n# 2 B\n# 3 C"
+  expect caption_origins(before, "# 1 A\nx\nTable 1: For §4\nTable 2: For §3\n# 2 N\n# 3 B\n# 4 C")
+    == "2 1"
+  expect caption_origins(
+    before,
+    "# 1 A\nx\nTable 1: For §3\nTable 2: For §2\n# 2 N\n# 3 O\n# 4 B\n# 5 C",
+  ) == "2 1"
+}

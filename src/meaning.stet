@@ -64,7 +64,8 @@ pub spec fn Comparison.is_edit(self, change: Change) -> Bool {
     :retargeted(before, after) => {
       @is_pair(before, after) and @keeps_wording(before, after) and not @is_unedited(after)
     }
-    :moved(_, _) | :renumbered(_, _) | :references_renumbered(_, _) => false
+    :moved(_, _) | :renumbered(_, _) | :references_renumbered(_, _) | :caption_renumbered(_, _) =>
+      false
   }
 }
 
@@ -104,7 +105,15 @@ pub spec fn Comparison.is_renumbering(self, change: Change) -> Bool {
         and @has_renumbered_reference(before, after)
     }
     :added(_) | :removed(_) | :reworded(_, _) | :retargeted(_, _) | :moved(_, _) => false
+    :caption_renumbered(_, _) => false
   }
+}
+
+pub spec fn Comparison.is_caption_renumbering(self, change: Change) -> Bool {
+  change is :caption_renumbered(before, after)
+    and @is_caption_pair(before, after)
+    and contents.captions_in(@before).get(before)?.label.number
+      != contents.captions_in(@after).get(after)?.label.number
 }
 
 pub spec fn Comparison.has_renumbered_reference(self, before: Index, after: Index) -> Bool {

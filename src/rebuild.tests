@@ -91,6 +91,24 @@ test "the last clause's becoming the first annex is only renumbering, and takes 
 
 // ## Drafts that were stored under earlier rules
 
+test "a stored draft's captions keep the numbers that they show, and a repeated one names neither" {
+  stored = "Table 5, Table 1\n# Annex A X\nTable 5: T\nTable 1: U\nTable 1: V\n"
+  synced =
+    sync(stored, "Table A.1, Table A.3\n# Annex A X\nTable A.1: T\nTable A.2: U\nTable A.3: V\n")
+  expect synced.uploaded.all(piece => piece.ends_with("\n"))
+  expect synced.changes == """
+    Edits: 1
+      retargeted in front matter: Table 1 -> Table A.3
+    Moves: 0
+    Renumbering: 4
+      references in front matter: Table 5 -> Table A.1
+      renumbered Table 5 -> Table A.1 T
+      renumbered Table 1 -> Table A.2 U
+      renumbered Table 1 -> Table A.3 V
+
+    """
+}
+
 test "a stored draft whose annexes would now be refused is compared with them as text" {
   stored = "§2\n# 1 S\n# Annex B X\nx\n# 2 T\n"
   synced = sync(stored, "§2\n# 1 S\n# 2 T\n# Annex A X\nx\n")

@@ -142,15 +142,29 @@ pub fn split(text: Str) -> (Text, List<Reference>) {
   (wording + text[done..], references)
 }
 
-// Undoes `split` for the part of a wording from `start` to `end`.
+// Undoes `split` for the part of a wording from `start` to `end`, given the references in that
+// part.
 pub fn fill(wording: Str, references: [Reference], start: Size, end: Size) -> Text {
   var text = "", done = start
-  for reference in references[references.partition_point(it => it.at < start)..] {
-    if reference.at >= end { break }
+  for reference in references {
     text.add(wording[done..reference.at])
     text.add(reference.number)
     done = reference.at + reference.kind.blank.size
   }
 
   text + wording[done..end]
+}
+
+// Returns the rest of a wording's line from `start`, filled with what `update` makes of each of its
+// references.
+pub fn fill_line(
+  wording: Str,
+  references: [Reference],
+  start: Size,
+  update: fn(Reference) -> Reference,
+) -> Text {
+  end = start + wording[start..].find_or_end('\n')
+  first = references.partition_point(it => it.at < start)
+  last = references.partition_point(it => it.at < end)
+  fill(wording, references[first..last].map(update), start, end)
 }

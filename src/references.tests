@@ -47,8 +47,8 @@ test "a word without its one space and its kind of number is text" {
 expect read(each("Table 9.1", "Table A", "Figure A.1.2", "Table 4-1", "Tables 9", "Fig 1")).1
   .is_empty()
 
-test "part of a wording is filled with its own references" {
+test "a line of a wording is filled with its own references" {
   (wording, references) = split("§11 a\nAnnex B.2 b\n§33")
-  expect fill(wording, references, 6, 15) == "Annex B.2 b"
+  expect fill_line(wording, references, 6, it => it) == "Annex B.2 b"
   expect fill(wording, split("§2.1 a\nAnnex C b\n§3").1, 0, wording.size) == "§2.1 a\nAnnex C b\n§3"
 }

@@ -1,4 +1,5 @@
 // Writes the list of changes that editors read.
+import ./captions
 import ./changes { Change, Comparison }
 import ./contents { Index }
 import ./draft { Draft, Section }
@@ -47,6 +48,11 @@ fn subject(comparison: Comparison, change: Change) -> Text {
     :renumbered(before, after) => "renumbered {numbers(comparison, before, after)}"
     :retargeted(_, after) => "retargeted in {place(comparison, after)}"
     :references_renumbered(_, after) => "references in {place(comparison, after)}"
+    :caption_renumbered(before, after) => {
+      was = comparison.matching.before.captions.all[before].label
+      now = comparison.matching.after.captions.all[after].label
+      "renumbered {was.name()} -> {now.name()}"
+    }
   }
 }
 
@@ -61,12 +67,16 @@ fn numbers(comparison: Comparison, before: Index, after: Index) -> Text {
   if after == 0 or was == now { place(comparison, after) } else { "{was} -> {now}" }
 }
 
-// The rest of a change's line: the section's title, or the references in question.
+// The rest of a change's line: the section's or the caption's title, or the references in question.
 fn details(comparison: Comparison, change: Change) -> Text {
   match change {
     :removed(before) => title(comparison.before.sections[before])
     :added(after) | :reworded(_, after) | :moved(_, after) | :renumbered(_, after) => {
       if after == 0 { "" } else { title(comparison.after.sections[after]) }
+    }
+    :caption_renumbered(_, after) => {
+      caption = comparison.matching.after.captions.all[after]
+      shown(captions.title(comparison.after.sections[caption.section], caption.label, it => it))
     }
     :retargeted(before, after) => {
       changed = comparison.references(before, after)
@@ -83,16 +93,19 @@ fn details(comparison: Comparison, change: Change) -> Text {
   }
 }
 
-// Returns a space and the section's title, or "" if it has none. The list is read on a terminal,
-// where a CR or an escape in a title could write over an edit.
 fn title(section: Section) -> Text {
-  line = references.fill(section.wording, section.targets, 0, section.wording.find_or_end('\n'))
-  var shown = " "
+  shown(references.fill_line(section.wording, section.targets, 0, it => it))
+}
+
+// Returns a space and the title, or "" if it's blank. The list is read on a terminal, where a CR or
+// an escape in a title could write over an edit.
+fn shown(line: Str) -> Text {
+  var text = " "
   for char in line.trim().first_bytes(max_title_size).chars {
-    shown.push_char(if char.is_unsafe_to_print() { ' ' } else { char })
+    text.push_char(if char.is_unsafe_to_print() { ' ' } else { char })
   }
 
-  shown.trim_end()
+  text.trim_end()
 }
 
 // For example ": §5 -> §6, §7 -> §7 (no such section)".
@@ -136,7 +149,18 @@ pub spec fn subject_of(comparison: Comparison, change: Change) -> [u8] {
     :renumbered(before, after) => "renumbered " + both_numbers(comparison, before, after)
     :retargeted(_, after) => "retargeted in " + name_in(comparison.after, after)
     :references_renumbered(_, after) => "references in " + name_in(comparison.after, after)
+    :caption_renumbered(before, after) => {
+      "renumbered "
+        + caption_in(comparison.before, before)
+        + " -> "
+        + caption_in(comparison.after, after)
+    }
   }
+}
+
+pub spec fn caption_in(whole: Draft, index: Index) -> [u8] {
+  caption = contents.captions_in(whole).get(index) else return []
+  caption.label.kind.word + " " + caption.label.number
 }
 
 pub spec fn number_in(whole: Draft, index: Index) -> [u8] { whole.number_at(index) }

@@ -102,6 +102,26 @@ test "a reference to an annex is retargeted as any other is, and its word is wor
     """
 }
 
+test "a caption's line comes after those of the section that it's now in, even a new one" {
+  before = "# 1 A\nFigure 1: F\nTable 1: Of\u{1b}§2\n# 2 B\nTable 2:\nTable 3: T\n"
+  after =
+    "# 1 N\nTable 1: T\nFigure 1: G\n# 2 A\nFigure 2: F\nTable 2: Of\u{1b}§3\n# 3 B\nTable 3:\n"
+  expect listed(before, after) == """
+    Edits: 2
+      added 1 N
+      reworded 2 -> 3 B
+    Moves: 0
+    Renumbering: 7
+      renumbered Table 3 -> Table 1 T
+      renumbered 1 -> 2 A
+      references in 2: §2 -> §3
+      renumbered Figure 1 -> Figure 2 F
+      renumbered Table 1 -> Table 2 Of §3
+      renumbered 2 -> 3 B
+      renumbered Table 2 -> Table 3
+    """
+}
+
 test "line ends between sections aren't listed" {
   expect listed("# 1 A\n# 2 B", "# 1 A\n\n\n# 2 B\n") == "Edits: 0\nMoves: 0\nRenumbering: 0"
 }

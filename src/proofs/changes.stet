@@ -2,7 +2,7 @@ part of changes
 
 spec fn new_section_of(change: Change) -> Index? {
   match change {
-    :removed(_) => none
+    :removed(_) | :caption_renumbered(_, _) => none
     :added(after)
       | :reworded(_, after)
       | :retargeted(_, after)
