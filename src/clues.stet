@@ -79,20 +79,31 @@ pub fn profiles(whole: Draft, table_of_contents: Contents) -> List<Profile> {
   found
 }
 
-// Adds what each section refers to, and what refers to it. The section at a reference's other end
-// goes by its wording, unless that may have been edited, which mustn't disguise this one too.
+const edited_name: u64 = 1
+
+// Adds what each section refers to, and what refers to it or to its captions. The section at a
+// reference's other end goes by its wording, unless that may have been edited, which mustn't
+// disguise this one too. A caption goes by its section and its place there.
 pub fn add_references(
   edit found: [Profile],
   whole: Draft,
   table_of_contents: Contents,
   may_be_edited: fn(u64) -> Bool,
 ) {
-  names = found.map(profile => if may_be_edited(profile.wording) { 1 } else { profile.wording })
+  names =
+    found.map(profile => if may_be_edited(profile.wording) { edited_name } else { profile.wording })
   for index, section in whole.sections {
     for position, reference in section.targets {
-      if not reference.kind.is_of_section { continue }
-      target: Index = table_of_contents.resolve(reference) else continue
-      found[index].targets = combine(found[index].targets, names[target])
+      if reference.is_caption { continue }
+      var target: Index = table_of_contents.resolve(reference) else continue
+      var place: u64 = 0
+      if not reference.kind.is_of_section {
+        caption = table_of_contents.captions.all[target]
+        target = caption.section
+        if names[target] != edited_name { place = u64(caption.label.at) }
+      }
+
+      found[index].targets = combine(found[index].targets, names[target] +% place)
 
       // The position tells apart twins that one section refers to. A sum doesn't depend on the
       // order of the referrers, which may have moved.

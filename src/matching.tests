@@ -94,3 +94,12 @@ test "a reference in a title doesn't disguise it, whether it's renumbered or lef
     "# 1 A\nx\nTable 1: For §3\nTable 2: For §2\n# 2 N\n# 3 O\n# 4 B\n# 5 C",
   ) == "2 1"
 }
+
+test "twins are told apart by the captions that they cite, or by references to their own" {
+  tables = "# 1 A\nTable 1: T\nTable 2: T\n"
+  expect origins(tables + "# 2 See Table 1\n# 3 See Table 2\n", tables + "# 2 See Table 2\n")
+    == "1 3"
+
+  twin = "# 1 Void\nTable 1: T\n"
+  expect origins("Table 2\n{twin}# 2 Void\nTable 2: T\n", "Table 1\n{twin}") == "2"
+}

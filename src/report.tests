@@ -46,6 +46,12 @@ test "a reference that goes from one twin to the other is an edit" {
 // The edits and the moves, without the renumbering.
 fn done(before: Str, after: Str) -> Text { listed(before, after).cut_text("\nRenumbering").0 }
 
+test "so is one that goes from a table to its twin, in its own section or in a twin of that" {
+  tables = "\n# 1 Void\nTable 1: T\n{each("", "# 2 Void\n")}Table 2: T\n"
+  expect done("Table 1{tables}", "Table 2{tables}")
+    == "Edits: 1\n  retargeted in front matter: Table 1 -> Table 2\nMoves: 0"
+}
+
 test "twins don't trade places to explain a changed reference" {
   before = "# 1 Scope\nSee §3.\n# 2 Terms\n# 3 Void\n# 4 Void\n"
   expect done(before, "# 1 Terms\n# 2 Scope\nSee §4.\n# 3 Void\n# 4 Void\n") == """
