@@ -88,6 +88,78 @@ test "whatever fails, pushing again finishes the job" {
   })
 }
 
+// ## Checking
+
+// With no server and no token.
+fn run_check(text: [u8]) -> CommandResult {
+  host("desk").write_file("draft.md", text)
+  host("desk").run_command("check draft.md", program: "drafts")
+}
+
+const unfinished = """
+  Table 1 — Sizes
+  # 1 Scope
+  Table 1: Sizes
+  Table 4-1: Old
+  Tables 9, table 9, SubTable 9, Table 9a, Table 9.1, Table 9 of RFC 9110, §ABNF, Annex 0.
+  ## A.1 Text
+  ~~~
+  Table 7: Code
+  ~~~
+  See Annex C, § 2 and §1.
+  Table 1 shows the sizes.
+
+  """
+
+test "a check lists each reference that has no target, and is silent if there's none" {
+  without_server(() => {
+    found = run_check(unfinished)
+    expect found.exit_code == 1 and found.stderr == "" and found.stdout == """
+      line 8: Table 7 (no such table)
+      line 10: Annex C (no such section)
+      line 10: §2 (no such section)
+
+      """
+
+    mended = unfinished.replace("Table 7: Code\n", "").replace("See Annex C, § 2 and §1.\n", "")
+    clean = run_check(mended)
+    expect clean.exit_code == 0 and clean.stdout == "" and clean.stderr == ""
+  })
+}
+
+test "a draft with such references can still be pushed" {
+  with_server(() => {
+    expect push(unfinished).exit_code == 0
+    expect drafts("changes spec").stdout
+      == "Edits: 2\n  reworded front matter\n  added 1 Scope\nMoves: 0\nRenumbering: 0\n"
+    expect drafts("fetch spec --out copy.md").exit_code == 0
+    expect host("desk").read_file("copy.md") == unfinished
+  })
+}
+
+test "a check refuses what a push does, before that connects" {
+  (text, message) = each(
+    ("# 1 S\n# Annex B X\n", "the heading on line 2 should be numbered A"),
+    ("# Annex A X\n# 1 S\n", "the heading on line 2 should be numbered B"),
+    ("# Annex A X\n## B.1 S\n", "the heading on line 2 should be numbered A.1"),
+    ("# Annex A X\nTable 1: T\n", "the caption on line 2 should be numbered A.1"),
+    ("# 1 S\nTable 2: T\n", "the caption on line 2 should be numbered 1"),
+    ("§9\n```\n", "the code block that opens on line 2 is never closed"),
+  )
+  without_server(() => {
+    expect complains(run_check(text), message) and complains(push(text), message)
+    expect complains(run_check([0xff]), "isn't UTF-8")
+  })
+}
+
+test "every other command needs a server" {
+  without_server(() => {
+    arguments = each("push spec draft.md", "fetch spec --out copy.md", "changes spec")
+    result = host("desk").run_command("DRAFTS_TOKEN={token} {arguments}", program: "drafts")
+    expect result.exit_code == 2 and result.stderr.contains("--server is needed")
+  })
+}
+
 // ## Against a server that the test plays
 
 fn without_server(scene: fn()) {
