@@ -3,7 +3,15 @@
 
 // `title` and `words` pick a wording, and `cites` has the ids of the clauses that it refers to.
 pub data Clause { id: Int, depth: Int, title: Int, words: Int, cites: List<Int> }
-pub data Document { clauses: List<Clause> }
+
+pub data Document {
+  clauses: List<Clause>,
+  style: Style = Style { annexes: 0, has_captions: false },
+}
+
+// Up to three of the last top-level clauses are annexes. With captions, each clause has a table,
+// some have a figure too, and some cite their targets' tables.
+pub data Style { annexes: u8, has_captions: Bool }
 
 pub data Seed { depth: u8, words: u8, cites: (u8?, u8?) }
 pub data Move { from: u8, to: u8, depth: u8 }
@@ -148,32 +156,85 @@ pub fn Document.number(self, id: Int) -> Text {
     if clause.depth == depth { count += 1 }
   }
 
-  "{count}{number}"
+  top_level_count = @clauses.count(clause => clause.depth == 1)
+  annex = count - max(top_level_count - @style.annexes % 4, 0)
+  if annex > 0 { "{["A", "B", "C"][annex - 1]}{number}" } else { "{count}{number}" }
 }
 
-// What's written around a clause's words. The code blocks have lines that look like headings.
+// The letter of the annex that a clause is in, or "".
+fn Document.annex(self, id: Int) -> Text {
+  top = @number(id).cut('.').0
+  if top.to_int() is none { top } else { "" }
+}
+
+// The words that begin a clause's captions, in order.
+pub fn Document.captions(self, clause: Clause) -> List<Text> {
+  if not @style.has_captions { return [] }
+  if clause.words / 2 % 2 == 0 { ["Figure", "Table"] } else { ["Table"] }
+}
+
+pub fn Clause.caption_title(self) -> Text { "Sizes {@words % 2}" }
+
+// For example "Table A.2". It counts the earlier ones in the same annex, or outside any.
+pub fn Document.caption_name(self, word: Str, id: Int) -> Text {
+  at = @clauses.find_where(clause => clause.id == id) else return "{word} 99"
+  annex = @annex(id)
+  count = @clauses[..at + 1].count(it => @annex(it.id) == annex and @captions(it).has(word))
+  if annex == "" { "{word} {count}" } else { "{word} {annex}.{count}" }
+}
+
+pub fn Document.cites_tables(self, clause: Clause) -> Bool {
+  @style.has_captions and clause.words % 4 < 2
+}
+
+// How a list names a clause's reference to another.
+pub fn Document.reference(self, clause: Clause, id: Int) -> Text {
+  if @cites_tables(clause) { @caption_name("Table", id) } else { "§{@number(id)}" }
+}
+
+// What's written around a clause's words. The code blocks have lines that look like headings
+// and captions.
 const frames: [(Str, Str)] = [
   ("", ""),
-  ("```sh\n# 2 retries\n", "\n## 1.1\n```"),
+  ("```sh\n# 2 retries\n", "\n## 1.1\n## A.1\nTable 0: Code\n```"),
   ("``` is no `block`.\n", ""),
   ("  ~~~~ `\r\n~~~\r\n````\n# 1\n    ~~~~\n~~~~ x\n# 3\n   ~~~~~\t\r\n", ""),
 ]
 
 // All that follows a clause's numbering. Its words decide how it's spelled.
-fn Clause.text(self, numbers: [Text]) -> Text {
-  sign = [" §", " § ", " §\u{a0}"][@words % 3]
-  (opening, closing) = frames[@words % frames.size]
-  cites = numbers.map(number => "{sign}{number}").join("")
-  " Title {@title}\n{opening}Shall {@words}{cites}.{closing}"
+fn Document.clause_text(self, clause: Clause, is_blank: Bool) -> Text {
+  space = ["", " ", "\u{a0}"][clause.words % 3]
+  (opening, closing) = frames[clause.words % frames.size]
+  cites = clause.cites.map(id => " {spell(@reference(clause, id), space, is_blank)}").join("")
+  mark = if clause.words % 5 < 2 { ":" } else { " —" }
+  captions = @captions(clause).map(word => {
+    "\n{spell(@caption_name(word, clause.id), space, is_blank)}{mark} {clause.caption_title()}"
+  })
+
+  " Title {clause.title}\n{opening}Shall {clause.words}{cites}.{closing}{captions.join("")}"
+}
+
+fn spell(name: Str, space: Str, is_blank: Bool) -> Text {
+  (lead, number) = if name.strip_prefix("§") is some(number) {
+    ("§{space}", number)
+  } else {
+    (word, number) = name.cut(' ')
+    ("{word}{if space == "" { " " } else { space }}", number else "")
+  }
+
+  lead + if is_blank { "0" } else { number }
 }
 
 pub fn Document.text(self, layouts: [Layout] = []) -> Text {
   var text = ""
   for at, clause in @clauses {
     layout = layouts.get(at) else Layout { has_dot: false, gap: 0 }
-    dot = if layout.has_dot { "." } else { "" }
-    text.add("{"#".repeat(clause.depth)} {@number(clause.id)}{dot}")
-    text.add(clause.text(clause.cites.map(id => @number(id))))
+    is_annex = clause.depth == 1 and @annex(clause.id) != ""
+    dot = if not layout.has_dot { "" } else if is_annex and at % 2 == 0 { ":" } else { "." }
+    text.add(
+      "{"#".repeat(clause.depth)} {if is_annex { "Annex " } else { "" }}{@number(clause.id)}{dot}"
+    )
+    text.add(@clause_text(clause, is_blank: false))
     if at < @clauses.size - 1 or at < layouts.size { text.add(gaps[Int(layout.gap) % gaps.size]) }
   }
 
@@ -192,7 +253,7 @@ pub fn Document.meaning(self) -> List<(Int, List<Int>)> {
 
 // The clauses' wordings, as README.md describes them.
 pub fn Document.wordings(self) -> Set<Text> {
-  Set.of(@clauses.map(clause => clause.text(clause.cites.map(_ => "0"))))
+  Set.of(@clauses.map(clause => @clause_text(clause, is_blank: true)))
 }
 
 pub fn Document.subtitles(self, clause: Clause) -> List<Int> {

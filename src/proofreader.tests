@@ -35,22 +35,62 @@ fn is_reworded(was: Clause, now: Clause) -> Bool {
   (was.title, was.words, was.cites.size) != (now.title, now.words, now.cites.size)
 }
 
-// Describes a clause's references that now mean another clause, and those that were just
+// For each new clause that has this kind of caption, the id of the old clause whose caption it was.
+fn Proofreader.caption_origins(self, word: Str) -> Map<Int, Int> {
+  var found = Map<Int, Int>()
+  for step in 1..=3 {
+    olds =
+      @before.clauses.filter(it => @before.captions(it).has(word) and not found.values().has(it.id))
+    news = @after.clauses.filter(it => @after.captions(it).has(word) and not found.has(it.id))
+    for was in olds {
+      for now in news {
+        is_same_section = @origins.get(now.id)?.id == was.id
+        title = was.caption_title()
+        is_pair = match step {
+          1 => is_same_section and not is_reworded(was, now)
+          2 => now.caption_title() == title
+            and [olds, news].all(side => side.count(it => it.caption_title() == title) == 1)
+          else => is_same_section  // A clause has at most one caption of each kind.
+        }
+
+        if is_pair { found[now.id] = was.id }
+      }
+    }
+  }
+
+  found
+}
+
+fn Proofreader.renumbered_captions(self, now: Clause) -> List<Text> {
+  @after.captions(now).filter_map(word => {
+    from = @before.caption_name(word, try @caption_origins(word).get(now.id))
+    to = @after.caption_name(word, now.id)
+    if from == to { none } else { "renumbered {from} -> {to} {now.caption_title()}" }
+  })
+}
+
+// Describes a clause's references that now mean another clause or table, and those that were just
 // renumbered.
 fn Proofreader.references(self, was: Clause, now: Clause) -> (List<Text>, List<Text>) {
   var retargeted = List<Text>(), renumbered = List<Text>()
   if is_reworded(was, now) { return (retargeted, renumbered) }
+  is_of_table = @after.cites_tables(now)
+  noun = if is_of_table { "table" } else { "section" }
   for at, new_target in now.cites {
     old_target = was.cites[at]
-    (from, to) = (@before.number(old_target), @after.number(new_target))
+    (from, to) = (@before.reference(was, old_target), @after.reference(now, new_target))
+    origin = if is_of_table {
+      @caption_origins("Table").get(new_target)
+    } else {
+      @origins.get(new_target)?.id
+    }
+
     if @after.find(new_target) is none {
-      if @before.find(old_target) is not none {
-        retargeted.push("§{from} -> §{to} (no such section)")
-      }
-    } else if @origins.get(new_target)?.id != old_target {
-      retargeted.push("§{from} -> §{to}{if from == to { " (now another section)" } else { "" }}")
+      if @before.find(old_target) is not none { retargeted.push("{from} -> {to} (no such {noun})") }
+    } else if origin != old_target {
+      retargeted.push("{from} -> {to}{if from == to { " (now another {noun})" } else { "" }}")
     } else if from != to {
-      renumbered.push("§{from} -> §{to}")
+      renumbered.push("{from} -> {to}")
     }
   }
 
@@ -68,6 +108,7 @@ pub fn Proofreader.corrected_list(self) -> Text {
     number = @after.number(now.id)
     was = @origins.get(now.id) else {
       edits.push("added {number} Title {now.title}")
+      renumbering.append(@renumbered_captions(now))
       continue
     }
 
@@ -82,6 +123,8 @@ pub fn Proofreader.corrected_list(self) -> Text {
     if renumbered.size > 0 {
       renumbering.push("references in {number}: {renumbered.join(", ")}")
     }
+
+    renumbering.append(@renumbered_captions(now))
   }
 
   for was in @before.clauses {

@@ -1,5 +1,5 @@
 import codec
-import ./editor { Action, Document, Layout, Move, Seed }
+import ./editor { Action, Document, Layout, Move, Seed, Style }
 import ./proofreader { Proofreader }
 
 pub data Synced { text: Text, changes: Text, uploaded: List<Text> }
@@ -167,9 +167,11 @@ test "moves upload no text, and aren't listed as edits" (
   moves: List<Move>,
   has_twins: Bool,
   layouts: (List<Layout>, List<Layout>),
+  style: Style,
+  new_annexes: u8,
 ) {
-  before = Document(seeds, has_twins)
-  var after = copy before
+  before = Document { ..Document(seeds, has_twins), style }
+  var after = Document { ..before, style: Style { ..style, annexes: new_annexes } }
   for move in moves { after.move(move) }
 
   synced = sync(before.text(layouts.0), after.text(layouts.1))
@@ -181,8 +183,8 @@ test "moves upload no text, and aren't listed as edits" (
   if not has_twins { expect synced.changes.starts_with("Edits: 0\n") }
 }
 
-test "one move is listed as one move" (seeds: List<Seed>, move: Move) {
-  before = Document(seeds, has_twins: false)
+test "one move is listed as one move" (seeds: List<Seed>, move: Move, style: Style) {
+  before = Document { ..Document(seeds, has_twins: false), style }
   var after = copy before
   after.move(move)
   count = if after == before { 0 } else { 1 }
@@ -193,8 +195,9 @@ test "any revision is rebuilt exactly, and a change of meaning is listed as an e
   seeds: List<Seed>,
   actions: List<Action>,
   has_twins: Bool,
+  style: Style,
 ) {
-  var document = Document(seeds, has_twins)
+  var document = Document { ..Document(seeds, has_twins), style }
   for index, action in actions.first_items(6) {
     before = copy document
     document.apply(action, new_id: 100 + index)
@@ -218,9 +221,11 @@ test "a revision of many actions is listed exactly, and uploads only new wording
   actions: List<Action>,
   has_twins: Bool,
   layouts: (List<Layout>, List<Layout>),
+  style: Style,
+  new_annexes: u8,
 ) {
-  before = Document(seeds, has_twins)
-  var after = copy before
+  before = Document { ..Document(seeds, has_twins), style }
+  var after = Document { ..before, style: Style { ..style, annexes: new_annexes } }
   for index, action in actions.first_items(6) { after.apply(action, new_id: 100 + index) }
 
   synced = sync(before.text(layouts.0), after.text(layouts.1))
@@ -234,8 +239,9 @@ test "a revision of many actions is listed exactly, and uploads only new wording
 test "without twins, the list says what the editor really did to each clause" (
   seeds: List<Seed>,
   actions: List<Action>,
+  style: Style,
 ) {
-  before = Document.distinct(seeds)
+  before = Document { ..Document.distinct(seeds), style }
   var after = copy before
   for index, action in actions.first_items(6) { after.apply_distinctly(action, 100 + index) }
 
@@ -280,8 +286,9 @@ fn ids(document: Document) -> List<Int> { document.clauses.map(clause => clause.
 test "whatever the references say, no more siblings move than their wordings show" (
   seeds: List<Seed>,
   actions: List<Action>,
+  style: Style,
 ) {
-  original = Document.flat(seeds)
+  original = Document { ..Document.flat(seeds), style }
   var revised = copy original
   for action in actions.first_items(6) {
     match action {
@@ -302,8 +309,9 @@ test "whatever the references say, no more siblings move than their wordings sho
 test "moves among twins aren't listed as edits, unless fewer moves give the same wordings" (
   seeds: List<Seed>,
   moves: List<Move>,
+  style: Style,
 ) {
-  before = Document.flat(seeds)
+  before = Document { ..Document.flat(seeds), style }
   var after = copy before
   for move in moves.first_items(3) {
     after.move(Move { ..move, depth: 0 })
@@ -318,8 +326,9 @@ test "one edit among twins is listed where it was made, and nothing moves" (
   seeds: List<Seed>,
   at: u8,
   new_target: u8?,
+  style: Style,
 ) {
-  before = Document(seeds, has_twins: true)
+  before = Document { ..Document(seeds, has_twins: true), style }
   var after = copy before
   after.apply(
     match new_target {
