@@ -54,9 +54,9 @@ pub fn Comparison.references(self, before: Index, after: Index) -> List<(Referen
   was = @before.sections[before]
   now = @after.sections[after]
   if was.wording != now.wording { return [] }
-  List
-    .filled_by(was.targets.size, at => (was.targets[at], now.targets[at]))
-    .filter(pair => not pair.0.is_caption)
+  var pairs = List.filled_by(was.targets.size, at => (was.targets[at], now.targets[at]))
+  pairs.retain(pair => not pair.0.is_caption)
+  pairs
 }
 
 fn Comparison.edit_of(self, after: Index) -> Change? {

@@ -157,9 +157,13 @@ fn assemble(held: Pieces, nodes: [Node]) -> Draft {
 
 // A wrong guess only costs a few more pieces.
 fn guess_links(base: Draft, outline: Draft) -> Draft {
-  var guess = copy outline
-  for edit section in guess.sections {
-    section.targets = section.targets.filter(it => it.is_caption)
+  // The outline has its captions' numbers, but not its references'.
+  var guess = Draft {
+    sections: outline.sections.map(section => Section {
+      ..section,
+      targets: section.targets.filter(target => target.is_caption),
+    }),
+    annexes_after: outline.annexes_after,
   }
 
   matching = Matching(base, guess)

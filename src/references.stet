@@ -131,6 +131,7 @@ pub fn split(text: Str) -> (Text, List<Reference>) {
   claim every reference in result.1 { not reference.is_caption }
 
   var wording = "", references = List<Reference>(), done: Size = 0
+  wording.reserve(text.size)
   while next_reference(text, done) is some(found) {
     wording.add(text[done..found.start])
     number = text[found.start..found.end]
