@@ -108,6 +108,15 @@ pub spec fn blanked_rest(text: [u8], is_joined: Bool) -> [u8] {
   [text[0]] + blanked_rest(text[1..], is_alphanumeric_at(text, 0))
 }
 
+pub spec fn name_of(reference: Reference) -> [u8] {
+  match reference.kind {
+    :sign => "§" + reference.number.bytes
+    :annex => "Annex " + reference.number.bytes
+    :table => "Table " + reference.number.bytes
+    :figure => "Figure " + reference.number.bytes
+  }
+}
+
 // `at` is where its blank is in the wording.
 pub spec data Citation { kind: Kind, number: List<u8>, at: Int }
 

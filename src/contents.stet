@@ -24,13 +24,31 @@ fn Captions.new(whole: Draft) -> Captions {
 
   var all = List<Caption>(), by_number = Map<(Kind, Text), Index?>()
   for index, section in whole.sections {
+    invariant all == captions_before(whole, index)
+
     all.append(section.targets
       .filter(it => it.is_caption)
       .map(label => Caption { section: index, label }))
   }
 
   for index, caption in all {
+    invariant every kind: Kind, number: Text {
+      match by_number.get((kind, number)) {
+        none => every at in 0..index { not all[at].shows(kind, number) }
+        some(some(only)) => only < index
+          and every at in 0..index { all[at].shows(kind, number) == (at == only) }
+        some(none) => any first in 0..index, second in 0..first {
+          all[first].shows(kind, number) and all[second].shows(kind, number)
+        }
+      }
+    }
+
     key = (caption.label.kind, caption.label.number)
+    prove caption.shows(key.0, key.1)
+    prove if by_number.get(key) is some(some(only)) {
+      only < index and all[only].shows(key.0, key.1)
+    }
+
     by_number[key] = if by_number.has(key) { none } else { index }
   }
 
@@ -115,9 +133,14 @@ pub spec fn captions_before(whole: Draft, end: Int) -> [Caption] {
   captions_before(whole, end - 1) + labels.map(label => Caption { section: end - 1, label })
 }
 
+pub spec fn Caption.shows(self, kind: Kind, number: [u8]) -> Bool {
+  @label.kind == kind and @label.number == number
+}
+
+// The position of the only caption that shows a number.
 pub spec fn caption_numbered(all: [Caption], kind: Kind, number: [u8]) -> Int? {
-  first = all.find_where(it => it.label.kind == kind and it.label.number == number)
-  last = all.find_last_where(it => it.label.kind == kind and it.label.number == number)
+  first = all.find_where(it => it.shows(kind, number))
+  last = all.find_last_where(it => it.shows(kind, number))
   if first == last { first } else { none }
 }
 

@@ -139,11 +139,11 @@ pub fn Draft.numbers(self) -> List<Text> {
 // `size` is how much of the line its numbering takes.
 data Heading { depth: Int, is_annex: Bool, number: Str, punctuation: Punctuation, size: Int }
 
-// Goes by the line alone. Whether it counts as a heading also depends on what came before it.
-fn heading_of(line: Str) -> Heading? {
-  claim result?.size == heading_size(line)
+fn heading_of(line: Str, rules: Rules, is_in_annexes: Bool) -> Heading? {
+  claim (result is not none) == is_heading_line(line, rules, is_in_annexes)
   claim if result is some(heading) {
-    heading.depth == line.skip(0, hashes)
+    heading.size == heading_size(line)
+      and heading.depth == line.skip(0, hashes)
       and heading.is_annex == is_annex_line(line)
       and heading.number == number_in(line)
   }
@@ -153,8 +153,12 @@ fn heading_of(line: Str) -> Heading? {
   is_annex = depth == 1 and line[2..].starts_with(annex_word)
   start = depth + 1 + (if is_annex { annex_word.size } else { 0 })
   number = references.leading_number(line[start..])
-  is_letter = number.size == 1 and references.is_lettered(number)
-  if number.is_empty() or is_letter != is_annex { return none }
+  is_lettered = references.is_lettered(number)
+  if number.is_empty() or is_annex != (is_lettered and number.size == 1) { return none }
+
+  // A lettered subheading before the first annex is text.
+  allows_letters = if is_annex { rules.has_annexes } else { is_in_annexes }
+  if is_lettered and not allows_letters { return none }
 
   punctuation: Punctuation = match line.get(start + number.size) {
     some('.') => :dot
@@ -165,11 +169,6 @@ fn heading_of(line: Str) -> Heading? {
   size = start + number.size + punctuation.text.size
   if line.get(size) is some(byte) and not byte.is_space() { return none }
   Heading { depth, is_annex, number, punctuation, size }
-}
-
-// A lettered subheading before the first annex is text.
-fn Heading.counts(self, rules: Rules, is_in_annexes: Bool) -> Bool {
-  if @is_annex { rules.has_annexes } else { is_in_annexes or not references.is_lettered(@number) }
 }
 
 fn byte_order_mark_size(text: Str) -> Size {
@@ -294,8 +293,7 @@ pub fn parse(text: Str, rules: Rules = :current) -> Draft {
     if fence is some(open) {
       is_last = line_start + line.size == text.size
       if blocks.is_closed_by(open, line, is_last) { fence = none }
-    } else if heading_of(line) is some(heading)
-        and heading.counts(rules, is_in_annexes: counter.annexes_after is not none) {
+    } else if heading_of(line, rules, counter.annexes_after is not none) is some(heading) {
       section = section_of(depth, punctuation, text[section_start..line_start])
       if rules == :current { counter.check_captions(section, section_line_number) }
       sections.push(section)
@@ -304,6 +302,14 @@ pub fn parse(text: Str, rules: Rules = :current) -> Draft {
       section_start = line_start + heading.size
       if heading.is_annex and counter.annexes_after is none {
         counter.annexes_after = counter.parts.first() else 0
+        prove every index in 1..sections.size {
+          if rules.is_checked {
+            spelled(path(depths, index), counter.annexes_after)
+              == spelled(path(depths, index), none)
+          }
+        } by {
+          if rules.is_checked { clauses_keep_their_numbers(depths, index, sections.size - 1) }
+        }
       }
 
       if rules.is_checked and sections.size >= max_sections { fail Invalid.too_large }

@@ -61,27 +61,37 @@ pub spec fn open_fence(text: [u8], at: Int) -> [u8]? {
   blocks.fence_after(open, line, is_last: at + line.size > text.size)
 }
 
-// Whether a line that has a heading's form starts at `at`, outside any code block.
-pub spec fn has_numbering_at(text: [u8], at: Int, rules: Rules) -> Bool {
-  is_line_start(text, at)
-    and heading_size(line_at(text, at)) is not none
-    and (not rules.has_blocks or open_fence(text, at) is none)
+// A heading can only be lettered from the first annex on.
+pub spec fn is_heading_line(line: [u8], rules: Rules, is_in_annexes: Bool) -> Bool {
+  opaque
+
+  heading_size(line) is not none
+    and if is_annex_line(line) {
+      rules.has_annexes
+    } else {
+      is_in_annexes or not references.is_capital_at(line, number_start(line))
+    }
 }
 
-pub spec fn is_annex_at(text: [u8], at: Int, rules: Rules) -> Bool {
-  rules.has_annexes and has_numbering_at(text, at, rules) and is_annex_line(line_at(text, at))
+// Whether a line starts at `at`, outside any code block.
+pub spec fn is_unfenced_line(text: [u8], at: Int, rules: Rules) -> Bool {
+  is_line_start(text, at) and (not rules.has_blocks or open_fence(text, at) is none)
 }
 
 pub spec fn has_annex_before(text: [u8], at: Int, rules: Rules) -> Bool {
   decreases at
 
-  at > 0 and (is_annex_at(text, at - 1, rules) or has_annex_before(text, at - 1, rules))
+  if at <= 0 { return false }
+  line = line_at(text, at - 1)
+  has_annex_before(text, at - 1, rules)
+    or (is_unfenced_line(text, at - 1, rules)
+      and is_annex_line(line)
+      and is_heading_line(line, rules, false))
 }
 
-// A heading can only be lettered from the first annex on.
 pub spec fn is_heading_at(text: [u8], at: Int, rules: Rules) -> Bool {
-  is_lettered = references.is_capital_at(number_in(line_at(text, at)), 0)
-  has_numbering_at(text, at, rules) and (not is_lettered or has_annex_before(text, at + 1, rules))
+  is_unfenced_line(text, at, rules)
+    and is_heading_line(line_at(text, at), rules, has_annex_before(text, at, rules))
 }
 
 // Where each heading starts, in order.

@@ -51,6 +51,7 @@ pub fn Rebuild.new(old_text: Str, roots: Roots) -> Rebuild {
     // It was stored under earlier rules, and its numbers and references go by those. So it's
     // compared as it was numbered. The wordings that a sender would now find in it are held as
     // well.
+    proof draft.has_same_headings(old_text, 0, :unchecked, :current)
     for section in draft.parse(old_text, :unchecked).sections { _ = held.add(section.wording) }
 
     as_numbered(old_text)

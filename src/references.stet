@@ -19,6 +19,8 @@ pub data Reference { kind: Kind, number: Text, at: Size, is_caption: Bool = fals
 
 // How a list names it, whatever space it was written with.
 pub fn Reference.name(self) -> Text {
+  claim result == name_of(self)
+
   if @kind == :sign { "{sign}{@number}" } else { "{@kind.word} {@number}" }
 }
 
@@ -87,20 +89,14 @@ fn Kind.takes(self, number: Str) -> Bool {
   }
 }
 
-// A reference's number is from `start` to `end` in its text.
-data Found { kind: Kind, start: Size, end: Size }
+// A reference that begins at `at` in its text, and whose number is from `start` to `end`.
+data Found { kind: Kind, at: Size, start: Size, end: Size }
 
 // Returns the reference that begins at `at`, if one does.
 fn reference_at(text: Str, at: Size) -> Found? {
   require at < text.size
-
-  spec rest = text.bytes[at..]
-  claim (result is not none) == begins_reference(rest, is_alphanumeric_at(text, at - 1))
-  claim if result is some(found) {
-    found.kind == kind_of(rest)
-      and found.start == at + lead_size(rest)
-      and found.end == found.start + number_size(rest[lead_size(rest)..])
-  }
+  claim (result is not none) == has_reference_at(text, at)
+  claim if result is some(found) { found.at == at and found.is_in(text) }
 
   (kind, lead) = try lead_of(text.bytes[at..])
   start = at + lead
@@ -108,15 +104,19 @@ fn reference_at(text: Str, at: Size) -> Found? {
   end = start + number.size
   if number.is_empty() or not kind.takes(number) { return none }
   if kind != :sign and (is_alphanumeric(text, at - 1) or makes_text(text[end..])) { return none }
-  Found { kind, start, end }
+  Found { kind, at, start, end }
 }
 
 // Returns the first reference that begins at or after `from`.
 fn next_reference(text: Str, from: Size) -> Found? {
   require from <= text.size
+  claim if result is some(found) { from <= found.at and found.is_in(text) }
+  claim every at in from..(result?.at else text.size) { not has_reference_at(text, at) }
 
   var at = text.skip(from, begins_no_lead)
   while at < text.size {
+    invariant from <= at and every earlier in from..at { not has_reference_at(text, earlier) }
+
     if reference_at(text, at) is some(found) { return found }
     at = text.skip(at + 1, begins_no_lead)
   }
@@ -133,6 +133,12 @@ pub fn split(text: Str) -> (Text, List<Reference>) {
   var wording = "", references = List<Reference>(), done: Size = 0
   wording.reserve(text.size)
   while next_reference(text, done) is some(found) {
+    // What's done and what's left make up the whole.
+    invariant done <= text.size and wording + blanked_from(text, done) == blanked(text)
+    invariant references.map(it => it.citation()) + cited_from(text, done, wording.size)
+      == cited(text)
+
+    proof reads_reference(text, done, found, wording.size)
     wording.add(text[done..found.start])
     number = text[found.start..found.end]
     references.push(Reference { kind: found.kind, number, at: wording.size })
@@ -140,6 +146,7 @@ pub fn split(text: Str) -> (Text, List<Reference>) {
     done = found.end
   }
 
+  proof skips_plain_text(text, done, text.size, wording.size)
   (wording + text[done..], references)
 }
 

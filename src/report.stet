@@ -160,7 +160,7 @@ pub spec fn subject_of(comparison: Comparison, change: Change) -> [u8] {
 
 pub spec fn caption_in(whole: Draft, index: Index) -> [u8] {
   caption = contents.captions_in(whole).get(index) else return []
-  caption.label.kind.word + " " + caption.label.number
+  references.name_of(caption.label)
 }
 
 pub spec fn number_in(whole: Draft, index: Index) -> [u8] { whole.number_at(index) }

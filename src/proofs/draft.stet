@@ -10,6 +10,35 @@ proof fn skips_no_line(text: [u8], from: Int, to: Int, rules: Rules) {
   if from < to { skips_no_line(text, from + 1, to, rules) }
 }
 
+pub proof fn has_same_headings(text: [u8], from: Int, first: Rules, second: Rules) {
+  require first.has_blocks == second.has_blocks, first.has_annexes == second.has_annexes
+  decreases text.size - from
+  claim headings_from(text, from, first) == headings_from(text, from, second)
+
+  has_same_annexes(text, from, first, second)
+  if from < text.size { has_same_headings(text, from + 1, first, second) }
+}
+
+proof fn has_same_annexes(text: [u8], at: Int, first: Rules, second: Rules) {
+  require first.has_blocks == second.has_blocks, first.has_annexes == second.has_annexes
+  decreases at
+  claim has_annex_before(text, at, first) == has_annex_before(text, at, second)
+
+  if at > 0 { has_same_annexes(text, at - 1, first, second) }
+}
+
+// The annexes' letters change none of the clauses' numbers.
+proof fn clauses_keep_their_numbers(depths: [Int], index: Int, last: Int) {
+  require 0 < index <= last < depths.size, every at in 1..=last { depths[at] > 0 }
+  decreases last
+
+  spec clause_count = path(depths, last).first() else 0
+  claim not path(depths, index).is_empty() and path(depths, index)[0] <= clause_count
+  claim spelled(path(depths, index), clause_count) == spelled(path(depths, index), none)
+
+  if index < last { clauses_keep_their_numbers(depths, index, last - 1) }
+}
+
 // A line has at most one heading, which is at its start.
 proof fn reads_line(text: [u8], start: Int, rules: Rules) {
   require first_line(text) <= start, is_line_start(text, start)
@@ -26,7 +55,9 @@ proof fn reads_line(text: [u8], start: Int, rules: Rules) {
 
   claim open_fence(text, next)
     == blocks.fence_after(open_fence(text, start), line, next > text.size)
-  claim has_annex_before(text, next, rules) == has_annex_before(text, start + 1, rules)
+  claim has_annex_before(text, next, rules)
+    == (has_annex_before(text, start, rules)
+      or (is_heading_at(text, start, rules) and is_annex_line(line)))
   claim if heading_size(line) is not none { not blocks.opens(line) }
 
   claim text[start..].parts('\n')

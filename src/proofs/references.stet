@@ -1,5 +1,124 @@
 part of references
 
+spec fn has_reference_at(text: [u8], at: Int) -> Bool {
+  0 <= at <= text.size and begins_reference(text[at..], is_alphanumeric_at(text, at - 1))
+}
+
+spec fn blanked_from(text: [u8], at: Int) -> [u8] {
+  if 0 <= at <= text.size { blanked_rest(text[at..], is_alphanumeric_at(text, at - 1)) } else { [] }
+}
+
+spec fn cited_from(text: [u8], at: Int, offset: Int) -> [Citation] {
+  if 0 <= at <= text.size {
+    cited_rest(text[at..], is_alphanumeric_at(text, at - 1), offset)
+  } else {
+    []
+  }
+}
+
+// Text before the next reference is left as it is.
+proof fn skips_plain_text(text: [u8], from: Int, to: Int, offset: Int) {
+  require 0 <= from <= to <= text.size, every at in from..to { not has_reference_at(text, at) }
+  decreases to - from
+  claim blanked_from(text, from) == text[from..to] + blanked_from(text, to)
+  claim cited_from(text, from, offset) == cited_from(text, to, offset + to - from)
+
+  if from == to { return }
+
+  prove not has_reference_at(text, from)
+  prove text[from..][1..] == text[from + 1..]
+  skips_plain_text(text, from + 1, to, offset + 1)
+}
+
+spec fn Found.is_in(self, text: [u8]) -> Bool {
+  has_reference_at(text, @at)
+    and @kind == kind_of(text[@at..])
+    and @start == @at + lead_size(text[@at..])
+    and @end == @start + number_size(text[@start..])
+}
+
+proof fn reads_reference(text: [u8], from: Int, found: Found, offset: Int) {
+  require 0 <= from <= found.at, found.is_in(text)
+  require every at in from..found.at { not has_reference_at(text, at) }
+
+  spec blank_at = offset + found.start - from
+  claim from <= found.start < found.end <= text.size
+  claim blanked_from(text, from)
+    == text[from..found.start] + found.kind.blank + blanked_from(text, found.end)
+  claim cited_from(text, from, offset)
+    == [Citation { kind: found.kind, number: text[found.start..found.end], at: blank_at }]
+      + cited_from(text, found.end, blank_at + 1)
+
+  skips_plain_text(text, from, found.at, offset)
+  rest = text[found.at..][lead_size(text[found.at..])..]
+  prove rest == text[found.start..]
+  prove is_in_number(rest, number_size(rest) - 1)
+  prove is_alphanumeric_at(text, found.end - 1)
+  prove rest[number_size(rest)..] == text[found.end..]
+}
+
+// Whether two texts are the same until two bytes into a lead that begins at `at`.
+spec fn agree_until_lead(first: [u8], second: [u8], at: Int) -> Bool {
+  0 <= at
+    and at + 2 <= first.size
+    and at + 2 <= second.size
+    and (every index in 0..at + 2 { first[index] == second[index] })
+    and (first[at], first[at + 1]) is (0xc2, 0xa7) | ('A', 'n') | ('T', 'a') | ('F', 'i')
+}
+
+// Reading a reference never looks further than that.
+proof fn stops_at_lead(first: [u8], second: [u8], at: Int, is_joined: Bool) {
+  require at > 0, agree_until_lead(first, second, at)
+
+  spec lead = lead_size(first)
+  spec size = number_size(first[lead..])
+  claim kind_of(second) == kind_of(first) and lead_size(second) == lead and lead <= at
+  claim number_size(second[lead..]) == size and lead + size <= at
+  claim begins_reference(second, is_joined) == begins_reference(first, is_joined)
+
+  prove kind_of(second) == kind_of(first)
+  prove lead_size(second) == lead and lead <= at
+  prove not is_in_number(first[lead..], at - lead)
+  prove lead + size <= at
+  prove every index in 0..=size {
+    is_in_number(first[lead..], index) == is_in_number(second[lead..], index)
+  }
+
+  prove number_size(second[lead..]) == size
+  prove first[lead..][..size] == second[lead..][..size]
+  prove goes_on(first[lead..][size..]) == goes_on(second[lead..][size..])
+}
+
+proof fn reads_lead_alone(lead: [u8], kind: Kind, is_joined: Bool, offset: Int) {
+  require is_lead(lead, kind)
+  claim blanked_rest(lead, is_joined) == lead and cited_rest(lead, is_joined, offset).is_empty()
+
+  prove not begins_reference(lead, is_joined)
+  prove every at in 1..lead.size { kind_of(lead[at..]) is none }
+
+  skips_plain_text(lead, 1, lead.size, offset + 1)
+}
+
+proof fn reads_parts(kind: Kind, lead: [u8], number: [u8], after: [u8], is_joined: Bool) {
+  require is_reference([], kind, lead, number, after), kind == :sign or not is_joined
+
+  spec text = lead + number + after
+  claim kind_of(text) == kind and lead_size(text) == lead.size
+  claim text[lead.size..] == number + after and number_size(number + after) == number.size
+  claim begins_reference(text, is_joined)
+
+  prove is_in_number(number, 0) and is_in_number(number, number.size - 1)
+  prove kind_of(text) == kind and lead_size(text) == lead.size
+  prove every at in 0..number.size {
+    is_in_number(number, at) and is_in_number(number + after, at)
+  }
+
+  prove not is_in_number(number + after, number.size)
+  prove number_size(number + after) == number.size
+  prove text[lead.size..] == number + after
+  prove (number + after)[..number.size] == number and (number + after)[number.size..] == after
+}
+
 // A lead keeps what's before it from being read with what's after it.
 proof fn reads_each_side(
   before: [u8],
@@ -22,6 +141,110 @@ proof fn reads_each_side(
     == cited_rest(before + lead, is_joined, offset)
       + [Citation { kind, number, at }]
       + cited_rest(after, true, at + 1)
+
+  if before.is_empty() {
+    reads_lead_alone(lead, kind, is_joined, offset)
+    reads_parts(kind, lead, number, after, is_joined)
+    return
+  }
+
+  stops_at_lead(before + lead, text, before.size, is_joined)
+  if not begins_reference(text, is_joined) {
+    prove text[1..] == before[1..] + lead + number + after
+      and (before + lead)[1..] == before[1..] + lead
+    reads_each_side(
+      before[1..],
+      is_alphanumeric_at(before, 0),
+      offset + 1,
+      kind,
+      lead,
+      number,
+      after,
+    )
+    return
+  }
+
+  start = lead_size(text)
+  size = number_size(text[start..])
+  rest = before[start + size..]
+  prove is_in_number(text[start..], size - 1)
+  prove is_alphanumeric_at(before, start + size - 1)
+  prove text[start..][size..] == rest + lead + number + after
+  prove (before + lead)[start..][size..] == rest + lead
+  prove text[..start] == (before + lead)[..start]
+    and text[start..][..size] == (before + lead)[start..][..size]
+  reads_each_side(rest, true, offset + start + 1, kind, lead, number, after)
+}
+
+// How much text comes before its first reference.
+spec fn plain_size(text: [u8], is_joined: Bool) -> Int {
+  decreases text.size
+  claim result >= 0
+
+  if text.is_empty() or begins_reference(text, is_joined) { return 0 }
+  1 + plain_size(text[1..], is_alphanumeric_at(text, 0))
+}
+
+proof fn keeps_plain_text(text: [u8], is_joined: Bool) {
+  decreases text.size
+
+  spec wording = blanked_rest(text, is_joined)
+  claim wording == text or agree_until_lead(text, wording, plain_size(text, is_joined))
+
+  if text.is_empty() or begins_reference(text, is_joined) { return }
+
+  keeps_plain_text(text[1..], is_alphanumeric_at(text, 0))
+}
+
+// Whatever let a reference end just before a text, does so before its wording.
+proof fn keeps_ending(after: [u8]) {
+  spec wording = blanked_rest(after, true)
+  claim wording.get(0) == after.get(0) and goes_on(wording) == goes_on(after)
+  claim (wording.get(0) == '.' and is_digit_at(wording, 1))
+    == (after.get(0) == '.' and is_digit_at(after, 1))
+
+  keeps_plain_text(after, true)
+}
+
+proof fn has_whole_lead(text: [u8], kind: Kind) {
+  require kind_of(text) == kind
+  claim is_lead(text[..lead_size(text)], kind)
+}
+
+proof fn blank_is_a_number(kind: Kind) {
+  claim is_number(kind.blank) and is_number_of(kind, kind.blank) and kind.blank.size == 1
+  claim is_capital_at(kind.blank, 0) == (kind == :annex)
+
+  prove is_in_number(kind.blank, 0) and not is_in_number(kind.blank, 1)
+}
+
+// A wording begins with a reference just when its text does, and then with the same lead.
+proof fn reads_as_its_text(text: [u8], is_joined: Bool) {
+  spec wording = blanked_rest(text, is_joined)
+  claim begins_reference(wording, is_joined) == begins_reference(text, is_joined)
+  claim if begins_reference(text, is_joined) {
+    kind_of(wording) == kind_of(text) and lead_size(wording) == lead_size(text)
+  }
+
+  if not begins_reference(text, is_joined) {
+    keeps_plain_text(text, is_joined)
+    if wording != text {
+      prove plain_size(text, is_joined) > 0
+      stops_at_lead(text, wording, plain_size(text, is_joined), is_joined)
+    }
+
+    return
+  }
+
+  kind = kind_of(text) else return
+  rest = text[lead_size(text)..]
+  after = rest[number_size(rest)..]
+  has_whole_lead(text, kind)
+  blank_is_a_number(kind)
+  keeps_ending(after)
+  prove not is_in_number(rest, number_size(rest))
+  prove not continues_number(kind.blank, blanked_rest(after, true))
+  reads_parts(kind, text[..lead_size(text)], kind.blank, blanked_rest(after, true), is_joined)
 }
 
 proof fn reads_alike(first: [u8], second: [u8], is_joined: Bool, offset: Int) {
@@ -31,4 +254,29 @@ proof fn reads_alike(first: [u8], second: [u8], is_joined: Bool, offset: Int) {
   claim if cited_rest(first, is_joined, offset) == cited_rest(second, is_joined, offset) {
     first == second
   }
+
+  reads_as_its_text(first, is_joined)
+  reads_as_its_text(second, is_joined)
+  if first.is_empty() or second.is_empty() { return }
+
+  wording = blanked_rest(first, is_joined)
+  if not begins_reference(first, is_joined) {
+    prove first[0] == wording[0] and second[0] == wording[0]
+    prove blanked_rest(first[1..], is_alphanumeric_at(first, 0)) == wording[1..]
+    prove blanked_rest(second[1..], is_alphanumeric_at(first, 0)) == wording[1..]
+    reads_alike(first[1..], second[1..], is_alphanumeric_at(first, 0), offset + 1)
+    return
+  }
+
+  start = lead_size(first)
+  first_size = number_size(first[start..])
+  second_size = number_size(second[start..])
+  first_after = first[start..][first_size..]
+  second_after = second[start..][second_size..]
+  prove first[..start] == wording[..start] and second[..start] == wording[..start]
+  prove blanked_rest(first_after, true) == wording[start + 1..]
+  prove blanked_rest(second_after, true) == wording[start + 1..]
+  prove first == first[..start] + first[start..][..first_size] + first_after
+  prove second == second[..start] + second[start..][..second_size] + second_after
+  reads_alike(first_after, second_after, true, offset + start + 1)
 }
