@@ -112,6 +112,29 @@ pub fn Comparison.edits(self) -> List<Change> {
   found
 }
 
+// Rule 3 for tables and figures, whatever their titles are. If a reference meant one caption, and
+// now gives the number of any but the one that it became, its section is among the edits.
+pub proof fn a_reference_to_another_caption_is_an_edit(
+  compared: Comparison,
+  before: Index,
+  after: Index,
+  at: Size,
+  meant: Index,
+  means: Index,
+) {
+  require compared.is_pair(before, after)
+  require compared.before.sections.get(before)?.targets.get(at) is some(was)
+    and not was.is_caption
+    and was.kind is :table | :figure
+    and target_in(compared.before, was) == meant
+  require compared.after.sections.get(after)?.targets.get(at) is some(now)
+    and target_in(compared.after, now) == means
+  require not compared.is_caption_pair(meant, means)
+  claim if compared.edits() returns edits {
+    any change in edits { is_edit_of(change, after) }
+  }
+}
+
 // A section has moved if it has another parent, or is out of order among its siblings. Its
 // subsections, and the siblings that it passed, have only been renumbered.
 pub fn Comparison.moves(self) -> List<Change> {

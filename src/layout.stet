@@ -162,7 +162,8 @@ pub spec fn Section.is_read_from(self, text: [u8]) -> Bool {
 
 // ## What a move can do to a section's text
 // Its heading's numbering isn't part of that text, so a move can only change the numbers in its
-// references, and the line ends and empty lines after it. None of those changes its wording.
+// references and captions, and the line ends and empty lines after it. None of those changes its
+// wording.
 
 pub proof fn renumbering_keeps_the_wording(
   before: [u8],
@@ -183,6 +184,20 @@ pub proof fn renumbering_keeps_the_wording(
 
   // So does the new one.
   wording_around(before, kind, lead, now, after, is_front)
+}
+
+// A caption's number is one that can be changed in that way.
+pub proof fn a_caption_begins_as_a_reference(
+  before: [u8],
+  kind: references.Kind,
+  lead: [u8],
+  number: [u8],
+  after: [u8],
+) {
+  require before.last() == '\n', references.is_lead(lead, kind)
+  require references.is_number(number), references.is_number_of(kind, number)
+  require appears_at(after, ":", 0) or appears_at(after, " —", 0)
+  claim references.is_reference(before, kind, lead, number, after)
 }
 
 pub proof fn line_ends_keep_the_wording(text: [u8], gap: [u8], is_front: Bool) {
@@ -234,7 +249,8 @@ pub proof fn any_other_edit_shows(was: Section, old_text: [u8], now: Section, ne
   )
 }
 
-// So comparing two such sections' references one by one leaves none out.
+// So comparing two such sections' references one by one leaves none out, and never takes a
+// caption for a reference.
 pub proof fn same_wording_has_as_many_targets(
   was: Section,
   old_text: [u8],
@@ -243,6 +259,12 @@ pub proof fn same_wording_has_as_many_targets(
 ) {
   require was.is_read_from(old_text), now.is_read_from(new_text), was.wording == now.wording
   claim was.targets.size == now.targets.size
+  claim every index, target in was.targets {
+    target.kind == now.targets[index].kind
+      and if (was.depth == 0) == (now.depth == 0) {
+        target.is_caption == now.targets[index].is_caption
+      }
+  }
 
   references.only_numbers_are_blanked(
     trimmed(old_text, was.depth == 0),
