@@ -107,18 +107,34 @@ fn reference_at(text: Str, at: Size) -> Found? {
   Found { kind, at, start, end }
 }
 
+// Skips to the next byte that a lead can begin with, or to the text's end.
+fn next_initial(text: [u8], from: Size) -> Size {
+  require from <= text.size
+  claim from <= result <= text.size
+  claim every at in from..result { text[at] is not 'A' | 'F' | 'T' | 0xc2 }
+
+  var at = from
+  loop {
+    at = text.skip(at, begins_no_lead)
+    if at == text.size or text[at] is 'A' | 'F' | 'T' | 0xc2 { return at }
+
+    // A set can only skip ASCII. A sign's first byte is 0xc2.
+    while at < text.size and text[at] >= 0x80 and text[at] != 0xc2 { at += 1 }
+  }
+}
+
 // Returns the first reference that begins at or after `from`.
 fn next_reference(text: Str, from: Size) -> Found? {
   require from <= text.size
   claim if result is some(found) { from <= found.at and found.is_in(text) }
   claim every at in from..(result?.at else text.size) { not has_reference_at(text, at) }
 
-  var at = text.skip(from, begins_no_lead)
+  var at = next_initial(text, from)
   while at < text.size {
     invariant from <= at and every earlier in from..at { not has_reference_at(text, earlier) }
 
     if reference_at(text, at) is some(found) { return found }
-    at = text.skip(at + 1, begins_no_lead)
+    at = next_initial(text, at + 1)
   }
 
   none
