@@ -134,6 +134,10 @@ test "closing a stored draft's open block uploads no other section" {
   expect synced.uploaded.filter(piece => piece.starts_with(" ")) == [" A\n```\n```"]
 }
 
+test "a stored draft with more references in words than are now allowed can be revised" {
+  expect sync("Table 1 ".repeat(draft.max_references + 1), "Table 1").text == "Table 1"
+}
+
 type Line = clause | subclause | backticks | tildes | annex | lettered(u8) | caption
 
 test "whatever was stored can be revised" (lines: List<Line>) {
