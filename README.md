@@ -42,30 +42,58 @@ Renumbering: 4
 ```
 
 The other edits are `added`, `removed` and `retargeted`, for a reference that now means another
-section. If a push is cut off, run it again, and it resumes.
+section, table or figure. If a push is cut off, run it again, and it resumes.
+
+`drafts check draft.md` needs no server or token. It refuses what a push would refuse before
+connecting. Otherwise it prints a line for each reference that has no target, such as
+`line 9: Table 7 (no such table)`, and exits with 1 if there's any. Such a draft can still be pushed.
 
 Nothing is encrypted, so use a tunnel on a network that you don't trust. Drafts are held in memory as
-well as on disk. Allow up to 1 GB more for each push of the largest draft, and four run at once.
+well as on disk. Allow up to 1.2 GB more for each push of the largest draft, and four run at once.
 A push that the server hasn't the memory for gets `ERR full`, and the command says that the server has
 no room. `STET_MEMORY`, as in `STET_MEMORY=8G`, sets the server's limit.
 
 ## Drafts
 A draft is UTF-8 text. Its first line begins after any byte order mark, and each other after an LF.
-A number is digits, with single dots between them.
+A number is digits, with single dots between them. A **lettered** one has a capital from A to Z in
+place of its first digits, with no ASCII letter or digit just after it, as in `A` or `A.1`.
 - A **heading** is a line with a `#` for each level, a space and a number, as in `## 4.2 Title` or
   `## 4.2. Title`. Those, with any dot just after the number, are its **numbering**, and a space, tab,
   CR, LF or form feed, or the text's end, has to come next. Its number has to follow from its
   position. Any other line is text, and so is every line of a code block.
+- An **annex** is a top-level section whose heading is like `# Annex A Title`. A dot or a colon just
+  after the letter is numbering too. Annexes run from A to Z, after the last clause, and their
+  subsections are `## A.1` and so on. A lettered subheading before the first annex is text, and so
+  is a line such as `## A Title`, with just a letter.
+- A **caption** is a line that begins with `Table` or `Figure`, a space or no-break space (U+00A0), a
+  number like `3` or `A.3`, and then `:` or ` —`. The rest, trimmed, is its title. Code blocks and the
+  front matter have none. Tables count from 1 through the clauses, and afresh in each annex, as in
+  `A.1`, `A.2`, `B.1`. Figures count separately. A misnumbered heading or caption is refused by its
+  line.
 - A **code block** opens at a line that begins, after at most three spaces, with three or more
   backticks or tildes, unless they're backticks and the line has another later. It closes at the next
   line that has, after at most three spaces, at least as many of the same mark, and then only spaces
   or tabs before its LF or CRLF, or the text's end. A draft with a block that's never closed is
   refused. References in a block are still references.
-- A **reference** is `§`, at most one space or no-break space (U+00A0), and the longest number that
-  follows, as in `§4.2` or `§ 4.2`. Write a range as `§4.2 to §4.5`. A list names a reference without
-  its space.
-- A draft may have 32 MiB, 16 levels, a million `§` signs, and 200,000 sections counting the front
-  matter before the first heading.
+- A **reference** is `§`, at most one space or no-break space, and the longest number that follows, as
+  in `§4.2`, `§ 4.2` or `§A.1`. Write a range as `§4.2 to §4.5`. A list names it without its space.
+- A **reference in words** is `Annex` with a lettered number, or `Table` or `Figure` with a number
+  like `3` or `A.3`, outside a heading's numbering and a caption's start. One space or no-break
+  space comes between, and a list names it with a plain one. It's text if an ASCII letter or digit
+  comes just before the word, if the number goes on with an ASCII letter or with `.` or `-` and a
+  digit, or if ` of ` and a capital from A to Z follow, as in `Table 9 of RFC 9110`.
+- A draft may have 32 MiB, 16 levels, a million references and captions together, a million `§` signs,
+  and 200,000 sections counting the front matter before the first heading.
+
+A reference to a table or a figure follows its caption. Captions of one kind are paired across
+revisions in three steps:
+1. In a section that kept its wording, they pair in order.
+2. Of the rest, an old and a new one pair if they alone share a title.
+3. Then two pair if each is the only one left in the same section.
+
+A pair whose number changed gets a line under Renumbering, after its section's own, such as
+`renumbered Table 2 -> Table 1 Sizes`. Adding, removing or retitling a caption only rewords its
+section.
 
 ## The protocol
 Lines end with LF. A size counts the bytes that follow its line, and a hash is SHA-256 in lower-case
@@ -94,18 +122,21 @@ a heading's line isn't such a line, but the front matter's first line can be. So
 line's text aren't in the gap.
 
 Each section has three pieces:
-- Its **wording** is its text without the gap, and with each reference's number replaced by `0`. The
-  space in a reference stays, so `§ 4.2` becomes `§ 0`.
+- Its **wording** is its text without the gap, and with each reference's and caption's number replaced
+  by `0`, or by `A` after `Annex`. The word and the space stay, so `§ 4.2` becomes `§ 0`, `Table A.3`
+  becomes `Table 0`, and `Annex B.1` becomes `Annex A`.
 - Its **outline** node is a line with its wording's hash, and a line with the hash of each
-  subsection's outline node. The hash of this is the section's fingerprint.
-- Its **links** node is a line with `.` if its numbering ends in a dot, then its gap with each CR, LF,
-  space and tab spelled `r`, `n`, `s` and `t`, and then a space and a number for each reference, as in
-  `nn 4.2 7` or `.nssn`. Then comes a line with the hash of each subsection's links node.
+  subsection's outline node. The hash of this is the section's fingerprint. If the draft has annexes,
+  the root's first line ends with a space and the number of top-level sections before Annex A.
+- Its **links** node is a line with `.` or `:` if its numbering ends in one, then its gap with each
+  CR, LF, space and tab spelled `r`, `n`, `s` and `t`, and then a space and a number for each
+  reference, as in `nn 4.2 A.1` or `.nssn`. Then comes a line with the hash of each subsection's
+  links node. A caption's number is in no piece.
 
 `outline` and `links` are the hashes of the root's nodes. The server descends the outline, asking for
 the pieces that the old revision lacks. It guesses the links by having each old reference follow its
 target, and descends the sender's links only where the guess was wrong. Then it regenerates the
-numbers, and compares the checksum.
+headings' and the captions' numbers, and compares the checksum.
 
 ## What's proved, and what's tested
 The rules are in NOTES.md. The proofs take the store's word for what its tables do and for what
@@ -117,38 +148,45 @@ differs from it, and there's room for its name. Otherwise it changes nothing. Th
 on every push. That an honest sender's draft is rebuilt, and so passes, is only tested.
 
 **Moving a section (rule 2).** A section's wording depends only on its text from just after its
-heading's numbering, dot included, to the next heading outside a code block. Giving a reference
-another number, with or without a space after its sign, or changing the line ends or the lines of
-spaces and tabs after the section, leaves that wording the same. A rebuild never asks for the wording
-of any section of the old revision, even one whose text would now be refused, and the command only
-puts pieces that were asked for in a batch. That the rebuild starts from the draft's latest revision,
-and that the other pieces hold no text, are only tested.
+heading's numbering, with any dot or colon, to the next heading outside a code block. Giving a
+caption or a reference another number of its kind, whether it has a sign or a word and however it's
+spaced, leaves that wording the same, as long as the result is still a reference (`§2b` is one, and
+`§Ab` isn't). Changing the line ends or the lines of spaces and tabs after the section does too. A
+rebuild never asks for the wording of any section of the old revision, even one whose text would now
+be refused, and the command only puts pieces that were asked for in a batch. That the rebuild starts
+from the draft's latest revision, and that the other pieces hold no text, are only tested.
 
-**Twins (rule 3).** Each section has the number that its heading shows, no two have the same one, and
-looking a number up finds just that section. No two sections are matched to the same section of the
-other revision, even if they read the same. Which section is matched to which is a best guess, and is
-only tested. It affects the list and the size of the upload, but never the draft. If one twin is taken
-for the other, a changed reference can be listed as renumbering, and NOTES.md says when that happens.
+**Twins (rule 3).** Each section has the number or letter that its heading shows, no two have the
+same one, and looking a number up finds just that section. A section's captions are just the lines
+of its wording that have a caption's form, outside code blocks and the front matter. Looking up a
+table or a figure finds the one caption that shows its number, or nothing if none or several do. No
+two sections or captions are matched to the same one of the other revision, even if they read the
+same. If a reference comes to mean any caption but the one that its target became, its section is
+among the edits. That a misnumbered caption is refused, and that captions are paired by the three
+steps, are only tested. Which section is matched to which is a best guess, and is only tested too.
+It affects the list and the size of the upload, but never the draft. If one twin is taken for the
+other, a changed reference can be listed as renumbering, and NOTES.md says when that happens.
 
-**The list of changes (rule 4).** However the sections were matched:
+**The list of changes (rule 4).** However the sections and captions were matched:
 - The edits are exactly the sections that were added, removed or reworded, or have a reference that
-  now means another section, each once and under the right kind. A wording hides nothing of a
-  section's text but its references' numbers and its gap, which has only CRs, LFs, spaces and tabs. It
-  keeps the spaces after the last line's text.
-- The renumbering is exactly the sections whose numbers changed, and those that kept their wording and
-  have a reference that followed its target to a new number.
+  now means another section, table or figure, each once and under the right kind. A wording hides
+  nothing of a section's text but its references' and captions' numbers and its gap, which has only
+  CRs, LFs, spaces and tabs. It keeps the spaces after the last line's text.
+- The renumbering is exactly the sections and captions whose numbers changed, and the sections that
+  kept their wording and have a reference that followed its target to a new number.
 - No move is left out: the matched sections that aren't listed have the same parents, and are in the
   same order under them. That no more are listed than necessary is only tested.
 - The printed list has each of those changes under its group's heading and count, beginning with its
-  kind and its section's number. The rest of each line, which is a title or some references, is only
-  tested.
+  kind and its section's or caption's number. The order of the lines, and the rest of each, which is a
+  title or some references, are only tested.
 - The list compares the old draft with the text that the rebuild gives, and is saved with that text,
   in parts that aren't too long for the store. Reading the parts back is only tested.
 
-**Resuming (rule 5).** The server doesn't ask for more pieces, or go on with a rebuild, until the batch
-that it last read is saved. A batch is accepted exactly when it's within the upload's quota, which has
-room for the largest draft twice over. That no piece is saved more than twice is only tested. No change
-to the store alters or drops a saved batch, unless one of these is true of its upload:
+**Resuming (rule 5).** The server doesn't ask for more pieces, or go on with a rebuild, until the
+batch that it last read is saved. A batch is accepted exactly when it's within the upload's quota,
+which has room for the largest draft twice over. That no piece is saved more than twice is only
+tested. No change to the store alters or drops a saved batch, unless one of these is true of its
+upload:
 - The one draft that it was sent for now has its checksum.
 - It has had no batch for a week. No change backdates an upload.
 - Its user has eight and begins another, and it's their stalest.
@@ -163,12 +201,14 @@ for every change to the store, and also checked at each save.
 server gave with it. That the server sends the draft that it keeps is only tested.
 
 **The rest is only tested:** which texts are accepted as drafts (though none is with a block left
-open), that any stored draft can be revised, writing a draft out, sign-in, the protocol, the rest of
-the command, and the reply when memory runs out. Generated revisions come from a model of an editor,
-and every line of their lists is proofread against it. Among twins with one parent, the number of
-moves is checked against a slow model. Simulations cover resuming, crashes, power failures, a full
-disk and senders who race. The scripts in test/ run the built programs on 5,000 pages, the largest
-drafts and a list of over 64 MiB, and fill the server's memory.
+open), that any stored draft can be revised, writing a draft out, sign-in, the protocol,
+`drafts check`, the rest of the command, and the reply when memory runs out. Generated revisions
+come from a model of an editor, and every line of their lists is proofread against it. Among twins
+with one parent, the number of moves is checked against a slow model. Simulations cover resuming,
+crashes, power failures, a full disk and senders who race. The scripts in test/ run the built
+programs on 5,000 pages, 5,000 tables, the largest drafts and a list of over 64 MiB, and fill the
+server's memory.
 
-The claims' terms are defined in src/layout.stet, src/numbering.stet and src/meaning.stet, or at the
-end of the module that uses them. `stet prove --list-claims` prints them all.
+The claims' terms are defined in src/layout.stet, src/citing.stet, src/numbering.stet and
+src/meaning.stet, or at the end of the module that uses them. `stet prove --list-claims` prints them
+all.

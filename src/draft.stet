@@ -209,9 +209,9 @@ fn section_of(depth: Depth, punctuation: Punctuation, text: Str) -> Section {
 }
 
 // How a text is read. Only a stored draft that the current rules refuse needs the others, which
-// take any number of references, and let each caption keep the number that it shows. Without
-// the checks, the sections may not make a draft, so just their wordings are of use, and
-// no text that was stored is refused.
+// take any number of references in words, and let each caption keep the number that it shows.
+// Without the checks, no stored text is refused, but its sections may not make a draft, so just
+// their wordings are of use.
 pub table Rules   | has_blocks: Bool | has_annexes: Bool | is_checked: Bool {
   current         | true             | true              | true
   unchecked       | true             | true              | false
