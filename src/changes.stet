@@ -40,6 +40,7 @@ pub fn Comparison.new(before: Draft, after: Draft) -> Comparison {
 pub fn Comparison.keeps_target(self, was: Reference, now: Reference) -> Bool {
   claim result == @means_the_same(was, now)
 
+  // In each draft, the table of contents finds what the claim says a reference leads to.
   proof looks_up(@matching.before, @before, was)
   proof looks_up(@matching.after, @after, now)
   if was.kind != now.kind { return false }
@@ -221,8 +222,6 @@ fn Comparison.renumbered_captions(self) -> List<Change> {
           and change is :caption_renumbered(_, index)
           and index < after)
     }
-
-    invariant found.all_distinct(change => change)
 
     before = predecessor else continue
     if @matching.before.captions.all[before].label.number

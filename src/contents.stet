@@ -84,8 +84,6 @@ pub fn Contents.new(whole: Draft) -> Contents {
   numbers = whole.numbers()
   var by_number = Map<Text, Index>()
   for index, number in numbers {
-    invariant every at in 0..index { by_number.get(numbers[at]) == at }
-
     prove every at in 0..index { numbers[at] != number } by {
       draft.numbers_differ(whole, at, index)
     }

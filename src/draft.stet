@@ -126,7 +126,6 @@ pub fn Draft.numbers(self) -> List<Text> {
   var counter = Counter { annexes_after: @annexes_after }, numbers = List<Text>()
   for index, section in @sections {
     invariant counter.parts == path(@depths(), index - 1) and numbers.size == index
-    invariant counter.annexes_after == @annexes_after
 
     numbers.push(counter.next(section.depth))
   }

@@ -36,7 +36,6 @@ pub fn leading_number(text: Str) -> Str {
   has_letter = text.get(0) is some('A'..='Z') and not is_alphanumeric(text, 1)
   var end = if has_letter { 1 } else { text.skip(0, digits) }
   while end > 0 and text.get(end) == '.' and text.get(end + 1) is some(next) and next.is_digit() {
-    invariant every at in 0..end { is_in_number(text, at) }
     invariant end == text.size or not text[end].is_digit()
 
     end = text.skip(end + 1, digits)

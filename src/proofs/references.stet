@@ -25,8 +25,6 @@ proof fn skips_plain_text(text: [u8], from: Int, to: Int, offset: Int) {
 
   if from == to { return }
 
-  prove not has_reference_at(text, from)
-  prove text[from..][1..] == text[from + 1..]
   skips_plain_text(text, from + 1, to, offset + 1)
 }
 
@@ -50,11 +48,6 @@ proof fn reads_reference(text: [u8], from: Int, found: Found, offset: Int) {
       + cited_from(text, found.end, blank_at + 1)
 
   skips_plain_text(text, from, found.at, offset)
-  rest = text[found.at..][lead_size(text[found.at..])..]
-  prove rest == text[found.start..]
-  prove is_in_number(rest, number_size(rest) - 1)
-  prove is_alphanumeric_at(text, found.end - 1)
-  prove rest[number_size(rest)..] == text[found.end..]
 }
 
 // Whether two texts are the same until two bytes into a lead that begins at `at`.
@@ -77,24 +70,11 @@ proof fn stops_at_lead(first: [u8], second: [u8], at: Int, is_joined: Bool) {
   claim begins_reference(second, is_joined) == begins_reference(first, is_joined)
 
   prove kind_of(second) == kind_of(first)
-  prove lead_size(second) == lead and lead <= at
-  prove not is_in_number(first[lead..], at - lead)
-  prove lead + size <= at
-  prove every index in 0..=size {
-    is_in_number(first[lead..], index) == is_in_number(second[lead..], index)
-  }
-
-  prove number_size(second[lead..]) == size
-  prove first[lead..][..size] == second[lead..][..size]
-  prove goes_on(first[lead..][size..]) == goes_on(second[lead..][size..])
 }
 
 proof fn reads_lead_alone(lead: [u8], kind: Kind, is_joined: Bool, offset: Int) {
   require is_lead(lead, kind)
   claim blanked_rest(lead, is_joined) == lead and cited_rest(lead, is_joined, offset).is_empty()
-
-  prove not begins_reference(lead, is_joined)
-  prove every at in 1..lead.size { kind_of(lead[at..]) is none }
 
   skips_plain_text(lead, 1, lead.size, offset + 1)
 }
@@ -106,17 +86,6 @@ proof fn reads_parts(kind: Kind, lead: [u8], number: [u8], after: [u8], is_joine
   claim kind_of(text) == kind and lead_size(text) == lead.size
   claim text[lead.size..] == number + after and number_size(number + after) == number.size
   claim begins_reference(text, is_joined)
-
-  prove is_in_number(number, 0) and is_in_number(number, number.size - 1)
-  prove kind_of(text) == kind and lead_size(text) == lead.size
-  prove every at in 0..number.size {
-    is_in_number(number, at) and is_in_number(number + after, at)
-  }
-
-  prove not is_in_number(number + after, number.size)
-  prove number_size(number + after) == number.size
-  prove text[lead.size..] == number + after
-  prove (number + after)[..number.size] == number and (number + after)[number.size..] == after
 }
 
 // A lead keeps what's before it from being read with what's after it.
@@ -206,18 +175,6 @@ proof fn keeps_ending(after: [u8]) {
   keeps_plain_text(after, true)
 }
 
-proof fn has_whole_lead(text: [u8], kind: Kind) {
-  require kind_of(text) == kind
-  claim is_lead(text[..lead_size(text)], kind)
-}
-
-proof fn blank_is_a_number(kind: Kind) {
-  claim is_number(kind.blank) and is_number_of(kind, kind.blank) and kind.blank.size == 1
-  claim is_capital_at(kind.blank, 0) == (kind == :annex)
-
-  prove is_in_number(kind.blank, 0) and not is_in_number(kind.blank, 1)
-}
-
 // A wording begins with a reference just when its text does, and then with the same lead.
 proof fn reads_as_its_text(text: [u8], is_joined: Bool) {
   spec wording = blanked_rest(text, is_joined)
@@ -229,7 +186,6 @@ proof fn reads_as_its_text(text: [u8], is_joined: Bool) {
   if not begins_reference(text, is_joined) {
     keeps_plain_text(text, is_joined)
     if wording != text {
-      prove plain_size(text, is_joined) > 0
       stops_at_lead(text, wording, plain_size(text, is_joined), is_joined)
     }
 
@@ -239,11 +195,7 @@ proof fn reads_as_its_text(text: [u8], is_joined: Bool) {
   kind = kind_of(text) else return
   rest = text[lead_size(text)..]
   after = rest[number_size(rest)..]
-  has_whole_lead(text, kind)
-  blank_is_a_number(kind)
   keeps_ending(after)
-  prove not is_in_number(rest, number_size(rest))
-  prove not continues_number(kind.blank, blanked_rest(after, true))
   reads_parts(kind, text[..lead_size(text)], kind.blank, blanked_rest(after, true), is_joined)
 }
 
@@ -259,11 +211,7 @@ proof fn reads_alike(first: [u8], second: [u8], is_joined: Bool, offset: Int) {
   reads_as_its_text(second, is_joined)
   if first.is_empty() or second.is_empty() { return }
 
-  wording = blanked_rest(first, is_joined)
   if not begins_reference(first, is_joined) {
-    prove first[0] == wording[0] and second[0] == wording[0]
-    prove blanked_rest(first[1..], is_alphanumeric_at(first, 0)) == wording[1..]
-    prove blanked_rest(second[1..], is_alphanumeric_at(first, 0)) == wording[1..]
     reads_alike(first[1..], second[1..], is_alphanumeric_at(first, 0), offset + 1)
     return
   }
@@ -273,10 +221,5 @@ proof fn reads_alike(first: [u8], second: [u8], is_joined: Bool, offset: Int) {
   second_size = number_size(second[start..])
   first_after = first[start..][first_size..]
   second_after = second[start..][second_size..]
-  prove first[..start] == wording[..start] and second[..start] == wording[..start]
-  prove blanked_rest(first_after, true) == wording[start + 1..]
-  prove blanked_rest(second_after, true) == wording[start + 1..]
-  prove first == first[..start] + first[start..][..first_size] + first_after
-  prove second == second[..start] + second[start..][..second_size] + second_after
   reads_alike(first_after, second_after, true, offset + start + 1)
 }
