@@ -2,6 +2,16 @@
 
 ## Open questions
 SPEC.md is a brief, so these were decided here.
+- **What's the first revision of a new draft that has a deleted one's name?** The one after the
+  deleted draft's last, so if `spec` is deleted at revision 2, a push that revises 0 makes revision 3.
+  If it began at 1 again, someone who was still revising the deleted draft could overwrite the new one,
+  against rule 6, and a `DELETE` that was sent again could delete it. So the server keeps each deleted
+  name and its last revision for good. They don't count among the 1,000.
+- **Does deleting a draft drop the unfinished uploads that were sent for it?** No, because of rule 5.
+  They keep their memory until they finish or expire. A user who has one for the very text that was
+  deleted, and pushes that text again, isn't asked for the pieces in its batches.
+
+The owner has settled these.
 - **Is `Table 4.1: Sizes` a caption?** No. A table's or a figure's number is like `3` or `A.3`, as it
   is in a reference, so that line is text, as `Table 4-1: Sizes` is. The alternative is to refuse every
   draft that numbers its tables by clause.
@@ -16,8 +26,6 @@ SPEC.md is a brief, so these were decided here.
   refused. Nothing is merged.
 - **Who may send and read?** Anyone who has a token may send and read every draft.
 - **Are old revisions kept?** No. SPEC.md says that the new draft replaces the old one.
-
-The owner has settled these.
 - **What's the next list of a stored draft that would now be refused?** The draft is compared as it
   was numbered, so that its references keep their meaning. If its headings are refused, its annexes
   are read as text, and if that isn't enough, the headings in its code blocks count. So that one list
@@ -44,10 +52,15 @@ The owner has settled these.
 5. If my upload is cut off, I don't have to send the batches that were confirmed again.
 6. My revision isn't overwritten by someone who was revising an earlier one.
 7. Editors get exactly the bytes that I sent, or an error.
+8. Once I'm told that a draft is deleted, neither its text nor its lists can be asked for again, even
+   after a crash.
+9. Deleting one draft changes no other draft or list.
 
 ## Other rules
-- A draft's name has up to 100 ASCII letters, digits, `-`, `_` and `.`. There can be 1,000 drafts,
-  and none can be deleted.
+- A draft's name has up to 100 ASCII letters, digits, `-`, `_` and `.`. There can be 1,000 drafts
+  at a time.
+- A push that's revising a draft when it's deleted gets `ERR conflict`. A reply that had begun before
+  the deletion is still sent whole.
 - Pushing the text that a draft already has succeeds, whatever it says that it revises, and makes no
   new revision. The command still refuses a stored text that's no longer a valid draft.
 - A draft that's stored can always be fetched and revised, even if its text would now be refused.
