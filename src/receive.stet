@@ -1,11 +1,9 @@
 // Receives a revision: asks the sender for pieces in batches, and publishes the rebuilt draft.
 import codec
 import cores
-import error
 import sha256
 import tasks
 import server/listener
-import server/rules
 import server/saved_state
 import server/slots
 import ./draft
@@ -13,7 +11,7 @@ import ./fingerprints { Roots }
 import ./pieces { Hash }
 import ./protocol { Name, Offer, Refusal, Revision, max_line_size }
 import ./rebuild { Rebuild }
-import ./state { State, database }
+import ./state { database, save }
 import ./uploads { Batch, UploadId }
 
 // A rebuild holds both revisions in memory, so only a few run at once, and none runs forever.
@@ -86,23 +84,11 @@ fn compute<R: Copy + Owned>(
   result else fail Refusal.busy
 }
 
-// Waits until the change is on disk. It's saved whole or not at all, and after `down`, either may
-// have happened.
-fn save<T: Copy + Owned>(change: pure fn(edit State, Moment) -> T fails Refusal uses nothing) -> T {
-  database.change(
-    rules.no_caller(),
-    (state, tx) => change(edit state, tx.now),
-  ) catch error.Error(e) {
-    Log.line("can't save a change: {e}")
-    fail if e.status == 507 { Refusal.full } else { Refusal.down }
-  }
-}
-
 // Runs in the background for as long as the server does.
 pub fn expire_uploads() {
   while tasks.sleep(1h) is :woke {
     // A failure has been logged, and the next round tries again.
-    save((state, now) => state.uploads.remove_expired(now)) catch _ {}
+    save((state, tx) => state.uploads.remove_expired(tx.now)) catch _ {}
   }
 }
 
@@ -147,7 +133,7 @@ fn save_batch(upload: UploadId, name: Name, batch: Batch) {
 
   claim if succeeds { saved_state.Database.change returned _ }
 
-  save((state, now) => state.uploads.add(upload, name, batch, now))
+  save((state, tx) => state.uploads.add(upload, name, batch, tx.now))
 }
 
 fn read_batch(edit connection: listener.Connection, edit unanswered: Set<Hash>) -> List<Text> {

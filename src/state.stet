@@ -1,5 +1,7 @@
 // The saved data, and the rules for replacing a draft.
+import error
 import sha256
+import server/rules
 import server/saved_state
 import server/store
 import ./draft
@@ -47,6 +49,17 @@ pub State is store.Tables { lists as store.key_version(2, by: as_first_part) }
 fn as_first_part(key: (Name, Int)) -> ListKey? { (key.0, key.1, 0) }
 
 pub const database = saved_state.Database<State>.new()
+
+// Waits until the change is on disk. It's saved whole or not at all, and after `down`, either may
+// have happened.
+pub fn save<T: Copy + Owned>(
+  change: pure fn(edit State, edit saved_state.Tx) -> T fails Refusal uses nothing,
+) -> T {
+  database.change(rules.no_caller(), change) catch error.Error(e) {
+    Log.line("can't save a change: {e}")
+    fail if e.status == 507 { Refusal.full } else { Refusal.down }
+  }
+}
 
 pub State is saved_state.Stored {
   fn rules(before: State, after: State, edit tx: saved_state.Tx) {
