@@ -1,4 +1,4 @@
-// The saved data, and the rules for replacing a draft.
+// The saved data, and the rules for replacing and deleting a draft.
 import error
 import sha256
 import server/rules
@@ -37,9 +37,14 @@ data ChangeList { text: Frozen<Text> }
 // A draft's name, a revision, and how many parts of its list come before this one.
 type ListKey = (Name, Int, Int)
 
+// All that's kept of a deleted draft. A new draft with its name is numbered on from it, so that a
+// push or a deletion that was meant for the old one is never taken to mean the new one.
+data Deleted { revision: Revision }
+
 pub type State {
   drafts: store.Table<Name, Published> = store.Table(),
   lists: store.Table<ListKey, ChangeList> = store.Table(),
+  deleted: store.Table<Name, Deleted> = store.Table(),
   pub uploads: Uploads = Uploads(),
 }
 
@@ -63,12 +68,30 @@ pub fn save<T: Copy + Owned>(
 
 pub State is saved_state.Stored {
   fn rules(before: State, after: State, edit tx: saved_state.Tx) {
-    is_in_order = after.drafts.all_changes(before.drafts, (_, was, now) => {
-      now is some(published) and published.revision - 1 == (was?.revision else 0)
+    is_in_order = after.drafts.all_changes(before.drafts, (name, was, now) => match now {
+      some(published) => published.revision - 1 == before.last_revision(name)
+      none => after.deleted.get(name)?.revision == was?.revision
     })
 
     kept_order = tx.keeps_rule("a draft is only replaced by its next revision", is_in_order)
     proved require kept_order
+
+    remembers = after.deleted.all_changes(before.deleted, (name, _, now) => {
+      now?.revision == before.last_revision(name)
+    })
+
+    kept_deleted = tx.keeps_rule("a deleted draft's last revision is remembered", remembers)
+    proved require kept_deleted
+
+    has_no_strays = after.drafts.all_changes(before.drafts, (name, _, now) => {
+      now is not none or after.lists.keys_in(:under(name)).is_empty()
+    })
+      and after.lists.all_changes(before.lists, ((name, revision, _), _, now) => {
+        now is none or after.drafts.get(name)?.revision == revision
+      })
+
+    kept_lists = tx.keeps_rule("a deleted draft has no lists", has_no_strays)
+    proved require kept_lists
 
     keeps_batches = after.uploads.keeps_batches(before.uploads, tx.now, (name, checksum) => {
       after.drafts.get(name)?.checksum == checksum
@@ -91,6 +114,11 @@ pub State is saved_state.Stored {
 }
 
 pub fn State.latest(self, name: Name) -> Published? { @drafts.get(name) }
+
+// The last revision that was published under this name, even if it's been deleted, or else 0.
+fn State.last_revision(self, name: Name) -> Revision {
+  @drafts.get(name)?.revision else @deleted.get(name)?.revision else 0
+}
 
 // Returns the parts of a revision's list in order, or nothing if it isn't kept.
 pub fn State.changes(self, name: Name, revision: Revision) -> List<Frozen<Text>> {
@@ -146,7 +174,7 @@ pub fn State.publish(edit self, offer: Offer, rebuilt: Rebuilt) -> Revision {
   if @standing(offer) is :already_published(revision) { return revision }
   if sha256.sha256(rebuilt.text.value) != offer.checksum { fail Refusal.checksum }
 
-  revision = offer.base + 1
+  revision = @last_revision(offer.name) + 1
   @drafts.put(offer.name, Published { revision, checksum: offer.checksum, text: rebuilt.text })
   _ = @lists.remove_range(:under((offer.name, revision - lists_kept)))
   for number, part in parts_of(rebuilt.changes) {
@@ -154,6 +182,39 @@ pub fn State.publish(edit self, offer: Offer, rebuilt: Rebuilt) -> Revision {
   }
 
   revision
+}
+
+// Unfinished uploads stay, since their senders may resume them.
+pub fn State.delete(edit self, name: Name, revision: Revision) {
+  spec was = old @drafts.row(name)
+
+  // A draft is deleted exactly when that's its latest revision.
+  claim succeeds == (was?.revision == revision)
+  claim if fails { identical(self, old self) }
+
+  // Neither its text nor any of its lists is left.
+  claim if succeeds {
+    @drafts.row(name) is none and @drafts.size() == old @drafts.size() - 1
+  }
+
+  claim if succeeds {
+    every key: ListKey {
+      if key.0 == name { @lists.row(key) is none }
+    }
+  }
+
+  // Nothing else changes.
+  claim @drafts.differs_only_at(old @drafts, name) and identical(@uploads, old @uploads)
+  claim every key: ListKey {
+    key.0 == name or identical(@lists.row(key), (old @lists).row(key))
+  }
+
+  latest = @latest(name) else fail Refusal.missing
+  if latest.revision != revision { fail Refusal.conflict }
+
+  @drafts.remove(name)
+  _ = @lists.remove_range(:under(name))
+  @deleted.put(name, Deleted { revision })
 }
 
 fn parts_of(list: Str) -> List<Frozen<Text>> {

@@ -21,22 +21,69 @@ fn add_batch(edit state: State, text: Str, time: Duration) {
 // The draft says "first", and at time 0 Ann sent a batch of "second".
 fn is_allowed(time: Duration, change: fn(edit State) fails Refusal) -> Bool {
   var before = State {}
-  publish(edit before, "spec", 0, "first")
+  publish(edit before, "spec", 0, "first", "list")
   add_batch(edit before, "second", 0s)
+  keeps_rules(before, time, change)
+}
 
+fn keeps_rules(before: State, time: Duration, change: fn(edit State) fails Refusal) -> Bool {
   var after = copy before, tx = saved_state.fake_tx("", Moment.epoch() + time)
   change(edit after)
   saved_state.run_rules(before, after, edit tx)
   tx.broken_rule is none
 }
 
-test "a draft can't be removed, or replaced by anything but its next revision" {
+test "a draft can't just be removed, or replaced by anything but its next revision" {
   expect is_allowed(0s, state => publish(edit state, "spec", 1, "second"))
   expect not is_allowed(0s, state => state.drafts.remove("spec"))
 
   revision = each(1, 3)
   other = Published { revision, checksum: pieces.hash_of("other"), text: Frozen.of("other") }
   expect not is_allowed(0s, state => state.drafts.put("spec", other))
+}
+
+test "a deletion has to drop the draft's lists, and remember its revision" {
+  expect is_allowed(0s, state => state.delete("spec", 1))
+
+  slip = each("keeps a list", "forgets", "misremembers", "numbers from 1 again")
+  expect not is_allowed(0s, state => {
+    was = copy state
+    state.delete("spec", 1)
+    match slip {
+      "keeps a list" => state.lists = was.lists
+      "forgets" => state.deleted.remove("spec")
+      "misremembers" => state.deleted.put("spec", Deleted { revision: 0 })
+      else => {
+        state.deleted.remove("spec")
+        publish(edit state, "spec", 0, "second")
+      }
+    }
+  })
+}
+
+test "a deleted draft's lists can't come back, or its revisions be used again" {
+  var before = State {}
+  publish(edit before, "spec", 0, "first")
+  before.delete("spec", 1)
+  expect keeps_rules(before, 0s, state => publish(edit state, "spec", 0, "second"))
+
+  list = ChangeList { text: Frozen.of("list") }
+  again = Published { revision: 1, checksum: pieces.hash_of("first"), text: Frozen.of("first") }
+  expect not keeps_rules(before, 0s, state => state.lists.put(("spec", 1, 0), list))
+  expect not keeps_rules(before, 0s, state => state.drafts.put("spec", again))
+  expect not keeps_rules(before, 0s, state => state.deleted.remove("spec"))
+}
+
+test "a deletion drops every part of every list, and none of a draft with a longer name" {
+  list = "x".repeat(list_part_size + 1)
+  var state = State {}
+  for base in 0..2 {
+    for name in ["spe", "spec", "spec.1"] { publish(edit state, name, base, "{base}", list) }
+  }
+
+  state.delete("spec", 2)
+  expect state.drafts.all().keys() == ["spe", "spec.1"]
+  expect state.lists.count_under("spec") == 0 and state.lists.size() == 8
 }
 
 test "a long list is saved in parts, read back whole and dropped whole" {
