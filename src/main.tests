@@ -658,3 +658,201 @@ test "whatever fails, editors get a whole revision, and nothing that was confirm
     expect not again.sent.any(piece => sender.confirmed.has(piece))
   })
 }
+
+// ## Deleting
+
+const scope_a = "# 1 Scope\na\n"
+const scope_b = "# 1 Scope\nb\n"
+
+// Sends one request on a connection of its own.
+fn ask(request: Str) -> Text {
+  reply = send("asker", "HELLO {bo}\n{request}\n")
+  close("asker")
+  reply.strip_prefix("OK bo\n") else panic("not signed in")
+}
+
+fn push_as(name: protocol.Name, text: Str) -> Text {
+  var sender = Sender("new draft", 0, text)
+  sender.offer.name = name
+  sender.begin()
+  reply = sender.finish()
+  close(sender.connection)
+  reply
+}
+
+fn push_two_revisions() {
+  expect push("a", 0, scope_a) == "DONE 1\n" and push("b", 1, scope_b) == "DONE 2\n"
+}
+
+// The replies to every request that reads a draft of up to two revisions.
+fn readings(name: Str) -> List<Text> {
+  ["GET {name}", "CHANGES {name}", "CHANGES {name} 1", "CHANGES {name} 2"].map(it => ask(it))
+}
+
+fn is_gone(name: Str) -> Bool { readings(name).all(reply => reply == "ERR missing\n") }
+
+test "a deleted draft and its lists are missing, even after a crash" {
+  with_server(() => {
+    push_two_revisions()
+    expect ask("DELETE spec 2") == "DELETED 2\n"
+    expect is_gone("spec") and ask("DELETE spec 2") == "ERR missing\n"
+
+    if each(true, false) { kill() } else { power_loss() }
+    start([])
+    expect is_gone("spec") and ask("DELETE spec 2") == "ERR missing\n"
+  })
+}
+
+test "a deletion that's refused changes nothing" {
+  with_server(() => {
+    push_two_revisions()
+    before = readings("spec")
+    for revision in [0, 1, 3] { expect ask("DELETE spec {revision}") == "ERR conflict\n" }
+
+    expect ask("DELETE other 1") == "ERR missing\n" and ask("DELETE other 0") == "ERR missing\n"
+    for rest in ["", "spec", "spec x", "spec 2 2", "a/b 1", "spec -2", "spec {"9".repeat(20)}"] {
+      expect ask("DELETE {rest}") == "ERR syntax\n"
+    }
+
+    expect send("stranger", "DELETE spec 2\n") == "ERR syntax\n"
+    expect serves("editor", 2, scope_b) and readings("spec") == before
+  })
+}
+
+test "anyone may delete a draft, which leaves the connection open and other drafts alone" {
+  with_server(() => {
+    for name in ["spec", "spec2", "spec.1"] { expect push_as(name, scope_a) == "DONE 1\n" }
+
+    before = readings("spec")
+    expect before[0].starts_with("DRAFT 1 ") and before[0].ends_with("\n{scope_a}")
+    expect send("bo", "HELLO {bo}\nDELETE spec 1\n") == "OK bo\nDELETED 1\n"
+    expect send("bo", "GET spec2\n") == before[0]
+    expect readings("spec2") == before and readings("spec.1") == before
+  })
+}
+
+test "a deleted draft's name is free, and none of its text is reused" {
+  with_server(() => {
+    expect push("a", 0, scope_a) == "DONE 1\n" and ask("DELETE spec 1") == "DELETED 1\n"
+
+    text = "# 1 Scope\na\n\n# 2 Terms\nt\n"
+    var sender = Sender("b", 0, text)
+    sender.begin()
+    expect sender.finish() == "DONE 2\n" and serves("editor", 2, text)
+    expect sender.sent.filter(piece => piece.starts_with(" ")) == [" Scope\na", " Terms\nt"]
+
+    list = "Edits: 2\n  added 1 Scope\n  added 2 Terms\nMoves: 0\nRenumbering: 0\n"
+    expect ask("CHANGES spec") == "CHANGES 2 {list.size}\n{list}"
+    expect ask("CHANGES spec 1") == "ERR missing\n"
+  })
+}
+
+test "a push or a deletion that was meant for a deleted draft spares the next one of its name" {
+  with_server(() => {
+    expect push("a", 0, first) == "DONE 1\n"
+    var early = Sender("early", 1, second), late = Sender("late", 1, second)
+    early.begin()
+    late.begin(bo)
+
+    expect ask("DELETE spec 1") == "DELETED 1\n"
+    expect early.finish() == "ERR conflict\n" and push("b", 1, second) == "ERR conflict\n"
+    expect is_gone("spec")
+
+    expect push("c", 0, rival) == "DONE 2\n"
+    expect late.finish() == "ERR conflict\n" and push("d", 1, second) == "ERR conflict\n"
+    expect ask("DELETE spec 1") == "ERR conflict\n" and serves("editor", 2, rival)
+  })
+}
+
+test "a name's revisions go on through each deletion and restart" {
+  with_server(() => {
+    for revision in 1..=3 {
+      expect push_as("spec", first) == "DONE {revision}\n"
+      expect ask("DELETE spec {revision}") == "DELETED {revision}\n"
+      power_loss()
+      start([])
+    }
+
+    expect push_as("other", first) == "DONE 1\n"
+  })
+}
+
+test "deleting a draft doesn't cost an upload its batches" {
+  with_server(() => {
+    expect push("a", 0, first) == "DONE 1\n"
+    var sender = Sender("b", 1, second)
+    sender.begin()
+    sender.answer()
+    close("b")
+
+    expect ask("DELETE spec 1") == "DELETED 1\n"
+    sender.offer.base = 0
+    sender.begin()
+    expect sender.finish() == "DONE 2\n" and Set.of(sender.sent).size == sender.sent.size
+    expect serves("editor", 2, second)
+  })
+}
+
+fn sign_both_in() {
+  expect send("ann", "HELLO {ann}\n") == "OK ann\n" and send("bo", "HELLO {bo}\n") == "OK bo\n"
+}
+
+test "when a push and two deletions race for one revision, just one succeeds" {
+  with_server(() => {
+    push_two_revisions()
+    sign_both_in()
+
+    // This revision takes just one batch, so any of the three may be first.
+    var racer = Sender("racer", 2, scope_b + "\n")
+    racer.begin()
+    replies = simulate(
+      only: [],
+      () => tasks.all(
+        () => {
+          var running = copy racer
+          running.finish()
+        },
+        () => send("ann", "DELETE spec 2\n"),
+        () => send("bo", "DELETE spec 2\n"),
+      ),
+    )
+
+    deletions = [replies.1, replies.2].sorted()
+    if replies.0 == "DONE 3\n" {
+      expect deletions == ["ERR conflict\n", "ERR conflict\n"]
+        and serves("editor", 3, scope_b + "\n")
+    } else {
+      expect replies.0 == "ERR conflict\n" and deletions == ["DELETED 2\n", "ERR missing\n"]
+      expect is_gone("spec")
+    }
+  })
+}
+
+test "nobody hears that a draft is deleted, or missing, until that's on disk" {
+  with_server(() => {
+    expect push("a", 0, first) == "DONE 1\n"
+    sign_both_in()
+    set_disk_fault(:slow(5s))
+    for user in ["ann", "bo"] {
+      expect write_bytes(user, "DELETE spec 1\n", 1s).bytes() == ""
+    }
+
+    expect serves("editor", 1, first)
+    expect send("ann", "") == "DELETED 1\n" and send("bo", "") == "ERR missing\n"
+  })
+}
+
+test "whatever fails, a draft is deleted whole or not at all, and stays deleted once that's said" {
+  with_server(() => {
+    push_two_revisions()
+    expect push_as("other", first) == "DONE 1\n"
+    (before, others) = (readings("spec"), readings("other"))
+    replies = simulate(() => ["c", "d"].map(it => send(it, "HELLO {bo}\nDELETE spec 2\n")))
+    was_told = replies.any(reply => reply.contains("DELETED") or reply.contains("missing"))
+
+    power_loss()
+    start([])
+    expect is_gone("spec") or (not was_told and readings("spec") == before)
+    expect readings("other") == others
+  })
+}

@@ -14,7 +14,7 @@ const name_characters = ascii_set_where(c => c.is_letter() or c.is_digit() or c 
 // A draft's name.
 pub type Name = Text where 1 <= it.size <= 100 and it.skip(0, name_characters) == it.size
 
-// A draft's first revision is 1, so 0 stands for a draft that doesn't exist yet.
+// Revisions count from 1, so 0 stands for a draft that doesn't exist yet.
 pub type Revision = Int where it >= 0
 
 // A sender's new draft. `base` is the revision that it revises, and `checksum` covers all its text.
@@ -26,7 +26,7 @@ pub fn Offer.line(self) -> Text {
 }
 
 // Without a revision, `changes` asks for the latest one's.
-pub type Request = get(Name) | changes(Name, Revision?) | push(Offer)
+pub type Request = get(Name) | changes(Name, Revision?) | push(Offer) | delete(Name, Revision)
 
 // Why the server refused a request. It's sent as `ERR` and the case's name.
 pub table Refusal | meaning: Literal {
@@ -59,6 +59,7 @@ pub fn parse_request(line: [u8]) -> Request? {
       checksum: try parse_hash(checksum),
       roots: Roots { outline: try parse_hash(outline), links: try parse_hash(links) },
     })
+    ["DELETE", name, revision] => :delete(try Name.of(name), try parse_number(revision))
     else => none
   }
 }

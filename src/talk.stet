@@ -6,7 +6,7 @@ import server/config
 import server/listener
 import ./protocol { Name, Refusal, Revision, max_line_size }
 import ./receive
-import ./state { database }
+import ./state { database, save }
 
 pub const options: listener.Options = listener.Options {
   request_read_timeout: 10m,
@@ -40,6 +40,7 @@ fn serve(edit connection: listener.Connection, tokens: config.Tokens) {
         revision = receive.run(edit connection, user, offer)
         connection.send("DONE {revision}\n")
       }
+      :delete(name, revision) => delete_draft(edit connection, name, revision)
     }
   }
 }
@@ -67,6 +68,12 @@ fn send_changes(edit connection: listener.Connection, name: Name, wanted: Revisi
   parts = database.state().changes(name, revision)
   if parts.is_empty() { fail Refusal.missing }
   send_text(edit connection, "CHANGES {revision} {parts.sum(part => part.size)}\n", parts)
+}
+
+fn delete_draft(edit connection: listener.Connection, name: Name, revision: Revision) {
+  connection.flush()
+  save((state, _) => state.delete(name, revision))
+  connection.send("DELETED {revision}\n")
 }
 
 // If the connection is stopped partway through a text, nothing more may be sent, or the client
