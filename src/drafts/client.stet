@@ -119,6 +119,10 @@ pub fn Client.changes(edit self, name: Name, revision: Revision?) -> List<u8> {
   @read_body(size, protocol.max_list_size)
 }
 
+pub fn Client.delete(edit self, name: Name, revision: Revision) {
+  if @ask("DELETE {name} {revision}\n") != ["DELETED", "{revision}"] { fail unexpected_reply() }
+}
+
 fn number(digits: Str) -> Revision { protocol.parse_number(digits) else fail unexpected_reply() }
 
 fn number_up_to(limit: Size, digits: Str) -> Size {

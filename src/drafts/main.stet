@@ -10,7 +10,7 @@ import /src/protocol { Name, Revision }
 import ./check
 import ./client { Client }
 
-// Checks, sends and fetches drafts. Put your token in DRAFTS_TOKEN.
+// Checks, sends, fetches and deletes drafts. Put your token in DRAFTS_TOKEN.
 data Options {
   server: settings.Peer?,  // the server's HOST:PORT, which only check can do without
   command: Command,
@@ -23,6 +23,7 @@ type Command =
   | push(name: Name, file: cli.File, Push)    // send a revision, or resume sending it
   | fetch(name: Name, Fetch)                  // save the latest revision
   | changes(name: Name, revision: Revision?)  // list what a revision changed
+  | delete(name: Name, revision: Revision)    // delete a draft, given its latest revision
 
 data Push {
   revises: Revision = 0,  // the revision that you started from, unless the draft is new
@@ -72,6 +73,11 @@ fn run(options: Options) -> u8 {
     :changes(name, revision) => {
       var session = connect(options)
       Stdout.write(session.changes(name, revision))
+    }
+    :delete(name, revision) => {
+      var session = connect(options)
+      session.delete(name, revision)
+      Console.print("{name} is deleted, at revision {revision}")
     }
   }
 

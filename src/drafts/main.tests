@@ -88,6 +88,31 @@ test "whatever fails, pushing again finishes the job" {
   })
 }
 
+// ## Deleting
+
+test "a draft is only deleted at its latest revision" {
+  with_server(() => {
+    expect push("# 1 Scope\na\n").exit_code == 0
+    expect push("# 1 Scope\nb\n", "--revises 1").exit_code == 0
+    expect complains(drafts("delete spec 1"), "drafts: that isn't the draft's latest revision")
+    expect drafts("fetch spec --out copy.md").stdout == "spec is at revision 2\n"
+
+    deleted = drafts("delete spec 2")
+    expect deleted.exit_code == 0 and deleted.stdout == "spec is deleted, at revision 2\n"
+    expect complains(drafts("fetch spec --out copy.md"), "no such draft")
+    expect complains(drafts("delete spec 2"), "no such draft")
+  })
+}
+
+// There's no server, so a command that connected would exit with 1.
+test "a deletion needs a name and a revision before it connects" {
+  without_server(() => {
+    result =
+      drafts(each("delete", "delete spec", "delete spec x", "delete a/b 1", "delete spec 2 2"))
+    expect result.exit_code == 2 and result.stdout == ""
+  })
+}
+
 // ## Checking
 
 // With no server and no token.
@@ -154,7 +179,8 @@ test "a check refuses what a push does, before that connects" {
 
 test "every other command needs a server" {
   without_server(() => {
-    arguments = each("push spec draft.md", "fetch spec --out copy.md", "changes spec")
+    arguments =
+      each("push spec draft.md", "fetch spec --out copy.md", "changes spec", "delete spec 1")
     result = host("desk").run_command("DRAFTS_TOKEN={token} {arguments}", program: "drafts")
     expect result.exit_code == 2 and result.stderr.contains("--server is needed")
   })
@@ -187,6 +213,18 @@ test "a refusal is reported, even if the server hangs up while a batch is being 
     host("desk").write_file("draft.md", text)
     reply = "NEED 1\n{codec.hex(pieces.hash_of(text))}\nERR full\n"
     expect complains(answered_with(reply, "push spec draft.md"), "the server has no room")
+  })
+}
+
+test "a draft isn't said to be deleted unless the server says so" {
+  (reply, message) = each(
+    ("DELETED 1\n", "makes no sense"),
+    ("DONE 2\n", "makes no sense"),
+    ("ERR down\n", "send it again"),
+    ("", "the connection was lost"),
+  )
+  without_server(() => {
+    expect complains(answered_with(reply, "delete spec 2"), message)
   })
 }
 
