@@ -801,28 +801,28 @@ test "when a push and two deletions race for one revision, just one succeeds" {
   with_server(() => {
     push_two_revisions()
     sign_both_in()
+    text = scope_b + "\n"
+    var sender = Sender("racer", 2, text)
+    sender.begin()
+    sender.answer()
 
-    // This revision takes just one batch, so any of the three may be first.
-    var racer = Sender("racer", 2, scope_b + "\n")
-    racer.begin()
-    replies = simulate(
-      only: [],
-      () => tasks.all(
-        () => {
-          var running = copy racer
-          running.finish()
-        },
-        () => send("ann", "DELETE spec 2\n"),
-        () => send("bo", "DELETE spec 2\n"),
-      ),
+    // The deletions arrive while the push's second and last batch is being saved, or else while the
+    // revision is.
+    is_push_first = each(false, true)
+    set_disk_fault(:slow(2s))
+    (pushed, deletions) = tasks.all(
+      () => sender.finish(),
+      () => {
+        wait(if is_push_first { 3s } else { 1s })
+        tasks.map(["ann", "bo"], user => send(user, "DELETE spec 2\n")).sorted()
+      },
     )
 
-    deletions = [replies.1, replies.2].sorted()
-    if replies.0 == "DONE 3\n" {
-      expect deletions == ["ERR conflict\n", "ERR conflict\n"]
-        and serves("editor", 3, scope_b + "\n")
+    if is_push_first {
+      expect pushed == "DONE 3\n" and deletions == ["ERR conflict\n", "ERR conflict\n"]
+      expect serves("editor", 3, text)
     } else {
-      expect replies.0 == "ERR conflict\n" and deletions == ["DELETED 2\n", "ERR missing\n"]
+      expect pushed == "ERR conflict\n" and deletions == ["DELETED 2\n", "ERR missing\n"]
       expect is_gone("spec")
     }
   })
