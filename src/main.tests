@@ -856,3 +856,56 @@ test "whatever fails, a draft is deleted whole or not at all, and stays deleted 
     expect readings("other") == others
   })
 }
+
+// ## Deleting on a full server
+
+test "a deleted draft doesn't count among the thousand" {
+  set_time_limit(120s)
+  with_server(() => {
+    for number in 0..1000 { expect push_as("{number}", "a") == "DONE 1\n" }
+
+    expect push_as("new", "a") == "ERR full\n"
+    expect ask("DELETE 500 1") == "DELETED 1\n" and push_as("new", "a") == "DONE 1\n"
+    expect push_as("another", "a") == "ERR full\n" and push_as("500", "a") == "ERR full\n"
+  })
+}
+
+test "a draft can be deleted when the disk is full" {
+  with_server(() => {
+    push_two_revisions()
+    scenarios.host("server").edit_disk(disk => disk.free_bytes = 0)
+    for size in [1_000_000, 10_000, 10] {
+      var count = 0
+      while push_as("{size}-{count}", "x".repeat(size)) == "DONE 1\n" { count += 1 }
+    }
+
+    expect push_as("other", first) == "ERR full\n"
+    expect ask("DELETE spec 2") == "DELETED 2\n"
+    power_loss()
+    start([])
+    expect is_gone("spec")
+  })
+}
+
+test "a deletion that can't be saved isn't confirmed" {
+  with_server(() => {
+    push_two_revisions()
+    set_disk_fault(:full)  // Every write fails, even to the store's reserve.
+    expect ask("DELETE spec 2") == "ERR full\n" and serves("editor", 2, scope_b)
+
+    set_disk_fault(:ok)
+    expect ask("DELETE spec 2") == "DELETED 2\n"
+  })
+}
+
+test "a deletion doesn't wait for a turn, as a push does" {
+  with_server(() => {
+    expect push("a", 0, first) == "DONE 1\n"
+    for index, token in [ann, ann, bo, bo] {
+      var stalled = Sender("stalled {index}", 1, second)
+      stalled.begin(token)
+    }
+
+    expect ask("DELETE spec 1") == "DELETED 1\n"
+  })
+}

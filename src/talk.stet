@@ -72,7 +72,11 @@ fn send_changes(edit connection: listener.Connection, name: Name, wanted: Revisi
 
 fn delete_draft(edit connection: listener.Connection, name: Name, revision: Revision) {
   connection.flush()
-  save((state, _) => state.delete(name, revision))
+  save((state, tx) => {
+    tx.allow_when_full()  // It adds a small row, so the store could take it for growth.
+    state.delete(name, revision)
+  })
+
   connection.send("DELETED {revision}\n")
 }
 

@@ -37,10 +37,23 @@ def is_fetched(seed, size, sections):
     return Path("copy.md").read_text() == draft(seed, size, sections)
 
 
+def delete(seed):
+    assert output_of("delete", str(seed), "1") == f"{seed} is deleted, at revision 1\n"
+
+
 def drafts_of_16_mb():
     shape = (16_000_000, 20_000)
     refused = next(seed for seed in count() if not is_pushed(seed, *shape))
     assert refused >= 10 and is_fetched(0, *shape)
+
+    for seed in range(4):
+        delete(seed)
+    assert is_pushed(refused, *shape) and is_fetched(4, *shape)
+
+    # The memory comes back every time, and not just once.
+    for seed in range(4, 10):
+        delete(seed)
+        assert is_pushed(refused + seed, *shape)
 
 
 def drafts_of_every_shape():
@@ -60,6 +73,16 @@ def drafts_of_every_shape():
     assert 0 < len(published) < len(pushes) and all(is_fetched(*shape) for shape in published)
 
 
+def filled_to_the_brim():
+    """Even a draft whose deletion frees next to nothing can be deleted."""
+    assert is_pushed(0, 2, 1)
+    seeds = count(1)
+    for size in [2_000_000, 200_000, 20_000, 200]:
+        while is_pushed(next(seeds), size, 1):
+            pass
+    delete(0)
+
+
 def a_piece_too_large_to_read():
     assert not is_pushed(0, 32_000_000, 1)
     assert is_pushed(1, 1000, 1)
@@ -68,6 +91,7 @@ def a_piece_too_large_to_read():
 for memory, scene in [
     ("512M", drafts_of_16_mb),
     ("128M", drafts_of_every_shape),
+    ("64M", filled_to_the_brim),
     ("40M", a_piece_too_large_to_read),
 ]:
     os.environ.update(STET_MEMORY=memory)
