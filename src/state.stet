@@ -83,14 +83,15 @@ pub State is saved_state.Stored {
     kept_deleted = tx.keeps_rule("a deleted draft's last revision is remembered", remembers)
     proved require kept_deleted
 
-    has_no_strays = after.drafts.all_changes(before.drafts, (name, _, now) => {
+    drops_lists = after.drafts.all_changes(before.drafts, (name, _, now) => {
       now is not none or after.lists.keys_in(:under(name)).is_empty()
     })
-      and after.lists.all_changes(before.lists, ((name, revision, _), _, now) => {
-        now is none or after.drafts.get(name)?.revision == revision
-      })
 
-    kept_lists = tx.keeps_rule("a deleted draft has no lists", has_no_strays)
+    adds_latest = after.lists.all_changes(before.lists, ((name, revision, _), _, now) => {
+      now is none or after.drafts.get(name)?.revision == revision
+    })
+
+    kept_lists = tx.keeps_rule("a deleted draft has no lists", drops_lists and adds_latest)
     proved require kept_lists
 
     keeps_batches = after.uploads.keeps_batches(before.uploads, tx.now, (name, checksum) => {
@@ -159,6 +160,11 @@ pub fn State.publish(edit self, offer: Offer, rebuilt: Rebuilt) -> Revision {
       and sha256.sha256(now.text.value) == offer.checksum
   }
 
+  // It comes after every revision that the name has had, even a deleted draft's.
+  claim if succeeds and not is_repeat {
+    result == (was?.revision else (old @deleted).row(offer.name)?.revision else 0) + 1
+  }
+
   // Its list is saved with it.
   claim if succeeds and not is_repeat {
     every number, part in parts_of(rebuilt.changes) {
@@ -169,6 +175,13 @@ pub fn State.publish(edit self, offer: Offer, rebuilt: Rebuilt) -> Revision {
   claim every key: ListKey {
     identical(@lists.row(key), (old @lists).row(key))
       or (@lists.row(key)?.text.size else 0) <= list_part_size
+  }
+
+  // No list is saved but the latest revision's.
+  claim every key: ListKey {
+    identical(@lists.row(key), (old @lists).row(key))
+      or @lists.row(key) is none
+      or @drafts.row(key.0)?.revision == key.1
   }
 
   if @standing(offer) is :already_published(revision) { return revision }
@@ -229,4 +242,26 @@ fn parts_of(list: Str) -> List<Frozen<Text>> {
   }
 
   parts
+}
+
+// Rule 6, across a deletion. Once the name has a new draft, someone who was revising the deleted
+// one can't replace that, and a deletion that was meant for the old one can't remove it. Only the
+// prover uses this.
+pub fn is_successor_spared(
+  edit state: State,
+  revision: Revision,
+  successor: (Offer, Rebuilt),
+  stale: (Offer, Rebuilt),
+) -> ProofOnly<Bool> {
+  require stale.0.name == successor.0.name and stale.0.base <= revision
+  claim if succeeds { result }
+
+  name = successor.0.name
+  state.delete(name, revision)
+  _ = state.publish(successor.0, successor.1)
+  spec published = state
+
+  _ = state.publish(stale.0, stale.1) catch _ { 0 }
+  state.delete(name, stale.0.base) catch _ {}
+  proof_only(identical(state, published))
 }

@@ -4,9 +4,10 @@ import net
 import server/auth_throttle
 import server/config
 import server/listener
+import server/saved_state
 import ./protocol { Name, Refusal, Revision, max_line_size }
 import ./receive
-import ./state { database, save }
+import ./state { State, database, save }
 
 pub const options: listener.Options = listener.Options {
   request_read_timeout: 10m,
@@ -71,6 +72,12 @@ fn send_changes(edit connection: listener.Connection, name: Name, wanted: Revisi
 }
 
 fn delete_draft(edit connection: listener.Connection, name: Name, revision: Revision) {
+  // Nothing is sent until that very draft's deletion is saved.
+  claim before listener.Connection.send(_, _) {
+    saved_state.Database.change returned _
+      and any State.delete(_, deleted, at) returned _ { deleted == name and at == revision }
+  }
+
   connection.flush()
   save((state, tx) => {
     tx.allow_when_full()  // It adds a small row, so the store could take it for growth.
