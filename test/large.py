@@ -129,6 +129,7 @@ def at_the_limits():
 
     push("single", 0, "§1" * MAX_REFERENCES + "x" * (MAX_SIZE - 3 * MAX_REFERENCES))
     push("single", 1, "§2" * MAX_REFERENCES + "x" * (MAX_SIZE - 3 * MAX_REFERENCES))
+    assert output_of("delete", "single", "2") == "single is deleted, at revision 2\n"
 
     # One gap, and one code block, that each take nearly all of a draft.
     push("spaces", 0, "# 1. A" + "\n \t" * (MAX_SIZE // 3 - 2))

@@ -3,7 +3,7 @@
 import sys
 
 sys.dont_write_bytecode = True
-from large import Clause, push, render, start_server
+from large import Clause, output_of, push, render, start_server
 
 COUNT = 170_000
 clauses = [Clause(f"{n:080}") for n in range(COUNT)]
@@ -29,5 +29,7 @@ try:
     # Each clause is retargeted and renumbered, and all but one are moved.
     assert len(changes) > 64 << 20 and changes.count("\n") == 3 + 3 * COUNT - 1
     assert changes.startswith(f"Edits: {COUNT}\n") and changes.endswith(f" {0:080}\n")
+
+    assert output_of("delete", "deep", "2") == "deep is deleted, at revision 2\n"
 finally:
     server.kill()
