@@ -44,6 +44,13 @@ Renumbering: 4
 The other edits are `added`, `removed` and `retargeted`, for a reference that now means another
 section, table or figure. If a push is cut off, run it again, and it resumes.
 
+`drafts delete spec 2` deletes the draft and all of its lists, if 2 is its latest revision, and prints
+`spec is deleted, at revision 2`. Anyone who has a token may delete any draft, even when the server
+has no room for a push. That frees its memory, its place among the 1,000 drafts, and its name. A push
+that revises 0 makes a new draft of that name, whose revisions go on from the deleted one's, so here
+its first would be 3. The deleted text can't be asked for, but may stay in the data folder's files for
+a day, and in any backup.
+
 `drafts check draft.md` needs no server or token. It refuses what a push would refuse before
 connecting. Otherwise it prints a line for each reference that has no target, such as
 `line 9: Table 7 (no such table)`, and exits with 1 if there's any. Such a draft can still be pushed.
@@ -106,11 +113,16 @@ hex.
 | `CHANGES name [revision]` | `CHANGES revision size`, and the list |
 | `PUSH name base checksum outline links` | `NEED n` and a line for each of n hashes, or `DONE revision` |
 | After `NEED`: `PIECES n`, and for each piece a line with its size, and its bytes | `NEED` or `DONE`, once the batch is on disk |
+| `DELETE name revision` | `DELETED revision`, once that's on disk |
 
 `base` is the revision that was revised, or 0 for a new draft, and `checksum` is the hash of the whole
 text. A batch has one or more of the pieces that were asked for, and at most 48 MiB. To resume, send
 the same `PUSH`. Any reply may be `ERR word` instead, which closes the connection. `ERR full` may come
 before all of a batch has been sent. src/protocol.stet explains each word.
+
+`DELETE` gets `ERR missing` if there's no such draft, even if there was one, and `ERR conflict` if
+`revision` isn't its latest. Neither changes anything. After a deletion, `GET` and `CHANGES` get
+`ERR missing` until the name has a new draft, and the deleted revisions' lists always do.
 
 A piece is a text that's named by its hash. A section's text runs from just after its heading's
 numbering to the next heading. The front matter is the root section, and its text begins at the
@@ -194,8 +206,17 @@ upload:
 Reading an upload's batches leaves none out, and a rebuild that's given them never asks for their
 pieces. That a repeated `PUSH` finds its upload is only tested.
 
-Those limits on dropping a batch, and that a draft is only replaced by its next revision, are proved
-for every change to the store, and also checked at each save.
+**Deleting (rules 6, 8 and 9).** A draft is deleted exactly when the revision that's named is its
+latest, and otherwise nothing changes. The store then has neither its text nor any of its lists, and
+holds one draft fewer. Every other draft and list, and every upload, is as it was. The server doesn't
+confirm a deletion until it's saved. When the name is given a new draft, no push or deletion that
+names one of the deleted revisions can replace or remove that. Which refusal is sent, that `GET` and
+`CHANGES` then get `ERR missing`, even after a crash, and that deleting works on a full server and
+frees memory, are only tested.
+
+Some rules are proved for every change to the store, and also checked at each save: those limits on
+dropping a batch, that a name's revisions count up by one even across a deletion, that a draft is
+never removed without its lists, and that no list is saved but that of a draft's latest revision.
 
 **Fetching (rule 7).** The command saves no file but a fetched text that has the checksum which the
 server gave with it. That the server sends the draft that it keeps is only tested.
@@ -205,9 +226,9 @@ open), that any stored draft can be revised, writing a draft out, sign-in, the p
 `drafts check`, the rest of the command, and the reply when memory runs out. Generated revisions
 come from a model of an editor, and every line of their lists is proofread against it. Among twins
 with one parent, the number of moves is checked against a slow model. Simulations cover resuming,
-crashes, power failures, a full disk and senders who race. The scripts in test/ run the built
-programs on 5,000 pages, 5,000 tables, the largest drafts and a list of over 64 MiB, and fill the
-server's memory.
+crashes, power failures, a full disk, and senders and deletions that race. The scripts in test/ run
+the built programs on 5,000 pages, 5,000 tables, the largest drafts and a list of over 64 MiB, and
+fill the server's memory.
 
 The claims' terms are defined in src/layout.stet, src/citing.stet, src/numbering.stet and
 src/meaning.stet, or at the end of the module that uses them. `stet prove --list-claims` prints them
