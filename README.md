@@ -152,34 +152,43 @@ headings' and the captions' numbers, and compares the checksum.
 
 ## What's proved, and what's tested
 The rules are in NOTES.md. The proofs take the store's word for what its tables do and for what
-reaches the disk, and are about calls that finish without a panic.
+reaches the disk, and are about calls that finish without a panic. A change that the rules below allow
+can still be refused for want of memory or disk.
 
 **Replacing a draft (rules 1 and 6).** Every draft that's kept matches its checksum. Publishing
 replaces a draft exactly when the new one matches the sender's checksum, revises the latest revision,
 differs from it, and there's room for its name. Otherwise it changes nothing. The checksum is compared
 on every push. That an honest sender's draft is rebuilt, and so passes, is only tested.
 
-**Moving a section (rule 2).** A section's wording depends only on its text from just after its
-heading's numbering, with any dot or colon, to the next heading outside a code block. Giving a
-caption or a reference another number of its kind, whether it has a sign or a word and however it's
-spaced, leaves that wording the same, as long as the result is still a reference (`§2b` is one, and
-`§Ab` isn't). Changing the line ends or the lines of spaces and tabs after the section does too. A
-rebuild never asks for the wording of any section of the old revision, even one whose text would now
-be refused, and the command only puts pieces that were asked for in a batch. That the rebuild starts
-from the draft's latest revision, and that the other pieces hold no text, are only tested.
+**Moving a section (rule 2).** A section's wording depends only on its own text, up to the next
+heading, and stays the same when any of these change:
+- Its heading's numbering, with any dot or colon.
+- The numbers of its captions and references, as long as each is still a reference. `§2b` is one, but
+  `§Ab` isn't, and nor is the table in `Table A.1 of Annex A`.
+- The line ends and the lines of spaces and tabs after it.
+
+A rebuild never asks for a wording that the old revision has, even if that revision would now be
+refused, and the command only sends pieces that were asked for. That the other pieces hold no text is
+only tested. So is that the old revision, here and in the list of changes, is the draft's latest.
 
 **Twins (rule 3).** Each section has the number or letter that its heading shows, no two have the
 same one, and looking a number up finds just that section. A section's captions are just the lines
 of its wording that have a caption's form, outside code blocks and the front matter. Looking up a
 table or a figure finds the one caption that shows its number, or nothing if none or several do. No
 two sections or captions are matched to the same one of the other revision, even if they read the
-same. If a reference comes to mean any caption but the one that its target became, its section is
-among the edits. That a misnumbered caption is refused, and that captions are paired by the three
-steps, are only tested. Which section is matched to which is a best guess, and is only tested too.
-It affects the list and the size of the upload, but never the draft. If one twin is taken for the
-other, a changed reference can be listed as renumbering, and NOTES.md says when that happens.
+same. If a reference comes to mean any caption but the one that its target was matched to, its section
+is among the edits. That a misnumbered caption is refused is only tested.
 
-**The list of changes (rule 4).** However the sections and captions were matched:
+**Matching isn't proved (rules 3 and 4).** Which old section or caption each new one is matched to is
+a best guess, and is only tested. A wrong guess never changes the draft, but it can enlarge the upload,
+list an edit that nobody made, or keep a real one out of Edits:
+- If one twin is taken for the other, a changed reference can be listed as renumbering. NOTES.md says
+  when.
+- If two sections are each edited to read as the other did, they're listed as moved.
+- If a caption's title cites another caption, as in `Notes to Table 1`, it can be matched wrongly, and
+  a reference that now means another table can go unlisted. That's bug 1 in REVIEWS.md.
+
+**The list of changes (rule 4).** Taking the matching as right:
 - The edits are exactly the sections that were added, removed or reworded, or have a reference that
   now means another section, table or figure, each once and under the right kind. A wording hides
   nothing of a section's text but its references' and captions' numbers and its gap, which has only
@@ -195,10 +204,9 @@ other, a changed reference can be listed as renumbering, and NOTES.md says when 
   in parts that aren't too long for the store. Reading the parts back is only tested.
 
 **Resuming (rule 5).** The server doesn't ask for more pieces, or go on with a rebuild, until the
-batch that it last read is saved. A batch is accepted exactly when it's within the upload's quota,
-which has room for the largest draft twice over. That no piece is saved more than twice is only
-tested. No change to the store alters or drops a saved batch, unless one of these is true of its
-upload:
+batch that it last read is saved. The quota refuses a batch exactly when it would take the upload
+past 256 MiB. That this is enough for two pushes of the largest draft at once is only tested. No change
+to the store alters or drops a saved batch, unless one of these is true of its upload:
 - The one draft that it was sent for now has its checksum.
 - It has had no batch for a week. No change backdates an upload.
 - Its user has eight and begins another, and it's their stalest.
@@ -207,12 +215,15 @@ Reading an upload's batches leaves none out, and a rebuild that's given them nev
 pieces. That a repeated `PUSH` finds its upload is only tested.
 
 **Deleting (rules 6, 8 and 9).** A draft is deleted exactly when the revision that's named is its
-latest, and otherwise nothing changes. The store then has neither its text nor any of its lists, and
-holds one draft fewer. Every other draft and list, and every upload, is as it was. The server doesn't
-confirm a deletion until it's saved. When the name is given a new draft, no push or deletion that
-names one of the deleted revisions can replace or remove that. Which refusal is sent, that `GET` and
-`CHANGES` then get `ERR missing`, even after a crash, and that deleting works on a full server and
-frees memory, are only tested.
+latest, and otherwise nothing changes. The draft and all of its lists are then gone, and it no longer
+counts among the 1,000. Every other draft and list is as it was. So is every unfinished upload, even
+one that holds the deleted text, which its sender can then publish again without sending it. The
+server doesn't confirm a deletion until it's saved. When the name is given a new draft, no push or
+deletion that names one of the deleted revisions can replace or remove that.
+
+Which refusal is sent, that `GET` and `CHANGES` then get `ERR missing`, even after a crash, and that
+deleting frees memory, are only tested. So is deleting on a full server, where a first try can get
+`ERR full`. That's bug 2 in REVIEWS.md.
 
 Some rules are proved for every change to the store, and also checked at each save: those limits on
 dropping a batch, that a name's revisions count up by one even across a deletion, that a draft is
