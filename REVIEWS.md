@@ -75,3 +75,107 @@ Each of these was seen, and follows from what README.md or NOTES.md says.
   of an early build (290956b). `fetch` through a link, and `push` from a pipe.
 
 Not tried: a full disk, and the waits of a day and a week.
+
+## 2027-01-09, a second review, at c138105
+The code is the same, so bugs 1 and 2 stand, and the numbers go on from them. Three more were found
+on the programs that `stet release` builds, all in the list of changes. No text was lost or damaged.
+README.md warns that matching is a guess, but each of these goes against a rule in NOTES.md.
+
+### Bug 3: a stock body such as `None.` can pass off a changed reference as renumbering
+Push this, and then the second text, revising 1. No heading changes. Two bodies are rewritten, and
+clause 1 is made to cite Privacy in place of Security.
+
+```text
+# 1 Scope                      # 1 Scope
+See §2.1.                      See §2.2.
+# 2 Mail                       # 2 Mail
+## 2.1 Security                ## 2.1 Security
+None.                          Use TLS.
+## 2.2 Privacy                 ## 2.2 Privacy
+TBD.                           None.
+# 3 News                       # 3 News
+## 3.1 Security                ## 3.1 Security
+x                              x
+## 3.2 Privacy                 ## 3.2 Privacy
+y                              y
+```
+
+- **The right answer** is `retargeted in 1: §2.1 -> §2.2`, `reworded 2.1 Security` and
+  `reworded 2.2 Privacy`, with no renumbering. Both sections kept their titles and their places, so
+  NOTES.md counts them as reworded, and rule 4 says that an edit is never passed off as renumbering.
+  That's the list if Privacy's new body is `Nothing.`
+- **The program** leaves clause 1 out of Edits, and puts `references in 1: §2.1 -> §2.2` under
+  Renumbering. It also lists `added 2.1 Security`, `reworded 2.1 -> 2.2 Privacy`, `removed 2.2 Privacy`
+  and `renumbered 2.1 -> 2.2 Privacy`.
+
+If clause 1 is left alone, it's listed as `retargeted in 1: §2.1 -> §2.1 (now another section)`. The
+two sections needn't be near: if it's 3.2 that comes to say `None.`, there's `moved 2.1 -> 3.2 Privacy`.
+
+### Bug 4: retitling a clause lists it as removed and added, and all its subsections as moved
+Push this, and then the same text with `Transmitting` for `Sending`, revising 1.
+
+```text
+# 1 Scope
+See §2.
+# 2 Sending
+## 2.1 Syntax
+a
+## 2.2 Errors
+b
+# 3 Receiving
+## 3.1 Syntax
+c
+## 3.2 Errors
+d
+```
+
+- **The right answer** is `reworded 2 Transmitting` alone. NOTES.md says that a section is reworded if
+  it kept its subsections' titles, "and can be told from the others by that or by its place". Clause 2
+  kept both. That's the list if 3.2 is called `Faults` in both texts.
+- **The program** lists three edits and two moves for that one word: `removed 2 Sending`,
+  `added 2 Transmitting`, `retargeted in 1: §2 -> §2 (now another section)`, `moved 2.1 Syntax` and
+  `moved 2.2 Errors`.
+
+A clause with no text of its own, and the same subheadings as another, is usual in a standard.
+
+### Bug 5, a small one: in a long run of twins, a reference that followed its target is an edit
+Push `# 1 Scope\nSee §19.\n` and then `# 2 Reserved\n` to `# 38 Reserved\n`. Remove the first 17 of
+those, so that the next revision has `See §2.` and `# 2 Reserved\n` to `# 21 Reserved\n`.
+
+- **The right answer** has the 17 removals as its only edits, and `references in 1: §19 -> §2` under
+  Renumbering. Nothing moves whichever twins are removed, and NOTES.md says that references choose
+  between such readings. With 16 removed in the same way, nothing is retargeted.
+- **The program** lists `retargeted in 1: §19 -> §2`. Adding 18 twins before a run of 20 does the like.
+
+### For the owner to decide
+Each of these was seen, and follows from what README.md says.
+6. **Should a change of line ends be an edit?** If an editor's program saves a draft with CRLF in place
+   of LF, every section that has a body is listed as reworded, and so is uploaded again. A real edit
+   in that revision can't be found among them, and the old text is gone, so it can't be compared.
+7. **Should a reference that's wrapped over two lines be followed?** `See Table\n1.` is text. Swap
+   tables 1 and 2 by moving their clauses, and the list has `Edits: 0`, though those words now mean
+   the other table. A program that wraps lines can do this to a reference without anyone's noticing.
+8. **Should `RFC 9110 §2` be a reference to this draft's clause 2?** It is one. If clause 2 becomes 4,
+   and a script changes that to `RFC 9110 §4`, the list has `Edits: 0` and calls it renumbering,
+   though the draft now cites another part of the RFC.
+
+Question 4 doesn't need a trade. If `2.1 Status` goes from `Optional.` to `Required.`, and `3.1 Status`
+from `Required.` to `Forbidden.`, the list has 2.1 removed, 3.1 moved there and a new 3.1 added.
+
+### What else was tried, and held
+- 5,300 single changes with a known answer, to drafts with stock titles, bodies and tables. Each
+  list had the right number of edits and no extra move, except for some sections that were both moved
+  and reworded. The few of those that were read were rightly listed as removed and added.
+- Blocks moved, added and removed among twins, which found bug 5. Up to 5,000 moves among 50,000
+  distinct siblings, where the list always had the fewest.
+- A disk that refuses to grow, by a limit on a file's size. Pushes got `ERR full`, fetching and deleting
+  worked, and a refused push resumed once there was room. A restart lost nothing.
+- Slow links, from 7 to 100 KB a second, with pushes and fetches that took up to six minutes.
+- 150 revisions of 16 MB with `STET_MEMORY=512M` and 30 kills. Memory and disk stayed level, every
+  fetch was right, and just the last 20 lists were kept.
+- 60 fetches of 30 MB at once, and stalled readers across revisions and a deletion.
+- SIGTERM during a push, a second server on the same data, and odd names, files and arguments.
+- In a simulation, a deleted draft's text was gone from the data files after a day, even with a restart
+  every hour.
+
+Not tried: a disk that's really full, and a week's wait on a real clock.
