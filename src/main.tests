@@ -473,6 +473,68 @@ test "a stored draft with a misnumbered caption can be fetched and revised, with
   })
 }
 
+// ## Which section is which
+
+// Lists of changes are written here as the lines of their three groups.
+fn list_of(edits: [Str], moves: [Str] = [], renumbering: [Str] = []) -> Text {
+  var list = ""
+  for (heading, lines) in [("Edits", edits), ("Moves", moves), ("Renumbering", renumbering)] {
+    list.add("{heading}: {lines.size}\n" + lines.map(line => "  {line}\n").join(""))
+  }
+
+  list
+}
+
+fn revise_from(before: Str, after: Str) -> Revised {
+  _ = revise(0, before)
+  revise(1, after)
+}
+
+const mail_and_news =
+  "# 1 Scope\nSee §2.1.\n# 2 Mail\n## 2.1 Security\nNone.\n## 2.2 Privacy\nTBD.\n"
+    + "# 3 News\n## 3.1 Security\nx\n## 3.2 Privacy\ny\n"
+
+test "a stock body that goes to a sibling doesn't pass off a changed reference as renumbering" {
+  after =
+    mail_and_news.replace("§2.1", "§2.2").replace("None.", "Use TLS.").replace("TBD.", "None.")
+  with_server(() => {
+    expect revise_from(mail_and_news, after).list
+      == list_of(["retargeted in 1: §2.1 -> §2.2", "reworded 2.1 Security", "reworded 2.2 Privacy"])
+  })
+}
+
+test "a stock body that goes to another clause isn't a move" {
+  after = mail_and_news.replace("None.", "Use TLS.").replace("\ny\n", "\nNone.\n")
+  with_server(() => {
+    expect revise_from(mail_and_news, after).list
+      == list_of(["reworded 2.1 Security", "reworded 3.2 Privacy"])
+  })
+}
+
+fn statuses(mail: Str, news: Str) -> Text {
+  "# 1 Mail\n## 1.1 Status\n{mail}\n# 2 News\n## 2.1 Status\n{news}\n"
+}
+
+test "a section that takes the wording of another with its title is reworded" {
+  (news, wordings) = each(("Required.", 0), ("Forbidden.", 1))
+  with_server(() => {
+    revised = revise_from(statuses("Required.", "Optional."), statuses("Optional.", news))
+    expect revised.list == list_of(["reworded 1.1 Status", "reworded 2.1 Status"])
+    expect revised.wordings.size == wordings
+  })
+}
+
+test "a whole wording that goes to a parent that had no section of its title is a move" {
+  before = "# 1 Mail\n## 1.1 Status\nRequired.\n# 2 News\n"
+  with_server(() => {
+    expect revise_from(before, statuses("Optional.", "Required.")).list == list_of(
+      ["added 1.1 Status"],
+      ["moved 1.1 -> 2.1 Status"],
+      ["renumbered 1.1 -> 2.1 Status"],
+    )
+  })
+}
+
 // ## Resuming
 
 test "an upload goes on where it was cut off, and no piece is sent twice" {
