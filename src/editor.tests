@@ -55,6 +55,18 @@ pub fn Document.distinct(seeds: [Seed]) -> Document {
   document
 }
 
+// A document with stock titles and bodies. Cousins share titles, but siblings never do.
+pub fn Document.stock(seeds: [Seed]) -> Document {
+  var document = Document(seeds, has_twins: true)
+  for at in 0..document.clauses.size {
+    clause = copy document.clauses[at]
+    siblings = document.children(document.parent(clause))
+    document.clauses[at].title = siblings.count(it => it.id < clause.id)
+  }
+
+  document
+}
+
 // A document with one level. About two thirds of its clauses are twins, and the others cite.
 pub fn Document.flat(seeds: [Seed]) -> Document {
   var document = Document(seeds, has_twins: true)
@@ -140,6 +152,10 @@ pub fn Document.find(self, id: Int) -> Clause? { @clauses.first_where(clause => 
 // Returns the id of a clause's parent, or none at the top level.
 pub fn Document.parent(self, clause: Clause) -> Int? {
   @clauses[..try @clauses.find(clause)].last_where(other => other.depth < clause.depth)?.id
+}
+
+pub fn Document.children(self, parent: Int?) -> List<Clause> {
+  @clauses.filter(clause => @parent(clause) == parent)
 }
 
 // Counts the earlier siblings of the clause and of each of its ancestors.
@@ -257,5 +273,5 @@ pub fn Document.wordings(self) -> Set<Text> {
 }
 
 pub fn Document.subtitles(self, clause: Clause) -> List<Int> {
-  @clauses.filter(other => @parent(other) == clause.id).map(other => other.title)
+  @children(clause.id).map(child => child.title)
 }

@@ -180,6 +180,31 @@ fn longest_rise(numbers: [Int]) -> Int {
   ending_at.max() else 0
 }
 
+// The old clauses that had a new one's parent and its title.
+fn Proofreader.forerunners(self, now: Clause) -> List<Clause> {
+  parent = @after.parent(now)
+  @before.clauses.filter(was => {
+    was.title == now.title and @is_same_parent(@before.parent(was), parent)
+  })
+}
+
+// The old clause that had a new one's parent and its title, if no sibling shares that in either.
+pub fn Proofreader.namesake(self, now: Clause) -> Clause? {
+  [was] = @forerunners(now) else return none
+  siblings = @after.children(@after.parent(now))
+  if siblings.count(it => it.title == now.title) == 1 { was } else { none }
+}
+
+// Whether each clause that has a namesake is taken for it, unless the namesake's whole wording went
+// to a parent that had no clause of its title.
+pub fn Proofreader.respects_namesakes(self) -> Bool {
+  @after.clauses.all(now => {
+    was = @namesake(now) else return true
+    heir = @after.clauses.first_where(it => @origins.get(it.id) == was) else return false
+    heir == now or (not is_reworded(was, heir) and @forerunners(heir).is_empty())
+  })
+}
+
 pub fn Proofreader.is_one_to_one(self) -> Bool {
   Set.of(@origins.map((_, clause) => clause.id)).size == @origins.size
 }

@@ -1,5 +1,5 @@
 import codec
-import ./editor { Action, Document, Layout, Move, Seed, Style }
+import ./editor { Action, Clause, Document, Layout, Move, Seed, Style }
 import ./proofreader { Proofreader }
 
 pub data Synced { text: Text, changes: Text, uploaded: List<Text> }
@@ -217,6 +217,7 @@ fn proofread(before: Document, after: Document, list: Str) -> Proofreader {
   reader = Proofreader(before, after, list)
   expect list == reader.corrected_list()
   expect reader.is_one_to_one() and reader.has_fewest_moves()
+  expect reader.respects_namesakes()
   reader
 }
 
@@ -258,6 +259,69 @@ test "without twins, the list says what the editor really did to each clause" (
     is_heir = origin is some(was) and not titles.is_empty() and titles == before.subtitles(was)
     expect origin == before.find(clause.id) or (before.find(clause.id) is none and is_heir)
   }
+}
+
+// ## Stock titles and bodies
+
+fn Document.with_bodies(self, bodies: [u8]) -> Document {
+  var document = copy self
+  for at, edit clause in document.clauses { clause.words = (bodies.get(at) else break) % 3 }
+
+  document
+}
+
+test "if no heading changes, each clause is itself, whatever the bodies now say" (
+  seeds: List<Seed>,
+  bodies: List<u8>,
+  retargets: List<(u8, u8)>,
+  style: Style,
+) {
+  before = Document { ..Document.stock(seeds), style }
+  var after = before.with_bodies(bodies)
+  for (at, to) in retargets { after.apply(:retarget(at, to), new_id: 0) }
+
+  reader = proofread(before, after, sync(before.text(), after.text()).changes)
+  for clause in after.clauses { expect reader.origins.get(clause.id)?.id == clause.id }
+}
+
+test "whatever else changes, a clause that keeps its parent and a title of its own is itself" (
+  seeds: List<Seed>,
+  bodies: List<u8>,
+  actions: List<Action>,
+  style: Style,
+) {
+  before = Document { ..Document.stock(seeds), style }
+  var after = before.with_bodies(bodies)
+  for index, action in actions.first_items(6) { after.apply(action, new_id: 100 + index) }
+
+  _ = proofread(before, after, sync(before.text(), after.text()).changes)
+}
+
+test "a wording that goes to a clause that had no subclauses has moved, whoever else takes it" (
+  seeds: List<Seed>,
+  at: u8,
+  to: u8,
+  is_shared: Bool,
+) {
+  var before = Document.stock(seeds)
+  position = Int(at) % before.clauses.size
+  before.clauses[position].words = 50
+  mover = before.clauses[position]
+  leaves = before.clauses.filter(it => before.children(it.id).is_empty())
+  leaf = leaves[Int(to) % leaves.size]
+
+  // Another clause takes its place, and its cousins of that title may come to read as it does.
+  var after = copy before
+  for edit clause in after.clauses {
+    if is_shared and clause.title == mover.title { clause.words = mover.words }
+  }
+
+  after.clauses[position].words = 51
+  end = 1 + (before.clauses.find(leaf) else panic("it's one of them"))
+  after.clauses.insert(end, Clause { ..mover, id: 100, depth: leaf.depth + 1 })
+
+  reader = proofread(before, after, sync(before.text(), after.text()).changes)
+  expect reader.origins.get(100) == mover
 }
 
 // ## Which twin is which
