@@ -78,6 +78,9 @@ The owner has settled these.
 - A section counts as reworded if it kept its title, its body or its subsections' titles, and can be
   told from the others by that or by its place. Otherwise it's listed as removed and added. A
   reworded section's references aren't listed separately.
+- Sections' titles are compared without their references' numbers, so `Notes on §2` and `Notes on §3`
+  are one title. A blank title is none.
+- If a section and one inside it have the same title and trade their bodies, both are reworded.
 - Twins are taken to keep their order, and references to them only choose between readings that move
   as many siblings. So if two twins trade places and only the references to them show it, those are
   listed as retargeted, since that may be what happened. Twins that cite different clauses or

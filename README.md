@@ -92,6 +92,10 @@ place of its first digits, with no ASCII letter or digit just after it, as in `A
 - A draft may have 32 MiB, 16 levels, a million references and captions together, a million `§` signs,
   and 200,000 sections counting the front matter before the first heading.
 
+Sections have no ids, so they're recognized across revisions. One that keeps its parent, and a title
+that no sibling shares in either revision, is the same section, whatever its body now says. The one
+exception is a move of its whole wording, title and all, to a parent that had no section of that title.
+
 A reference to a table or a figure follows its caption. Captions of one kind are paired across
 revisions in three steps:
 1. In a section that kept its wording, they pair in order.
@@ -184,7 +188,9 @@ a best guess, and is only tested. A wrong guess never changes the draft, but it 
 list an edit that nobody made, or keep a real one out of Edits:
 - If one twin is taken for the other, a changed reference can be listed as renumbering. NOTES.md says
   when.
-- If two sections are each edited to read as the other did, they're listed as moved.
+- A real swap of two sections that have the same title, which none of their siblings shares, is listed
+  as rewording both. If their siblings do share it, or they have no title, two sections that are each
+  edited to read as the other did are listed as moved.
 - If a caption's title cites another caption, as in `Notes to Table 1`, it can be matched wrongly, and
   a reference that now means another table can go unlisted. That's bug 1 in REVIEWS.md.
 

@@ -158,6 +158,10 @@ pub fn Document.children(self, parent: Int?) -> List<Clause> {
   @clauses.filter(clause => @parent(clause) == parent)
 }
 
+pub fn Document.is_alone_in_title(self, clause: Clause) -> Bool {
+  @children(@parent(clause)).count(sibling => sibling.title == clause.title) == 1
+}
+
 // Counts the earlier siblings of the clause and of each of its ancestors.
 pub fn Document.number(self, id: Int) -> Text {
   at = @clauses.find_where(clause => clause.id == id) else return "99"

@@ -1,6 +1,7 @@
 // Works out which old section each new one is. Sections have no ids, so this goes by clues, from
 // the surest to the weakest. Twins, which have the same wording, are told apart by their parents,
-// then by their order, and only then by what refers to them.
+// then by their order, and only then by what refers to them. The rule in namesakes.stet overrides
+// every clue.
 import ./alignment
 import ./captions
 import ./clues { Clue, Profile }
@@ -9,7 +10,7 @@ import ./draft { Draft }
 import ./pairs { Pairs }
 import ./references { Kind, Reference }
 
-part caption_matching
+part caption_matching, namesakes
 
 // Two revisions of a draft, side by side.
 pub data Matching { before: Contents, after: Contents, pairs: Pairs, caption_pairs: Pairs }
@@ -58,11 +59,12 @@ pub fn Matching.follow(self, target: Reference) -> Reference {
   Reference { ..target, number }
 }
 
-data Side { contents: Contents, profiles: List<Profile> }
+data Side { contents: Contents, profiles: List<Profile>, titles: Titles }
 
 fn Side.new(whole: Draft) -> Side {
   found = Contents(whole)
-  Side { profiles: clues.profiles(whole, found), contents: found }
+  profiles = clues.profiles(whole, found)
+  Side { titles: titles_of(found, profiles), profiles, contents: found }
 }
 
 type Groups = Map<u64, Deque<Index>>
@@ -98,7 +100,26 @@ fn Matcher.new(old_draft: Draft, new_draft: Draft) -> Matcher {
   Matcher { pairs: Pairs(before.profiles.size, after.profiles.size), before, after, surplus }
 }
 
+// The rule on namesakes goes by parents, which it may take the clues to find. So the clues go
+// first, and if the rule corrects them, they start again from its corrections. That can bring the
+// next level's to light.
 fn Matcher.run(edit self) {
+  surplus = copy @surplus
+  @follow_clues()
+  var corrected = List<Correction>()
+  for _ in 0..draft.max_depth {
+    corrections = @corrections(corrected)
+    if corrections.is_empty() { return }
+    corrected.append(corrections)
+
+    @pairs = Pairs(@before.profiles.size, @after.profiles.size)
+    @surplus = surplus
+    for correction in reverse corrected { @apply(correction) }
+    @follow_clues()
+  }
+}
+
+fn Matcher.follow_clues(edit self) {
   @join(0, 0)
   for clue in [Clue.wording, :branch, :title, :body, :subsections] { @join_unique(clue) }
   for after in 0..@after.profiles.size { @join_children(after) }

@@ -50,6 +50,36 @@ test "rewording a section doesn't disguise one that refers to it" {
   expect origins(before, "# 1 G\ny §2\n# 2 G\ny §3\n# 3 G\nx §3\n") == "1 2 3"
 }
 
+// ## Sections that keep their parents and their titles
+
+test "sections that trade their bodies are themselves, even if their parents are retitled" {
+  before =
+    "# 1 A\na\n## 1.1 S\nx\n### 1.1.1 Void\n### 1.1.2 Void\n# 2 B\nb\n## 2.1 S\ny\n### 2.1.1 Void\n"
+  after =
+    "# 1 C\na\n## 1.1 S\ny\n### 1.1.1 Void\n### 1.1.2 Void\n# 2 D\nb\n## 2.1 S\nx\n### 2.1.1 Void\n"
+  expect origins(before, after) == "1 1.1 1.1.1 1.1.2 2 2.1 2.1.1"
+  expect origins("# 1 S\nx\n## 1.1 S\ny\n", "# 1 S\ny\n## 1.1 S\nx\n") == "1 1.1"
+}
+
+test "a title that a sibling shares, or a blank one, doesn't say which section it is" {
+  before = "# 1 A\n## 1.1 S\nx\n## 1.2 T\nv\n# 2 B\n## 2.1 S\ny\n## 2.2 T\nw\n"
+  after = "# 1 A\n## 1.1 S\ny\n## 1.2 T\nv\n# 2 B\n## 2.1 S\nx\n## 2.2 T\nw\n"
+  title = each(" T", "")
+  expect origins(before.replace(" S", title), after.replace(" S", title)) == "1 2.1 1.2 2 1.1 2.2"
+}
+
+test "a section that moved out leaves its place to one that moved in" {
+  before = "# 1 A\n## 1.1 S\nx\n# 2 B\n## 2.1 S\ny\n# 3 C\n"
+  after = "# 1 A\n# 2 B\n## 2.1 S\nx\n# 3 C\n"
+  expect origins(before, after) == "1 2 2.1 3"
+  expect origins(before, after + "## 3.1 S\ny\n") == "1 2 1.1 3 2.1"
+}
+
+test "a wording has moved to a parent that had no such title, even if that parent has a twin" {
+  before = "# 1 S\na\n# 2 B\n## 2.1 G\n# 3 G\n## 3.1 S\nb\n"
+  expect origins(before, "# 1 S\nb\n# 2 G\n# 3 B\n## 3.1 G\n### 3.1.1 S\na\n") == "3.1 3 2 2.1 1"
+}
+
 // ## Captions
 
 // Returns the old number of each new caption, or "new" for one that has none.

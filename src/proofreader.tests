@@ -31,7 +31,7 @@ fn Proofreader.heading(self, was: Clause, now: Clause) -> Text {
   if from == to { "{to} Title {now.title}" } else { "{from} -> {to} Title {now.title}" }
 }
 
-fn is_reworded(was: Clause, now: Clause) -> Bool {
+pub fn is_reworded(was: Clause, now: Clause) -> Bool {
   (was.title, was.words, was.cites.size) != (now.title, now.words, now.cites.size)
 }
 
@@ -189,10 +189,9 @@ fn Proofreader.forerunners(self, now: Clause) -> List<Clause> {
 }
 
 // The old clause that had a new one's parent and its title, if no sibling shares that in either.
-pub fn Proofreader.namesake(self, now: Clause) -> Clause? {
+fn Proofreader.namesake(self, now: Clause) -> Clause? {
   [was] = @forerunners(now) else return none
-  siblings = @after.children(@after.parent(now))
-  if siblings.count(it => it.title == now.title) == 1 { was } else { none }
+  if @after.is_alone_in_title(now) { was } else { none }
 }
 
 // Whether each clause that has a namesake is taken for it, unless the namesake's whole wording went

@@ -1,6 +1,6 @@
 import codec
 import ./editor { Action, Clause, Document, Layout, Move, Seed, Style }
-import ./proofreader { Proofreader }
+import ./proofreader { Proofreader, is_reworded }
 
 pub data Synced { text: Text, changes: Text, uploaded: List<Text> }
 
@@ -166,21 +166,43 @@ test "whatever was stored can be revised" (lines: List<Line>) {
 
 // ## Against a model of an editor
 
+// Whether a parent's only clause of some title now reads differently, which is listed as rewording
+// even if it came of moves. A parent can be taken for its twin.
+fn replaces_a_namesake(before: Document, after: Document) -> Bool {
+  before.clauses.any(was => after.clauses.any(now => {
+    was.title == now.title
+      and is_reworded(was, now)
+      and before.is_alone_in_title(was)
+      and after.is_alone_in_title(now)
+      and before.find(before.parent(was) else -1)?.words
+        == after.find(after.parent(now) else -1)?.words
+  }))
+}
+
 test "moves upload no text, and aren't listed as edits" (
   seeds: List<Seed>,
   moves: List<Move>,
   has_twins: Bool,
+  shares_titles: Bool,
   layouts: (List<Layout>, List<Layout>),
   style: Style,
   new_annexes: u8,
 ) {
-  before = Document { ..Document(seeds, has_twins), style }
+  var before = Document { ..Document(seeds, has_twins), style }
+  if not shares_titles {
+    for edit clause in before.clauses { clause.title = 10 * clause.words + clause.cites.size }
+  }
+
   var after = Document { ..before, style: Style { ..style, annexes: new_annexes } }
   for move in moves { after.move(move) }
 
   synced = sync(before.text(layouts.0), after.text(layouts.1))
   expect synced.text == after.text(layouts.1)
   expect not synced.uploaded.any(piece => piece.contains("Shall"))
+
+  _ = proofread(before, after, synced.changes)
+  if replaces_a_namesake(before, after) { return }
+
   for kind in ["added", "removed", "reworded"] { expect not synced.changes.contains(kind) }
 
   // Twins that trade places can't be told from references that trade targets.
