@@ -535,6 +535,15 @@ test "a whole wording that goes to a parent that had no section of its title is 
   })
 }
 
+test "a clause that's retitled is reworded, even if it has just the same subheadings as the next" {
+  before = "# 1 Scope\nSee §2.\n# 2 Sending\n## 2.1 Syntax\na\n## 2.2 Errors\nb\n"
+    + "# 3 Receiving\n## 3.1 Syntax\nc\n## 3.2 Errors\nd\n"
+  with_server(() => {
+    expect revise_from(before, before.replace("Sending", "Transmitting")).list
+      == only_edit("reworded 2 Transmitting")
+  })
+}
+
 // ## Resuming
 
 test "an upload goes on where it was cut off, and no piece is sent twice" {
