@@ -80,6 +80,71 @@ test "a wording has moved to a parent that had no such title, even if that paren
   expect origins(before, "# 1 S\nb\n# 2 G\n# 3 B\n## 3.1 G\n### 3.1.1 S\na\n") == "3.1 3 2 2.1 1"
 }
 
+// ## Clauses that have no text of their own, and all have the same subheadings
+
+data Chapter { is_retitled: Bool, is_amended: Bool, is_removed: Bool, has_new_one_before: Bool }
+
+// Its subsections tell it from the others, unless `id` is none.
+fn chapter(number: Int, title: Str, id: Int?, syntax: Str = "") -> Text {
+  words = if id is some(it) { "{it}" } else { "None." }
+  "# {number} {title}\n## {number}.1 Syntax\n{words}{syntax}\n## {number}.2 Errors\n### {number}.2.1 Codes\n{words}\n"
+}
+
+test "a retitled clause that keeps its place is itself" (
+  retitled: List<Bool>,
+  has_own_words: Bool,
+) {
+  var before = "", after = "", expected = List<Text>()
+  for at, is_retitled in retitled.first_items(8) {
+    (number, id) = (at + 1, if has_own_words { some(at) } else { none })
+    before.add(chapter(number, "Old {at}", id))
+    after.add(chapter(number, if is_retitled { "New {at}" } else { "Old {at}" }, id))
+    expected.push("{number} {number}.1 {number}.2 {number}.2.1")
+  }
+
+  expect origins(before, after) == expected.join(" ")
+}
+
+test "a retitled clause that keeps a subsection is itself, whatever comes and goes around it" (
+  chapters: List<Chapter>,
+  is_reversed: Bool,
+) {
+  var before = "", kept = List<(Int, Chapter)>()
+  for at, it in chapters.first_items(8) {
+    before.add(chapter(at + 1, "Old {at}", at))
+    if not it.is_removed { kept.push((at, it)) }
+  }
+
+  if is_reversed { kept.reverse() }
+  var after = "", number = 0, expected = List<(Int, Int)>()
+  for (at, it) in kept {
+    if it.has_new_one_before {
+      number += 1
+      after.add(chapter(number, "Added {at}", 100 + at))
+    }
+
+    number += 1
+    title = if it.is_retitled { "New {at}" } else { "Old {at}" }
+    after.add(chapter(number, title, at, if it.is_amended { " Amended." } else { "" }))
+    expected.push((number, at + 1))
+  }
+
+  found = origins(before, after).words().list().map(word => copy word)
+  for (now, was) in expected {
+    expect found[4 * (now - 1)..4 * now].join(" ") == "{was} {was}.1 {was}.2 {was}.2.1"
+  }
+}
+
+test "beside a new clause, a retitled one is known by its stock subsections, or else isn't guessed" {
+  before = chapter(1, "A", none) + chapter(2, "B", none)
+  rest = chapter(2, "New A", none) + chapter(3, "B", none)
+  expect origins(before, chapter(1, "C", 7) + rest)
+    .starts_with("new new new new 1 1.1 1.2 1.2.1 2 ")
+
+  found = origins(before, chapter(1, "C", none) + rest).words().list().map(word => copy word)
+  expect found[0] == "new" and found[4] == "new"
+}
+
 // ## Captions
 
 // Returns the old number of each new caption, or "new" for one that has none.
