@@ -78,6 +78,9 @@ The owner has settled these.
 - A section counts as reworded if it kept its title, its body or its subsections' titles, and can be
   told from the others by that or by its place. Otherwise it's listed as removed and added. A
   reworded section's references aren't listed separately.
+- Of sections that kept only their subsections' titles, and have the same ones, each is told by where
+  its unchanged subsections came from. Failing that, its place tells it, unless one like it was added
+  or removed next to it.
 - Sections' titles are compared without their references' numbers, so `Notes on §2` and `Notes on §3`
   are one title. A blank title is none.
 - If a section and one inside it have the same title and trade their bodies, both are reworded.

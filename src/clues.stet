@@ -13,6 +13,7 @@ pub type Clue =
   | wording
   | title
   | body
+  | offspring    // The fingerprints of its subsections.
   | subsections  // The titles of its subsections.
   | referrers
 
@@ -22,6 +23,7 @@ pub type Profile {
   subtree: u64,
   title: u64?,
   body: u64?,
+  offspring: u64? = none,
   subsections: u64? = none,
   targets: u64 = 0,
   referrers: u64 = 0,
@@ -37,6 +39,7 @@ pub fn Profile.key(self, clue: Clue) -> u64? {
     :wording => @wording
     :title => @title
     :body => @body
+    :offspring => @offspring
     :subsections => @subsections
     :referrers => @referrers
   }
@@ -72,6 +75,7 @@ pub fn profiles(whole: Draft, table_of_contents: Contents) -> List<Profile> {
 
   for index, children in table_of_contents.children {
     for child in children {
+      found[index].offspring = combine(found[index].offspring else 0, found[child].subtree)
       found[index].subsections = combine(found[index].subsections else 0, found[child].title else 0)
     }
   }

@@ -2,6 +2,7 @@
 // the surest to the weakest. Twins, which have the same wording, are told apart by their parents,
 // then by their order, and only then by what refers to them. The rule in namesakes.stet overrides
 // every clue.
+import diff
 import ./alignment
 import ./captions
 import ./clues { Clue, Profile }
@@ -122,6 +123,7 @@ fn Matcher.run(edit self) {
 fn Matcher.follow_clues(edit self) {
   @join(0, 0)
   for clue in [Clue.wording, :branch, :title, :body, :subsections] { @join_unique(clue) }
+  @join_by_subsections()
   for after in 0..@after.profiles.size { @join_children(after) }
 
   @join_strays()
@@ -163,12 +165,42 @@ fn Matcher.join_unique(edit self, clue: Clue) {
   @join_groups(clue, everything, (befores, afters) => befores == 1 and afters == 1)
 }
 
+// Joins the sections that kept only their subsections' titles, where others have those too but the
+// subsections themselves show which is which.
+fn Matcher.join_by_subsections(edit self) {
+  for after in 1..@after.profiles.size {
+    before = @source(after) else continue
+    (was, now) = (@before.profiles[before], @after.profiles[after])
+    if was.shares(:subsections, now) and not was.resembles(now) and @may_join(before, after) {
+      @join(before, after)
+    }
+  }
+}
+
+// Returns a new section's partner, or else the old section that all its known subsections came
+// from.
+fn Matcher.source(self, after: Index) -> Index? {
+  if @pairs.predecessors[after] is some(before) { return before }
+  sources = @after.contents.children[after].filter_map(
+    child => @before.contents.parents[try @source(child)]
+  )
+  first = try sources.first()
+  if sources.all(source => source == first) { first } else { none }
+}
+
 // Returns those of the old and the new sections that have no partner yet.
 fn Matcher.singles(self, befores: [Index], afters: [Index]) -> (List<Index>, List<Index>) {
   (
     befores.filter(before => @pairs.successors[before] is none),
     afters.filter(after => @pairs.predecessors[after] is none),
   )
+}
+
+// Whether an old and a new section that have no partner yet share a clue.
+fn Matcher.has_candidates(self, clue: Clue, befores: [Index], afters: [Index]) -> Bool {
+  single = @singles(befores, afters)
+  old_groups = @before.group(clue, single.0)
+  @after.group(clue, single.1).any((key, _) => old_groups.has(key))
 }
 
 // What a diff sees of a section. Both of a joined pair go by the old one's index.
@@ -196,9 +228,7 @@ fn Matcher.score(self, clue: Clue, before: Index, after: Index) -> Size {
 // Joins the sections that share a clue, so that as many as possible keep their order. Those that
 // only resemble each other keep their places for a later clue.
 fn Matcher.join_in_order(edit self, clue: Clue, befores: [Index], afters: [Index]) {
-  single = @singles(befores, afters)
-  old_groups = @before.group(clue, single.0)
-  if not @after.group(clue, single.1).any((key, _) => old_groups.has(key)) { return }
+  if not @has_candidates(clue, befores, afters) { return }
 
   old_tokens = befores.map(before => match @pairs.successors[before] {
     some(_) => Token.joined(before)
@@ -243,6 +273,29 @@ fn Matcher.join_children(edit self, after: Index) {
     } else {
       @join_groups(clue, single, (_, _) => true)
     }
+  }
+
+  // Those that are left kept neither title nor body, but may have kept their subsections.
+  for clue in [Clue.offspring, :subsections] { @join_by_place(clue, befores, afters) }
+}
+
+// Joins the sections that share a clue and lie between the same two siblings that stayed. If more
+// have it on one side than the other, their place doesn't say which is which.
+fn Matcher.join_by_place(edit self, clue: Clue, befores: [Index], afters: [Index]) {
+  if not @has_candidates(clue, befores, afters) { return }
+
+  origins = afters.map(after => @pairs.predecessors[after])
+  var ends = List<(Size, Size)>()
+  for step in diff.items(befores.map(before => some(before)), origins) {
+    if step is :same(i, j) { ends.push((i, j)) }
+  }
+
+  ends.push((befores.size, afters.size))
+  var start = (0, 0)
+  for (i, j) in ends {
+    between = @singles(befores[start.0..i], afters[start.1..j])
+    @join_groups(clue, between, (old_count, new_count) => old_count == new_count)
+    start = (i + 1, j + 1)
   }
 }
 

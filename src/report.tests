@@ -62,10 +62,15 @@ test "twins don't trade places to explain a changed reference" {
     """
 }
 
-test "nor do they when their parents are replaced" {
+test "nor do they when their parents are retitled or replaced" {
   before = "§1.1\n# 1 A\n## 1.1 Void\n# 2 B\n## 2.1 Void\n"
   after = "§2.1\n# 1 C\n## 1.1 Void\n# 2 D\n## 2.1 Void\n"
-  expect done(before, after).starts_with("Edits: 5\n  retargeted in front matter: §1.1 -> §2.1\n")
+  retargeted = "retargeted in front matter: §1.1 -> §2.1"
+  expect done(before, after) == "Edits: 3\n  {retargeted}\n  reworded 1 C\n  reworded 2 D\nMoves: 0"
+
+  // With a subsection more, they no longer have their old subheadings.
+  replaced = after.replace("# 2 D", "## 1.2 E\n# 2 D") + "## 2.2 F\n"
+  expect done(before, replaced).starts_with("Edits: 7\n  {retargeted}\n  added 1 C\n")
 }
 
 test "a clause that moves from one twin's side to the other's takes neither with it" {
