@@ -544,6 +544,54 @@ test "a clause that's retitled is reworded, even if it has just the same subhead
   })
 }
 
+// ## Captions that cite captions
+
+const sizes_and_notes =
+  "# 1 Data\nTable 1: Sizes\nTable 2: Notes to Table 1\n# 2 Use\nSee Table 2.\n"
+
+test "a reference that now means the notes to another table is retargeted" {
+  after = "# 1 Data\nTable 1: Weights\nTable 2: Notes to Table 1\n"
+    + "Table 3: Sizes\nTable 4: Notes to Table 3\n# 2 Use\nSee Table 2.\n"
+  with_server(() => {
+    expect revise_from(sizes_and_notes, after).list
+      == list_of(
+        ["reworded 1 Data", "retargeted in 2: Table 2 -> Table 2 (now another table)"],
+        renumbering: [
+          "renumbered Table 1 -> Table 3 Sizes",
+          "renumbered Table 2 -> Table 4 Notes to Table 3",
+        ],
+      )
+  })
+}
+
+test "a reference that follows the notes to a table is only renumbered" {
+  after =
+    "# 1 Data\nTable 1: Weights\nTable 2: Sizes\nTable 3: Notes to Table 2\n# 2 Use\nSee Table 3.\n"
+  with_server(() => {
+    expect revise_from(sizes_and_notes, after).list == list_of(["reworded 1 Data"], renumbering: [
+      "renumbered Table 1 -> Table 2 Sizes",
+      "renumbered Table 2 -> Table 3 Notes to Table 2",
+      "references in 2: Table 2 -> Table 3",
+    ])
+  })
+}
+
+test "a reference that now means the plot of another table is retargeted" {
+  before = "# 1 Data\nTable 1: Sizes\nFigure 1: Plot of Table 1\n# 2 Use\nSee Figure 1.\n"
+  after = "# 1 Data\nTable 1: Weights\nFigure 1: Plot of Table 1\n"
+    + "Table 2: Sizes\nFigure 2: Plot of Table 2\n# 2 Use\nSee Figure 1.\n"
+  with_server(() => {
+    expect revise_from(before, after).list
+      == list_of(
+        ["reworded 1 Data", "retargeted in 2: Figure 1 -> Figure 1 (now another figure)"],
+        renumbering: [
+          "renumbered Table 1 -> Table 2 Sizes",
+          "renumbered Figure 1 -> Figure 2 Plot of Table 2",
+        ],
+      )
+  })
+}
+
 // ## Resuming
 
 test "an upload goes on where it was cut off, and no piece is sent twice" {
