@@ -198,3 +198,71 @@ test "twins are told apart by the captions that they cite, or by references to t
   twin = "# 1 Void\nTable 1: T\n"
   expect origins("Table 2\n{twin}# 2 Void\nTable 2: T\n", "Table 1\n{twin}") == "2"
 }
+
+// ## Captions that cite captions
+
+// A caption in clause 2, 3 or 4. `about` picks an earlier one for its title to cite.
+data Exhibit { is_figure: Bool, about: u8?, fate: Fate, clauses: (u8, u8), order: (u8, u8) }
+
+type Fate = kept | added | removed
+
+// A caption's kind and number, by its id.
+type Names = Map<Int, Text>
+
+// Writes one revision. The first caption is alone in clause 1, and `first_title` is its title.
+fn with_exhibits(exhibits: [Exhibit], first_title: Str, is_new: Bool) -> (Text, Names) {
+  // One that cites a missing caption is missing too, and so is one that would be another's twin.
+  var subjects = Map<Int, Int?>(), titles = Set<(Bool, Int)>()
+  subjects[0] = none
+  for id in 1..exhibits.size {
+    exhibit = exhibits[id]
+    subject = exhibit.about.map(it => Int(it) % id)
+    if subject is some(it) and not (titles.add((exhibit.is_figure, it)) and subjects.has(it)) {
+      continue
+    }
+
+    if exhibit.fate != (if is_new { :removed } else { :added }) { subjects[id] = subject }
+  }
+
+  places = subjects.keys()
+    .map(id => {
+      (clauses, order) = (exhibits[id].clauses, exhibits[id].order)
+      (clause, rank) = if is_new { (clauses.1, order.1) } else { (clauses.0, order.0) }
+      (if id == 0 { 1 } else { 2 + Int(clause) % 3 }, rank, id)
+    })
+    .sorted()
+
+  var names = Names(), counts = Map<Bool, Int>()
+  for (_, _, id) in places {
+    is_figure = exhibits[id].is_figure
+    counts.increment(is_figure)
+    names[id] = "{if is_figure { "Figure" } else { "Table" }} {counts[is_figure]}"
+  }
+
+  var text = ""
+  for clause in 1..=4 {
+    text.add("# {clause} Clause {clause}\n{if is_new { "New" } else { "Old" }} words.\n")
+    for (_, _, id) in places.filter(place => place.0 == clause) {
+      title = if subjects[id] is some(it) { "Notes to {names[it]}" } else { "Data {id}" }
+      text.add("{names[id]}: {if id == 0 { first_title } else { title }}\n")
+    }
+  }
+
+  (text, names)
+}
+
+test "a caption is itself if its title cites the one that it did, however they're renumbered" (
+  first: Exhibit,
+  others: List<Exhibit>,
+  is_retitled: Bool,
+) {
+  exhibits = [first] + others.first_items(12)
+  (before, old_names) = with_exhibits(exhibits, "Sizes", is_new: false)
+  (after, new_names) = with_exhibits(exhibits, if is_retitled { "Extents" } else { "Sizes" }, true)
+  found = Matching(draft.parse(before), draft.parse(after))
+  for id, name in old_names {
+    now = new_names.get(id) else continue
+    target = references.split(name).1[0]
+    expect found.successor(target) is not none and found.follow(target).name() == now
+  }
+}
