@@ -179,6 +179,7 @@ fn Matcher.join_by_subsections(edit self) {
 
 // Returns a new section's partner, or else the old section that all its known subsections came
 // from.
+// allow(may-not-terminate): each call goes a level down, and a draft has at most 16.
 fn Matcher.source(self, after: Index) -> Index? {
   if @pairs.predecessors[after] is some(before) { return before }
   sources = @after.contents.children[after].filter_map(
