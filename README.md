@@ -99,7 +99,9 @@ exception is a move of its whole wording, title and all, to a parent that had no
 A reference to a table or a figure follows its caption. Captions of one kind are paired across
 revisions in three steps:
 1. In a section that kept its wording, they pair in order.
-2. Of the rest, an old and a new one pair if they alone share a title.
+2. Of the rest, an old and a new one pair if they alone share a title. An old title is compared with
+   its references following their targets, so `Notes to Table 1` goes with that table. Failing that,
+   it's compared as it was written.
 3. Then two pair if each is the only one left in the same section.
 
 A pair whose number changed gets a line under Renumbering, after its section's own, such as
@@ -191,8 +193,8 @@ list an edit that nobody made, or keep a real one out of Edits:
 - A real swap of two sections that have the same title, which none of their siblings shares, is listed
   as rewording both. If their siblings do share it, or they have no title, two sections that are each
   edited to read as the other did are listed as moved.
-- If a caption's title cites another caption, as in `Notes to Table 1`, it can be matched wrongly, and
-  a reference that now means another table can go unlisted. That's bug 1 in REVIEWS.md.
+- If `Notes to Table 1` is removed, and the notes to another table now have that very title, they're
+  taken for the old ones with a title that was left behind.
 
 **The list of changes (rule 4).** Taking the matching as right:
 - The edits are exactly the sections that were added, removed or reworded, or have a reference that

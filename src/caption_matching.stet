@@ -17,18 +17,133 @@ fn Matching.pair_captions(edit self, before: Draft, after: Draft) {
     @new_keys(it => (it.section, it.label.at)),
   )
 
-  // Then they go by their titles. A reference in a title may have been renumbered, or left behind.
-  for is_renumbered in [true, false] {
-    @pair_alone(
-      @old_keys(it => captions.title(before.sections[it.section], it.label, target => {
-        if is_renumbered { @follow(target) } else { target }
-      })),
-      @new_keys(it => captions.title(after.sections[it.section], it.label, target => target)),
-    )
-  }
+  // Then they go by their titles. One that cites a caption can't be read until that's been paired,
+  // and pairing one as it was written lets those that cite it be read in turn.
+  @pair_by_titles(before, after, is_citing: false)
+  @pair_citing_titles(before, after)
+  @pair_by_titles(before, after, is_citing: true)
+  @pair_citing_titles(before, after)
 
   // One that was retitled may be the only one left in its section.
   @pair_alone(@old_keys(it => @pairs.successors[it.section]), @new_keys(it => it.section))
+}
+
+fn title_of(whole: Draft, caption: Caption, update: fn(Reference) -> Reference) -> Text {
+  captions.title(whole.sections[caption.section], caption.label, update)
+}
+
+fn cited_by(whole: Draft, caption: Caption) -> [Reference] {
+  captions.cited_in_title(whole.sections[caption.section], caption.label)
+}
+
+fn cites_caption(whole: Draft, caption: Caption) -> Bool {
+  cited_by(whole, caption).any(target => not target.kind.is_of_section)
+}
+
+// For some old captions that have no partner yet, the new ones that they probably became.
+type Guesses = Map<Index, Index>
+
+// Returns an old title with its references following their targets, or none if a target is lost.
+// Its old number might then be another's, which would pass one caption off as another.
+fn Matching.followed_title(self, before: Draft, caption: Caption, guesses: Guesses) -> Text? {
+  var is_lost = false
+  title = title_of(before, caption, target => {
+    index = @before.resolve(target) else return target
+    if @successor(target) is not none { return @follow(target) }
+    if not target.kind.is_of_section and guesses.get(index) is some(guess) {
+      return Reference { ..target, number: @after.captions.all[guess].label.number }
+    }
+
+    is_lost = true
+    target
+  })
+
+  if is_lost { none } else { title }
+}
+
+// A reference in a title may have been renumbered or left behind, so an old title is read in each
+// of these ways in turn.
+type Reading = followed | partly_followed | as_written
+
+// Pairs the captions whose titles cite other captions, or else those whose titles don't.
+fn Matching.pair_by_titles(edit self, before: Draft, after: Draft, is_citing: Bool) {
+  for reading in Reading.all {
+    @pair_alone(
+      @old_keys(it => {
+        if cites_caption(before, it) != is_citing { return none }
+        match reading {
+          :followed => @followed_title(before, it, Guesses())
+          :partly_followed => title_of(before, it, target => @follow(target))
+          :as_written => title_of(before, it, target => target)
+        }
+      }),
+      @new_keys(it => {
+        if cites_caption(after, it) != is_citing { return none }
+        title_of(after, it, target => target)
+      }),
+    )
+  }
+}
+
+// Pairs the captions whose titles cite other captions, each after those that it cites.
+fn Matching.pair_citing_titles(edit self, before: Draft, after: Draft) {
+  befores = @old_keys(it => citing_title(before, it, target => target))
+  if befores.is_empty() { return }
+  afters = @new_keys(it => citing_title(after, it, target => target))
+
+  // A title may cite one that cites it back, or one that's only paired by the last step.
+  lookalikes = @lookalikes(before, after)
+  var guesses = Map.of_pairs(lookalikes + @retitled(before, after))
+
+  waiting = Set.of(lookalikes.map(pair => pair.0) + befores.filter_map((_, owner) => owner))
+  for index in @cited_first(before, waiting) {
+    caption = @before.captions.all[index]
+    title = @followed_title(before, caption, guesses)
+    _ = guesses.swap_remove(index)  // From here on, it has a partner or is lost.
+    if afters.get((caption.label.kind, title else continue)) is some(some(partner)) {
+      _ = @caption_pairs.join(index, partner)
+    }
+  }
+}
+
+// Of the captions that cite others, returns those that alone share a title, numbers aside.
+fn Matching.lookalikes(self, before: Draft, after: Draft) -> List<(Index, Index)> {
+  alone(
+    @old_keys(it => citing_title(before, it, target => Reference { ..target, number: "" })),
+    @new_keys(it => citing_title(after, it, target => Reference { ..target, number: "" })),
+  )
+}
+
+// Of the captions that cite no others, returns those that are the only ones left in a section.
+fn Matching.retitled(self, before: Draft, after: Draft) -> List<(Index, Index)> {
+  alone(
+    @old_keys(it => if cites_caption(before, it) { none } else { @pairs.successors[it.section] }),
+    @new_keys(it => if cites_caption(after, it) { none } else { some(it.section) }),
+  )
+}
+
+fn citing_title(whole: Draft, caption: Caption, update: fn(Reference) -> Reference) -> Text? {
+  if cites_caption(whole, caption) { title_of(whole, caption, update) } else { none }
+}
+
+// Puts old captions after those that their titles cite. In a ring, the one that's given first comes
+// last. A chain of them can be too long for recursion.
+fn Matching.cited_first(self, before: Draft, take waiting: Set<Index>) -> List<Index> {
+  var ordered = List<Index>(), pending = waiting.keys().reversed().map(index => (index, false))
+  while pending.pop() is some((index, is_ready)) {
+    if is_ready {
+      ordered.push(index)
+    } else if waiting.swap_remove(index) {
+      pending.push((index, true))
+      for target in cited_by(before, @before.captions.all[index]) {
+        if not target.kind.is_of_section {
+          pending.push((@before.resolve(target) else continue, false))
+        }
+      }
+    }
+  }
+
+  ordered
 }
 
 // For each key, the caption that has it, or none if several do.
@@ -54,11 +169,11 @@ fn owners<K: Key + Copy>(all: [Caption], partners: [Index?], key: fn(Caption) ->
   found
 }
 
-// Pairs an old and a new caption if they alone have a key.
+// Returns each old and new caption that alone have a key.
+fn alone<K: Key + Copy>(befores: Owners<K>, afters: Owners<K>) -> List<(Index, Index)> {
+  befores.filter_map((key, owner) => (try owner, try (try afters.get(key))))
+}
+
 fn Matching.pair_alone<K: Key + Copy>(edit self, befores: Owners<K>, afters: Owners<K>) {
-  for key, owner in befores {
-    if owner is some(before) and afters.get(key) is some(some(after)) {
-      _ = @caption_pairs.join(before, after)
-    }
-  }
+  for (before, after) in alone(befores, afters) { _ = @caption_pairs.join(before, after) }
 }

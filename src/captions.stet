@@ -65,6 +65,11 @@ pub fn title(section: Section, label: Reference, update: fn(Reference) -> Refere
   (line.strip_prefix(":") else line.trim_prefix(dash)).trim()
 }
 
+// Returns the references in a caption's title.
+pub fn cited_in_title(section: Section, label: Reference) -> [Reference] {
+  references.in_line(section.wording, section.targets, label.at + label.kind.blank.size)
+}
+
 // ## What the claims mean
 
 pub spec fn is_caption(wording: [u8], is_front: Bool, reference: Reference) -> Bool {

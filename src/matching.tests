@@ -201,6 +201,33 @@ test "twins are told apart by the captions that they cite, or by references to t
 
 // ## Captions that cite captions
 
+test "captions that cite each other or themselves are found when they're renumbered" {
+  before =
+    "# 1 A\nFigure 1: Plot of Table 1\nTable 1: Sizes, as in Figure 1\nTable 2: Key to Table 2"
+  after = "# 1 A\nFigure 1: Plot of Table 1\nTable 1: Weights, as in Figure 1\n"
+    + "Figure 2: Plot of Table 2\nTable 2: Sizes, as in Figure 2\nTable 3: Key to Table 3"
+  expect caption_origins(before, after) == "new new 1 1 2"
+}
+
+test "a title that was left behind is found as it was written, and then those that cite it" {
+  before = "# 1 A\nTable 1: Sizes\nTable 2: Notes to Table 1\nTable 3: Key to Table 2"
+  after = "# 1 A\nTable 1: New\nTable 2: Sizes\nTable 3: Notes to Table 1\nTable 4: Key to Table 3"
+  expect caption_origins(before, after) == "new 1 2 3"
+}
+
+test "a title that cites what was removed isn't taken for one that now cites its number" {
+  before = "# 1 A\nTable 1: For §2\nTable 2: For §3\n# 2 B\n# 3 C"
+  expect caption_origins(before, "# 1 A\nTable 1: For §2\n# 2 C") == "2"
+}
+
+test "the notes to a table that was removed aren't those to a new one elsewhere" {
+  before =
+    "# 1 A\nTable 1: Sizes\nTable 2: Notes to Table 1\nTable 3: Key to Table 2\n# 2 B\nTable 4: X"
+  after =
+    "# 1 A\n# 2 B\nTable 1: X\nTable 2: Weights\nTable 3: Notes to Table 2\nTable 4: Key to Table 3"
+  expect caption_origins(before, after) == "4 new new new"
+}
+
 // A caption in clause 2, 3 or 4. `about` picks an earlier one for its title to cite.
 data Exhibit { is_figure: Bool, about: u8?, fate: Fate, clauses: (u8, u8), order: (u8, u8) }
 

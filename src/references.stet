@@ -187,7 +187,12 @@ pub fn fill_line(
   update: fn(Reference) -> Reference,
 ) -> Text {
   end = start + wording[start..].find_or_end('\n')
+  fill(wording, in_line(wording, references, start).map(update), start, end)
+}
+
+// Returns the references in the rest of a wording's line from `start`.
+pub fn in_line(wording: Str, references: [Reference], start: Size) -> [Reference] {
+  end = start + wording[start..].find_or_end('\n')
   first = references.partition_point(it => it.at < start)
-  last = references.partition_point(it => it.at < end)
-  fill(wording, references[first..last].map(update), start, end)
+  references[first..references.partition_point(it => it.at < end)]
 }
