@@ -592,6 +592,41 @@ test "a reference that now means the plot of another table is retargeted" {
   })
 }
 
+// ## A table of an annex
+
+const table_of_annex = "# 1 S\nSee Table A.1 of Annex A.\n# Annex A X\nTable A.1: x\n# Annex B Y\n"
+
+test "a table of an annex follows its caption, even in a draft that was already stored" {
+  after = "# 1 S\nSee Table B.1 of Annex B.\n# Annex A Y\n# Annex B X\nTable B.1: x\n"
+  renumbering: [Str] = [
+    "references in 1: Table A.1 -> Table B.1, Annex A -> Annex B",
+    "renumbered B -> A Y",
+    "renumbered A -> B X",
+    "renumbered Table A.1 -> Table B.1 x",
+  ]
+  is_stored = each(false, true)
+  scenarios.run(
+    () => if is_stored { main_after_storing(table_of_annex) } else { main() },
+    settings: settings,
+    () => {
+      if not is_stored { _ = revise(0, table_of_annex) }
+      expect revise(1, after)
+        == Revised { wordings: [], list: list_of([], ["moved A -> B X"], renumbering) }
+    },
+  )
+}
+
+test "a table of an annex is retargeted if it's left behind" {
+  after = table_of_annex.replace("Table A.1: x", "Table A.1: w\nTable A.2: x")
+  with_server(() => {
+    expect revise_from(table_of_annex, after).list
+      == list_of(
+        ["retargeted in 1: Table A.1 -> Table A.1 (now another table)", "reworded A X"],
+        renumbering: ["renumbered Table A.1 -> Table A.2 x"],
+      )
+  })
+}
+
 // ## Resuming
 
 test "an upload goes on where it was cut off, and no piece is sent twice" {

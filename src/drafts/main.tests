@@ -152,6 +152,15 @@ test "a check lists each reference that has no target, and is silent if there's 
   })
 }
 
+test "a check finds a missing figure of an annex, but not another document's table" {
+  text = "# 1 S\nFigure A.2 of Annex A\nTable A.9 of Annex A of RFC 9110\nTable 9 of RFC 9110\n"
+    + "Table 9 of Annexes\n# Annex A X\n"
+  without_server(() => {
+    found = run_check(text)
+    expect found.exit_code == 1 and found.stdout == "line 2: Figure A.2 (no such figure)\n"
+  })
+}
+
 test "a draft with such references can still be pushed" {
   with_server(() => {
     expect push(unfinished).exit_code == 0
