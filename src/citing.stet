@@ -83,6 +83,20 @@ pub spec fn goes_on(text: [u8]) -> Bool {
     or (appears_at(text, " of ", 0) and is_capital_at(text, 4))
 }
 
+// Whether `text` begins with `Annex` and a lettered number that nothing after it makes text.
+pub spec fn begins_annex(text: [u8]) -> Bool {
+  rest = text[lead_size(text)..]
+  size = number_size(rest)
+  kind_of(text) == :annex and size > 0 and is_capital_at(rest, 0) and not goes_on(rest[size..])
+}
+
+// Whether `after` makes text of a word and its number. A table or a figure of an annex is this
+// draft's own, as in "Table A.1 of Annex A".
+pub spec fn is_made_text(kind: Kind, after: [u8]) -> Bool {
+  goes_on(after)
+    and not (kind is :table | :figure and appears_at(after, " of ", 0) and begins_annex(after[4..]))
+}
+
 // `is_joined` says that an ASCII letter or digit comes just before `text`.
 pub spec fn begins_reference(text: [u8], is_joined: Bool) -> Bool {
   kind = kind_of(text) else return false
@@ -90,7 +104,7 @@ pub spec fn begins_reference(text: [u8], is_joined: Bool) -> Bool {
   size = number_size(rest)
   size > 0
     and is_number_of(kind, rest[..size])
-    and (kind == :sign or not (is_joined or goes_on(rest[size..])))
+    and (kind == :sign or not (is_joined or is_made_text(kind, rest[size..])))
 }
 
 // The text with a blank for each reference's number, and every other byte as it was.
@@ -149,7 +163,7 @@ pub spec fn is_reference(before: [u8], kind: Kind, lead: [u8], number: [u8], aft
     and is_number(number)
     and is_number_of(kind, number)
     and not continues_number(number, after)
-    and (kind == :sign or not (is_joined or goes_on(after)))
+    and (kind == :sign or not (is_joined or is_made_text(kind, after)))
 }
 
 // Whether `after` would be read as more of the number, or would make a word of its one letter.

@@ -38,6 +38,17 @@ test "a word that's joined to another, or whose number goes on or is another doc
   expect read(text) == (text, [])
 }
 
+test "a table or a figure is a reference just when what it's of is a reference to an annex" {
+  (first, number) = each(("Table 9", "9"), ("Figure\u{a0}A.9", "A.9"))
+  owner = each("Annex B", "Annex\u{a0}B.1", "Annex 2", "Annexes", "Annex", "Table 2", "RFC 9110")
+    + each("", ".", "x", "-1", " of it", " of RFC 9110", " of Annex C", " of Table 3")
+  is_annex =
+    split(owner).1.first() is some(it) and it.kind == :annex and it.at <= "Annex\u{a0}".size
+  expect read("{first} of {owner}").1 == (if is_annex { [number] } else { [] }) + read(owner).1
+}
+
+expect read("Table A.1 of Annex B of Annex C") == ("Table A.1 of Annex B of Annex A", ["C"])
+
 test "a word without its one space and its kind of number is text" {
   text =
     each("annex B", "Annexes B", "AnnexB", "Annex  B", "Annex\nB", "Annex 0", "Annex B1", "Annex")
