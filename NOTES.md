@@ -67,6 +67,7 @@ The owner has settled these.
 - A section with any edit is uploaded whole, without its subsections. So is one that was removed in
   an earlier revision and comes back, or that comes from another draft.
 - A reference to a number that no section or caption has is allowed, and is kept as it is.
+- In `Table 3 of Annex A`, each reference goes by its own number, so the table needn't be in that annex.
 - An annex's heading has one `#`, and a plain space before its letter. Any other line with `Annex A`
   in it is text with a reference. So is a caption's line with a no-break space before its dash.
 - A caption whose old self can't be found by README.md's three steps is a new one, so the references

@@ -88,7 +88,9 @@ place of its first digits, with no ASCII letter or digit just after it, as in `A
   like `3` or `A.3`, outside a heading's numbering and a caption's start. One space or no-break
   space comes between, and a list names it with a plain one. It's text if an ASCII letter or digit
   comes just before the word, if the number goes on with an ASCII letter or with `.` or `-` and a
-  digit, or if ` of ` and a capital from A to Z follow, as in `Table 9 of RFC 9110`.
+  digit, or if ` of ` and a capital from A to Z follow, as in `Table 9 of RFC 9110`. But a table or a
+  figure is a reference if what follows ` of ` is a reference to an annex. So `Table A.1 of Annex A`
+  has two, and `Table A.1 of Annex A of RFC 9110` has none.
 - A draft may have 32 MiB, 16 levels, a million references and captions together, a million `§` signs,
   and 200,000 sections counting the front matter before the first heading.
 
@@ -170,7 +172,7 @@ on every push. That an honest sender's draft is rebuilt, and so passes, is only 
 heading, and stays the same when any of these change:
 - Its heading's numbering, with any dot or colon.
 - The numbers of its captions and references, as long as each is still a reference. `§2b` is one, but
-  `§Ab` isn't, and nor is the table in `Table A.1 of Annex A`.
+  `§Ab` isn't.
 - The line ends and the lines of spaces and tabs after it.
 
 A rebuild never asks for a wording that the old revision has, even if that revision would now be

@@ -184,12 +184,20 @@ pub proof fn any_number_is_blanked(
   require is_reference(before, kind, lead, number, after)
 
   spec text = before + lead + number + after
-  spec at = blanked(before + lead).size
-  claim blanked(text) == blanked(before + lead) + kind.blank + blanked_rest(after, true)
+
+  // What's before it is read the same whatever its number is, and whatever comes after it.
+  spec head = before + lead + kind.blank
+  spec at = blanked(head).size - 1
+  claim blanked(head).last() == kind.blank[0]
+  claim blanked(text) == blanked(head) + blanked_rest(after, true)
   claim cited(text)
-    == cited(before + lead) + [Citation { kind, number, at }] + cited_rest(after, true, at + 1)
+    == all_but_last(cited(head)) + [Citation { kind, number, at }] + cited_rest(after, true, at + 1)
 
   reads_each_side(before, false, 0, kind, lead, number, after)
+}
+
+pub spec fn all_but_last(citations: [Citation]) -> [Citation] {
+  citations[..max(citations.size - 1, 0)]
 }
 
 // Blanking hides nothing but the numbers: texts that differ in any other byte are blanked

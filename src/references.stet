@@ -77,6 +77,16 @@ fn makes_text(after: [u8]) -> Bool {
     or (after.starts_with(" of ") and after.get(4) is some('A'..='Z'))
 }
 
+// Whether what comes after a number is " of " and a reference to an annex, which is this draft's.
+fn is_of_annex(after: Str) -> Bool {
+  claim result == (appears_at(after, " of ", 0) and begins_annex(after.bytes[4..]))
+
+  owner = after.strip_prefix(" of ") else return false
+  some((:annex, lead)) = lead_of(owner) else return false
+  number = leading_number(owner[lead..])
+  is_lettered(number) and not makes_text(owner.bytes[lead + number.size..])
+}
+
 fn Kind.takes(self, number: Str) -> Bool {
   claim if is_number(number) { result == is_number_of(self, number) }
 
@@ -102,7 +112,13 @@ fn reference_at(text: Str, at: Size) -> Found? {
   number = leading_number(text[start..])
   end = start + number.size
   if number.is_empty() or not kind.takes(number) { return none }
-  if kind != :sign and (is_alphanumeric(text, at - 1) or makes_text(text[end..])) { return none }
+  if kind != :sign and is_alphanumeric(text, at - 1) { return none }
+  if kind != :sign
+      and makes_text(text[end..])
+      and (kind == :annex or not is_of_annex(text[end..])) {
+    return none
+  }
+
   Found { kind, at, start, end }
 }
 

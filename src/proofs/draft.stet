@@ -89,11 +89,14 @@ proof fn wording_around(
 ) {
   require references.is_reference(before, kind, lead, number, after)
   claim wording_of(before + lead + number + after, is_front)
-    == references.blanked(before + lead)
-      + kind.blank
+    == references.blanked(before + lead + kind.blank)
       + references.blanked_rest(trimmed(after, false), true)
 
   trims_after_number(before + lead + number, after, is_front)
+  if kind != :sign {
+    references.ignores_last_spaces(kind, after, trimmed(after, false).size)
+  }
+
   references.any_number_is_blanked(before, kind, lead, number, trimmed(after, false))
 }
 

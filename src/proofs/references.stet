@@ -59,9 +59,24 @@ spec fn agree_until_lead(first: [u8], second: [u8], at: Int) -> Bool {
     and (first[at], first[at + 1]) is (0xc2, 0xa7) | ('A', 'n') | ('T', 'a') | ('F', 'i')
 }
 
-// Reading a reference never looks further than that.
+// Reading a lead and its number never looks further than that.
+proof fn number_stops_at_lead(first: [u8], second: [u8], at: Int) {
+  require at > 0, agree_until_lead(first, second, at)
+
+  spec lead = lead_size(first)
+  spec size = number_size(first[lead..])
+  claim kind_of(second) == kind_of(first) and lead_size(second) == lead and lead <= at
+  claim number_size(second[lead..]) == size and lead + size <= at
+  claim goes_on(second[lead..][size..]) == goes_on(first[lead..][size..])
+  claim begins_annex(second) == begins_annex(first)
+
+  prove kind_of(second) == kind_of(first)
+}
+
+// Nor does reading a reference, except to see whether that lead begins a reference to an annex.
 proof fn stops_at_lead(first: [u8], second: [u8], at: Int, is_joined: Bool) {
   require at > 0, agree_until_lead(first, second, at)
+  require begins_annex(first[at..]) == begins_annex(second[at..])
 
   spec lead = lead_size(first)
   spec size = number_size(first[lead..])
@@ -69,14 +84,17 @@ proof fn stops_at_lead(first: [u8], second: [u8], at: Int, is_joined: Bool) {
   claim number_size(second[lead..]) == size and lead + size <= at
   claim begins_reference(second, is_joined) == begins_reference(first, is_joined)
 
-  prove kind_of(second) == kind_of(first)
-}
-
-proof fn reads_lead_alone(lead: [u8], kind: Kind, is_joined: Bool, offset: Int) {
-  require is_lead(lead, kind)
-  claim blanked_rest(lead, is_joined) == lead and cited_rest(lead, is_joined, offset).is_empty()
-
-  skips_plain_text(lead, 1, lead.size, offset + 1)
+  number_stops_at_lead(first, second, at)
+  owner = lead + size + 4
+  prove appears_at(second[lead..][size..], " of ", 0)
+    == appears_at(first[lead..][size..], " of ", 0)
+  if not appears_at(first[lead..][size..], " of ", 0) { return }
+  prove owner <= at
+  prove first[lead..][size..][4..] == first[owner..]
+    and second[lead..][size..][4..] == second[owner..]
+  if owner < at {
+    number_stops_at_lead(first[owner..], second[owner..], at - owner)
+  }
 }
 
 proof fn reads_parts(kind: Kind, lead: [u8], number: [u8], after: [u8], is_joined: Bool) {
@@ -85,7 +103,20 @@ proof fn reads_parts(kind: Kind, lead: [u8], number: [u8], after: [u8], is_joine
   spec text = lead + number + after
   claim kind_of(text) == kind and lead_size(text) == lead.size
   claim text[lead.size..] == number + after and number_size(number + after) == number.size
-  claim begins_reference(text, is_joined)
+  claim begins_reference(text, is_joined) and begins_annex(text) == (kind == :annex)
+
+  prove (number + after)[number.size..] == after
+}
+
+proof fn reads_blank(kind: Kind, lead: [u8], is_joined: Bool) {
+  require is_lead(lead, kind), kind == :sign or not is_joined
+
+  spec text = lead + kind.blank
+  claim kind_of(text) == kind and lead_size(text) == lead.size
+  claim text[lead.size..] == kind.blank and number_size(kind.blank) == 1
+  claim begins_reference(text, is_joined) and begins_annex(text) == (kind == :annex)
+
+  reads_parts(kind, lead, kind.blank, [], is_joined)
 }
 
 // A lead keeps what's before it from being read with what's after it.
@@ -103,24 +134,28 @@ proof fn reads_each_side(
   decreases before.size
 
   spec text = before + lead + number + after
-  spec wording = blanked_rest(before + lead, is_joined)
-  spec at = offset + wording.size
-  claim blanked_rest(text, is_joined) == wording + kind.blank + blanked_rest(after, true)
+  spec head = before + lead + kind.blank
+  spec wording = blanked_rest(head, is_joined)
+  spec citations = cited_rest(head, is_joined, offset)
+  spec at = offset + wording.size - 1
+  claim wording.last() == kind.blank[0] and not citations.is_empty()
+  claim blanked_rest(text, is_joined) == wording + blanked_rest(after, true)
   claim cited_rest(text, is_joined, offset)
-    == cited_rest(before + lead, is_joined, offset)
-      + [Citation { kind, number, at }]
-      + cited_rest(after, true, at + 1)
+    == all_but_last(citations) + [Citation { kind, number, at }] + cited_rest(after, true, at + 1)
 
   if before.is_empty() {
-    reads_lead_alone(lead, kind, is_joined, offset)
+    reads_blank(kind, lead, is_joined)
     reads_parts(kind, lead, number, after, is_joined)
     return
   }
 
-  stops_at_lead(before + lead, text, before.size, is_joined)
+  reads_blank(kind, lead, false)
+  reads_parts(kind, lead, number, after, false)
+  prove head[before.size..] == lead + kind.blank and text[before.size..] == lead + number + after
+  stops_at_lead(head, text, before.size, is_joined)
   if not begins_reference(text, is_joined) {
     prove text[1..] == before[1..] + lead + number + after
-      and (before + lead)[1..] == before[1..] + lead
+      and head[1..] == before[1..] + lead + kind.blank
     reads_each_side(
       before[1..],
       is_alphanumeric_at(before, 0),
@@ -139,9 +174,8 @@ proof fn reads_each_side(
   prove is_in_number(text[start..], size - 1)
   prove is_alphanumeric_at(before, start + size - 1)
   prove text[start..][size..] == rest + lead + number + after
-  prove (before + lead)[start..][size..] == rest + lead
-  prove text[..start] == (before + lead)[..start]
-    and text[start..][..size] == (before + lead)[start..][..size]
+  prove head[start..][size..] == rest + lead + kind.blank
+  prove text[..start] == head[..start] and text[start..][..size] == head[start..][..size]
   reads_each_side(rest, true, offset + start + 1, kind, lead, number, after)
 }
 
@@ -175,6 +209,51 @@ proof fn keeps_ending(after: [u8]) {
   keeps_plain_text(after, true)
 }
 
+// A reference's wording begins with a reference to an annex just when it's one.
+proof fn keeps_annex(text: [u8], is_joined: Bool) {
+  require begins_reference(text, is_joined)
+  claim begins_annex(blanked_rest(text, is_joined)) == begins_annex(text)
+
+  kind = kind_of(text) else return
+  rest = text[lead_size(text)..]
+  after = rest[number_size(rest)..]
+  if kind != :annex { return }
+  keeps_ending(after)
+  reads_parts(kind, text[..lead_size(text)], kind.blank, blanked_rest(after, true), is_joined)
+}
+
+// So does the wording of a text's first reference, wherever that is.
+proof fn keeps_first_annex(text: [u8], is_joined: Bool) {
+  decreases text.size
+
+  spec wording = blanked_rest(text, is_joined)
+  spec at = plain_size(text, is_joined)
+  claim at <= text.size and at <= wording.size
+  claim begins_annex(wording[at..]) == begins_annex(text[at..])
+
+  if text.is_empty() { return }
+  if begins_reference(text, is_joined) {
+    keeps_annex(text, is_joined)
+    return
+  }
+
+  keeps_first_annex(text[1..], is_alphanumeric_at(text, 0))
+  prove wording[at..] == blanked_rest(text[1..], is_alphanumeric_at(text, 0))[at - 1..]
+  prove text[at..] == text[1..][at - 1..]
+}
+
+proof fn keeps_of_annex(after: [u8]) {
+  require appears_at(after, " of ", 0), begins_annex(after[4..])
+
+  spec wording = blanked_rest(after, true)
+  claim appears_at(wording, " of ", 0) and begins_annex(wording[4..])
+
+  skips_plain_text(after, 1, 4, 0)
+  prove wording == after[..4] + blanked_rest(after[4..], false)
+  prove wording[4..] == blanked_rest(after[4..], false)
+  keeps_annex(after[4..], false)
+}
+
 // A wording begins with a reference just when its text does, and then with the same lead.
 proof fn reads_as_its_text(text: [u8], is_joined: Bool) {
   spec wording = blanked_rest(text, is_joined)
@@ -185,6 +264,7 @@ proof fn reads_as_its_text(text: [u8], is_joined: Bool) {
 
   if not begins_reference(text, is_joined) {
     keeps_plain_text(text, is_joined)
+    keeps_first_annex(text, is_joined)
     if wording != text {
       stops_at_lead(text, wording, plain_size(text, is_joined), is_joined)
     }
@@ -196,6 +276,7 @@ proof fn reads_as_its_text(text: [u8], is_joined: Bool) {
   rest = text[lead_size(text)..]
   after = rest[number_size(rest)..]
   keeps_ending(after)
+  if appears_at(after, " of ", 0) and begins_annex(after[4..]) { keeps_of_annex(after) }
   reads_parts(kind, text[..lead_size(text)], kind.blank, blanked_rest(after, true), is_joined)
 }
 
@@ -222,4 +303,22 @@ proof fn reads_alike(first: [u8], second: [u8], is_joined: Bool, offset: Int) {
   first_after = first[start..][first_size..]
   second_after = second[start..][second_size..]
   reads_alike(first_after, second_after, true, offset + start + 1)
+}
+
+// Spaces and line ends at the end of what comes after a reference aren't what makes it one.
+pub proof fn ignores_last_spaces(kind: Kind, after: [u8], end: Int) {
+  require 0 <= end <= after.size, not is_made_text(kind, after)
+  require every at in end..after.size { after[at] is '\r' | '\n' | ' ' | '\t' }
+  claim not is_made_text(kind, after[..end])
+
+  if not goes_on(after) { return }
+  owner = after[4..]
+  lead = lead_size(owner)
+  size = number_size(owner[lead..])
+  prove is_in_number(owner[lead..], size - 1)
+  prove 4 + lead + size <= end
+  kept = after[..end][4..]
+  prove kind_of(kept) == :annex and lead_size(kept) == lead
+  prove number_size(kept[lead..]) == size
+  prove not goes_on(kept[lead..][size..])
 }
