@@ -2,9 +2,11 @@
 """Fills the built server's memory, which a scene can't do."""
 import os
 import random
+import shutil
 import subprocess
 import sys
 from concurrent.futures import ThreadPoolExecutor
+from contextlib import contextmanager
 from itertools import count
 from pathlib import Path
 
@@ -88,19 +90,24 @@ def a_piece_too_large_to_read():
     assert is_pushed(1, 1000, 1)
 
 
-for memory, scene in [
-    ("512M", drafts_of_16_mb),
-    ("128M", drafts_of_every_shape),
-    ("64M", filled_to_the_brim),
-    ("40M", a_piece_too_large_to_read),
-]:
+@contextmanager
+def serving(memory):
     os.environ.update(STET_MEMORY=memory)
-    os.mkdir(scene.__name__)
-    os.chdir(scene.__name__)
     server = start_server()
     try:
-        scene()
+        yield
     finally:
         server.kill()
         server.wait()
-    os.chdir("..")
+
+
+if __name__ == "__main__":
+    for memory, scene in [
+        ("512M", drafts_of_16_mb),
+        ("128M", drafts_of_every_shape),
+        ("64M", filled_to_the_brim),
+        ("40M", a_piece_too_large_to_read),
+    ]:
+        with serving(memory):
+            scene()
+        shutil.rmtree("data")
