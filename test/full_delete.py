@@ -31,6 +31,7 @@ def the_first_deletion(memory, more_refusals):
     shutil.rmtree("data")
 
 
-for memory in ["512M", "256M", "128M"]:
-    for more_refusals in [0, 4]:
-        the_first_deletion(memory, more_refusals)
+if __name__ == "__main__":
+    for memory in ["512M", "256M", "128M"]:
+        for more_refusals in [0, 4]:
+            the_first_deletion(memory, more_refusals)
