@@ -98,6 +98,8 @@ The owner has settled these.
   ninth drops their stalest. Rule 5 holds within those limits.
 - An upload is dropped when its own push finishes. If the user sent batches of the same text for
   another draft too, it stays until its week is up, and counts among their eight.
+- A deletion that's stopped for want of memory is tried again by the server, for up to five seconds.
+  It still gets `ERR full` if the disk takes no write at all.
 - A push gets `ERR full` as soon as there's no memory for its next step, even if other pushes hold
   that memory just for now. Its confirmed batches are kept like any others.
 - Four pushes run at once, and at most two for one user. Another waits for its turn, and gets

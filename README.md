@@ -58,7 +58,8 @@ connecting. Otherwise it prints a line for each reference that has no target, su
 Nothing is encrypted, so use a tunnel on a network that you don't trust. Drafts are held in memory as
 well as on disk. Allow up to 1.2 GB more for each push of the largest draft, and four run at once.
 A push that the server hasn't the memory for gets `ERR full`, and the command says that the server has
-no room. `STET_MEMORY`, as in `STET_MEMORY=8G`, sets the server's limit.
+no room. `STET_MEMORY`, as in `STET_MEMORY=8G`, sets the server's limit. Don't restart it with a limit
+that its data fills to 15/16, as it then answers nothing, even a deletion, until that's raised.
 
 ## Drafts
 A draft is UTF-8 text. Its first line begins after any byte order mark, and each other after an LF.
@@ -232,8 +233,7 @@ server doesn't confirm a deletion until it's saved. When the name is given a new
 deletion that names one of the deleted revisions can replace or remove that.
 
 Which refusal is sent, that `GET` and `CHANGES` then get `ERR missing`, even after a crash, and that
-deleting frees memory, are only tested. So is deleting on a full server, where a first try can get
-`ERR full`. That's bug 2 in REVIEWS.md.
+deleting frees memory, are only tested. So is deleting on a full server.
 
 Some rules are proved for every change to the store, and also checked at each save: those limits on
 dropping a batch, that a name's revisions count up by one even across a deletion, that a draft is

@@ -1,6 +1,8 @@
 // Handles one connection: it signs the client in, and then answers its requests.
+import backoff
 import codec
 import net
+import tasks
 import server/auth_throttle
 import server/config
 import server/listener
@@ -13,6 +15,9 @@ pub const options: listener.Options = listener.Options {
   request_read_timeout: 10m,
   shutdown_timeout: 4s,
 }
+
+// Three get past the store's compaction. The rest wait for pushes that hold the memory for now.
+const max_deletion_attempts = 10
 
 // A refusal ends the connection, since the client may be partway through a message.
 pub fn handle_connection(edit connection: listener.Connection, tokens: config.Tokens) {
@@ -79,12 +84,27 @@ fn delete_draft(edit connection: listener.Connection, name: Name, revision: Revi
   }
 
   connection.flush()
-  save((state, tx) => {
-    tx.allow_when_full()  // It adds a small row, so the store could take it for growth.
-    state.delete(name, revision)
-  })
+  var retries = backoff.Backoff.new(max_attempts: max_deletion_attempts, first_delay: 10ms)
+  while not is_deleted(name, revision) {
+    if not retries.wait() { fail Refusal.full }
+  }
 
   connection.send("DELETED {revision}\n")
+}
+
+// Returns false if it was stopped for want of memory. A deletion needs next to none, but the store
+// compacts its log inside whichever change comes next, and copies whole drafts to do so. It gives
+// that up once two changes have been stopped.
+fn is_deleted(name: Name, revision: Revision) -> Bool {
+  tasks.isolated(() => save((state, tx) => {
+    tx.allow_when_full()  // It adds a small row, so the store could take it for growth.
+    state.delete(name, revision)
+  })) catch tasks.StopReport(report) {
+    if report.reason != :memory { fail Refusal.down }
+    return false
+  }
+
+  true
 }
 
 // If the connection is stopped partway through a text, nothing more may be sent, or the client

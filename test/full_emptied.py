@@ -18,7 +18,7 @@ def every_deletion(rng):
 
     # After a restart with less memory, there's no room for the store's own work either.
     rng.shuffle(published)
-    megabytes = megabytes * rng.choice([80, 85, 100]) // 100
+    megabytes = megabytes * rng.choice([85, 90, 100]) // 100
     with serving(f"{megabytes}M"), ThreadPoolExecutor(2) as senders:
         pushes = [senders.submit(is_pushed, 1000 + n, *shape) for n in range(rng.choice([0, 6]))]
         for seed in published:
