@@ -65,31 +65,39 @@ fn Matching.followed_title(self, before: Draft, caption: Caption, guesses: Guess
 // of these ways in turn.
 type Reading = followed | partly_followed | as_written
 
+// A title with no references reads the same in every way, so it's only read once.
+fn Reading.applies_to(self, whole: Draft, caption: Caption, is_citing: Bool) -> Bool {
+  cites_caption(whole, caption) == is_citing
+    and (self == :followed or not cited_by(whole, caption).is_empty())
+}
+
 // Pairs the captions whose titles cite other captions, or else those whose titles don't.
 fn Matching.pair_by_titles(edit self, before: Draft, after: Draft, is_citing: Bool) {
   for reading in Reading.all {
-    @pair_alone(
-      @old_keys(it => {
-        if cites_caption(before, it) != is_citing { return none }
-        match reading {
-          :followed => @followed_title(before, it, Guesses())
-          :partly_followed => title_of(before, it, target => @follow(target))
-          :as_written => title_of(before, it, target => target)
-        }
-      }),
-      @new_keys(it => {
-        if cites_caption(after, it) != is_citing { return none }
-        title_of(after, it, target => target)
-      }),
-    )
+    afters = @new_keys(it => {
+      if not reading.applies_to(after, it, is_citing) { return none }
+      title_of(after, it, target => target)
+    })
+
+    if afters.is_empty() { return }
+    befores = @old_keys(it => {
+      if not reading.applies_to(before, it, is_citing) { return none }
+      match reading {
+        :followed => @followed_title(before, it, Guesses())
+        :partly_followed => title_of(before, it, target => @follow(target))
+        :as_written => title_of(before, it, target => target)
+      }
+    })
+
+    @pair_alone(befores, afters)
   }
 }
 
 // Pairs the captions whose titles cite other captions, each after those that it cites.
 fn Matching.pair_citing_titles(edit self, before: Draft, after: Draft) {
-  befores = @old_keys(it => citing_title(before, it, target => target))
-  if befores.is_empty() { return }
   afters = @new_keys(it => citing_title(after, it, target => target))
+  if afters.is_empty() { return }
+  befores = @old_keys(it => citing_title(before, it, target => target))
 
   // A title may cite one that cites it back, or one that's only paired by the last step.
   lookalikes = @lookalikes(before, after)

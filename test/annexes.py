@@ -69,9 +69,24 @@ def at_the_limits():
     push("missing", 0, text)
 
 
+def chain(first, count):
+    """Each title after `first` cites the table before it, so none can be told without that one."""
+    titles = [f"New {n}" for n in range(1, first)] + ["Sizes"]
+    titles += [f"Notes to Table {n}" for n in range(first, first + count)]
+    return "# 1 A\n" + "".join(f"Table {n}: {title}\n" for n, title in enumerate(titles, 1))
+
+
+def the_longest_chain_of_titles():
+    count = MAX_REFERENCES // 2 - 1
+    push("chain", 0, chain(1, count))
+    _, changes = push("chain", 1, chain(2, count))
+    assert changes.startswith(f"Edits: 1\n  reworded 1 A\nMoves: 0\nRenumbering: {count + 1}\n")
+
+
 server = start_server()
 try:
     moves_among_five_thousand_tables()
     at_the_limits()
+    the_longest_chain_of_titles()
 finally:
     server.kill()
