@@ -2,6 +2,13 @@
 
 ## Open questions
 SPEC.md is a brief, so these were decided here.
+- **Does rule 11 hold if the server is restarted with too little memory for its data?** No. Once the
+  data fills 15/16 of `STET_MEMORY`, Stet's runtime stops every connection before it's read. Pushes are
+  refused at about three quarters, so it takes a lower limit to get there, and raising it is the cure.
+- **Are `Notes on §2` and `Notes on §3` the same title?** For sections, yes, since a wording has its
+  references' numbers set aside. So two such siblings share a title, and are told apart by their bodies.
+
+The owner has settled these.
 - **What's the first revision of a new draft that has a deleted one's name?** The one after the
   deleted draft's last, so if `spec` is deleted at revision 2, a push that revises 0 makes revision 3.
   If it began at 1 again, someone who was still revising the deleted draft could overwrite the new one,
@@ -10,8 +17,6 @@ SPEC.md is a brief, so these were decided here.
 - **Does deleting a draft drop the unfinished uploads that were sent for it?** No, because of rule 5.
   They keep their memory until they finish or expire. A user who has one for the very text that was
   deleted, and pushes that text again, isn't asked for the pieces in its batches.
-
-The owner has settled these.
 - **Is `Table 4.1: Sizes` a caption?** No. A table's or a figure's number is like `3` or `A.3`, as it
   is in a reference, so that line is text, as `Table 4-1: Sizes` is. The alternative is to refuse every
   draft that numbers its tables by clause.
@@ -53,8 +58,11 @@ The owner has settled these.
 6. My revision isn't overwritten by someone who was revising an earlier one.
 7. Editors get exactly the bytes that I sent, or an error.
 8. Once I'm told that a draft is deleted, neither its text nor its lists can be asked for again, even
-   after a crash.
+   after a crash. But a sender's own unfinished upload of that text can still publish it again.
 9. Deleting one draft changes no other draft or list.
+10. If a reference comes to mean another section, table or figure, its section is under Edits, within
+    README.md's limits.
+11. I can delete a draft however full the server's memory is.
 
 ## Other rules
 - A draft's name has up to 100 ASCII letters, digits, `-`, `_` and `.`. There can be 1,000 drafts
@@ -82,8 +90,7 @@ The owner has settled these.
 - Of sections that kept only their subsections' titles, and have the same ones, each is told by where
   its unchanged subsections came from. Failing that, its place tells it, unless one like it was added
   or removed next to it.
-- Sections' titles are compared without their references' numbers, so `Notes on §2` and `Notes on §3`
-  are one title. A blank title is none.
+- A section whose title is blank has none to be known by.
 - If a section and one inside it have the same title and trade their bodies, both are reworded.
 - Twins are taken to keep their order, and references to them only choose between readings that move
   as many siblings. So if two twins trade places and only the references to them show it, those are

@@ -49,7 +49,7 @@ section, table or figure. If a push is cut off, run it again, and it resumes.
 has no room for a push. That frees its memory, its place among the 1,000 drafts, and its name. A push
 that revises 0 makes a new draft of that name, whose revisions go on from the deleted one's, so here
 its first would be 3. The deleted text can't be asked for, but may stay in the data folder's files for
-a day, and in any backup.
+a day, and in any backup. A sender who has an unfinished upload of it can still publish it again.
 
 `drafts check draft.md` needs no server or token. It refuses what a push would refuse before
 connecting. Otherwise it prints a line for each reference that has no target, such as
@@ -58,8 +58,9 @@ connecting. Otherwise it prints a line for each reference that has no target, su
 Nothing is encrypted, so use a tunnel on a network that you don't trust. Drafts are held in memory as
 well as on disk. Allow up to 1.2 GB more for each push of the largest draft, and four run at once.
 A push that the server hasn't the memory for gets `ERR full`, and the command says that the server has
-no room. `STET_MEMORY`, as in `STET_MEMORY=8G`, sets the server's limit. Don't restart it with a limit
-that its data fills to 15/16, as it then answers nothing, even a deletion, until that's raised.
+no room. A refused push's batches keep their memory until it finishes or they expire, after a week.
+`STET_MEMORY`, as in `STET_MEMORY=8G`, sets the server's limit. If it's restarted with one so low that
+its data fills 15/16 of it, it answers nothing, not even a deletion, until that's raised.
 
 ## Drafts
 A draft is UTF-8 text. Its first line begins after any byte order mark, and each other after an LF.
@@ -110,6 +111,20 @@ revisions in three steps:
 A pair whose number changed gets a line under Renumbering, after its section's own, such as
 `renumbered Table 2 -> Table 1 Sizes`. Adding, removing or retitling a caption only rewords its
 section.
+
+### Limits of the list
+- A real swap of two sections that have the same title, which no sibling of either shares, is listed
+  as rewording both. If siblings do share it, or they have no title, two sections that are each edited
+  to read as the other did are listed as moved.
+- If one twin is taken for the other, a changed reference can be listed as renumbering. NOTES.md says
+  when.
+- When many twins are added to or removed from a long run, a reference that followed one may be listed
+  as retargeted.
+- If `Notes to Table 1` is removed, and the notes to another table now have that very title, they're
+  taken for the old ones with a title that was left behind.
+- A reworded section's stale references aren't listed.
+- Changing the line ends within a section, as from LF to CRLF, rewords it.
+- A reference that's wrapped over two lines is text, and `RFC 9110 §2` refers to this draft.
 
 ## The protocol
 Lines end with LF. A size counts the bytes that follow its line, and a hash is SHA-256 in lower-case
@@ -188,18 +203,12 @@ two sections or captions are matched to the same one of the other revision, even
 same. If a reference comes to mean any caption but the one that its target was matched to, its section
 is among the edits. That a misnumbered caption is refused is only tested.
 
-**Matching isn't proved (rules 3 and 4).** Which old section or caption each new one is matched to is
-a best guess, and is only tested. A wrong guess never changes the draft, but it can enlarge the upload,
-list an edit that nobody made, or keep a real one out of Edits:
-- If one twin is taken for the other, a changed reference can be listed as renumbering. NOTES.md says
-  when.
-- A real swap of two sections that have the same title, which none of their siblings shares, is listed
-  as rewording both. If their siblings do share it, or they have no title, two sections that are each
-  edited to read as the other did are listed as moved.
-- If `Notes to Table 1` is removed, and the notes to another table now have that very title, they're
-  taken for the old ones with a title that was left behind.
+**Matching isn't proved (rules 3, 4 and 10).** Which old section or caption each new one is matched to
+is only tested, and that includes the rule on parents and titles. Beyond that rule it's a best guess. A
+wrong guess never changes the draft, but it can enlarge the upload, list an edit that nobody made, or
+keep a real one out of Edits, as the limits above say.
 
-**The list of changes (rule 4).** Taking the matching as right:
+**The list of changes (rules 4 and 10).** Taking the matching as right:
 - The edits are exactly the sections that were added, removed or reworded, or have a reference that
   now means another section, table or figure, each once and under the right kind. A wording hides
   nothing of a section's text but its references' and captions' numbers and its gap, which has only
@@ -233,7 +242,7 @@ server doesn't confirm a deletion until it's saved. When the name is given a new
 deletion that names one of the deleted revisions can replace or remove that.
 
 Which refusal is sent, that `GET` and `CHANGES` then get `ERR missing`, even after a crash, and that
-deleting frees memory, are only tested. So is deleting on a full server.
+deleting frees memory, are only tested. So is deleting on a full server (rule 11).
 
 Some rules are proved for every change to the store, and also checked at each save: those limits on
 dropping a batch, that a name's revisions count up by one even across a deletion, that a draft is
@@ -245,11 +254,12 @@ server gave with it. That the server sends the draft that it keeps is only teste
 **The rest is only tested:** which texts are accepted as drafts (though none is with a block left
 open), that any stored draft can be revised, writing a draft out, sign-in, the protocol,
 `drafts check`, the rest of the command, and the reply when memory runs out. Generated revisions
-come from a model of an editor, and every line of their lists is proofread against it. Among twins
+come from a model of an editor, and every line of their lists is proofread against it. Others have
+stock bodies, retitled clauses, or captions that cite each other, and a known true matching. Among twins
 with one parent, the number of moves is checked against a slow model. Simulations cover resuming,
 crashes, power failures, a full disk, and senders and deletions that race. The scripts in test/ run
 the built programs on 5,000 pages, 5,000 tables, the largest drafts and a list of over 64 MiB, and
-fill the server's memory.
+fill the server's memory and then delete from it.
 
 The claims' terms are defined in src/layout.stet, src/citing.stet, src/numbering.stet and
 src/meaning.stet, or at the end of the module that uses them. `stet prove --list-claims` prints them

@@ -1,4 +1,6 @@
 # Reviews
+Bugs 1 to 4 have been fixed, and questions 1 and 4 led to changes. Bug 5 and the other questions are
+settled as limits, which README.md gives.
 
 ## 2027-01-09, at 945b913
 Two bugs were found, both on the programs that `stet release` builds. `\n` is LF.
