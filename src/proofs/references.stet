@@ -86,12 +86,7 @@ proof fn stops_at_lead(first: [u8], second: [u8], at: Int, is_joined: Bool) {
 
   number_stops_at_lead(first, second, at)
   owner = lead + size + 4
-  prove appears_at(second[lead..][size..], " of ", 0)
-    == appears_at(first[lead..][size..], " of ", 0)
   if not appears_at(first[lead..][size..], " of ", 0) { return }
-  prove owner <= at
-  prove first[lead..][size..][4..] == first[owner..]
-    and second[lead..][size..][4..] == second[owner..]
   if owner < at {
     number_stops_at_lead(first[owner..], second[owner..], at - owner)
   }
@@ -104,8 +99,6 @@ proof fn reads_parts(kind: Kind, lead: [u8], number: [u8], after: [u8], is_joine
   claim kind_of(text) == kind and lead_size(text) == lead.size
   claim text[lead.size..] == number + after and number_size(number + after) == number.size
   claim begins_reference(text, is_joined) and begins_annex(text) == (kind == :annex)
-
-  prove (number + after)[number.size..] == after
 }
 
 proof fn reads_blank(kind: Kind, lead: [u8], is_joined: Bool) {
@@ -115,8 +108,6 @@ proof fn reads_blank(kind: Kind, lead: [u8], is_joined: Bool) {
   claim kind_of(text) == kind and lead_size(text) == lead.size
   claim text[lead.size..] == kind.blank and number_size(kind.blank) == 1
   claim begins_reference(text, is_joined) and begins_annex(text) == (kind == :annex)
-
-  reads_parts(kind, lead, kind.blank, [], is_joined)
 }
 
 // A lead keeps what's before it from being read with what's after it.
@@ -238,8 +229,6 @@ proof fn keeps_first_annex(text: [u8], is_joined: Bool) {
   }
 
   keeps_first_annex(text[1..], is_alphanumeric_at(text, 0))
-  prove wording[at..] == blanked_rest(text[1..], is_alphanumeric_at(text, 0))[at - 1..]
-  prove text[at..] == text[1..][at - 1..]
 }
 
 proof fn keeps_of_annex(after: [u8]) {
@@ -250,7 +239,6 @@ proof fn keeps_of_annex(after: [u8]) {
 
   skips_plain_text(after, 1, 4, 0)
   prove wording == after[..4] + blanked_rest(after[4..], false)
-  prove wording[4..] == blanked_rest(after[4..], false)
   keeps_annex(after[4..], false)
 }
 
@@ -275,6 +263,8 @@ proof fn reads_as_its_text(text: [u8], is_joined: Bool) {
   kind = kind_of(text) else return
   rest = text[lead_size(text)..]
   after = rest[number_size(rest)..]
+
+  // What comes after it doesn't make it text in the wording either, even if that's an annex.
   keeps_ending(after)
   if appears_at(after, " of ", 0) and begins_annex(after[4..]) { keeps_of_annex(after) }
   reads_parts(kind, text[..lead_size(text)], kind.blank, blanked_rest(after, true), is_joined)
@@ -310,15 +300,4 @@ pub proof fn ignores_last_spaces(kind: Kind, after: [u8], end: Int) {
   require 0 <= end <= after.size, not is_made_text(kind, after)
   require every at in end..after.size { after[at] is '\r' | '\n' | ' ' | '\t' }
   claim not is_made_text(kind, after[..end])
-
-  if not goes_on(after) { return }
-  owner = after[4..]
-  lead = lead_size(owner)
-  size = number_size(owner[lead..])
-  prove is_in_number(owner[lead..], size - 1)
-  prove 4 + lead + size <= end
-  kept = after[..end][4..]
-  prove kind_of(kept) == :annex and lead_size(kept) == lead
-  prove number_size(kept[lead..]) == size
-  prove not goes_on(kept[lead..][size..])
 }
