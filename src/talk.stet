@@ -85,7 +85,7 @@ fn delete_draft(edit connection: listener.Connection, name: Name, revision: Revi
 
   connection.flush()
   var retries = backoff.Backoff.new(max_attempts: max_deletion_attempts, first_delay: 10ms)
-  while not is_deleted(name, revision) {
+  while not try_to_delete(name, revision) {
     if not retries.wait() { fail Refusal.full }
   }
 
@@ -95,7 +95,7 @@ fn delete_draft(edit connection: listener.Connection, name: Name, revision: Revi
 // Returns false if it was stopped for want of memory. A deletion needs next to none, but the store
 // compacts its log inside whichever change comes next, and copies whole drafts to do so. It gives
 // that up once two changes have been stopped.
-fn is_deleted(name: Name, revision: Revision) -> Bool {
+fn try_to_delete(name: Name, revision: Revision) -> Bool {
   tasks.isolated(() => save((state, tx) => {
     tx.allow_when_full()  // It adds a small row, so the store could take it for growth.
     state.delete(name, revision)
