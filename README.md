@@ -195,7 +195,7 @@ A rebuild never asks for a wording that the old revision has, even if that revis
 refused, and the command only sends pieces that were asked for. That the other pieces hold no text is
 only tested. So is that the old revision, here and in the list of changes, is the draft's latest.
 
-**Twins (rule 3).** Each section has the number or letter that its heading shows, no two have the
+**Twins (rules 3 and 10).** Each section has the number or letter that its heading shows, no two have the
 same one, and looking a number up finds just that section. A section's captions are just the lines
 of its wording that have a caption's form, outside code blocks and the front matter. Looking up a
 table or a figure finds the one caption that shows its number, or nothing if none or several do. No

@@ -113,7 +113,7 @@ pub fn Comparison.edits(self) -> List<Change> {
   found
 }
 
-// Rule 3 for tables and figures, whatever their titles are. If a reference meant one caption, and
+// Rule 10 for tables and figures, whatever their titles are. If a reference meant one caption, and
 // now gives the number of any but the one that it became, its section is among the edits.
 pub proof fn a_reference_to_another_caption_is_an_edit(
   compared: Comparison,
