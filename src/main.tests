@@ -10,6 +10,7 @@ import ./protocol { Offer }
 import ./rebuild { Rebuilt }
 import ./fingerprints { Roots }
 import ./draft
+import ./listing { Listing }
 
 with scenarios
 
@@ -188,25 +189,36 @@ test "a sender who goes silent loses their turn" {
 
 // ## Lists of changes
 
+// Checks that a reply is this revision's list, and returns it.
+fn read_list(reply: Str, revision: Int) -> Listing {
+  text = reply.cut('\n').1 else ""
+  expect reply == "CHANGES {revision} {text.size}\n{text}"
+  Listing.read(text)
+}
+
+fn latest_list(name: Str, revision: Int) -> Listing { read_list(ask("CHANGES {name}"), revision) }
+
 test "editors get the list of what a revision changed" {
   with_server(() => {
     expect push("a", 0, first) == "DONE 1\n" and push("b", 1, second) == "DONE 2\n"
-    list = """
-      Edits: 1
-        reworded 2 -> 3 Terms
-      Moves: 1
-        moved 3 -> 1 Units
-      Renumbering: 4
-        renumbered 3 -> 1 Units
-        renumbered 1 -> 2 Scope
-        references in 2: §3 -> §1
-        renumbered 2 -> 3 Terms
-
-      """
     power_loss()
     start([])
-    expect send("editor", "HELLO {bo}\nCHANGES spec\n") == "OK bo\nCHANGES 2 {list.size}\n{list}"
-    expect send("editor", "CHANGES spec 1\n").contains("Edits: 3\n  added 1 Scope\n")
+
+    // They can ask for the draft and its lists on one connection.
+    expect send("editor", "HELLO {bo}\nGET spec\n").ends_with(second)
+    expect read_list(send("editor", "CHANGES spec\n"), 2) == Listing {
+      edits: ["reworded 2 -> 3 Terms"],
+      moves: ["moved 3 -> 1 Units"],
+      renumbering: [
+        "renumbered 3 -> 1 Units",
+        "renumbered 1 -> 2 Scope",
+        "references in 2: §3 -> §1",
+        "renumbered 2 -> 3 Terms",
+      ],
+    }
+
+    expect read_list(send("editor", "CHANGES spec 1\n"), 1)
+      == Listing { edits: ["added 1 Scope", "added 2 Terms", "added 3 Units"] }
     expect send("editor", each("CHANGES spec 3\n", "CHANGES other\n")) == "ERR missing\n"
   })
 }
@@ -224,8 +236,8 @@ test "each draft is rebuilt from its own latest revision, and compared with it" 
       }
     }
 
-    list = send("editor", "HELLO {bo}\nCHANGES annex\n")
-    expect list.contains("\nEdits: 1\n  reworded 2 -> 3 Terms\nMoves: 1\n")
+    list = latest_list("annex", 3)
+    expect list.edits == ["reworded 2 -> 3 Terms"] and list.moves.size == 1
     expect serves("other editor", 1, rival)
   })
 }
@@ -243,7 +255,7 @@ test "the last twenty lists are kept" {
 
 // ## Spellings
 
-data Revised { wordings: List<Text>, list: Text }
+data Revised { wordings: List<Text>, list: Listing }
 
 // Publishes a revision, and checks that editors get its bytes. Returns the wordings that the server
 // asked for, and the list.
@@ -253,25 +265,20 @@ fn revise(base: Size, text: Str) -> Revised {
   expect sender.finish() == "DONE {base + 1}\n" and serves("editor {base}", base + 1, text)
   Revised {
     wordings: sender.sent.filter(piece => not piece.ends_with("\n")),
-    list: send("editor {base}", "CHANGES spec\n").cut('\n').1 else "",
+    list: latest_list("spec", base + 1),
   }
 }
-
-const empty_list = "Edits: 0\nMoves: 0\nRenumbering: 0\n"
-
-fn only_edit(line: Str) -> Text { "Edits: 1\n  {line}\nMoves: 0\nRenumbering: 0\n" }
 
 test "a dot after a heading's number belongs to the numbering" {
   with_server(() => {
     _ = revise(0, "# 1. Scope\nText a.\n\n# 2. Terms\nText b.\n")
     expect revise(1, "# 1. Scope\nText a.\n\n## 1.1 Terms\nText b.\n") == Revised {
       wordings: [],
-      list: "Edits: 0\nMoves: 1\n  moved 2 -> 1.1 Terms\n"
-        + "Renumbering: 1\n  renumbered 2 -> 1.1 Terms\n",
+      list: Listing { moves: ["moved 2 -> 1.1 Terms"], renumbering: ["renumbered 2 -> 1.1 Terms"] },
     }
 
     expect revise(2, "# 1 Scope\nText a.\n\n## 1.1 Terms\nText b.\n")
-      == Revised { wordings: [], list: empty_list }
+      == Revised { wordings: [], list: Listing {} }
   })
 }
 
@@ -279,12 +286,13 @@ test "a line of spaces after a section is an empty line, but spaces after its te
   with_server(() => {
     _ = revise(0, "# 1 A\nText a.\n  \n# 2 B\nText b.\n")
     swapped = revise(1, "# 1 B\nText b.\n  \n# 2 A\nText a.\n")
-    expect swapped.wordings.is_empty() and swapped.list.starts_with("Edits: 0\nMoves: 1\n")
-    expect swapped.list.contains("\nRenumbering: 2\n")
+    expect swapped.wordings.is_empty() and swapped.list.has_only_moves(1)
+    expect swapped.list.renumbering.size == 2
 
-    expect revise(2, "# 1 B\nText b.\n  \n# 2 A\nText a.  \n").list == only_edit("reworded 2 A")
+    expect revise(2, "# 1 B\nText b.\n  \n# 2 A\nText a.  \n").list
+      == Listing { edits: ["reworded 2 A"] }
     expect revise(3, " \t\n# 1 B\nText b.\n\t\r\n\n# 2 A\nText a.  \n ")
-      == Revised { wordings: [], list: empty_list }
+      == Revised { wordings: [], list: Listing {} }
   })
 }
 
@@ -293,11 +301,11 @@ test "a reference with a space after its sign follows its target, and the space 
     space = each(" ", "\u{a0}")
     _ = revise(0, "# 1 A\nSee §{space}2.\n\n# 2 B\nb\n")
     swapped = revise(1, "# 1 B\nb\n\n# 2 A\nSee §{space}1.\n")
-    expect swapped.wordings.is_empty() and swapped.list.starts_with("Edits: 0\nMoves: 1\n")
-    expect swapped.list.contains("\nRenumbering: 3\n")
-    expect swapped.list.contains("\n  references in 2: §2 -> §1\n")
+    expect swapped.wordings.is_empty() and swapped.list.has_only_moves(1)
+    expect swapped.list.renumbering.size == 3
+    expect swapped.list.renumbering.has("references in 2: §2 -> §1")
 
-    expect revise(2, "# 1 B\nb\n\n# 2 A\nSee §1.\n").list == only_edit("reworded 2 A")
+    expect revise(2, "# 1 B\nb\n\n# 2 A\nSee §1.\n").list == Listing { edits: ["reworded 2 A"] }
   })
 }
 
@@ -305,7 +313,7 @@ test "a reference with a space after its sign is an edit if it's left behind" {
   with_server(() => {
     _ = revise(0, "# 1 A\nSee § 2.\n\n# 2 B\nb\n\n# 3 C\nc\n")
     list = revise(1, "# 1 A\nSee § 2.\n\n# 2 C\nc\n\n# 3 B\nb\n").list
-    expect list.starts_with("Edits: 1\n  retargeted in 1: §2 -> §2 (now another section)\nMoves: ")
+    expect list.edits == ["retargeted in 1: §2 -> §2 (now another section)"]
   })
 }
 
@@ -323,38 +331,30 @@ test "no line in a code block is a heading, and a change to one is an edit" {
 
     """
   with_server(() => {
-    expect revise(0, text).list == "Edits: 2\n  added 1 A\n  added 2 B\nMoves: 0\nRenumbering: 0\n"
-    expect revise(1, text.replace("# 3 retries", "# 4 retries")).list == only_edit("reworded 1 A")
+    expect revise(0, text).list == Listing { edits: ["added 1 A", "added 2 B"] }
+    expect revise(1, text.replace("# 3 retries", "# 4 retries")).list
+      == Listing { edits: ["reworded 1 A"] }
   })
 }
 
 test "annexes that trade places are one move, and references in words follow them" {
   with_server(() => {
     text = "# 1 Scope\nSee Annex A and §B.1.\n\n# Annex A Codes\nc\n\n# Annex B Tests\nt\n\n## B.1 Setup\ns\n"
-    expect revise(0, text).list == """
-      Edits: 4
-        added 1 Scope
-        added A Codes
-        added B Tests
-        added B.1 Setup
-      Moves: 0
-      Renumbering: 0
-
-      """
+    expect revise(0, text).list
+      == Listing { edits: ["added 1 Scope", "added A Codes", "added B Tests", "added B.1 Setup"] }
 
     swapped = "# 1 Scope\nSee Annex B and §A.1.\n\n# Annex A Tests\nt\n\n## A.1 Setup\ns\n\n# Annex B: Codes\nc\n"
     revised = revise(1, swapped)
-    expect revised.wordings.is_empty() and revised.list.starts_with("Edits: 0\nMoves: 1\n")
-    expect revised.list.ends_with("""
-      Renumbering: 4
-        references in 1: Annex A -> Annex B, §B.1 -> §A.1
-        renumbered B -> A Tests
-        renumbered B.1 -> A.1 Setup
-        renumbered A -> B Codes
+    expect revised.wordings.is_empty() and revised.list.has_only_moves(1)
+    expect revised.list.renumbering == [
+      "references in 1: Annex A -> Annex B, §B.1 -> §A.1",
+      "renumbered B -> A Tests",
+      "renumbered B.1 -> A.1 Setup",
+      "renumbered A -> B Codes",
+    ]
 
-      """)
-
-    expect revise(2, swapped.replace("\ns\n", "\ns2\n")).list == only_edit("reworded A.1 Setup")
+    expect revise(2, swapped.replace("\ns\n", "\ns2\n")).list
+      == Listing { edits: ["reworded A.1 Setup"] }
   })
 }
 
@@ -363,16 +363,15 @@ test "the last clause's becoming the first annex renumbers its tables too" {
     _ = revise(0, "# 1 Scope\nSee §2.1 and Table 1.\n\n# 2 Codes\n\n## 2.1 Short\nTable 1: Sizes\n")
     text =
       "# 1 Scope\nSee §A.1 and Table A.1.\n\n# Annex A Codes\n\n## A.1 Short\nTable A.1: Sizes\n"
-    list = """
-      Edits: 0
-      Moves: 0
-      Renumbering: 4
-        references in 1: §2.1 -> §A.1, Table 1 -> Table A.1
-        renumbered 2 -> A Codes
-        renumbered 2.1 -> A.1 Short
-        renumbered Table 1 -> Table A.1 Sizes
+    list = Listing {
+      renumbering: [
+        "references in 1: §2.1 -> §A.1, Table 1 -> Table A.1",
+        "renumbered 2 -> A Codes",
+        "renumbered 2.1 -> A.1 Short",
+        "renumbered Table 1 -> Table A.1 Sizes",
+      ],
+    }
 
-      """
     expect revise(1, text) == Revised { wordings: [], list }
   })
 }
@@ -384,15 +383,11 @@ test "a new table rewords its own section, and only renumbers the later tables" 
   texts = [before, after].map(
     it => it.replace("Table ", "Table{space}").replace("Figure ", "Figure{space}")
   )
-  list = """
-    Edits: 1
-      reworded 2 Terms
-    Moves: 0
-    Renumbering: 2
-      references in 1: Table 1 -> Table 2
-      renumbered Table 1 -> Table 2 Sizes
+  list = Listing {
+    edits: ["reworded 2 Terms"],
+    renumbering: ["references in 1: Table 1 -> Table 2", "renumbered Table 1 -> Table 2 Sizes"],
+  }
 
-    """
   with_server(() => {
     _ = revise(0, texts[0])
     expect revise(1, texts[1]) == Revised { wordings: [" Terms\nt\nTable{space}0 — Words"], list }
@@ -404,16 +399,11 @@ test "a reference follows a figure that's moved or retitled, and is retargeted i
     _ = revise(0, "# 1 Scope\nSee Figure 1.\n\n# 2 Up\nu\nFigure 1: Flow\n\n# 3 Down\nd\n")
     text = "# 1 Scope\nSee Figure 1.\n\n# 2 Up\nu\n\n# 3 Down\nd\n"
     expect revise(1, text + "Figure 1: Flow\n").list
-      == "Edits: 2\n  reworded 2 Up\n  reworded 3 Down\nMoves: 0\nRenumbering: 0\n"
-    expect revise(2, text + "Figure 1: States\n").list == only_edit("reworded 3 Down")
-    expect revise(3, text).list == """
-      Edits: 2
-        retargeted in 1: Figure 1 -> Figure 1 (no such figure)
-        reworded 3 Down
-      Moves: 0
-      Renumbering: 0
-
-      """
+      == Listing { edits: ["reworded 2 Up", "reworded 3 Down"] }
+    expect revise(2, text + "Figure 1: States\n").list == Listing { edits: ["reworded 3 Down"] }
+    expect revise(3, text).list == Listing {
+      edits: ["retargeted in 1: Figure 1 -> Figure 1 (no such figure)", "reworded 3 Down"],
+    }
   })
 }
 
@@ -423,15 +413,14 @@ test "two tables with the same title stay two" {
       0,
       "# 1 Scope\nSee Table 1.\n\n# 2 Up\nTable 1: Limits\n\n# 3 Down\nTable 2: Limits\n",
     )
-    (number, edits) = each(
-      (1, "Edits: 1\n  retargeted in 1: Table 1 -> Table 1 (now another table)\n"),
-      (2, "Edits: 0\n"),
-    )
+    number = each(1, 2)
+    left_behind = "retargeted in 1: Table 1 -> Table 1 (now another table)"
     swapped = revise(
       1,
       "# 1 Scope\nSee Table {number}.\n\n# 2 Down\nTable 1: Limits\n\n# 3 Up\nTable 2: Limits\n",
     )
-    expect swapped.wordings.is_empty() and swapped.list.starts_with("{edits}Moves: 1\n")
+    expect swapped.wordings.is_empty() and swapped.list.moves.size == 1
+    expect swapped.list.edits == if number == 1 { [left_behind] } else { [] }
   })
 }
 
@@ -468,22 +457,12 @@ test "a stored draft with a misnumbered caption can be fetched and revised, with
     expect serves("editor", 1, stored)
     expect revise(1, "# 1 S\nTable 1: T\n") == Revised {
       wordings: [],
-      list: "Edits: 0\nMoves: 0\nRenumbering: 1\n  renumbered Table 2 -> Table 1 T\n",
+      list: Listing { renumbering: ["renumbered Table 2 -> Table 1 T"] },
     }
   })
 }
 
 // ## Which section is which
-
-// Lists of changes are written here as the lines of their three groups.
-fn list_of(edits: [Str], moves: [Str] = [], renumbering: [Str] = []) -> Text {
-  var list = ""
-  for (heading, lines) in [("Edits", edits), ("Moves", moves), ("Renumbering", renumbering)] {
-    list.add("{heading}: {lines.size}\n" + lines.map(line => "  {line}\n").join(""))
-  }
-
-  list
-}
 
 fn revise_from(before: Str, after: Str) -> Revised {
   _ = revise(0, before)
@@ -498,8 +477,9 @@ test "a stock body that goes to a sibling doesn't pass off a changed reference a
   after =
     mail_and_news.replace("§2.1", "§2.2").replace("None.", "Use TLS.").replace("TBD.", "None.")
   with_server(() => {
-    expect revise_from(mail_and_news, after).list
-      == list_of(["retargeted in 1: §2.1 -> §2.2", "reworded 2.1 Security", "reworded 2.2 Privacy"])
+    expect revise_from(mail_and_news, after).list == Listing {
+      edits: ["retargeted in 1: §2.1 -> §2.2", "reworded 2.1 Security", "reworded 2.2 Privacy"],
+    }
   })
 }
 
@@ -507,7 +487,7 @@ test "a stock body that goes to another clause isn't a move" {
   after = mail_and_news.replace("None.", "Use TLS.").replace("\ny\n", "\nNone.\n")
   with_server(() => {
     expect revise_from(mail_and_news, after).list
-      == list_of(["reworded 2.1 Security", "reworded 3.2 Privacy"])
+      == Listing { edits: ["reworded 2.1 Security", "reworded 3.2 Privacy"] }
   })
 }
 
@@ -519,7 +499,7 @@ test "a section that takes the wording of another with its title is reworded" {
   (news, wordings) = each(("Required.", 0), ("Forbidden.", 1))
   with_server(() => {
     revised = revise_from(statuses("Required.", "Optional."), statuses("Optional.", news))
-    expect revised.list == list_of(["reworded 1.1 Status", "reworded 2.1 Status"])
+    expect revised.list == Listing { edits: ["reworded 1.1 Status", "reworded 2.1 Status"] }
     expect revised.wordings.size == wordings
   })
 }
@@ -527,11 +507,11 @@ test "a section that takes the wording of another with its title is reworded" {
 test "a whole wording that goes to a parent that had no section of its title is a move" {
   before = "# 1 Mail\n## 1.1 Status\nRequired.\n# 2 News\n"
   with_server(() => {
-    expect revise_from(before, statuses("Optional.", "Required.")).list == list_of(
-      ["added 1.1 Status"],
-      ["moved 1.1 -> 2.1 Status"],
-      ["renumbered 1.1 -> 2.1 Status"],
-    )
+    expect revise_from(before, statuses("Optional.", "Required.")).list == Listing {
+      edits: ["added 1.1 Status"],
+      moves: ["moved 1.1 -> 2.1 Status"],
+      renumbering: ["renumbered 1.1 -> 2.1 Status"],
+    }
   })
 }
 
@@ -540,7 +520,7 @@ test "a clause that's retitled is reworded, even if it has just the same subhead
     + "# 3 Receiving\n## 3.1 Syntax\nc\n## 3.2 Errors\nd\n"
   with_server(() => {
     expect revise_from(before, before.replace("Sending", "Transmitting")).list
-      == only_edit("reworded 2 Transmitting")
+      == Listing { edits: ["reworded 2 Transmitting"] }
   })
 }
 
@@ -553,14 +533,13 @@ test "a reference that now means the notes to another table is retargeted" {
   after = "# 1 Data\nTable 1: Weights\nTable 2: Notes to Table 1\n"
     + "Table 3: Sizes\nTable 4: Notes to Table 3\n# 2 Use\nSee Table 2.\n"
   with_server(() => {
-    expect revise_from(sizes_and_notes, after).list
-      == list_of(
-        ["reworded 1 Data", "retargeted in 2: Table 2 -> Table 2 (now another table)"],
-        renumbering: [
-          "renumbered Table 1 -> Table 3 Sizes",
-          "renumbered Table 2 -> Table 4 Notes to Table 3",
-        ],
-      )
+    expect revise_from(sizes_and_notes, after).list == Listing {
+      edits: ["reworded 1 Data", "retargeted in 2: Table 2 -> Table 2 (now another table)"],
+      renumbering: [
+        "renumbered Table 1 -> Table 3 Sizes",
+        "renumbered Table 2 -> Table 4 Notes to Table 3",
+      ],
+    }
   })
 }
 
@@ -568,11 +547,14 @@ test "a reference that follows the notes to a table is only renumbered" {
   after =
     "# 1 Data\nTable 1: Weights\nTable 2: Sizes\nTable 3: Notes to Table 2\n# 2 Use\nSee Table 3.\n"
   with_server(() => {
-    expect revise_from(sizes_and_notes, after).list == list_of(["reworded 1 Data"], renumbering: [
-      "renumbered Table 1 -> Table 2 Sizes",
-      "renumbered Table 2 -> Table 3 Notes to Table 2",
-      "references in 2: Table 2 -> Table 3",
-    ])
+    expect revise_from(sizes_and_notes, after).list == Listing {
+      edits: ["reworded 1 Data"],
+      renumbering: [
+        "renumbered Table 1 -> Table 2 Sizes",
+        "renumbered Table 2 -> Table 3 Notes to Table 2",
+        "references in 2: Table 2 -> Table 3",
+      ],
+    }
   })
 }
 
@@ -581,14 +563,13 @@ test "a reference that now means the plot of another table is retargeted" {
   after = "# 1 Data\nTable 1: Weights\nFigure 1: Plot of Table 1\n"
     + "Table 2: Sizes\nFigure 2: Plot of Table 2\n# 2 Use\nSee Figure 1.\n"
   with_server(() => {
-    expect revise_from(before, after).list
-      == list_of(
-        ["reworded 1 Data", "retargeted in 2: Figure 1 -> Figure 1 (now another figure)"],
-        renumbering: [
-          "renumbered Table 1 -> Table 2 Sizes",
-          "renumbered Figure 1 -> Figure 2 Plot of Table 2",
-        ],
-      )
+    expect revise_from(before, after).list == Listing {
+      edits: ["reworded 1 Data", "retargeted in 2: Figure 1 -> Figure 1 (now another figure)"],
+      renumbering: [
+        "renumbered Table 1 -> Table 2 Sizes",
+        "renumbered Figure 1 -> Figure 2 Plot of Table 2",
+      ],
+    }
   })
 }
 
@@ -598,7 +579,7 @@ const table_of_annex = "# 1 S\nSee Table A.1 of Annex A.\n# Annex A X\nTable A.1
 
 test "a table of an annex follows its caption, even in a draft that was already stored" {
   after = "# 1 S\nSee Table B.1 of Annex B.\n# Annex A Y\n# Annex B X\nTable B.1: x\n"
-  renumbering: [Str] = [
+  renumbering: List<Text> = [
     "references in 1: Table A.1 -> Table B.1, Annex A -> Annex B",
     "renumbered B -> A Y",
     "renumbered A -> B X",
@@ -611,7 +592,7 @@ test "a table of an annex follows its caption, even in a draft that was already 
     () => {
       if not is_stored { _ = revise(0, table_of_annex) }
       expect revise(1, after)
-        == Revised { wordings: [], list: list_of([], ["moved A -> B X"], renumbering) }
+        == Revised { wordings: [], list: Listing { moves: ["moved A -> B X"], renumbering } }
     },
   )
 }
@@ -619,11 +600,10 @@ test "a table of an annex follows its caption, even in a draft that was already 
 test "a table of an annex is retargeted if it's left behind" {
   after = table_of_annex.replace("Table A.1: x", "Table A.1: w\nTable A.2: x")
   with_server(() => {
-    expect revise_from(table_of_annex, after).list
-      == list_of(
-        ["retargeted in 1: Table A.1 -> Table A.1 (now another table)", "reworded A X"],
-        renumbering: ["renumbered Table A.1 -> Table A.2 x"],
-      )
+    expect revise_from(table_of_annex, after).list == Listing {
+      edits: ["retargeted in 1: Table A.1 -> Table A.1 (now another table)", "reworded A X"],
+      renumbering: ["renumbered Table A.1 -> Table A.2 x"],
+    }
   })
 }
 
@@ -895,8 +875,7 @@ test "a deleted draft's name is free, and none of its text is reused" {
     expect sender.finish() == "DONE 2\n" and serves("editor", 2, text)
     expect sender.sent.filter(piece => piece.starts_with(" ")) == [" Scope\na", " Terms\nt"]
 
-    list = "Edits: 2\n  added 1 Scope\n  added 2 Terms\nMoves: 0\nRenumbering: 0\n"
-    expect ask("CHANGES spec") == "CHANGES 2 {list.size}\n{list}"
+    expect latest_list("spec", 2) == Listing { edits: ["added 1 Scope", "added 2 Terms"] }
     expect ask("CHANGES spec 1") == "ERR missing\n"
   })
 }

@@ -1,8 +1,9 @@
 import codec
 import ./editor { Action, Clause, Document, Layout, Move, Seed, Style }
+import ./listing { Listing }
 import ./proofreader { Proofreader, is_reworded }
 
-pub data Synced { text: Text, changes: Text, uploaded: List<Text> }
+pub data Synced { text: Text, list: Listing, uploaded: List<Text> }
 
 // Plays a sender that has these pieces.
 fn send_pieces(before: Str, sent: Pieces, roots: Roots) -> Synced {
@@ -16,7 +17,7 @@ fn send_pieces(before: Str, sent: Pieces, roots: Roots) -> Synced {
       :outlined(outline) => rebuild.accept(outline)
       :rebuilt(done) => return Synced {
         text: done.text.value,
-        changes: done.changes.value,
+        list: Listing.read(done.changes.value),
         uploaded,
       }
     }
@@ -49,7 +50,7 @@ fn chapters(first: Size) -> Text {
 test "a move that changes every number and reference takes one piece" {
   synced = sync(chapters(0), chapters(1))
   expect synced.text == chapters(1) and synced.uploaded.size == 1
-  expect synced.changes.starts_with("Edits: 0\nMoves: 1\n  moved 40 -> 1 Chapter 39\n")
+  expect synced.list.edits.is_empty() and synced.list.moves == ["moved 40 -> 1 Chapter 39"]
 }
 
 test "an edit takes its wording, and the nodes above it" {
@@ -65,7 +66,7 @@ test "a reference that goes to a twin takes only links" {
   synced = sync(chapters(0), after)
   expect synced.text == after
   expect synced.uploaded.size == 1  // Just the root, as chapter 9 had the same links already.
-  expect synced.changes.starts_with("Edits: 1\n  retargeted in 8: §7.1 -> §8.1\n")
+  expect synced.list.edits == ["retargeted in 8: §7.1 -> §8.1"]
 }
 
 test "an awkward section that moves to the end, or from it, isn't uploaded again" {
@@ -77,7 +78,7 @@ test "an awkward section that moves to the end, or from it, isn't uploaded again
   (before, after) = each((at_front, at_end), (at_end, at_front))
 
   synced = sync(before, after)
-  expect synced.text == after and synced.changes.starts_with("Edits: 0\nMoves: 1\n")
+  expect synced.text == after and synced.list.has_only_moves(1)
   expect synced.uploaded.all(piece => piece.ends_with("\n"))  // Only nodes do.
 }
 
@@ -86,7 +87,7 @@ test "the last clause's becoming the first annex is only renumbering, and takes 
     "# 1 S\n§2.1 §A\n# 2 T\n## 2.1 U\n# Annex A V\n",
     "# 1 S\n§A.1 §B\n# Annex A T\n## A.1 U\n# Annex B V\n",
   )
-  expect synced.uploaded.size == 1 and synced.changes.starts_with("Edits: 0\nMoves: 0\n")
+  expect synced.uploaded.size == 1 and synced.list.has_only_moves(0)
 }
 
 // ## Drafts that were stored under earlier rules
@@ -96,37 +97,35 @@ test "a stored draft's captions keep the numbers that they show, and a repeated 
   synced =
     sync(stored, "Table A.1, Table A.3\n# Annex A X\nTable A.1: T\nTable A.2: U\nTable A.3: V\n")
   expect synced.uploaded.all(piece => piece.ends_with("\n"))
-  expect synced.changes == """
-    Edits: 1
-      retargeted in front matter: Table 1 -> Table A.3
-    Moves: 0
-    Renumbering: 4
-      references in front matter: Table 5 -> Table A.1
-      renumbered Table 5 -> Table A.1 T
-      renumbered Table 1 -> Table A.2 U
-      renumbered Table 1 -> Table A.3 V
-
-    """
+  expect synced.list == Listing {
+    edits: ["retargeted in front matter: Table 1 -> Table A.3"],
+    renumbering: [
+      "references in front matter: Table 5 -> Table A.1",
+      "renumbered Table 5 -> Table A.1 T",
+      "renumbered Table 1 -> Table A.2 U",
+      "renumbered Table 1 -> Table A.3 V",
+    ],
+  }
 }
 
 test "a stored draft whose annexes would now be refused is compared with them as text" {
   stored = "§2\n# 1 S\n# Annex B X\nx\n# 2 T\n"
   synced = sync(stored, "§2\n# 1 S\n# 2 T\n# Annex A X\nx\n")
-  expect synced.changes == "Edits: 2\n  reworded 1 S\n  added A X\nMoves: 0\nRenumbering: 0\n"
+  expect synced.list == Listing { edits: ["reworded 1 S", "added A X"] }
   expect synced.uploaded.all(piece => piece.ends_with("\n"))
 }
 
 test "a stored draft that would now be refused is compared as it was numbered" {
   stored = "§3\n# 1 A\n~~~\n# 2 retries\n~~~\n# 3 B\n# 4 C\n"
   left_behind = "§3\n# 1 A\n~~~\n# 2 retries\n~~~\n# 2 B\n# 3 C\n"
-  expect sync(stored, left_behind).changes.starts_with("""
-    Edits: 3
-      retargeted in front matter: §3 -> §3 (now another section)
-      reworded 1 A
-      removed 2 retries
-    Moves: 0
-    """)
-  expect sync(stored, left_behind.replace("§3", "§2")).changes.starts_with("Edits: 2\n")
+  list = sync(stored, left_behind).list
+  expect list.moves.is_empty()
+    and list.edits == [
+      "retargeted in front matter: §3 -> §3 (now another section)",
+      "reworded 1 A",
+      "removed 2 retries",
+    ]
+  expect sync(stored, left_behind.replace("§3", "§2")).list.edits.size == 2
 }
 
 test "closing a stored draft's open block uploads no other section" {
@@ -200,13 +199,13 @@ test "moves upload no text, and aren't listed as edits" (
   expect synced.text == after.text(layouts.1)
   expect not synced.uploaded.any(piece => piece.contains("Shall"))
 
-  _ = proofread(before, after, synced.changes)
+  _ = proofread(before, after, synced.list)
   if replaces_a_namesake(before, after) { return }
 
-  for kind in ["added", "removed", "reworded"] { expect not synced.changes.contains(kind) }
+  expect synced.list.edits.all(line => line.starts_with("retargeted "))
 
   // Twins that trade places can't be told from references that trade targets.
-  if not has_twins { expect synced.changes.starts_with("Edits: 0\n") }
+  if not has_twins { expect synced.list.edits.is_empty() }
 }
 
 test "one move is listed as one move" (seeds: List<Seed>, move: Move, style: Style) {
@@ -214,7 +213,7 @@ test "one move is listed as one move" (seeds: List<Seed>, move: Move, style: Sty
   var after = copy before
   after.move(move)
   count = if after == before { 0 } else { 1 }
-  expect sync(before.text(), after.text()).changes.starts_with("Edits: 0\nMoves: {count}\n")
+  expect sync(before.text(), after.text()).list.has_only_moves(count)
 }
 
 test "any revision is rebuilt exactly, and a change of meaning is listed as an edit" (
@@ -230,14 +229,14 @@ test "any revision is rebuilt exactly, and a change of meaning is listed as an e
     synced = sync(before.text(), document.text())
     expect synced.text == document.text()
     expect Set.of(synced.uploaded).size == synced.uploaded.size
-    if document.meaning() != before.meaning() { expect not synced.changes.starts_with("Edits: 0") }
-    _ = proofread(before, document, synced.changes)
+    if document.meaning() != before.meaning() { expect not synced.list.edits.is_empty() }
+    _ = proofread(before, document, synced.list)
   }
 }
 
-fn proofread(before: Document, after: Document, list: Str) -> Proofreader {
-  reader = Proofreader(before, after, list)
-  expect list == reader.corrected_list()
+fn proofread(before: Document, after: Document, list: Listing) -> Proofreader {
+  reader = Proofreader(before, after, list.text())
+  expect list.text() == reader.corrected_list()
   expect reader.is_one_to_one() and reader.has_fewest_moves()
   expect reader.respects_namesakes()
   reader
@@ -257,7 +256,7 @@ test "a revision of many actions is listed exactly, and uploads only new wording
 
   synced = sync(before.text(layouts.0), after.text(layouts.1))
   expect synced.text == after.text(layouts.1)
-  _ = proofread(before, after, synced.changes)
+  _ = proofread(before, after, synced.list)
 
   uploaded = synced.uploaded.filter(piece => piece.contains("Shall"))
   expect Set.of(uploaded) == after.wordings().difference(before.wordings())
@@ -272,7 +271,7 @@ test "without twins, the list says what the editor really did to each clause" (
   var after = copy before
   for index, action in actions.first_items(6) { after.apply_distinctly(action, 100 + index) }
 
-  reader = proofread(before, after, sync(before.text(), after.text()).changes)
+  reader = proofread(before, after, sync(before.text(), after.text()).list)
   for clause in after.clauses {
     origin = reader.origins.get(clause.id)
 
@@ -302,7 +301,7 @@ test "if no heading changes, each clause is itself, whatever the bodies now say"
   var after = before.with_bodies(bodies)
   for (at, to) in retargets { after.apply(:retarget(at, to), new_id: 0) }
 
-  reader = proofread(before, after, sync(before.text(), after.text()).changes)
+  reader = proofread(before, after, sync(before.text(), after.text()).list)
   for clause in after.clauses { expect reader.origins.get(clause.id)?.id == clause.id }
 }
 
@@ -316,7 +315,7 @@ test "whatever else changes, a clause that keeps its parent and a title of its o
   var after = before.with_bodies(bodies)
   for index, action in actions.first_items(6) { after.apply(action, new_id: 100 + index) }
 
-  _ = proofread(before, after, sync(before.text(), after.text()).changes)
+  _ = proofread(before, after, sync(before.text(), after.text()).list)
 }
 
 test "a wording that goes to a clause that had no subclauses has moved, whoever else takes it" (
@@ -342,7 +341,7 @@ test "a wording that goes to a clause that had no subclauses has moved, whoever 
   end = 1 + (before.clauses.find(leaf) else panic("it's one of them"))
   after.clauses.insert(end, Clause { ..mover, id: 100, depth: leaf.depth + 1 })
 
-  reader = proofread(before, after, sync(before.text(), after.text()).changes)
+  reader = proofread(before, after, sync(before.text(), after.text()).list)
   expect reader.origins.get(100) == mover
 }
 
@@ -390,9 +389,9 @@ test "whatever the references say, no more siblings move than their wordings sho
 
   // Backwards, a deletion is an insertion.
   for (before, after) in [(original, revised), (revised, original)] {
-    list = sync(before.text(), after.text()).changes
+    list = sync(before.text(), after.text()).list
     _ = proofread(before, after, list)
-    expect list.contains("\nMoves: {fewest_moves(words(before), words(after))}\n")
+    expect list.moves.size == fewest_moves(words(before), words(after))
   }
 }
 
@@ -407,7 +406,7 @@ test "moves among twins aren't listed as edits, unless fewer moves give the same
     after.move(Move { ..move, depth: 0 })
     count = fewest_moves(ids(before), ids(after))
     if count == fewest_moves(words(before), words(after)) {
-      expect sync(before.text(), after.text()).changes.starts_with("Edits: 0\nMoves: {count}\n")
+      expect sync(before.text(), after.text()).list.has_only_moves(count)
     }
   }
 }
@@ -429,10 +428,10 @@ test "one edit among twins is listed where it was made, and nothing moves" (
     new_id: 0,
   )
 
-  list = sync(before.text(), after.text()).changes
+  list = sync(before.text(), after.text()).list
   _ = proofread(before, after, list)
-  expect list.starts_with(if after == before { "Edits: 0\n" } else { "Edits: 1\n" })
-  expect list.ends_with("Moves: 0\nRenumbering: 0\n")
+  expect list.edits.size == if after == before { 0 } else { 1 }
+  expect list.moves.is_empty() and list.renumbering.is_empty()
 }
 
 // ## Senders that break the format
