@@ -11,6 +11,7 @@ import ./rebuild { Rebuilt }
 import ./fingerprints { Roots }
 import ./draft
 import ./listing { Listing }
+import ./uploaded { wordings }
 
 with scenarios
 
@@ -58,10 +59,10 @@ data Sender {
   confirmed: List<Text> = [],
 }
 
-fn Sender.new(connection: Str, base: Size, text: Str) -> Sender {
+fn Sender.new(connection: Str, base: Size, text: Str, name: protocol.Name = "spec") -> Sender {
   var held = Pieces()
   roots = fingerprints.add_draft(edit held, draft.parse(text))
-  offer = Offer { name: "spec", base, checksum: pieces.hash_of(text), roots }
+  offer = Offer { name, base, checksum: pieces.hash_of(text), roots }
   Sender { connection, offer, held }
 }
 
@@ -85,16 +86,25 @@ fn Sender.finish(edit self, at_most: Size = 1000) -> Text {
   @reply
 }
 
-fn push(connection: Str, base: Size, text: Str, token: Str = ann) -> Text {
-  var sender = Sender(connection, base, text)
+// Sends a whole revision and hangs up, and returns the last reply. Pushes that overlap each need
+// their own `connection`.
+fn push(
+  base: Size,
+  text: Str,
+  name: protocol.Name = "spec",
+  token: Str = ann,
+  connection: Str = "pusher",
+) -> Text {
+  var sender = Sender(connection, base, text, name)
   sender.begin(token)
-  sender.finish()
+  reply = sender.finish()
+  close(connection)
+  reply
 }
 
-// Returns whether a new connection gets this revision.
-fn serves(connection: Str, revision: Int, text: Str) -> Bool {
-  heading = "DRAFT {revision} {codec.hex(pieces.hash_of(text))} {text.size}"
-  send(connection, "HELLO {bo}\nGET spec\n") == "OK bo\n{heading}\n{text}"
+// Returns whether an editor gets this revision.
+fn serves(revision: Int, text: Str) -> Bool {
+  ask("GET spec") == "DRAFT {revision} {codec.hex(pieces.hash_of(text))} {text.size}\n{text}"
 }
 
 const first = "# 1 Scope\nSee §3.\n\n# 2 Terms\n\n# 3 Units\n"
@@ -103,25 +113,25 @@ const rival = "# 1 Scope\nSee §2.\n\n# 2 Units\n"
 
 test "a revision uploads only its new text, and editors get all of it" {
   with_server(() => {
-    expect push("a", 0, first) == "DONE 1\n"
+    expect push(0, first) == "DONE 1\n"
 
     var sender = Sender("b", 1, second)
     sender.begin()
     expect sender.finish(at_most: each(1, 1000)) == "DONE 2\n"
-    expect sender.sent.filter(piece => piece.starts_with(" ")) == [" Terms\nNone."]
-    expect serves("editor", 2, second)
+    expect wordings(sender.sent) == [" Terms\nNone."]
+    expect serves(2, second)
   })
 }
 
 test "a draft that doesn't match its checksum doesn't replace the old one" {
   with_server(() => {
-    expect push("a", 0, first) == "DONE 1\n"
+    expect push(0, first) == "DONE 1\n"
 
     var sender = Sender("b", 1, second)
     sender.offer.checksum = pieces.hash_of(rival)
     sender.begin()
     expect sender.finish() == "ERR checksum\n"
-    expect serves("editor", 1, first)
+    expect serves(1, first)
   })
 }
 
@@ -142,22 +152,25 @@ test "a batch that's damaged or too large is refused" {
 
 test "a stale revision is refused, but repeating the latest one is harmless" {
   with_server(() => {
-    expect push("a", 0, first) == "DONE 1\n" and push("b", 1, second) == "DONE 2\n"
-    expect push("c", each(0, 1, 3), rival) == "ERR conflict\n"
-    expect push("d", 1, second) == "DONE 2\n"
-    expect serves("editor", 2, second)
+    expect push(0, first) == "DONE 1\n" and push(1, second) == "DONE 2\n"
+    expect push(each(0, 1, 3), rival) == "ERR conflict\n"
+    expect push(1, second) == "DONE 2\n"
+    expect serves(2, second)
   })
 }
 
 test "when two people revise the same revision at once, just one succeeds" {
   with_server(() => {
-    expect push("a", 0, first) == "DONE 1\n"
+    expect push(0, first) == "DONE 1\n"
     (anns, bos) = simulate(only: [], () => {
-      tasks.all(() => push("ann", 1, second), () => push("bo", 1, rival, bo))
+      tasks.all(
+        () => push(1, second, connection: "ann"),
+        () => push(1, rival, token: bo, connection: "bo"),
+      )
     })
 
     expect [anns, bos].sorted() == ["DONE 2\n", "ERR conflict\n"]
-    expect serves("editor", 2, if anns == "DONE 2\n" { second } else { rival })
+    expect serves(2, if anns == "DONE 2\n" { second } else { rival })
   })
 }
 
@@ -168,7 +181,7 @@ test "one person's stalled uploads don't shut out another's" {
       stalled.begin()
     }
 
-    expect push("bo", 0, first, bo) == "DONE 1\n"
+    expect push(0, first, token: bo) == "DONE 1\n"
   })
 }
 
@@ -183,7 +196,7 @@ test "a sender who goes silent loses their turn" {
     expect send("c", "HELLO {ann}\n") == "OK ann\n"
     expect write_bytes("c", third.offer.line(), 30s).bytes() == "ERR busy\n"
     wait(1m)
-    expect push("d", 0, first) == "DONE 1\n"
+    expect push(0, first) == "DONE 1\n"
   })
 }
 
@@ -200,7 +213,7 @@ fn latest_list(name: Str, revision: Int) -> Listing { read_list(ask("CHANGES {na
 
 test "editors get the list of what a revision changed" {
   with_server(() => {
-    expect push("a", 0, first) == "DONE 1\n" and push("b", 1, second) == "DONE 2\n"
+    expect push(0, first) == "DONE 1\n" and push(1, second) == "DONE 2\n"
     power_loss()
     start([])
 
@@ -225,28 +238,23 @@ test "editors get the list of what a revision changed" {
 
 test "each draft is rebuilt from its own latest revision, and compared with it" {
   with_server(() => {
-    expect push("a", 0, rival) == "DONE 1\n"
+    expect push(0, rival) == "DONE 1\n"
     for base, text in [rival + "Once.\n", first, second] {
-      var sender = Sender("annex {base}", base, text)
-      sender.offer.name = "annex"
+      var sender = Sender("annex {base}", base, text, name: "annex")
       sender.begin()
       expect sender.finish() == "DONE {base + 1}\n"
-      if text == second {
-        expect sender.sent.filter(piece => piece.starts_with(" ")) == [" Terms\nNone."]
-      }
+      if text == second { expect wordings(sender.sent) == [" Terms\nNone."] }
     }
 
     list = latest_list("annex", 3)
     expect list.edits == ["reworded 2 -> 3 Terms"] and list.moves.size == 1
-    expect serves("other editor", 1, rival)
+    expect serves(1, rival)
   })
 }
 
 test "the last twenty lists are kept" {
   with_server(() => {
-    for base in 0..21 {
-      expect push("{base}", base, "Draft {base}") == "DONE {base + 1}\n"
-    }
+    for base in 0..21 { expect push(base, "Draft {base}") == "DONE {base + 1}\n" }
 
     expect send("editor", "HELLO {bo}\nCHANGES spec 2\n").starts_with("OK bo\nCHANGES 2 ")
     expect send("editor", "CHANGES spec 1\n") == "ERR missing\n"
@@ -262,11 +270,8 @@ data Revised { wordings: List<Text>, list: Listing }
 fn revise(base: Size, text: Str) -> Revised {
   var sender = Sender("sender {base}", base, text)
   sender.begin()
-  expect sender.finish() == "DONE {base + 1}\n" and serves("editor {base}", base + 1, text)
-  Revised {
-    wordings: sender.sent.filter(piece => not piece.ends_with("\n")),
-    list: latest_list("spec", base + 1),
-  }
+  expect sender.finish() == "DONE {base + 1}\n" and serves(base + 1, text)
+  Revised { wordings: wordings(sender.sent), list: latest_list("spec", base + 1) }
 }
 
 test "a dot after a heading's number belongs to the numbering" {
@@ -446,7 +451,7 @@ test "a stored draft that would now be refused can be fetched and revised, with 
   stored = "# 1 A\n~~~\n# 2 retries\n~~~\n# 3 B\n"
   revised = each(stored.replace("# 3 B", "# 2 B"), "# 1 B\n# 2 A\n~~~\n# 2 retries\n~~~\n")
   scenarios.run(() => main_after_storing(stored), settings: settings, () => {
-    expect serves("editor", 1, stored)
+    expect serves(1, stored)
     expect revise(1, revised).wordings.is_empty()
   })
 }
@@ -454,7 +459,7 @@ test "a stored draft that would now be refused can be fetched and revised, with 
 test "a stored draft with a misnumbered caption can be fetched and revised, with no text uploaded" {
   stored = "# 1 S\nTable 2: T\n"
   scenarios.run(() => main_after_storing(stored), settings: settings, () => {
-    expect serves("editor", 1, stored)
+    expect serves(1, stored)
     expect revise(1, "# 1 S\nTable 1: T\n") == Revised {
       wordings: [],
       list: Listing { renumbering: ["renumbered Table 2 -> Table 1 T"] },
@@ -496,11 +501,11 @@ fn statuses(mail: Str, news: Str) -> Text {
 }
 
 test "a section that takes the wording of another with its title is reworded" {
-  (news, wordings) = each(("Required.", 0), ("Forbidden.", 1))
+  (news, upload_count) = each(("Required.", 0), ("Forbidden.", 1))
   with_server(() => {
     revised = revise_from(statuses("Required.", "Optional."), statuses("Optional.", news))
     expect revised.list == Listing { edits: ["reworded 1.1 Status", "reworded 2.1 Status"] }
-    expect revised.wordings.size == wordings
+    expect revised.wordings.size == upload_count
   })
 }
 
@@ -611,13 +616,13 @@ test "a table of an annex is retargeted if it's left behind" {
 
 test "an upload goes on where it was cut off, and no piece is sent twice" {
   with_server(() => {
-    expect push("a", 0, first) == "DONE 1\n"
+    expect push(0, first) == "DONE 1\n"
     cut = each("hang up", "kill", "power loss", "shutdown")
 
     var sender = Sender("b", 1, second)
     sender.begin()
     while sender.reply.starts_with("NEED") {
-      expect serves("editor {sender.sent.size}", 1, first)
+      expect serves(1, first)
       sender.answer(at_most: 1)
       match cut {
         "kill" => kill()
@@ -632,14 +637,13 @@ test "an upload goes on where it was cut off, and no piece is sent twice" {
     }
 
     expect sender.reply == "DONE 2\n" and Set.of(sender.sent).size == sender.sent.size
-    expect serves("editor", 2, second)
+    expect serves(2, second)
   })
 }
 
 test "finishing a text under another name doesn't cost an upload its batches" {
   with_server(() => {
-    var cut_off = Sender("a", 0, first), other = Sender("b", 0, first)
-    other.offer.name = "annex"
+    var cut_off = Sender("a", 0, first), other = Sender("b", 0, first, name: "annex")
     if each(true, false) {
       other.begin()
       other.answer()
@@ -660,12 +664,11 @@ test "finishing a text under another name doesn't cost an upload its batches" {
 
 test "uploads that run at once keep their own batches, even if they're of the same text" {
   with_server(() => {
-    var bos = Sender("bo", 0, first)
-    bos.offer.name = "annex"
+    var bos = Sender("bo", 0, first, name: "annex")
     results = simulate(only: [], () => {
       tasks.all(
-        () => push("a", 0, first),
-        () => push("b", 0, first),
+        () => push(0, first, connection: "a"),
+        () => push(0, first, connection: "b"),
         () => {
           var cut_off = copy bos
           cut_off.begin(bo)
@@ -676,7 +679,7 @@ test "uploads that run at once keep their own batches, even if they're of the sa
       )
     })
 
-    expect results.0 == "DONE 1\n" and results.1 == "DONE 1\n" and serves("editor", 1, first)
+    expect results.0 == "DONE 1\n" and results.1 == "DONE 1\n" and serves(1, first)
     power_loss()
     start([])
 
@@ -730,7 +733,7 @@ test "a batch that can't be saved isn't confirmed" {
     expect sender.finish() == "ERR full\n" and sender.sent.size == 1
 
     set_disk_fault(:ok)
-    expect push("b", 0, first) == "DONE 1\n"
+    expect push(0, first) == "DONE 1\n"
   })
 }
 
@@ -775,7 +778,7 @@ test "each batch starts an upload's week again, and one upload's expiry spares a
 
 test "whatever fails, editors get a whole revision, and nothing that was confirmed is lost" {
   with_server(() => {
-    expect push("a", 0, first) == "DONE 1\n"
+    expect push(0, first) == "DONE 1\n"
     sender = simulate(() => {
       var cut_off = Sender("b", 1, second)
       cut_off.begin()
@@ -783,8 +786,8 @@ test "whatever fails, editors get a whole revision, and nothing that was confirm
       cut_off
     })
 
-    is_published = serves("editor", 2, second)
-    expect is_published or (sender.reply != "DONE 2\n" and serves("other editor", 1, first))
+    is_published = serves(2, second)
+    expect is_published or (sender.reply != "DONE 2\n" and serves(1, first))
 
     var again = Sender("c", 1, second)
     again.begin()
@@ -805,17 +808,8 @@ fn ask(request: Str) -> Text {
   reply.strip_prefix("OK bo\n") else panic("not signed in")
 }
 
-fn push_as(name: protocol.Name, text: Str) -> Text {
-  var sender = Sender("new draft", 0, text)
-  sender.offer.name = name
-  sender.begin()
-  reply = sender.finish()
-  close(sender.connection)
-  reply
-}
-
 fn push_two_revisions() {
-  expect push("a", 0, scope_a) == "DONE 1\n" and push("b", 1, scope_b) == "DONE 2\n"
+  expect push(0, scope_a) == "DONE 1\n" and push(1, scope_b) == "DONE 2\n"
 }
 
 // The replies to every request that reads a draft of up to two revisions.
@@ -849,13 +843,13 @@ test "a deletion that's refused changes nothing" {
     }
 
     expect send("stranger", "DELETE spec 2\n") == "ERR syntax\n"
-    expect serves("editor", 2, scope_b) and readings("spec") == before
+    expect serves(2, scope_b) and readings("spec") == before
   })
 }
 
 test "anyone may delete a draft, which leaves the connection open and other drafts alone" {
   with_server(() => {
-    for name in ["spec", "spec2", "spec.1"] { expect push_as(name, scope_a) == "DONE 1\n" }
+    for name in ["spec", "spec2", "spec.1"] { expect push(0, scope_a, name) == "DONE 1\n" }
 
     before = readings("spec")
     expect before[0].starts_with("DRAFT 1 ") and before[0].ends_with("\n{scope_a}")
@@ -867,13 +861,13 @@ test "anyone may delete a draft, which leaves the connection open and other draf
 
 test "a deleted draft's name is free, and none of its text is reused" {
   with_server(() => {
-    expect push("a", 0, scope_a) == "DONE 1\n" and ask("DELETE spec 1") == "DELETED 1\n"
+    expect push(0, scope_a) == "DONE 1\n" and ask("DELETE spec 1") == "DELETED 1\n"
 
     text = "# 1 Scope\na\n\n# 2 Terms\nt\n"
     var sender = Sender("b", 0, text)
     sender.begin()
-    expect sender.finish() == "DONE 2\n" and serves("editor", 2, text)
-    expect sender.sent.filter(piece => piece.starts_with(" ")) == [" Scope\na", " Terms\nt"]
+    expect sender.finish() == "DONE 2\n" and serves(2, text)
+    expect wordings(sender.sent) == [" Scope\na", " Terms\nt"]
 
     expect latest_list("spec", 2) == Listing { edits: ["added 1 Scope", "added 2 Terms"] }
     expect ask("CHANGES spec 1") == "ERR missing\n"
@@ -882,37 +876,37 @@ test "a deleted draft's name is free, and none of its text is reused" {
 
 test "a push or a deletion that was meant for a deleted draft spares the next one of its name" {
   with_server(() => {
-    expect push("a", 0, first) == "DONE 1\n"
+    expect push(0, first) == "DONE 1\n"
     var early = Sender("early", 1, second), late = Sender("late", 1, second)
     early.begin()
     late.begin(bo)
 
     expect ask("DELETE spec 1") == "DELETED 1\n"
-    expect early.finish() == "ERR conflict\n" and push("b", 1, second) == "ERR conflict\n"
+    expect early.finish() == "ERR conflict\n" and push(1, second) == "ERR conflict\n"
     expect is_gone("spec")
 
-    expect push("c", 0, rival) == "DONE 2\n"
-    expect late.finish() == "ERR conflict\n" and push("d", 1, second) == "ERR conflict\n"
-    expect ask("DELETE spec 1") == "ERR conflict\n" and serves("editor", 2, rival)
+    expect push(0, rival) == "DONE 2\n"
+    expect late.finish() == "ERR conflict\n" and push(1, second) == "ERR conflict\n"
+    expect ask("DELETE spec 1") == "ERR conflict\n" and serves(2, rival)
   })
 }
 
 test "a name's revisions go on through each deletion and restart" {
   with_server(() => {
     for revision in 1..=3 {
-      expect push_as("spec", first) == "DONE {revision}\n"
+      expect push(0, first) == "DONE {revision}\n"
       expect ask("DELETE spec {revision}") == "DELETED {revision}\n"
       power_loss()
       start([])
     }
 
-    expect push_as("other", first) == "DONE 1\n"
+    expect push(0, first, name: "other") == "DONE 1\n"
   })
 }
 
 test "deleting a draft doesn't cost an upload its batches" {
   with_server(() => {
-    expect push("a", 0, first) == "DONE 1\n"
+    expect push(0, first) == "DONE 1\n"
     var sender = Sender("b", 1, second)
     sender.begin()
     sender.answer()
@@ -922,7 +916,7 @@ test "deleting a draft doesn't cost an upload its batches" {
     sender.offer.base = 0
     sender.begin()
     expect sender.finish() == "DONE 2\n" and Set.of(sender.sent).size == sender.sent.size
-    expect serves("editor", 2, second)
+    expect serves(2, second)
   })
 }
 
@@ -953,7 +947,7 @@ test "when a push and two deletions race for one revision, just one succeeds" {
 
     if is_push_first {
       expect pushed == "DONE 3\n" and deletions == ["ERR conflict\n", "ERR conflict\n"]
-      expect serves("editor", 3, text)
+      expect serves(3, text)
     } else {
       expect pushed == "ERR conflict\n" and deletions == ["DELETED 2\n", "ERR missing\n"]
       expect is_gone("spec")
@@ -963,14 +957,14 @@ test "when a push and two deletions race for one revision, just one succeeds" {
 
 test "nobody hears that a draft is deleted, or missing, until that's on disk" {
   with_server(() => {
-    expect push("a", 0, first) == "DONE 1\n"
+    expect push(0, first) == "DONE 1\n"
     sign_both_in()
     set_disk_fault(:slow(5s))
     for user in ["ann", "bo"] {
       expect write_bytes(user, "DELETE spec 1\n", 1s).bytes() == ""
     }
 
-    expect serves("editor", 1, first)
+    expect serves(1, first)
     expect send("ann", "") == "DELETED 1\n" and send("bo", "") == "ERR missing\n"
   })
 }
@@ -978,7 +972,7 @@ test "nobody hears that a draft is deleted, or missing, until that's on disk" {
 test "whatever fails, a draft is deleted whole or not at all, and stays deleted once that's said" {
   with_server(() => {
     push_two_revisions()
-    expect push_as("other", first) == "DONE 1\n"
+    expect push(0, first, name: "other") == "DONE 1\n"
     (before, others) = (readings("spec"), readings("other"))
     replies = simulate(() => ["c", "d"].map(it => send(it, "HELLO {bo}\nDELETE spec 2\n")))
     was_told = replies.any(reply => reply.contains("DELETED") or reply.contains("missing"))
@@ -995,11 +989,12 @@ test "whatever fails, a draft is deleted whole or not at all, and stays deleted 
 test "a deleted draft doesn't count among the thousand" {
   set_time_limit(120s)
   with_server(() => {
-    for number in 0..1000 { expect push_as("{number}", "a") == "DONE 1\n" }
+    for number in 0..1000 { expect push(0, "a", name: "{number}") == "DONE 1\n" }
 
-    expect push_as("new", "a") == "ERR full\n"
-    expect ask("DELETE 500 1") == "DELETED 1\n" and push_as("new", "a") == "DONE 1\n"
-    expect push_as("another", "a") == "ERR full\n" and push_as("500", "a") == "ERR full\n"
+    expect push(0, "a", name: "new") == "ERR full\n"
+    expect ask("DELETE 500 1") == "DELETED 1\n" and push(0, "a", name: "new") == "DONE 1\n"
+    expect push(0, "a", name: "another") == "ERR full\n"
+      and push(0, "a", name: "500") == "ERR full\n"
   })
 }
 
@@ -1009,10 +1004,10 @@ test "a draft can be deleted when the disk is full" {
     scenarios.host("server").edit_disk(disk => disk.free_bytes = 0)
     for size in [1_000_000, 10_000, 10] {
       var count = 0
-      while push_as("{size}-{count}", "x".repeat(size)) == "DONE 1\n" { count += 1 }
+      while push(0, "x".repeat(size), name: "{size}-{count}") == "DONE 1\n" { count += 1 }
     }
 
-    expect push_as("other", first) == "ERR full\n"
+    expect push(0, first, name: "other") == "ERR full\n"
     expect ask("DELETE spec 2") == "DELETED 2\n"
     power_loss()
     start([])
@@ -1024,7 +1019,7 @@ test "a deletion that can't be saved isn't confirmed" {
   with_server(() => {
     push_two_revisions()
     set_disk_fault(:full)  // Every write fails, even to the store's reserve.
-    expect ask("DELETE spec 2") == "ERR full\n" and serves("editor", 2, scope_b)
+    expect ask("DELETE spec 2") == "ERR full\n" and serves(2, scope_b)
 
     set_disk_fault(:ok)
     expect ask("DELETE spec 2") == "DELETED 2\n"
@@ -1033,7 +1028,7 @@ test "a deletion that can't be saved isn't confirmed" {
 
 test "a deletion doesn't wait for a turn, as a push does" {
   with_server(() => {
-    expect push("a", 0, first) == "DONE 1\n"
+    expect push(0, first) == "DONE 1\n"
     for index, token in [ann, ann, bo, bo] {
       var stalled = Sender("stalled {index}", 1, second)
       stalled.begin(token)

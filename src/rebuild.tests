@@ -2,6 +2,7 @@ import codec
 import ./editor { Action, Clause, Document, Layout, Move, Seed, Style }
 import ./listing { Listing }
 import ./proofreader { Proofreader, is_reworded }
+import ./uploaded { wordings }
 
 pub data Synced { text: Text, list: Listing, uploaded: List<Text> }
 
@@ -57,7 +58,7 @@ test "an edit takes its wording, and the nodes above it" {
   after = chapters(0).replace(" 7.1 General\nVoid.", " 7.1 General\nIn use.")
   synced = sync(chapters(0), after)
   expect synced.text == after
-  expect synced.uploaded.filter(piece => piece.starts_with(" ")) == [" General\nIn use."]
+  expect wordings(synced.uploaded) == [" General\nIn use."]
   expect synced.uploaded.size == 4
 }
 
@@ -79,7 +80,7 @@ test "an awkward section that moves to the end, or from it, isn't uploaded again
 
   synced = sync(before, after)
   expect synced.text == after and synced.list.has_only_moves(1)
-  expect synced.uploaded.all(piece => piece.ends_with("\n"))  // Only nodes do.
+  expect wordings(synced.uploaded).is_empty()
 }
 
 test "the last clause's becoming the first annex is only renumbering, and takes one piece" {
@@ -96,7 +97,7 @@ test "a stored draft's captions keep the numbers that they show, and a repeated 
   stored = "Table 5, Table 1\n# Annex A X\nTable 5: T\nTable 1: U\nTable 1: V\n"
   synced =
     sync(stored, "Table A.1, Table A.3\n# Annex A X\nTable A.1: T\nTable A.2: U\nTable A.3: V\n")
-  expect synced.uploaded.all(piece => piece.ends_with("\n"))
+  expect wordings(synced.uploaded).is_empty()
   expect synced.list == Listing {
     edits: ["retargeted in front matter: Table 1 -> Table A.3"],
     renumbering: [
@@ -112,7 +113,7 @@ test "a stored draft whose annexes would now be refused is compared with them as
   stored = "§2\n# 1 S\n# Annex B X\nx\n# 2 T\n"
   synced = sync(stored, "§2\n# 1 S\n# 2 T\n# Annex A X\nx\n")
   expect synced.list == Listing { edits: ["reworded 1 S", "added A X"] }
-  expect synced.uploaded.all(piece => piece.ends_with("\n"))
+  expect wordings(synced.uploaded).is_empty()
 }
 
 test "a stored draft that would now be refused is compared as it was numbered" {
@@ -130,7 +131,7 @@ test "a stored draft that would now be refused is compared as it was numbered" {
 
 test "closing a stored draft's open block uploads no other section" {
   synced = sync("# 1 A\n```\n# 2 B\n", "# 1 B\n# 2 A\n```\n```\n")
-  expect synced.uploaded.filter(piece => piece.starts_with(" ")) == [" A\n```\n```"]
+  expect wordings(synced.uploaded) == [" A\n```\n```"]
 }
 
 test "a stored draft with more references in words than are now allowed can be revised" {
@@ -197,7 +198,7 @@ test "moves upload no text, and aren't listed as edits" (
 
   synced = sync(before.text(layouts.0), after.text(layouts.1))
   expect synced.text == after.text(layouts.1)
-  expect not synced.uploaded.any(piece => piece.contains("Shall"))
+  expect wordings(synced.uploaded).is_empty()
 
   _ = proofread(before, after, synced.list)
   if replaces_a_namesake(before, after) { return }
@@ -258,8 +259,7 @@ test "a revision of many actions is listed exactly, and uploads only new wording
   expect synced.text == after.text(layouts.1)
   _ = proofread(before, after, synced.list)
 
-  uploaded = synced.uploaded.filter(piece => piece.contains("Shall"))
-  expect Set.of(uploaded) == after.wordings().difference(before.wordings())
+  expect Set.of(wordings(synced.uploaded)) == after.wordings().difference(before.wordings())
 }
 
 test "without twins, the list says what the editor really did to each clause" (
