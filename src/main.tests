@@ -1,6 +1,6 @@
 // Signing in, and reading requests. The other tests of the whole server are in scenes/.
 import server/scenarios { write_bytes }
-import ./scenes/helpers { ann, bo, send, with_server }
+import ./scenes/helpers { ann, ask, bo, push, send, with_server }
 
 with scenarios
 
@@ -21,5 +21,13 @@ test "a line that isn't a request closes the connection" {
     line = each("DELETE spec", "GET {"x".repeat(1000)}")
     reply = write_bytes("a", "HELLO {ann}\n{line}\nGET spec\n", 1s)
     expect reply.bytes() == "OK ann\nERR syntax\n" and reply.is_closed()
+  })
+}
+
+test "a name has at most 100 characters" {
+  with_server(() => {
+    name = "n".repeat(100)
+    expect push(0, "# 1 A\n", name) == "DONE 1\n" and ask("GET {name}").ends_with("\n# 1 A\n")
+    expect ask("GET {name}n") == "ERR syntax\n"
   })
 }

@@ -149,3 +149,14 @@ test "a table of an annex is retargeted if it's left behind" {
     }
   })
 }
+
+test "a table goes by its own number, even if it isn't in the annex that it's said to be of" {
+  before = "# 1 S\nSee Table 1 of Annex A.\n# 2 D\nTable 1: x\n# Annex A X\n"
+  after = "# 1 S\nSee Table 2 of Annex A.\n# 2 D\nTable 1: w\nTable 2: x\n# Annex A X\n"
+  with_server(() => {
+    expect revise_from(before, after).list == Listing {
+      edits: ["reworded 2 D"],
+      renumbering: ["references in 1: Table 1 -> Table 2", "renumbered Table 1 -> Table 2 x"],
+    }
+  })
+}

@@ -124,6 +124,26 @@ test "deleting a draft doesn't cost an upload its batches" {
   })
 }
 
+test "an unfinished upload of a deleted text can publish it again, but only for its own sender" {
+  text = "# 1 Secret\nx\n"
+  with_server(() => {
+    var wrong = Sender("wrong", 0, text, name: "wrong")
+    wrong.begin()
+    wrong.answer()
+    expect wrong.reply.starts_with("NEED")
+    close("wrong")
+
+    expect push(0, text, name: "right") == "DONE 1\n" and ask("DELETE right 1") == "DELETED 1\n"
+
+    var again = Sender("again", 0, text, name: "again")
+    var other = Sender("other", 0, text, name: "other")
+    again.begin()
+    other.begin(bo)
+    expect again.reply == "DONE 1\n" and other.reply.starts_with("NEED 1\n")
+    expect ask("GET again").ends_with("\n{text}")
+  })
+}
+
 fn sign_both_in() {
   expect send("ann", "HELLO {ann}\n") == "OK ann\n" and send("bo", "HELLO {bo}\n") == "OK bo\n"
 }

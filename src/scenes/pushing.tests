@@ -6,7 +6,8 @@ import /src/pieces
 import /src/protocol
 import /src/uploaded { wordings }
 import ./helpers {
-  Sender, ann, bo, first, latest_list, push, read_list, rival, second, send, serves, with_server,
+  Sender, ann, bo, first, latest_list, push, read_list, revise, rival, second, send, serves,
+  with_server,
 }
 
 with scenarios
@@ -149,5 +150,12 @@ test "the last twenty lists are kept" {
 
     expect send("editor", "HELLO {bo}\nCHANGES spec 2\n").starts_with("OK bo\nCHANGES 2 ")
     expect send("editor", "CHANGES spec 1\n") == "ERR missing\n"
+  })
+}
+
+test "a list shows the first 80 bytes of a title, and no part of a character" {
+  with_server(() => {
+    expect revise(0, "# 1 {"x".repeat(81)}\n# 2 {"y".repeat(79)}é\n").list
+      == Listing { edits: ["added 1 {"x".repeat(80)}", "added 2 {"y".repeat(79)}"] }
   })
 }

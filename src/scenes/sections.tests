@@ -59,3 +59,23 @@ test "a clause that's retitled is reworded, even if it has just the same subhead
       == Listing { edits: ["reworded 2 Transmitting"] }
   })
 }
+
+test "siblings whose titles differ only in a reference's number share a title" {
+  before = "# 1 A\n## 1.1 Notes on §2\nx\n## 1.2 Notes on §3\nv\n"
+    + "# 2 B\n## 2.1 Notes on §2\ny\n## 2.2 Notes on §3\nw\n# 3 C\n"
+  after = "# 1 A\n## 1.1 Notes on §2\ny\n## 1.2 Notes on §3\nv\n"
+    + "# 2 B\n## 2.1 Notes on §2\nx\n## 2.2 Notes on §3\nw\n# 3 C\n"
+  with_server(() => {
+    expect revise_from(before, after).list == Listing {
+      moves: ["moved 2.1 -> 1.1 Notes on §2", "moved 1.1 -> 2.1 Notes on §2"],
+      renumbering: ["renumbered 2.1 -> 1.1 Notes on §2", "renumbered 1.1 -> 2.1 Notes on §2"],
+    }
+  })
+}
+
+test "a reworded section's stale reference gets no line" {
+  with_server(() => {
+    expect revise_from("# 1 A\nSea §2.\n# 2 B\nb\n", "# 1 A\nSee §2.\n# 2 N\nn\n# 3 B\nb\n").list
+      == Listing { edits: ["reworded 1 A", "added 2 N"], renumbering: ["renumbered 2 -> 3 B"] }
+  })
+}

@@ -1,7 +1,7 @@
 // What each of README.md's spellings uploads and lists when it's moved or edited (rules 2 and 4).
 import server/scenarios
 import /src/listing { Listing }
-import ./helpers { Revised, revise, with_server }
+import ./helpers { Revised, revise, revise_from, with_server }
 
 with scenarios
 
@@ -29,6 +29,13 @@ test "a line of spaces after a section is an empty line, but spaces after its te
       == Listing { edits: ["reworded 2 A"] }
     expect revise(3, " \t\n# 1 B\nText b.\n\t\r\n\n# 2 A\nText a.  \n ")
       == Revised { wordings: [], list: Listing {} }
+  })
+}
+
+test "changing the line ends within a section rewords it, but changing those after it doesn't" {
+  with_server(() => {
+    expect revise_from("# 1 A\na\n# 2 B\n", "# 1 A\r\na\r\n# 2 B\r\n").list
+      == Listing { edits: ["reworded 1 A"] }
   })
 }
 
