@@ -7,7 +7,7 @@ import sys
 from pathlib import Path
 
 sys.dont_write_bytecode = True
-from large import MAX_REFERENCES, drafts, push, start_server
+from helpers.programs import MAX_REFERENCES, drafts, push, serving
 
 
 def render(clauses, annexes):
@@ -83,10 +83,7 @@ def the_longest_chain_of_titles():
     assert changes.startswith(f"Edits: 1\n  reworded 1 A\nMoves: 0\nRenumbering: {count + 1}\n")
 
 
-server = start_server()
-try:
+with serving():
     moves_among_five_thousand_tables()
     at_the_limits()
     the_longest_chain_of_titles()
-finally:
-    server.kill()

@@ -1,40 +1,16 @@
 #!/usr/bin/env python3
 """Runs the built server and command on a draft of 5,000 pages, and on drafts at each limit."""
-import os
 import random
 import re
 import socket
 import subprocess
-import time
-from dataclasses import dataclass, field
+import sys
 from pathlib import Path
 
-PORT = int(os.environ["PORT"])
-TOKEN = "ann-0123456789abcdef"
-MAX_SIZE, MAX_SECTIONS, MAX_REFERENCES = 32 << 20, 200_000, 1_000_000
-
-
-@dataclass(eq=False)
-class Clause:
-    words: str
-    cites: list = field(default_factory=list)
-    children: list = field(default_factory=list)
-
-
-def numbered(clauses, prefix=""):
-    for position, clause in enumerate(clauses, 1):
-        yield f"{prefix}{position}", clause
-        yield from numbered(clause.children, f"{prefix}{position}.")
-
-
-def render(chapters):
-    numbers = {clause: number for number, clause in numbered(chapters)}
-    return "\n".join(
-        f"{'#' * (number.count('.') + 1)} {number} {clause.words}"
-        + "".join(f" §{numbers[target]}" for target in clause.cites)
-        + "\n"
-        for clause, number in numbers.items()
-    )
+sys.dont_write_bytecode = True
+from helpers.clauses import Clause, numbered, render
+from helpers.programs import MAX_REFERENCES, MAX_SECTIONS, MAX_SIZE, PORT, TOKEN
+from helpers.programs import drafts, output_of, push, serving
 
 
 def generate(widths, body_size, cites):
@@ -56,44 +32,6 @@ def generate(widths, body_size, cites):
     for clause in everything:
         clause.cites = rng.choices(everything, k=cites)
     return chapters
-
-
-def start_server():
-    server = subprocess.Popen(
-        [os.environ["PROGRAM"], "--listen", f"127.0.0.1:{PORT}"],
-        env={**os.environ, "TOKENS": f"ann:{TOKEN}"},
-        stdout=subprocess.PIPE,
-    )
-    assert server.stdout.readline().startswith(b"listening")
-    return server
-
-
-def drafts(*arguments, **options):
-    return subprocess.Popen(
-        [f"{os.environ['BIN']}/drafts", "--server", f"127.0.0.1:{PORT}", *arguments],
-        env={**os.environ, "DRAFTS_TOKEN": TOKEN},
-        stdout=subprocess.PIPE,
-        encoding="utf-8",
-        **options,
-    )
-
-
-def output_of(*arguments):
-    command = drafts(*arguments)
-    output = command.communicate()[0]
-    assert command.returncode == 0, arguments
-    return output
-
-
-def push(name, base, text):
-    """Checks that editors get the same text. Returns the bytes sent and the list of changes."""
-    Path("draft.md").write_bytes(text.encode())
-    began = time.monotonic()
-    output = output_of("push", name, "draft.md", "--revises", str(base))
-    print(f"{len(text.encode())} bytes in {time.monotonic() - began:.1f} s: {output}", end="")
-    output_of("fetch", name, "--out", "copy.md")
-    assert Path("copy.md").read_bytes() == text.encode()
-    return int(re.search(r"sent (\d+) bytes", output)[1]), output_of("changes", name)
 
 
 def five_thousand_pages():
@@ -158,19 +96,13 @@ def a_web_page_runs_no_request():
             pass
 
 
-if __name__ == "__main__":
-    server = start_server()
-    try:
-        five_thousand_pages()
-        server.kill()
-        server.wait()
-        server = start_server()
-        assert output_of("fetch", "spec", "--out", "copy.md") == "spec is at revision 3\n"
+with serving():
+    five_thousand_pages()
 
-        many_editors()
-        a_web_page_runs_no_request()
-        at_the_limits()
-        server.terminate()
-        assert server.wait() == 0
-    finally:
-        server.kill()
+with serving(is_restart=True) as server:
+    assert output_of("fetch", "spec", "--out", "copy.md") == "spec is at revision 3\n"
+    many_editors()
+    a_web_page_runs_no_request()
+    at_the_limits()
+    server.terminate()
+    assert server.wait() == 0

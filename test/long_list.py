@@ -3,7 +3,8 @@
 import sys
 
 sys.dont_write_bytecode = True
-from large import Clause, output_of, push, render, start_server
+from helpers.clauses import Clause, render
+from helpers.programs import output_of, push, serving
 
 COUNT = 170_000
 clauses = [Clause(f"{n:080}") for n in range(COUNT)]
@@ -20,8 +21,7 @@ def draft(target):
     return render([chapter, terms, units])
 
 
-server = start_server()
-try:
+with serving():
     push("deep", 0, draft(terms))
     clauses.reverse()
     _, changes = push("deep", 1, draft(units))
@@ -31,5 +31,3 @@ try:
     assert changes.startswith(f"Edits: {COUNT}\n") and changes.endswith(f" {0:080}\n")
 
     assert output_of("delete", "deep", "2") == "deep is deleted, at revision 2\n"
-finally:
-    server.kill()

@@ -1,13 +1,12 @@
 #!/usr/bin/env python3
 """However the built server came to be full, and whatever else it's doing, it can be emptied."""
 import random
-import shutil
 import sys
 from concurrent.futures import ThreadPoolExecutor
 
 sys.dont_write_bytecode = True
-from full import delete, is_pushed, serving
-from full_delete import fill, is_missing
+from helpers.filling import delete, fill, is_missing, is_pushed
+from helpers.programs import serving
 
 
 def every_deletion(rng):
@@ -19,14 +18,13 @@ def every_deletion(rng):
     # After a restart with less memory, there's no room for the store's own work either.
     rng.shuffle(published)
     megabytes = megabytes * rng.choice([85, 90, 100]) // 100
-    with serving(f"{megabytes}M"), ThreadPoolExecutor(2) as senders:
+    with serving(f"{megabytes}M", is_restart=True), ThreadPoolExecutor(2) as senders:
         pushes = [senders.submit(is_pushed, 1000 + n, *shape) for n in range(rng.choice([0, 6]))]
         for seed in published:
             delete(seed)
         assert all(is_missing(seed) for seed in published[:3])
         for push in pushes:
             push.result()
-    shutil.rmtree("data")
 
 
 for seed in range(12):
