@@ -37,7 +37,7 @@ fn cited_by(whole: Draft, caption: Caption) -> [Reference] {
 }
 
 fn cites_caption(whole: Draft, caption: Caption) -> Bool {
-  cited_by(whole, caption).any(target => not target.kind.is_of_section)
+  cited_by(whole, caption).any(reference => not reference.kind.is_of_section)
 }
 
 // For some old captions that have no partner yet, the new ones that they probably became.
@@ -47,15 +47,15 @@ type Guesses = Map<Index, Index>
 // Its old number might then be another's, which would pass one caption off as another.
 fn Matching.followed_title(self, before: Draft, caption: Caption, guesses: Guesses) -> Text? {
   var is_lost = false
-  title = title_of(before, caption, target => {
-    index = @before.resolve(target) else return target
-    if @successor(target) is not none { return @follow(target) }
-    if not target.kind.is_of_section and guesses.get(index) is some(guess) {
-      return Reference { ..target, number: @after.captions.all[guess].label.number }
+  title = title_of(before, caption, reference => {
+    index = @before.resolve(reference) else return reference
+    if @successor(reference) is not none { return @follow(reference) }
+    if not reference.kind.is_of_section and guesses.get(index) is some(guess) {
+      return Reference { ..reference, number: @after.captions.all[guess].label.number }
     }
 
     is_lost = true
-    target
+    reference
   })
 
   if is_lost { none } else { title }
@@ -76,7 +76,7 @@ fn Matching.pair_by_titles(edit self, before: Draft, after: Draft, is_citing: Bo
   for reading in Reading.all {
     afters = @new_keys(it => {
       if not reading.applies_to(after, it, is_citing) { return none }
-      title_of(after, it, target => target)
+      title_of(after, it, reference => reference)
     })
 
     if afters.is_empty() { return }
@@ -84,8 +84,8 @@ fn Matching.pair_by_titles(edit self, before: Draft, after: Draft, is_citing: Bo
       if not reading.applies_to(before, it, is_citing) { return none }
       match reading {
         :followed => @followed_title(before, it, Guesses())
-        :partly_followed => title_of(before, it, target => @follow(target))
-        :as_written => title_of(before, it, target => target)
+        :partly_followed => title_of(before, it, reference => @follow(reference))
+        :as_written => title_of(before, it, reference => reference)
       }
     })
 
@@ -95,9 +95,9 @@ fn Matching.pair_by_titles(edit self, before: Draft, after: Draft, is_citing: Bo
 
 // Pairs the captions whose titles cite other captions, each after those that it cites.
 fn Matching.pair_citing_titles(edit self, before: Draft, after: Draft) {
-  afters = @new_keys(it => citing_title(after, it, target => target))
+  afters = @new_keys(it => citing_title(after, it, reference => reference))
   if afters.is_empty() { return }
-  befores = @old_keys(it => citing_title(before, it, target => target))
+  befores = @old_keys(it => citing_title(before, it, reference => reference))
 
   // A title may cite one that cites it back, or one that's only paired by the last step.
   lookalikes = @lookalikes(before, after)
@@ -117,8 +117,8 @@ fn Matching.pair_citing_titles(edit self, before: Draft, after: Draft) {
 // Of the captions that cite others, returns those that alone share a title, numbers aside.
 fn Matching.lookalikes(self, before: Draft, after: Draft) -> List<(Index, Index)> {
   alone(
-    @old_keys(it => citing_title(before, it, target => Reference { ..target, number: "" })),
-    @new_keys(it => citing_title(after, it, target => Reference { ..target, number: "" })),
+    @old_keys(it => citing_title(before, it, reference => Reference { ..reference, number: "" })),
+    @new_keys(it => citing_title(after, it, reference => Reference { ..reference, number: "" })),
   )
 }
 
@@ -143,9 +143,9 @@ fn Matching.cited_first(self, before: Draft, take waiting: Set<Index>) -> List<I
       ordered.push(index)
     } else if waiting.swap_remove(index) {
       pending.push((index, true))
-      for target in cited_by(before, @before.captions.all[index]) {
-        if not target.kind.is_of_section {
-          pending.push((@before.resolve(target) else continue, false))
+      for reference in cited_by(before, @before.captions.all[index]) {
+        if not reference.kind.is_of_section {
+          pending.push((@before.resolve(reference) else continue, false))
         }
       }
     }

@@ -60,14 +60,18 @@ fn blank_in(line: [u8]) -> Size? {
 
 // Returns a caption's title, with what `update` makes of each reference in it.
 pub fn title(section: Section, label: Reference, update: fn(Reference) -> Reference) -> Text {
-  line =
-    references.fill_line(section.wording, section.targets, label.at + label.kind.blank.size, update)
+  line = references.fill_line(
+    section.wording,
+    section.mentions,
+    label.at + label.kind.blank.size,
+    update,
+  )
   (line.strip_prefix(":") else line.trim_prefix(dash)).trim()
 }
 
 // Returns the references in a caption's title.
 pub fn cited_in_title(section: Section, label: Reference) -> [Reference] {
-  references.in_line(section.wording, section.targets, label.at + label.kind.blank.size)
+  references.in_line(section.wording, section.mentions, label.at + label.kind.blank.size)
 }
 
 // ## What the claims mean

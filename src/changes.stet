@@ -55,7 +55,7 @@ pub fn Comparison.references(self, before: Index, after: Index) -> List<(Referen
   was = @before.sections[before]
   now = @after.sections[after]
   if was.wording != now.wording { return [] }
-  var pairs = List.filled_by(was.targets.size, at => (was.targets[at], now.targets[at]))
+  var pairs = List.filled_by(was.mentions.size, at => (was.mentions[at], now.mentions[at]))
   pairs.retain(pair => not pair.0.is_caption)
   pairs
 }
@@ -124,11 +124,11 @@ pub proof fn a_reference_to_another_caption_is_an_edit(
   means: Index,
 ) {
   require compared.is_pair(before, after)
-  require compared.before.sections.get(before)?.targets.get(at) is some(was)
+  require compared.before.sections.get(before)?.mentions.get(at) is some(was)
     and not was.is_caption
     and was.kind is :table | :figure
     and target_in(compared.before, was) == meant
-  require compared.after.sections.get(after)?.targets.get(at) is some(now)
+  require compared.after.sections.get(after)?.mentions.get(at) is some(now)
     and target_in(compared.after, now) == means
   require not compared.is_caption_pair(meant, means)
   claim if compared.edits() returns edits {

@@ -97,11 +97,11 @@ pub fn add_references(
   names =
     found.map(profile => if may_be_edited(profile.wording) { edited_name } else { profile.wording })
   for index, section in whole.sections {
-    for position, reference in section.targets {
-      if reference.is_caption { continue }
-      var target: Index = table_of_contents.resolve(reference) else continue
+    for position, mention in section.mentions {
+      if mention.is_caption { continue }
+      var target: Index = table_of_contents.resolve(mention) else continue
       var place: u64 = 0
-      if not reference.kind.is_of_section {
+      if not mention.kind.is_of_section {
         caption = table_of_contents.captions.all[target]
         target = caption.section
         if names[target] != edited_name { place = u64(caption.label.at) }

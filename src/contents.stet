@@ -13,6 +13,7 @@ pub data Contents {
   captions: Captions,
 }
 
+// `label` is the word and the number that it begins with, as in "Table 3".
 pub data Caption { section: Index, label: Reference }
 
 // Only in a stored draft that would now be refused can two captions show the same number. It then
@@ -26,7 +27,7 @@ fn Captions.new(whole: Draft) -> Captions {
   for index, section in whole.sections {
     invariant all == captions_before(whole, index)
 
-    all.append(section.targets
+    all.append(section.mentions
       .filter(it => it.is_caption)
       .map(label => Caption { section: index, label }))
   }
@@ -95,9 +96,9 @@ pub fn Contents.new(whole: Draft) -> Contents {
 }
 
 // Returns the section or the caption that a reference points to, if the draft has that number.
-pub fn Contents.resolve(self, target: Reference) -> Index? {
-  if target.kind.is_of_section { return @by_number.get(target.number) }
-  try @captions.by_number.get((target.kind, target.number))
+pub fn Contents.resolve(self, reference: Reference) -> Index? {
+  if reference.kind.is_of_section { return @by_number.get(reference.number) }
+  try @captions.by_number.get((reference.kind, reference.number))
 }
 
 // ## What the claims mean
@@ -127,7 +128,7 @@ pub spec fn captions_before(whole: Draft, end: Int) -> [Caption] {
   decreases end
 
   section = whole.sections.get(end - 1) else return []
-  labels = section.targets.filter(it => it.is_caption)
+  labels = section.mentions.filter(it => it.is_caption)
   captions_before(whole, end - 1) + labels.map(label => Caption { section: end - 1, label })
 }
 

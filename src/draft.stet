@@ -26,13 +26,14 @@ pub table Punctuation | text: Str {
   colon               | ":"
 }
 
-// A section's own content, without its subsections. Moving it never changes its `wording`.
+// A section's own content, without its subsections. Moving it never changes its `wording`. It
+// mentions a number in each of its references, and at the start of each of its captions.
 pub data Section {
   depth: Depth,
   punctuation: Punctuation,
-  wording: Text,             // All that follows its heading's numbering, with each target blank.
-  targets: List<Reference>,  // Its references and its captions' numbers, in order.
-  gap: Text,                 // The line ends and empty lines after it, which a move may change.
+  wording: Text,              // All that follows its heading's numbering, with each mention blank.
+  mentions: List<Reference>,  // What goes in those blanks, in order.
+  gap: Text,                  // The line ends and empty lines after it, which a move may change.
 }
 
 // The sections are in reading order. The first is the front matter, which has depth 0 and no
@@ -112,8 +113,8 @@ pub fn Draft.number_captions(edit self) {
   var counter = Counter { annexes_after: @annexes_after }
   for edit section in @sections {
     _ = counter.next(section.depth)
-    for edit target in section.targets {
-      if target.is_caption { target.number = counter.next_caption(target.kind) }
+    for edit mention in section.mentions {
+      if mention.is_caption { mention.number = counter.next_caption(mention.kind) }
     }
   }
 }
@@ -144,7 +145,7 @@ fn heading_of(line: Str, rules: Rules, is_in_annexes: Bool) -> Heading? {
     heading.size == heading_size(line)
       and heading.depth == line.skip(0, hashes)
       and heading.is_annex == is_annex_line(line)
-      and heading.number == number_in(line)
+      and heading.number == heading_number(line)
   }
 
   depth = line.skip(0, hashes)
@@ -203,8 +204,8 @@ fn section_of(depth: Depth, punctuation: Punctuation, text: Str) -> Section {
   claim result.is_read_from(text) and result.depth == depth
 
   end = gap_start(text, is_front: depth == 0)
-  (wording, targets) = captions.split(text[..end], is_front: depth == 0)
-  Section { depth, punctuation, wording, targets, gap: text[end..] }
+  (wording, mentions) = captions.split(text[..end], is_front: depth == 0)
+  Section { depth, punctuation, wording, mentions, gap: text[end..] }
 }
 
 // How a text is read. Only a stored draft that the current rules refuse needs the others, which
@@ -240,7 +241,9 @@ pub fn parse(text: Str, rules: Rules = :current) -> Draft {
   // The depths are the headings', and give each section the number that its heading shows.
   claim if succeeds and rules.is_checked { result.depths() == depths }
   claim if succeeds and rules.is_checked {
-    every index, at in starts { number_in(line_at(text, at)) == result.number_at(index + 1) }
+    every index, at in starts {
+      heading_number(line_at(text, at)) == result.number_at(index + 1)
+    }
   }
 
   // Every code block is closed, so none runs on into whatever section comes next.
@@ -281,7 +284,7 @@ pub fn parse(text: Str, rules: Rules = :current) -> Draft {
     invariant if rules.is_checked { counter.parts == path(depths, sections.size) }
     invariant if rules.is_checked {
       every index in 0..sections.size {
-        number_in(line_at(text, starts[index]))
+        heading_number(line_at(text, starts[index]))
           == spelled(path(depths, index + 1), counter.annexes_after)
       }
     }
@@ -326,7 +329,7 @@ pub fn parse(text: Str, rules: Rules = :current) -> Draft {
   sections.push(last_section)
 
   if rules.is_checked and fence is not none { fail Invalid.unclosed(fence_line_number) }
-  if rules == :current and sections.sum(section => section.targets.size) > max_references {
+  if rules == :current and sections.sum(section => section.mentions.size) > max_references {
     fail Invalid.too_large
   }
 
@@ -349,11 +352,11 @@ fn Counter.check(edit self, heading: Heading, line_number: Int) -> Depth {
 
 // Fails unless each of the section's captions has the next number of its kind.
 fn Counter.check_captions(edit self, section: Section, first_line_number: Int) {
-  for target in section.targets {
-    if not target.is_caption { continue }
-    expected = @next_caption(target.kind)
-    if target.number != expected {
-      line_number = first_line_number + section.wording[..target.at].count("\n")
+  for mention in section.mentions {
+    if not mention.is_caption { continue }
+    expected = @next_caption(mention.kind)
+    if mention.number != expected {
+      line_number = first_line_number + section.wording[..mention.at].count("\n")
       fail Invalid.misnumbered_caption(line_number, expected)
     }
   }
@@ -369,7 +372,7 @@ pub fn Draft.render(self) -> Text {
     word = if section.depth == 1 and references.is_lettered(number) { annex_word } else { "" }
     if section.depth > 0 { output.add("{"#".repeat(section.depth)} {word}{number}") }
     output.add(section.punctuation.text)
-    output.add(references.fill(section.wording, section.targets, 0, section.wording.size))
+    output.add(references.fill(section.wording, section.mentions, 0, section.wording.size))
     output.add(section.gap)
   }
 

@@ -4,20 +4,20 @@ test "numbers and references are set aside" {
   parsed = parse("Draft\n\n# 1 Scope\nSee §2.\n\n## 1.1. Aims\r\n# 2\nNot §9.9 but §1.1")
   expect parsed.numbers() == ["", "1", "1.1", "2"]
   expect parsed.sections == [
-    Section { depth: 0, punctuation: :bare, wording: "Draft", targets: [], gap: "\n\n" },
+    Section { depth: 0, punctuation: :bare, wording: "Draft", mentions: [], gap: "\n\n" },
     Section {
       depth: 1,
       punctuation: :bare,
       wording: " Scope\nSee §0.",
-      targets: [sign("2", 13)],
+      mentions: [sign("2", 13)],
       gap: "\n\n",
     },
-    Section { depth: 2, punctuation: :dot, wording: " Aims", targets: [], gap: "\r\n" },
+    Section { depth: 2, punctuation: :dot, wording: " Aims", mentions: [], gap: "\r\n" },
     Section {
       depth: 1,
       punctuation: :bare,
       wording: "\nNot §0 but §0",
-      targets: [sign("9.9", 7), sign("1.1", 15)],
+      mentions: [sign("9.9", 7), sign("1.1", 15)],
       gap: "",
     },
   ]
@@ -89,7 +89,7 @@ test "the annexes end at Z" {
 }
 
 fn captions_of(text: Str) -> List<Text> {
-  parse(text).sections.flat_map(it => it.targets).filter(it => it.is_caption).map(it => it.name())
+  parse(text).sections.flat_map(it => it.mentions).filter(it => it.is_caption).map(it => it.name())
 }
 
 test "tables and figures count separately, through the clauses and afresh in each annex" {
@@ -147,7 +147,7 @@ test "a block closes at as many of its own marks, with only spaces and tabs afte
 }
 
 test "a reference in a block is a reference" {
-  expect parse("```\n# 2 See § 4.2\n```").sections[0].targets == [sign("4.2", 15)]
+  expect parse("```\n# 2 See § 4.2\n```").sections[0].mentions == [sign("4.2", 15)]
 }
 
 fn nested(depth: Size) -> Text {

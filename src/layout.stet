@@ -44,7 +44,7 @@ pub spec fn heading_size(line: [u8]) -> Int? {
 }
 
 // The number that a heading's line shows.
-pub spec fn number_in(line: [u8]) -> [u8] {
+pub spec fn heading_number(line: [u8]) -> [u8] {
   start = number_start(line)
   if heading_size(line) is none { return [] }
   line[start..start + references.number_size(line[start..])]
@@ -154,9 +154,9 @@ pub spec fn wording_at(text: [u8], starts: [Int], index: Int) -> [u8] {
 
 pub spec fn Section.is_read_from(self, text: [u8]) -> Bool {
   @wording == wording_of(text, @depth == 0)
-    and @targets.map(target => target.citation()) == references.cited(trimmed(text, @depth == 0))
-    and every target in @targets {
-      target.is_caption == captions.is_caption(@wording, @depth == 0, target)
+    and @mentions.map(mention => mention.citation()) == references.cited(trimmed(text, @depth == 0))
+    and every mention in @mentions {
+      mention.is_caption == captions.is_caption(@wording, @depth == 0, mention)
     }
 }
 
@@ -237,10 +237,10 @@ pub proof fn spaces_after_text_are_wording(text: [u8], spaces: [u8], is_front: B
   spaces_after_text_are_wording(text, spaces[..spaces.size - 1], is_front)
 }
 
-// Any other difference between two sections' texts shows in their wordings or their targets.
+// Any other difference between two sections' texts shows in their wordings or their mentions.
 pub proof fn any_other_edit_shows(was: Section, old_text: [u8], now: Section, new_text: [u8]) {
   require was.is_read_from(old_text), now.is_read_from(new_text)
-  require was.wording == now.wording, was.targets == now.targets
+  require was.wording == now.wording, was.mentions == now.mentions
   claim trimmed(old_text, was.depth == 0) == trimmed(new_text, now.depth == 0)
 
   references.only_numbers_are_blanked(
@@ -251,18 +251,18 @@ pub proof fn any_other_edit_shows(was: Section, old_text: [u8], now: Section, ne
 
 // So comparing two such sections' references one by one leaves none out, and never takes a
 // caption for a reference.
-pub proof fn same_wording_has_as_many_targets(
+pub proof fn same_wording_has_as_many_mentions(
   was: Section,
   old_text: [u8],
   now: Section,
   new_text: [u8],
 ) {
   require was.is_read_from(old_text), now.is_read_from(new_text), was.wording == now.wording
-  claim was.targets.size == now.targets.size
-  claim every index, target in was.targets {
-    target.kind == now.targets[index].kind
+  claim was.mentions.size == now.mentions.size
+  claim every index, mention in was.mentions {
+    mention.kind == now.mentions[index].kind
       and if (was.depth == 0) == (now.depth == 0) {
-        target.is_caption == now.targets[index].is_caption
+        mention.is_caption == now.mentions[index].is_caption
       }
   }
 

@@ -39,9 +39,9 @@ pub fn Matching.new(before: Draft, after: Draft) -> Matching {
 }
 
 // Returns what an old reference's target became, if it had one and that's still there.
-pub fn Matching.successor(self, target: Reference) -> Index? {
-  before = try @before.resolve(target)
-  if target.kind.is_of_section {
+pub fn Matching.successor(self, reference: Reference) -> Index? {
+  before = try @before.resolve(reference)
+  if reference.kind.is_of_section {
     @pairs.successors[before]
   } else {
     @caption_pairs.successors[before]
@@ -49,15 +49,15 @@ pub fn Matching.successor(self, target: Reference) -> Index? {
 }
 
 // Returns an old reference with its target's new number, or as it was if that has none.
-pub fn Matching.follow(self, target: Reference) -> Reference {
-  after = @successor(target) else return target
-  number = if target.kind.is_of_section {
+pub fn Matching.follow(self, reference: Reference) -> Reference {
+  after = @successor(reference) else return reference
+  number = if reference.kind.is_of_section {
     @after.numbers[after]
   } else {
     @after.captions.all[after].label.number
   }
 
-  Reference { ..target, number }
+  Reference { ..reference, number }
 }
 
 data Side { contents: Contents, profiles: List<Profile>, titles: Titles }

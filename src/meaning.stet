@@ -39,9 +39,9 @@ pub spec fn Comparison.is_unedited(self, after: Index) -> Bool {
   some(some(before)) = @matching.pairs.predecessors.get(after) else return false
   was = @before.sections.get(before) else return false
   now = @after.sections.get(after) else return false
-  was.wording == now.wording and every at, target in was.targets {
-    target.is_caption
-      or (now.targets.get(at) is some(new_target) and @means_the_same(target, new_target))
+  was.wording == now.wording and every at, mention in was.mentions {
+    mention.is_caption
+      or (now.mentions.get(at) is some(new_mention) and @means_the_same(mention, new_mention))
   }
 }
 
@@ -119,10 +119,10 @@ pub spec fn Comparison.is_caption_renumbering(self, change: Change) -> Bool {
 pub spec fn Comparison.has_renumbered_reference(self, before: Index, after: Index) -> Bool {
   was = @before.sections.get(before) else return false
   now = @after.sections.get(after) else return false
-  any at, target in was.targets {
-    now.targets.get(at) is some(new_target)
-      and not target.is_caption
-      and target.number != new_target.number
-      and @means_the_same(target, new_target)
+  any at, mention in was.mentions {
+    now.mentions.get(at) is some(new_mention)
+      and not mention.is_caption
+      and mention.number != new_mention.number
+      and @means_the_same(mention, new_mention)
   }
 }

@@ -139,16 +139,16 @@ fn Rebuild.descend_links(self, outline: Draft) -> Step {
 }
 
 fn assemble(held: Pieces, nodes: [Node]) -> Draft {
-  var sections = List<Section>(), size = 0, signs = 0, target_count = 0
+  var sections = List<Section>(), size = 0, signs = 0, mention_count = 0
   for node in nodes {
     piece = held.by_hash[node.wording()]
     size += piece.size
     signs += piece.count(references.sign)
     if size > draft.max_size or signs > draft.max_references { fail draft.Invalid.too_large }
-    (wording, targets) = captions.split(piece, is_front: node.depth == 0)
-    target_count += targets.size
-    if target_count > draft.max_references { fail draft.Invalid.too_large }
-    sections.push(Section { depth: node.depth, punctuation: :bare, wording, targets, gap: "\n\n" })
+    (wording, mentions) = captions.split(piece, is_front: node.depth == 0)
+    mention_count += mentions.size
+    if mention_count > draft.max_references { fail draft.Invalid.too_large }
+    sections.push(Section { depth: node.depth, punctuation: :bare, wording, mentions, gap: "\n\n" })
   }
 
   var outline = Draft { sections, annexes_after: nodes[0].annexes_after() }
@@ -162,7 +162,7 @@ fn guess_links(base: Draft, outline: Draft) -> Draft {
   var guess = Draft {
     sections: outline.sections.map(section => Section {
       ..section,
-      targets: section.targets.filter(target => target.is_caption),
+      mentions: section.mentions.filter(mention => mention.is_caption),
     }),
     annexes_after: outline.annexes_after,
   }
@@ -170,7 +170,7 @@ fn guess_links(base: Draft, outline: Draft) -> Draft {
   matching = Matching(base, guess)
   for after, edit section in guess.sections {
     was = base.sections[matching.pairs.predecessors[after] else continue]
-    section.targets = was.targets.map(target => matching.follow(target))
+    section.mentions = was.mentions.map(mention => matching.follow(mention))
     section.punctuation = was.punctuation
     section.gap = was.gap
   }

@@ -436,17 +436,17 @@ test "one edit among twins is listed where it was made, and nothing moves" (
 
 // ## Senders that break the format
 
-fn add_node(edit sent: Pieces, label: Str, children: [Hash] = []) -> Hash {
-  sent.add("{label}\n" + children.map(child => "{codec.hex(child)}\n").join(""))
+fn add_node(edit sent: Pieces, payload: Str, children: [Hash] = []) -> Hash {
+  sent.add("{payload}\n" + children.map(child => "{codec.hex(child)}\n").join(""))
 }
 
 test "a few pieces that describe a huge tree are refused" {
   (width, depth) = each((1000, 3), (1, draft.max_depth + 1))
   var sent = Pieces()
-  label = codec.hex(sent.add(" A"))
-  var outline = add_node(edit sent, label)
+  payload = codec.hex(sent.add(" A"))
+  var outline = add_node(edit sent, payload)
   for _ in 0..depth {
-    outline = add_node(edit sent, label, List.filled(width, outline))
+    outline = add_node(edit sent, payload, List.filled(width, outline))
   }
 
   expect send_pieces("", sent, Roots { outline, links: outline }) fails draft.Invalid.too_large
@@ -454,9 +454,10 @@ test "a few pieces that describe a huge tree are refused" {
 
 test "a long wording that's named many times is refused" {
   var sent = Pieces()
-  label = codec.hex(sent.add(each("x".repeat(100_000), "§0".repeat(2000), "Table 0 ".repeat(2000))))
-  leaf = add_node(edit sent, label)
-  outline = add_node(edit sent, label, List.filled(1000, leaf))
+  payload =
+    codec.hex(sent.add(each("x".repeat(100_000), "§0".repeat(2000), "Table 0 ".repeat(2000))))
+  leaf = add_node(edit sent, payload)
+  outline = add_node(edit sent, payload, List.filled(1000, leaf))
   expect send_pieces("", sent, Roots { outline, links: outline }) fails draft.Invalid.too_large
 }
 
@@ -470,14 +471,14 @@ test "links that don't fit the outline are refused" {
 
 test "an outline's root has to give a count of clauses, if it gives anything" {
   var sent = Pieces()
-  label = codec.hex(sent.add("")) + each(" ", " x", " -1", " 1 1", " {"9".repeat(30)}")
-  roots = Roots { outline: add_node(edit sent, label), links: add_node(edit sent, "") }
+  payload = codec.hex(sent.add("")) + each(" ", " x", " -1", " 1 1", " {"9".repeat(30)}")
+  roots = Roots { outline: add_node(edit sent, payload), links: add_node(edit sent, "") }
   expect send_pieces("", sent, roots) fails Malformed {}
 }
 
 test "a heading that's hidden in a wording still has to be numbered right" {
   var sent = Pieces()
-  label = codec.hex(sent.add("# 2 Hidden"))
-  roots = Roots { outline: add_node(edit sent, label), links: add_node(edit sent, "n") }
+  payload = codec.hex(sent.add("# 2 Hidden"))
+  roots = Roots { outline: add_node(edit sent, payload), links: add_node(edit sent, "n") }
   expect send_pieces("", sent, roots) fails draft.Invalid.misnumbered(1, "1")
 }

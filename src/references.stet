@@ -67,9 +67,9 @@ pub fn lead_of(text: [u8]) -> (Kind, Size)? {
   if kind == :sign { (kind, kind.word.size) } else { none }
 }
 
-// Whether what comes after a word and its number makes them text, as in "Annex A-1" or "Annex A of
-// RFC 9110".
-fn makes_text(after: [u8]) -> Bool {
+// Whether what comes after a word and its number carries on from them, as in "Annex A-1" or
+// "Annex A of RFC 9110".
+fn runs_on(after: [u8]) -> Bool {
   claim result == goes_on(after)
 
   after.get(0) is some('A'..='Z' | 'a'..='z')
@@ -84,7 +84,14 @@ fn is_of_annex(after: Str) -> Bool {
   owner = after.strip_prefix(" of ") else return false
   some((:annex, lead)) = lead_of(owner) else return false
   number = leading_number(owner[lead..])
-  is_lettered(number) and not makes_text(owner.bytes[lead + number.size..])
+  is_lettered(number) and not runs_on(owner.bytes[lead + number.size..])
+}
+
+// Whether what comes after a word and its number keeps them from being a reference.
+fn makes_text(kind: Kind, after: Str) -> Bool {
+  claim result == is_made_text(kind, after)
+
+  runs_on(after) and (kind.is_of_section or not is_of_annex(after))
 }
 
 fn Kind.takes(self, number: Str) -> Bool {
@@ -112,10 +119,7 @@ fn reference_at(text: Str, at: Size) -> Found? {
   number = leading_number(text[start..])
   end = start + number.size
   if number.is_empty() or not kind.takes(number) { return none }
-  if kind != :sign and is_alphanumeric(text, at - 1) { return none }
-  if kind != :sign
-      and makes_text(text[end..])
-      and (kind == :annex or not is_of_annex(text[end..])) {
+  if kind != :sign and (is_alphanumeric(text, at - 1) or makes_text(kind, text[end..])) {
     return none
   }
 

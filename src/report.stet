@@ -94,7 +94,7 @@ fn details(comparison: Comparison, change: Change) -> Text {
 }
 
 fn title(section: Section) -> Text {
-  shown(references.fill_line(section.wording, section.targets, 0, it => it))
+  shown(references.fill_line(section.wording, section.mentions, 0, it => it))
 }
 
 // Returns a space and the title, or "" if it's blank. The list is read on a terminal, where a CR or
@@ -142,35 +142,35 @@ pub spec fn line_of(comparison: Comparison, change: Change) -> [u8] {
 
 pub spec fn subject_of(comparison: Comparison, change: Change) -> [u8] {
   match change {
-    :added(after) => "added " + number_in(comparison.after, after)
-    :removed(before) => "removed " + number_in(comparison.before, before)
+    :added(after) => "added " + section_number(comparison.after, after)
+    :removed(before) => "removed " + section_number(comparison.before, before)
     :reworded(before, after) => "reworded " + both_numbers(comparison, before, after)
     :moved(before, after) => "moved " + both_numbers(comparison, before, after)
     :renumbered(before, after) => "renumbered " + both_numbers(comparison, before, after)
-    :retargeted(_, after) => "retargeted in " + name_in(comparison.after, after)
-    :references_renumbered(_, after) => "references in " + name_in(comparison.after, after)
+    :retargeted(_, after) => "retargeted in " + section_name(comparison.after, after)
+    :references_renumbered(_, after) => "references in " + section_name(comparison.after, after)
     :caption_renumbered(before, after) => {
       "renumbered "
-        + caption_in(comparison.before, before)
+        + caption_name(comparison.before, before)
         + " -> "
-        + caption_in(comparison.after, after)
+        + caption_name(comparison.after, after)
     }
   }
 }
 
-pub spec fn caption_in(whole: Draft, index: Index) -> [u8] {
+pub spec fn caption_name(whole: Draft, index: Index) -> [u8] {
   caption = contents.captions_in(whole).get(index) else return []
   references.name_of(caption.label)
 }
 
-pub spec fn number_in(whole: Draft, index: Index) -> [u8] { whole.number_at(index) }
+pub spec fn section_number(whole: Draft, index: Index) -> [u8] { whole.number_at(index) }
 
-pub spec fn name_in(whole: Draft, index: Index) -> [u8] {
-  if index == 0 { "front matter" } else { number_in(whole, index) }
+pub spec fn section_name(whole: Draft, index: Index) -> [u8] {
+  if index == 0 { "front matter" } else { section_number(whole, index) }
 }
 
 pub spec fn both_numbers(comparison: Comparison, before: Index, after: Index) -> [u8] {
-  was = number_in(comparison.before, before)
-  now = number_in(comparison.after, after)
-  if after == 0 or was == now { name_in(comparison.after, after) } else { was + " -> " + now }
+  was = section_number(comparison.before, before)
+  now = section_number(comparison.after, after)
+  if after == 0 or was == now { section_name(comparison.after, after) } else { was + " -> " + now }
 }

@@ -8,11 +8,11 @@ pub fn missing_targets(whole: Draft) -> Text {
   var output = "", line_number = 1
   for section in whole.sections {
     var counted: Size = 0
-    for target in section.targets {
-      if table_of_contents.resolve(target) is not none { continue }
-      line_number += section.wording[counted..target.at].count("\n")
-      counted = target.at
-      output.add("line {line_number}: {target.name()} (no such {target.kind.noun})\n")
+    for mention in section.mentions {
+      if table_of_contents.resolve(mention) is not none { continue }
+      line_number += section.wording[counted..mention.at].count("\n")
+      counted = mention.at
+      output.add("line {line_number}: {mention.name()} (no such {mention.kind.noun})\n")
     }
 
     line_number += section.wording[counted..].count("\n") + section.gap.count("\n")
