@@ -8,6 +8,7 @@ import ./captions
 import ./clues { Clue, Profile }
 import ./contents { Caption, Contents, Index }
 import ./draft { Draft }
+import ./owners { Owners }
 import ./pairs { Pairs }
 import ./references { Kind, Reference }
 

@@ -3,14 +3,13 @@
 // section of that title.
 part of matching
 
-// For each parent and title, the child that has it, or none if several do.
-type Titles = Map<(Index, u64), Index?>
+// The sections, by their parents and titles.
+type Titles = Owners<(Index, u64)>
 
 fn titles_of(table_of_contents: Contents, profiles: [Profile]) -> Titles {
   var titles = Titles()
   for index in 1..profiles.size {
-    key = (table_of_contents.parents[index], profiles[index].key(:title) else continue)
-    titles[key] = if titles.has(key) { none } else { index }
+    titles.add((table_of_contents.parents[index], profiles[index].key(:title) else continue), index)
   }
 
   titles
@@ -21,8 +20,8 @@ fn titles_of(table_of_contents: Contents, profiles: [Profile]) -> Titles {
 fn Matcher.namesake(self, origins: [Index?], after: Index) -> Index? {
   parent = @after.contents.parents[after]
   title = try @after.profiles[after].key(:title)
-  if @after.titles[(parent, title)] is none { return none }
-  try @before.titles.get((try origins[parent], title))
+  if @after.titles.sole_owner((parent, title)) is none { return none }
+  @before.titles.sole_owner((try origins[parent], title))
 }
 
 // Whether a new section's parent had no section of its title.
