@@ -1,7 +1,7 @@
 // A section that keeps its parent, and a title that no sibling shares, is the same section whatever
 // the other clues say. The one exception is a move of its whole wording to a parent that had no
 // section of that title.
-part of matching
+part of section_matching
 
 // The sections, by their parents and titles.
 type Titles = Owners<(Index, u64)>
