@@ -80,6 +80,12 @@ test "a wording has moved to a parent that had no such title, even if that paren
   expect origins(before, "# 1 S\nb\n# 2 G\n# 3 B\n## 3.1 G\n### 3.1.1 S\na\n") == "3.1 3 2 2.1 1"
 }
 
+test "the rule holds under a parent that it takes the rule itself to find" {
+  before = "# 1 S\n# 2 S\n## 2.1 S\n### 2.1.1 S\n"
+  after = "# 1 S\n## 1.1 S\n### 1.1.1 T\nx\n#### 1.1.1.1 S\nx §1\n### 1.1.2 S\n"
+  expect origins(before, after) == "1 2 new new 2.1"
+}
+
 // ## Clauses that have no text of their own, and all have the same subheadings
 
 data Chapter { is_retitled: Bool, is_amended: Bool, is_removed: Bool, has_new_one_before: Bool }

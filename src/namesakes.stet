@@ -3,6 +3,24 @@
 // section of that title.
 part of section_matching
 
+// The rule goes by parents, which it may take the clues to find. So the clues go first, and if the
+// rule corrects them, they start again from its corrections. That can bring the next level's to
+// light.
+fn Matcher.apply_rule_on_namesakes(edit self) {
+  var corrected = List<Correction>()
+  for _ in 0..draft.max_depth {
+    corrections = @corrections(corrected)
+    if corrections.is_empty() { return }
+    corrected.append(corrections)
+
+    // A section keeps the first partner that it's given. So the latest corrections go first, to
+    // overrule any earlier ones, which were judged by pairs that have since been corrected.
+    @start_again()
+    for correction in reverse corrected { @apply(correction) }
+    @follow_clues()
+  }
+}
+
 // The sections, by their parents and titles.
 type Titles = Owners<(Index, u64)>
 

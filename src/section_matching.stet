@@ -22,9 +22,53 @@ pub fn pair_sections(
   claim result.predecessors.size == new_draft.sections.size
 
   var matcher = Matcher(Side(old_draft, old_contents), Side(new_draft, new_contents))
-  matcher.run()
+  matcher.follow_clues()
+  matcher.apply_rule_on_namesakes()
   matcher.pairs
 }
+
+// ## The order of the search
+// A section is joined at most once, so each step only has what the earlier ones left.
+
+fn Matcher.follow_clues(edit self) {
+  @join(0, 0)  // The front matter is always itself.
+
+  // First come the sections that can be told from all others, wherever they are.
+  for clue in [Clue.wording, :branch, :title, :body, :subsections] { @join_unique(clue) }
+  @join_by_subsections()
+
+  // Then those that can be told from their siblings. A parent comes before its children.
+  for after in 0..@after.profiles.size { @join_children(after) }
+
+  // Last come the twins that went to another parent, beginning with those that kept their place in
+  // the text.
+  @join_in_order(:citing, @before.everything(), @after.everything())
+  @join_strays([:cited, :subtree, :wording])
+}
+
+// Which of the siblings that share a clue are joined.
+type SiblingStep =
+  | in_order(Clue)      // Those that kept their order among all the siblings.
+  | in_any_order(Clue)  // All of them, first with first.
+  | by_place(Clue)      // Those that lie between the same two siblings that stayed.
+
+// The steps of `join_children`. Twins that stayed put come first, so a reference that went from one
+// to the other shows as an edit. The last two are for sections that kept neither title nor body.
+const sibling_steps: [SiblingStep] = [
+  :in_order(:citing),
+  :in_any_order(:cited),
+  :in_order(:subtree),
+  :in_any_order(:subtree),
+  :in_order(:wording),
+  :in_any_order(:wording),
+  :in_order(:title),
+  :in_any_order(:title),
+  :in_order(:body),
+  :by_place(:offspring),
+  :by_place(:subsections),
+]
+
+// ## What every step uses
 
 // One of the two revisions.
 data Side { whole: read Draft, contents: read Contents, profiles: List<Profile>, titles: Titles }
@@ -57,43 +101,27 @@ type Matcher {
 }
 
 fn Matcher.new(take before: Side, take after: Side) -> Matcher {
-  var surplus = Map<u64, Int>()
-  for profile in before.profiles { surplus.get_or_insert(profile.wording, 0) += 1 }
-  for profile in after.profiles { surplus.get_or_insert(profile.wording, 0) -= 1 }
-
+  surplus = surplus_of(before, after)
   clues.add_references(edit before.profiles, before.whole, before.contents, it => surplus[it] != 0)
   clues.add_references(edit after.profiles, after.whole, after.contents, it => surplus[it] != 0)
   Matcher { pairs: Pairs(before.profiles.size, after.profiles.size), before, after, surplus }
 }
 
-// The rule on namesakes goes by parents, which it may take the clues to find. So the clues go
-// first, and if the rule corrects them, they start again from its corrections. That can bring the
-// next level's to light.
-fn Matcher.run(edit self) {
-  surplus = copy @surplus
-  @follow_clues()
-  var corrected = List<Correction>()
-  for _ in 0..draft.max_depth {
-    corrections = @corrections(corrected)
-    if corrections.is_empty() { return }
-    corrected.append(corrections)
+fn surplus_of(before: Side, after: Side) -> Map<u64, Int> {
+  var surplus = Map<u64, Int>()
+  for profile in before.profiles { surplus.get_or_insert(profile.wording, 0) += 1 }
+  for profile in after.profiles { surplus.get_or_insert(profile.wording, 0) -= 1 }
 
-    @pairs = Pairs(@before.profiles.size, @after.profiles.size)
-    @surplus = surplus
-    for correction in reverse corrected { @apply(correction) }
-    @follow_clues()
-  }
+  surplus
 }
 
-fn Matcher.follow_clues(edit self) {
-  @join(0, 0)
-  for clue in [Clue.wording, :branch, :title, :body, :subsections] { @join_unique(clue) }
-  @join_by_subsections()
-  for after in 0..@after.profiles.size { @join_children(after) }
-
-  @join_strays()
+// Forgets every pair.
+fn Matcher.start_again(edit self) {
+  @pairs = Pairs(@before.profiles.size, @after.profiles.size)
+  @surplus = surplus_of(@before, @after)
 }
 
+// Does nothing if either section already has a partner.
 fn Matcher.join(edit self, before: Index, after: Index) {
   if not @pairs.join(before, after) { return }
   @surplus.get_or_insert(@before.profiles[before].wording, 0) -= 1
@@ -123,6 +151,23 @@ fn Matcher.join_groups(
     }
   }
 }
+
+// Returns those of the old and the new sections that have no partner yet.
+fn Matcher.singles(self, befores: [Index], afters: [Index]) -> (List<Index>, List<Index>) {
+  (
+    befores.filter(before => @pairs.successors[before] is none),
+    afters.filter(after => @pairs.predecessors[after] is none),
+  )
+}
+
+// Whether an old and a new section that have no partner yet share a clue.
+fn Matcher.has_candidates(self, clue: Clue, befores: [Index], afters: [Index]) -> Bool {
+  single = @singles(befores, afters)
+  old_groups = @before.group(clue, single.0)
+  @after.group(clue, single.1).any((key, _) => old_groups.has(key))
+}
+
+// ## Steps across the whole draft
 
 // Joins the sections that are alone in their drafts in having a clue.
 fn Matcher.join_unique(edit self, clue: Clue) {
@@ -154,19 +199,38 @@ fn Matcher.source(self, after: Index) -> Index? {
   if sources.all(source => source == first) { first } else { none }
 }
 
-// Returns those of the old and the new sections that have no partner yet.
-fn Matcher.singles(self, befores: [Index], afters: [Index]) -> (List<Index>, List<Index>) {
-  (
-    befores.filter(before => @pairs.successors[before] is none),
-    afters.filter(after => @pairs.predecessors[after] is none),
-  )
+// Gives each new section that's left the first old one that's left and shares a clue, trying the
+// clues in turn. Its children are joined before they're reached.
+fn Matcher.join_strays(edit self, in_turn: [Clue]) {
+  var pools = in_turn.map(clue => (clue, @before.group(clue, @before.everything())))
+  for after in 0..@after.profiles.size {
+    for edit pool in pools {
+      edit twins = pool.1.get(@after.profiles[after].key(pool.0) else continue) else continue
+      while @pairs.predecessors[after] is none and twins.pop_front() is some(before) {
+        @join(before, after)
+      }
+    }
+
+    @join_children(after)
+  }
 }
 
-// Whether an old and a new section that have no partner yet share a clue.
-fn Matcher.has_candidates(self, clue: Clue, befores: [Index], afters: [Index]) -> Bool {
-  single = @singles(befores, afters)
-  old_groups = @before.group(clue, single.0)
-  @after.group(clue, single.1).any((key, _) => old_groups.has(key))
+// ## Steps among siblings
+
+// Joins a section's children to those of its partner.
+fn Matcher.join_children(edit self, after: Index) {
+  before = @pairs.predecessors[after] else return
+  befores = @before.contents.children[before]
+  afters = @after.contents.children[after]
+  for step in sibling_steps {
+    single = @singles(befores, afters)
+    if single.0.is_empty() or single.1.is_empty() { return }
+    match step {
+      :in_order(clue) => @join_in_order(clue, befores, afters)
+      :in_any_order(clue) => @join_groups(clue, single, (_, _) => true)
+      :by_place(clue) => @join_by_place(clue, befores, afters)
+    }
+  }
 }
 
 // What a diff sees of a section. Both of a joined pair go by the old one's index.
@@ -212,39 +276,6 @@ fn Matcher.join_in_order(edit self, clue: Clue, befores: [Index], afters: [Index
   }
 }
 
-// Each row is a clue, and whether it only joins siblings that kept their order. Twins that stayed
-// put come first, so a reference that went from one to the other shows as an edit.
-const sibling_steps: [(Clue, Bool)] = [
-  (:citing, true),
-  (:cited, false),
-  (:subtree, true),
-  (:subtree, false),
-  (:wording, true),
-  (:wording, false),
-  (:title, true),
-  (:title, false),
-  (:body, true),
-]
-
-// Joins a section's children to those of its partner.
-fn Matcher.join_children(edit self, after: Index) {
-  before = @pairs.predecessors[after] else return
-  befores = @before.contents.children[before]
-  afters = @after.contents.children[after]
-  for (clue, is_in_order) in sibling_steps {
-    single = @singles(befores, afters)
-    if single.0.is_empty() or single.1.is_empty() { return }
-    if is_in_order {
-      @join_in_order(clue, befores, afters)
-    } else {
-      @join_groups(clue, single, (_, _) => true)
-    }
-  }
-
-  // Those that are left kept neither title nor body, but may have kept their subsections.
-  for clue in [Clue.offspring, :subsections] { @join_by_place(clue, befores, afters) }
-}
-
 // Joins the sections that share a clue and lie between the same two siblings that stayed. If more
 // have it on one side than the other, their place doesn't say which is which.
 fn Matcher.join_by_place(edit self, clue: Clue, befores: [Index], afters: [Index]) {
@@ -262,26 +293,5 @@ fn Matcher.join_by_place(edit self, clue: Clue, befores: [Index], afters: [Index
     between = @singles(befores[start.0..i], afters[start.1..j])
     @join_groups(clue, between, (old_count, new_count) => old_count == new_count)
     start = (i + 1, j + 1)
-  }
-}
-
-// Joins the twins that went to another parent, beginning with those that kept their place in the
-// text. Their children are joined before they're reached.
-fn Matcher.join_strays(edit self) {
-  @join_in_order(:citing, @before.everything(), @after.everything())
-
-  var pools = [Clue.cited, :subtree, :wording].map(clue => {
-    (clue, @before.group(clue, @before.everything()))
-  })
-
-  for after in 0..@after.profiles.size {
-    for edit pool in pools {
-      edit twins = pool.1.get(@after.profiles[after].key(pool.0) else continue) else continue
-      while @pairs.predecessors[after] is none and twins.pop_front() is some(before) {
-        @join(before, after)
-      }
-    }
-
-    @join_children(after)
   }
 }
