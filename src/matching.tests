@@ -1,157 +1,4 @@
-// Returns the old number of each new section, or "new" for one that has none.
-fn origins(before: Str, after: Str) -> Text {
-  found = Matching(draft.parse(before), draft.parse(after))
-  found.pairs.predecessors[1..]
-    .map(predecessor => match predecessor {
-      some(index) => found.before.numbers[index]
-      none => "new"
-    })
-    .join(" ")
-}
-
-test "a section is found by its wording, wherever it went" {
-  expect origins("# 1 A\n## 1.1 B §2\n# 2 C\n", "# 1 C\n# 2 D\n# 3 B §1\n## 3.1 A") == "2 new 1.1 1"
-}
-
-test "an edited section is found by its title, its body or its subsections" {
-  expect origins("# 1 A\nold\n# 2 B\nsame\n", "# 1 Bee\nsame\n# 2 A\nnew\n") == "2 1"
-  expect origins("# 1 A\nold\n## 1.1 C\n", "# 1 B\nnew\n## 1.1 C\n") == "1 1.1"
-  expect origins("# 1 A\nold\n", "# 1 B\nnew\n") == "new"
-}
-
-test "twins go with their parents" {
-  before = "# 1 A\n## 1.1 Void\n# 2 B\n## 2.1 Void\n"
-  expect origins(before, "# 1 B\n## 1.1 Void\n# 2 A\n## 2.1 Void\n") == "2 2.1 1 1.1"
-  expect origins(before, "# 1 A\n# 2 B\n## 2.1 Void\n") == "1 2 2.1"
-  expect origins(before, "# 1 A\n## 1.1 Void\nNot now.\n# 2 B\n## 2.1 Void\n") == "1 1.1 2 2.1"
-  expect origins(before, "# 1 A\n# 2 B\n## 2.1 Void\n# 3 Void\n") == "1 2 2.1 1.1"
-}
-
-test "twins with one parent are told apart by their neighbors, subsections or references" {
-  expect origins("# 1 Void\n# 2 A\n# 3 Void\n", "# 1 A\n# 2 Void\n") == "2 3"
-  expect origins("# 1 G\n## 1.1 A\n# 2 G\n## 2.1 B\n", "# 1 G\n## 1.1 B\n# 2 G\n## 2.1 A\n")
-    == "2 2.1 1 1.1"
-  expect origins("# 1 A §3\n# 2 Void\n# 3 Void\n", "# 1 A §2\n# 2 Void\n") == "1 3"
-  expect origins("# 1 A\n# 2 B\n# 3 See §1\n# 4 See §2\n", "# 1 A\n# 2 B\n# 3 See §2\n") == "1 2 4"
-}
-
-test "a twin that moved isn't taken for the section that has its title in its old place" {
-  before = "# 1 A\n## 1.1 G\nx\n# 2 B\n## 2.1 G\nx\n"
-  expect origins(before, "# 1 A\n## 1.1 G\ny\n# 2 B\n## 2.1 G\nx\n# 3 G\nx\n") == "1 new 2 2.1 1.1"
-}
-
-test "twins that one section refers to are told apart by which reference is whose" {
-  before = "§1 §3\n# 1 Void\n# 2 A\n# 3 Void\n"
-  expect origins(before, "§3 §2\n# 1 A\n# 2 Void\n# 3 Void\n") == "2 3 1"
-}
-
-test "rewording a section doesn't disguise one that refers to it" {
-  before = "# 1 G\ny §2\n# 2 G\nx §3\n# 3 G\nx §3\n"
-  expect origins(before, "# 1 G\ny §2\n# 2 G\ny §3\n# 3 G\nx §3\n") == "1 2 3"
-}
-
-// ## Sections that keep their parents and their titles
-
-test "sections that trade their bodies are themselves, even if their parents are retitled" {
-  before =
-    "# 1 A\na\n## 1.1 S\nx\n### 1.1.1 Void\n### 1.1.2 Void\n# 2 B\nb\n## 2.1 S\ny\n### 2.1.1 Void\n"
-  after =
-    "# 1 C\na\n## 1.1 S\ny\n### 1.1.1 Void\n### 1.1.2 Void\n# 2 D\nb\n## 2.1 S\nx\n### 2.1.1 Void\n"
-  expect origins(before, after) == "1 1.1 1.1.1 1.1.2 2 2.1 2.1.1"
-  expect origins("# 1 S\nx\n## 1.1 S\ny\n", "# 1 S\ny\n## 1.1 S\nx\n") == "1 1.1"
-}
-
-test "a title that a sibling shares, or a blank one, doesn't say which section it is" {
-  before = "# 1 A\n## 1.1 S\nx\n## 1.2 T\nv\n# 2 B\n## 2.1 S\ny\n## 2.2 T\nw\n"
-  after = "# 1 A\n## 1.1 S\ny\n## 1.2 T\nv\n# 2 B\n## 2.1 S\nx\n## 2.2 T\nw\n"
-  title = each(" T", "")
-  expect origins(before.replace(" S", title), after.replace(" S", title)) == "1 2.1 1.2 2 1.1 2.2"
-}
-
-test "a section that moved out leaves its place to one that moved in" {
-  before = "# 1 A\n## 1.1 S\nx\n# 2 B\n## 2.1 S\ny\n# 3 C\n"
-  after = "# 1 A\n# 2 B\n## 2.1 S\nx\n# 3 C\n"
-  expect origins(before, after) == "1 2 2.1 3"
-  expect origins(before, after + "## 3.1 S\ny\n") == "1 2 1.1 3 2.1"
-}
-
-test "a wording has moved to a parent that had no such title, even if that parent has a twin" {
-  before = "# 1 S\na\n# 2 B\n## 2.1 G\n# 3 G\n## 3.1 S\nb\n"
-  expect origins(before, "# 1 S\nb\n# 2 G\n# 3 B\n## 3.1 G\n### 3.1.1 S\na\n") == "3.1 3 2 2.1 1"
-}
-
-test "the rule holds under a parent that it takes the rule itself to find" {
-  before = "# 1 S\n# 2 S\n## 2.1 S\n### 2.1.1 S\n"
-  after = "# 1 S\n## 1.1 S\n### 1.1.1 T\nx\n#### 1.1.1.1 S\nx §1\n### 1.1.2 S\n"
-  expect origins(before, after) == "1 2 new new 2.1"
-}
-
-// ## Clauses that have no text of their own, and all have the same subheadings
-
-data Chapter { is_retitled: Bool, is_amended: Bool, is_removed: Bool, has_new_one_before: Bool }
-
-// Its subsections tell it from the others, unless `id` is none.
-fn chapter(number: Int, title: Str, id: Int?, syntax: Str = "") -> Text {
-  words = if id is some(it) { "{it}" } else { "None." }
-  "# {number} {title}\n## {number}.1 Syntax\n{words}{syntax}\n## {number}.2 Errors\n### {number}.2.1 Codes\n{words}\n"
-}
-
-test "a retitled clause that keeps its place is itself" (
-  retitled: List<Bool>,
-  has_own_words: Bool,
-) {
-  var before = "", after = "", expected = List<Text>()
-  for at, is_retitled in retitled.first_items(8) {
-    (number, id) = (at + 1, if has_own_words { some(at) } else { none })
-    before.add(chapter(number, "Old {at}", id))
-    after.add(chapter(number, if is_retitled { "New {at}" } else { "Old {at}" }, id))
-    expected.push("{number} {number}.1 {number}.2 {number}.2.1")
-  }
-
-  expect origins(before, after) == expected.join(" ")
-}
-
-test "a retitled clause that keeps a subsection is itself, whatever comes and goes around it" (
-  chapters: List<Chapter>,
-  is_reversed: Bool,
-) {
-  var before = "", kept = List<(Int, Chapter)>()
-  for at, it in chapters.first_items(8) {
-    before.add(chapter(at + 1, "Old {at}", at))
-    if not it.is_removed { kept.push((at, it)) }
-  }
-
-  if is_reversed { kept.reverse() }
-  var after = "", number = 0, expected = List<(Int, Int)>()
-  for (at, it) in kept {
-    if it.has_new_one_before {
-      number += 1
-      after.add(chapter(number, "Added {at}", 100 + at))
-    }
-
-    number += 1
-    title = if it.is_retitled { "New {at}" } else { "Old {at}" }
-    after.add(chapter(number, title, at, if it.is_amended { " Amended." } else { "" }))
-    expected.push((number, at + 1))
-  }
-
-  found = origins(before, after).words().list().map(word => copy word)
-  for (now, was) in expected {
-    expect found[4 * (now - 1)..4 * now].join(" ") == "{was} {was}.1 {was}.2 {was}.2.1"
-  }
-}
-
-test "beside a new clause, a retitled one is known by its stock subsections, or else isn't guessed" {
-  before = chapter(1, "A", none) + chapter(2, "B", none)
-  rest = chapter(2, "New A", none) + chapter(3, "B", none)
-  expect origins(before, chapter(1, "C", 7) + rest)
-    .starts_with("new new new new 1 1.1 1.2 1.2.1 2 ")
-
-  found = origins(before, chapter(1, "C", none) + rest).words().list().map(word => copy word)
-  expect found[0] == "new" and found[4] == "new"
-}
-
-// ## Captions
+// Which old caption each new one is. The sections have their tests in section_matching.tests.
 
 // Returns the old number of each new caption, or "new" for one that has none.
 fn caption_origins(before: Str, after: Str) -> Text {
@@ -194,15 +41,6 @@ test "a reference in a title doesn't disguise it, whether it's renumbered or lef
     before,
     "# 1 A\nx\nTable 1: For §3\nTable 2: For §2\n# 2 N\n# 3 O\n# 4 B\n# 5 C",
   ) == "2 1"
-}
-
-test "twins are told apart by the captions that they cite, or by references to their own" {
-  tables = "# 1 A\nTable 1: T\nTable 2: T\n"
-  expect origins(tables + "# 2 See Table 1\n# 3 See Table 2\n", tables + "# 2 See Table 2\n")
-    == "1 3"
-
-  twin = "# 1 Void\nTable 1: T\n"
-  expect origins("Table 2\n{twin}# 2 Void\nTable 2: T\n", "Table 1\n{twin}") == "2"
 }
 
 // ## Captions that cite captions

@@ -2,6 +2,16 @@
 // server. The list itself says which clause became which, since with twins there may be several
 // right answers. Given that, there's just one right list of edits and of renumbering.
 import ./editor { Clause, Document }
+import ./listing { Listing }
+
+// Fails the test unless the list is right. Returns what the list says of each clause.
+pub fn proofread(before: Document, after: Document, list: Listing) -> Proofreader {
+  reader = Proofreader(before, after, list.text())
+  expect list.text() == reader.corrected_list()
+  expect reader.is_one_to_one() and reader.has_fewest_moves()
+  expect reader.respects_namesakes()
+  reader
+}
 
 pub data Proofreader {
   before: Document,
@@ -10,7 +20,7 @@ pub data Proofreader {
   origins: Map<Int, Clause>,  // For each new clause's id, the old clause that the list says it was.
 }
 
-pub fn Proofreader.new(before: Document, after: Document, list: Str) -> Proofreader {
+fn Proofreader.new(before: Document, after: Document, list: Str) -> Proofreader {
   var origins = Map<Int, Clause>()
   for clause in after.clauses {
     now = after.number(clause.id)
@@ -102,7 +112,7 @@ fn Proofreader.is_listed_as_moved(self, was: Clause, now: Clause) -> Bool {
 }
 
 // The list as it should be. Its moves are taken as they're listed, and checked below.
-pub fn Proofreader.corrected_list(self) -> Text {
+fn Proofreader.corrected_list(self) -> Text {
   var edits = List<Text>(), moves = List<Text>(), renumbering = List<Text>()
   for now in @after.clauses {
     number = @after.number(now.id)
@@ -142,7 +152,7 @@ fn group(heading: Str, lines: [Text]) -> Text {
 
 // Whether the clauses that aren't listed as moved have their old parents and their old order, and
 // no shorter list of moves would do.
-pub fn Proofreader.has_fewest_moves(self) -> Bool {
+fn Proofreader.has_fewest_moves(self) -> Bool {
   parents: List<Int?> = [none]
   for parent in parents + @after.clauses.map(clause => some(clause.id)) {
     var kept = List<Int>(), unlisted = List<Int>()  // Its children's old positions.
@@ -196,7 +206,7 @@ fn Proofreader.namesake(self, now: Clause) -> Clause? {
 
 // Whether each clause that has a namesake is taken for it, unless the namesake's whole wording went
 // to a parent that had no clause of its title.
-pub fn Proofreader.respects_namesakes(self) -> Bool {
+fn Proofreader.respects_namesakes(self) -> Bool {
   @after.clauses.all(now => {
     was = @namesake(now) else return true
     heir = @after.clauses.first_where(it => @origins.get(it.id) == was) else return false
@@ -204,7 +214,7 @@ pub fn Proofreader.respects_namesakes(self) -> Bool {
   })
 }
 
-pub fn Proofreader.is_one_to_one(self) -> Bool {
+fn Proofreader.is_one_to_one(self) -> Bool {
   Set.of(@origins.map((_, clause) => clause.id)).size == @origins.size
 }
 

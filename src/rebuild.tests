@@ -1,7 +1,6 @@
+// What a rebuild asks for and gives back, and what it refuses.
 import codec
-import ./editor { Action, Clause, Document, Layout, Move, Seed, Style }
 import ./listing { Listing }
-import ./proofreader { Proofreader, is_reworded }
 import ./uploaded { wordings }
 
 pub data Synced { text: Text, list: Listing, uploaded: List<Text> }
@@ -25,6 +24,7 @@ fn send_pieces(before: Str, sent: Pieces, roots: Roots) -> Synced {
   }
 }
 
+// Rebuilds one text from another, as a push would.
 pub fn sync(before: Str, after: Str) -> Synced {
   var sent = Pieces()
   roots = fingerprints.add_draft(edit sent, draft.parse(after))
@@ -162,276 +162,6 @@ test "whatever was stored can be revised" (lines: List<Line>) {
   }
 
   expect sync(stored, "# 1 New\n").text == "# 1 New\n"
-}
-
-// ## Against a model of an editor
-
-// Whether a parent's only clause of some title now reads differently, which is listed as rewording
-// even if it came of moves. A parent can be taken for its twin.
-fn replaces_a_namesake(before: Document, after: Document) -> Bool {
-  before.clauses.any(was => after.clauses.any(now => {
-    was.title == now.title
-      and is_reworded(was, now)
-      and before.is_alone_in_title(was)
-      and after.is_alone_in_title(now)
-      and before.find(before.parent(was) else -1)?.words
-        == after.find(after.parent(now) else -1)?.words
-  }))
-}
-
-test "moves upload no text, and aren't listed as edits" (
-  seeds: List<Seed>,
-  moves: List<Move>,
-  has_twins: Bool,
-  shares_titles: Bool,
-  layouts: (List<Layout>, List<Layout>),
-  style: Style,
-  new_annexes: u8,
-) {
-  var before = Document { ..Document(seeds, has_twins), style }
-  if not shares_titles {
-    for edit clause in before.clauses { clause.title = 10 * clause.words + clause.cites.size }
-  }
-
-  var after = Document { ..before, style: Style { ..style, annexes: new_annexes } }
-  for move in moves { after.move(move) }
-
-  synced = sync(before.text(layouts.0), after.text(layouts.1))
-  expect synced.text == after.text(layouts.1)
-  expect wordings(synced.uploaded).is_empty()
-
-  _ = proofread(before, after, synced.list)
-  if replaces_a_namesake(before, after) { return }
-
-  expect synced.list.edits.all(line => line.starts_with("retargeted "))
-
-  // Twins that trade places can't be told from references that trade targets.
-  if not has_twins { expect synced.list.edits.is_empty() }
-}
-
-test "one move is listed as one move" (seeds: List<Seed>, move: Move, style: Style) {
-  before = Document { ..Document(seeds, has_twins: false), style }
-  var after = copy before
-  after.move(move)
-  count = if after == before { 0 } else { 1 }
-  expect sync(before.text(), after.text()).list.has_only_moves(count)
-}
-
-test "any revision is rebuilt exactly, and a change of meaning is listed as an edit" (
-  seeds: List<Seed>,
-  actions: List<Action>,
-  has_twins: Bool,
-  style: Style,
-) {
-  var document = Document { ..Document(seeds, has_twins), style }
-  for index, action in actions.first_items(6) {
-    before = copy document
-    document.apply(action, new_id: 100 + index)
-    synced = sync(before.text(), document.text())
-    expect synced.text == document.text()
-    expect Set.of(synced.uploaded).size == synced.uploaded.size
-    if document.meaning() != before.meaning() { expect not synced.list.edits.is_empty() }
-    _ = proofread(before, document, synced.list)
-  }
-}
-
-fn proofread(before: Document, after: Document, list: Listing) -> Proofreader {
-  reader = Proofreader(before, after, list.text())
-  expect list.text() == reader.corrected_list()
-  expect reader.is_one_to_one() and reader.has_fewest_moves()
-  expect reader.respects_namesakes()
-  reader
-}
-
-test "a revision of many actions is listed exactly, and uploads only new wordings" (
-  seeds: List<Seed>,
-  actions: List<Action>,
-  has_twins: Bool,
-  layouts: (List<Layout>, List<Layout>),
-  style: Style,
-  new_annexes: u8,
-) {
-  before = Document { ..Document(seeds, has_twins), style }
-  var after = Document { ..before, style: Style { ..style, annexes: new_annexes } }
-  for index, action in actions.first_items(6) { after.apply(action, new_id: 100 + index) }
-
-  synced = sync(before.text(layouts.0), after.text(layouts.1))
-  expect synced.text == after.text(layouts.1)
-  _ = proofread(before, after, synced.list)
-
-  expect Set.of(wordings(synced.uploaded)) == after.wordings().difference(before.wordings())
-}
-
-test "without twins, the list says what the editor really did to each clause" (
-  seeds: List<Seed>,
-  actions: List<Action>,
-  style: Style,
-) {
-  before = Document { ..Document.distinct(seeds), style }
-  var after = copy before
-  for index, action in actions.first_items(6) { after.apply_distinctly(action, 100 + index) }
-
-  reader = proofread(before, after, sync(before.text(), after.text()).list)
-  for clause in after.clauses {
-    origin = reader.origins.get(clause.id)
-
-    // A new clause that took over a deleted one's subclauses counts as its rewording.
-    titles = after.subtitles(clause)
-    is_heir = origin is some(was) and not titles.is_empty() and titles == before.subtitles(was)
-    expect origin == before.find(clause.id) or (before.find(clause.id) is none and is_heir)
-  }
-}
-
-// ## Stock titles and bodies
-
-fn Document.with_bodies(self, bodies: [u8]) -> Document {
-  var document = copy self
-  for at, edit clause in document.clauses { clause.words = (bodies.get(at) else break) % 3 }
-
-  document
-}
-
-test "if no heading changes, each clause is itself, whatever the bodies now say" (
-  seeds: List<Seed>,
-  bodies: List<u8>,
-  retargets: List<(u8, u8)>,
-  style: Style,
-) {
-  before = Document { ..Document.stock(seeds), style }
-  var after = before.with_bodies(bodies)
-  for (at, to) in retargets { after.apply(:retarget(at, to), new_id: 0) }
-
-  reader = proofread(before, after, sync(before.text(), after.text()).list)
-  for clause in after.clauses { expect reader.origins.get(clause.id)?.id == clause.id }
-}
-
-test "whatever else changes, a clause that keeps its parent and a title of its own is itself" (
-  seeds: List<Seed>,
-  bodies: List<u8>,
-  actions: List<Action>,
-  style: Style,
-) {
-  before = Document { ..Document.stock(seeds), style }
-  var after = before.with_bodies(bodies)
-  for index, action in actions.first_items(6) { after.apply(action, new_id: 100 + index) }
-
-  _ = proofread(before, after, sync(before.text(), after.text()).list)
-}
-
-test "a wording that goes to a clause that had no subclauses has moved, whoever else takes it" (
-  seeds: List<Seed>,
-  at: u8,
-  to: u8,
-  is_shared: Bool,
-) {
-  var before = Document.stock(seeds)
-  position = Int(at) % before.clauses.size
-  before.clauses[position].words = 50
-  mover = before.clauses[position]
-  leaves = before.clauses.filter(it => before.children(it.id).is_empty())
-  leaf = leaves[Int(to) % leaves.size]
-
-  // Another clause takes its place, and its cousins of that title may come to read as it does.
-  var after = copy before
-  for edit clause in after.clauses {
-    if is_shared and clause.title == mover.title { clause.words = mover.words }
-  }
-
-  after.clauses[position].words = 51
-  end = 1 + (before.clauses.find(leaf) else panic("it's one of them"))
-  after.clauses.insert(end, Clause { ..mover, id: 100, depth: leaf.depth + 1 })
-
-  reader = proofread(before, after, sync(before.text(), after.text()).list)
-  expect reader.origins.get(100) == mover
-}
-
-// ## Which twin is which
-// The proofreader takes the list's word for that. These tests don't.
-
-// The fewest moves that turn one row of items into another, besides adding and removing some.
-fn fewest_moves(before: [Int], after: [Int]) -> Int {
-  var staying = List.filled(before.size + 1, List.filled(after.size + 1, 0))
-  for i, was in before {
-    for j, now in after {
-      staying[i + 1][j + 1] = if was == now {
-        staying[i][j] + 1
-      } else {
-        max(staying[i][j + 1], staying[i + 1][j])
-      }
-    }
-  }
-
-  in_both = Set.of(before).keys().sum(item => {
-    min(before.count(was => was == item), after.count(now => now == item))
-  })
-
-  in_both - staying[before.size][after.size]
-}
-
-fn words(document: Document) -> List<Int> { document.clauses.map(clause => clause.words) }
-
-fn ids(document: Document) -> List<Int> { document.clauses.map(clause => clause.id) }
-
-test "whatever the references say, no more siblings move than their wordings show" (
-  seeds: List<Seed>,
-  actions: List<Action>,
-  style: Style,
-) {
-  original = Document { ..Document.flat(seeds), style }
-  var revised = copy original
-  for action in actions.first_items(6) {
-    match action {
-      :move(move) => revised.move(Move { ..move, depth: 0 })
-      :retarget(_, _) | :delete(_) => revised.apply(action, new_id: 0)
-      :reword(_, _) | :insert(_, _) => {}
-    }
-  }
-
-  // Backwards, a deletion is an insertion.
-  for (before, after) in [(original, revised), (revised, original)] {
-    list = sync(before.text(), after.text()).list
-    _ = proofread(before, after, list)
-    expect list.moves.size == fewest_moves(words(before), words(after))
-  }
-}
-
-test "moves among twins aren't listed as edits, unless fewer moves give the same wordings" (
-  seeds: List<Seed>,
-  moves: List<Move>,
-  style: Style,
-) {
-  before = Document { ..Document.flat(seeds), style }
-  var after = copy before
-  for move in moves.first_items(3) {
-    after.move(Move { ..move, depth: 0 })
-    count = fewest_moves(ids(before), ids(after))
-    if count == fewest_moves(words(before), words(after)) {
-      expect sync(before.text(), after.text()).list.has_only_moves(count)
-    }
-  }
-}
-
-test "one edit among twins is listed where it was made, and nothing moves" (
-  seeds: List<Seed>,
-  at: u8,
-  new_target: u8?,
-  style: Style,
-) {
-  before = Document { ..Document(seeds, has_twins: true), style }
-  var after = copy before
-  after.apply(
-    match new_target {
-      some(to) => :retarget(at, to)
-      // Same title.
-      none => :reword(at, u8(before.clauses[Int(at) % before.clauses.size].words) ^ 1)
-    },
-    new_id: 0,
-  )
-
-  list = sync(before.text(), after.text()).list
-  _ = proofread(before, after, list)
-  expect list.edits.size == if after == before { 0 } else { 1 }
-  expect list.moves.is_empty() and list.renumbering.is_empty()
 }
 
 // ## Senders that break the format
