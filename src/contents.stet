@@ -158,7 +158,7 @@ test "each section has its own number, even among twins" {
 
 test "each caption has its own number, unless a stored draft gave it to two" {
   text = "# 1\nTable 1: A\nFigure 1: A\nTable 2: A\nTable 3: A\nTable 3: A"
-  found = Contents(draft.parse(text, :any_captions))
+  found = Contents(draft.parse_as_numbered(text))
   cited = references.split("Table 1, Figure 1, Table 2, Table 3, Figure 2").1
   expect cited.map(it => found.resolve(it)) == [0, 1, 2, none, none]
 }

@@ -160,6 +160,27 @@ pub spec fn Section.is_read_from(self, text: [u8]) -> Bool {
     }
 }
 
+pub spec fn Draft.is_read_from(self, text: [u8], rules: Rules) -> Bool {
+  starts = headings(text, rules)
+
+  // Each section is read from its own text alone, whatever its number is and wherever it stands.
+  has_sections = @sections.size == starts.size + 1 and every index, section in @sections {
+    section.is_read_from(section_text(text, starts, index))
+  }
+
+  // Only the first is read as front matter.
+  has_one_front = every index, section in @sections { (section.depth == 0) == (index == 0) }
+
+  // The depths are the headings', and give each section the number that its heading shows.
+  has_numbers = @depths() == depths_in(text, starts)
+    and every index, at in starts { heading_number(line_at(text, at)) == @number_at(index + 1) }
+
+  // Every code block is closed, so none runs on into whatever section comes next.
+  is_closed = not rules.has_blocks or open_fence(text, text.size + 1) is none
+
+  has_sections and has_one_front and has_numbers and is_closed
+}
+
 // ## What a move can do to a section's text
 // Its heading's numbering isn't part of that text, so a move can only change the numbers in its
 // references and captions, and the line ends and empty lines after it. None of those changes its

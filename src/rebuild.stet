@@ -51,21 +51,13 @@ pub fn Rebuild.new(old_text: Str, roots: Roots) -> Rebuild {
     // It was stored under earlier rules, and its numbers and references go by those. So it's
     // compared as it was numbered. The wordings that a sender would now find in it are held as
     // well.
-    proof draft.has_same_headings(old_text, 0, :unchecked, :current)
-    for section in draft.parse(old_text, :unchecked).sections { _ = held.add(section.wording) }
+    for wording in take draft.current_wordings(old_text) { _ = held.add(wording) }
 
-    as_numbered(old_text)
+    draft.parse_as_numbered(old_text)
   }
 
   _ = fingerprints.add_draft(edit held, base)
   Rebuild { base: Frozen.of(base), roots, held }
-}
-
-// Reads a stored text by the strictest rules that accept it.
-fn as_numbered(text: Str) -> Draft {
-  draft.parse(text, :any_captions) catch _ {
-    draft.parse(text, :without_annexes) catch _ { draft.parse(text, :without_blocks) }
-  }
 }
 
 pub fn Rebuild.receive(edit self, take piece: Text) {

@@ -10,23 +10,6 @@ proof fn skips_no_line(text: [u8], from: Int, to: Int, rules: Rules) {
   if from < to { skips_no_line(text, from + 1, to, rules) }
 }
 
-pub proof fn has_same_headings(text: [u8], from: Int, first: Rules, second: Rules) {
-  require first.has_blocks == second.has_blocks, first.has_annexes == second.has_annexes
-  decreases text.size - from
-  claim headings_from(text, from, first) == headings_from(text, from, second)
-
-  has_same_annexes(text, from, first, second)
-  if from < text.size { has_same_headings(text, from + 1, first, second) }
-}
-
-proof fn has_same_annexes(text: [u8], at: Int, first: Rules, second: Rules) {
-  require first.has_blocks == second.has_blocks, first.has_annexes == second.has_annexes
-  decreases at
-  claim has_annex_before(text, at, first) == has_annex_before(text, at, second)
-
-  if at > 0 { has_same_annexes(text, at - 1, first, second) }
-}
-
 // The annexes' letters change none of the clauses' numbers.
 proof fn clauses_keep_their_numbers(depths: [Int], index: Int, last: Int) {
   require 0 < index <= last < depths.size, every at in 1..=last { depths[at] > 0 }
