@@ -23,7 +23,6 @@ type Cutter {
 fn Cutter.new(text: Str, rules: Rules) -> Cutter {
   claim result.text == text and result.rules == rules and result.has_passed(0)
 
-  proof skips_no_line(text, 0, first_line(text), rules)
   Cutter { text, rules, unread: byte_order_mark_size(text) }
 }
 
