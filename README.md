@@ -1,19 +1,23 @@
 # Drafts synced by section
 
-A TCP server that keeps a standards group's drafts, and `drafts`, a command that talks to it. When a
-revision is sent, the server descends only into the sections that changed, and recognizes those that
-moved even though their numbers and references have shifted. Editors get the whole new draft, and a
-list that separates real edits from moves and renumbering.
+A standards group's draft can run to thousands of pages, and moving one clause renumbers much of it. An
+ordinary comparison then shows changes everywhere, and the real edits are lost among them.
+
+This project is a server that keeps such drafts, and a command, `drafts`, that talks to it. A **sender**
+pushes a revision, and uploads only the sections whose words changed. An **editor** gets the whole new
+draft, and a list that separates real edits from moves and renumbering.
 
 In a draft of 5,000 pages (16 MB, 55,000 sections), moving a clause to the front changes nearly every
 number. That revision uploads 4 KB, and takes about a second.
 
 ## Try it
-`stet release` builds out/main and out/drafts. Then:
+Run `stet release` to build the server, out/main, and the command, out/drafts. Then run this in the same
+folder. It starts a server, sends two revisions of a draft named `spec`, and reads them as an editor.
 
 ```sh
 export DRAFTS_TOKEN=$(od -An -N16 -tx1 /dev/urandom | tr -d ' ')
-TOKENS=ann:$DRAFTS_TOKEN out/main --listen 127.0.0.1:7400 --data data &
+TOKENS=ann:$DRAFTS_TOKEN out/main --listen 127.0.0.1:7400 --data "$(mktemp -d)" &
+server=$!
 sleep 1
 drafts() { out/drafts --server 127.0.0.1:7400 "$@"; }
 
@@ -25,9 +29,10 @@ drafts push spec draft.md --revises 1
 
 drafts fetch spec --out copy.md
 drafts changes spec
+kill $server
 ```
 
-The last command prints:
+The second revision moves Units to the front, and adds a word to Terms. So `drafts changes` prints:
 
 ```text
 Edits: 1
@@ -41,28 +46,200 @@ Renumbering: 4
   renumbered 2 -> 3 Terms
 ```
 
-The other edits are `added`, `removed` and `retargeted`, for a reference that now means another
-section, table or figure. If a push is cut off, run it again, and it resumes.
+To use someone else's server, put the token that they give you in `DRAFTS_TOKEN`, and pass its address
+as `--server HOST:PORT`. The commands below leave that option out, as the example's `drafts` does.
 
-`drafts delete spec 2` deletes the draft and all of its lists, if 2 is its latest revision, and prints
-`spec is deleted, at revision 2`. Anyone who has a token may delete any draft, even when the server
-has no room for a push. That frees its memory, its place among the 1,000 drafts, and its name. A push
-that revises 0 makes a new draft of that name, whose revisions go on from the deleted one's, so here
-its first would be 3. The deleted text can't be asked for, but may stay in the data folder's files for
-a day, and in any backup. A sender who has an unfinished upload of it can still publish it again.
+## Sending a draft
+A draft is a text file with numbered headings such as `## 4.2 Title`, captions such as `Table 3: Sizes`,
+and references such as `§4.2`, `Annex A` or `Table 3`. You keep those numbers right, and a draft with a
+misnumbered heading or caption is refused. [The exact format](#the-format-of-a-draft) is further down.
 
-`drafts check draft.md` needs no server or token. It refuses what a push would refuse before
-connecting. Otherwise it prints a line for each reference that has no target, such as
+`drafts push NAME FILE` sends a new draft. To revise one, add `--revises` and the revision that you
+started from. If someone else has revised it since, your push is refused. If a push is cut off, run it
+again, and it resumes.
+
+`drafts check FILE` needs no server or token. It refuses what a push would refuse before connecting.
+Otherwise it prints a line for each reference that has no target, such as
 `line 9: Table 7 (no such table)`, and exits with 1 if there's any. Such a draft can still be pushed.
 
-Nothing is encrypted, so use a tunnel on a network that you don't trust. Drafts are held in memory as
-well as on disk. Allow up to 1.2 GB more for each push of the largest draft, and four run at once.
-A push that the server hasn't the memory for gets `ERR full`, and the command says that the server has
-no room. A refused push's batches keep their memory until it finishes or they expire, after a week.
-`STET_MEMORY`, as in `STET_MEMORY=8G`, sets the server's limit. If it's restarted with one so low that
-its data fills 15/16 of it, it answers nothing, not even a deletion, until that's raised.
+## Reading a draft and its changes
+`drafts fetch NAME --out FILE` saves the latest revision, byte for byte as it was sent, and prints its
+number. `drafts changes NAME` lists what that revision changed, and `drafts changes NAME REVISION` lists
+what an earlier one did. A list has three groups:
+- **Edits** has the sections that were `added`, `removed` or `reworded`. It also has those that were
+  `retargeted`, because a reference in them now means another section, table or figure.
+- **Moves** has the sections that went to another parent, or to another place among their siblings.
+- **Renumbering** has the sections and captions whose numbers changed, and the references that followed
+  them.
 
-## Drafts
+### Limits of the list
+Sections have no ids, so the server has to guess which old section each new one is. A wrong guess
+never changes the draft, but it can mislead the list. Twins are sections with the same wording.
+- A real swap of two sections that have the same title, which no sibling of either shares, is listed
+  as rewording both. If siblings do share it, or they have no title, two sections that are each edited
+  to read as the other did are listed as moved.
+- Where a title is nested inside the same title, a move can be listed as edits, even if the section's
+  whole wording moved.
+- If one twin is taken for the other, a changed reference can be listed as renumbering. NOTES.md says
+  when.
+- When many twins are added to or removed from a long run, a reference that followed one may be listed
+  as retargeted.
+- If `Notes to Table 1` is removed, and the notes to another table now have that very title, they're
+  taken for the old ones with a title that was left behind.
+- A reworded section's stale references aren't listed.
+- Changing the line ends within a section, as from LF to CRLF, rewords it.
+- A reference that's wrapped over two lines is text, and `RFC 9110 §2` refers to this draft.
+
+## Deleting a draft
+`drafts delete spec 2` deletes the draft `spec` and all of its lists, if 2 is its latest revision, and
+prints `spec is deleted, at revision 2`. Anyone who has a token may delete any draft, even when the
+server has no room for a push.
+
+That frees the draft's memory, its name, and its place among the server's 1,000 drafts. A push that
+revises 0 makes a new draft of that name, whose revisions go on from the deleted one's, so here its
+first would be 3.
+
+The deleted text can't be asked for, but it stays in the server's files [for a time](#deleted-text), and
+in any backup. A sender who has an unfinished upload of it can still publish it again, and isn't
+asked for what they had already sent.
+
+## Running a server
+```sh
+TOKENS=ann:TOKEN,bo:TOKEN out/main --listen HOST:PORT --data FOLDER
+```
+
+`TOKENS` lists who may connect. Make each token from 16 random bytes, as the example above does. The
+drafts are saved in `FOLDER`, which is `data` by default, and there can be 1,000 at a time. Nothing is
+encrypted, so use a tunnel on a network that you don't trust.
+
+**Upgrade `drafts` whenever you upgrade the server,** since both have to cut a draft into the same
+pieces. For example, an older command's push of a draft with `Table A.1 of Annex A` is refused, with
+"the pieces don't describe a draft".
+
+### Memory
+Drafts are held in memory as well as on disk. Allow up to 1.2 GB more for each push of the largest
+draft, and four run at once. `STET_MEMORY`, as in `STET_MEMORY=8G`, sets the server's limit.
+
+Pushes are refused once about three quarters of that is in use. A push that the server hasn't the memory
+for gets `ERR full`, and the command says that the server has no room. The batches that it had sent keep
+their memory until it finishes, or until they expire after a week.
+
+Don't restart the server with a limit so low that its data fills 15/16 of it. It then answers nothing,
+not even a deletion, until the limit is raised.
+
+### Deleted text
+Deleted text stays in the data folder until the store next compacts its files. On a server that has
+memory to spare, that happens within a day.
+
+Compacting takes memory, and a deletion on a full server can make the store give it up. The draft is
+still deleted, but the log says that "the journal will keep growing", and you can't count on the text's
+leaving the files within a day. If you see that message, make room by deleting more drafts or by raising
+`STET_MEMORY`, and then restart the server.
+
+## What's proved, and what's tested
+NOTES.md lists the rules that must always hold. A proof covers every input, while a test covers only the
+cases that it tries. The proofs take the store's word for what its tables do and for what reaches the
+disk, and they're about calls that finish without a panic. Any change can still be refused for want of
+memory or disk.
+
+### Editors get what was sent
+It's proved that every draft on the server matches its checksum, which is compared on every push. A
+draft is replaced exactly when the new one matches the sender's checksum, revises the latest revision,
+differs from it, and has room for its name. Otherwise nothing changes. The command saves no file but a
+fetched text that has the checksum which the server gave with it.
+
+It's only tested that an honest sender's draft is rebuilt correctly, and so passes that comparison, and
+that the server sends the draft that it keeps.
+
+### A section that only moved isn't uploaded again
+A section's wording is its text with the numbers set aside. It's proved that the wording depends only on
+the section's own text, up to the next heading, and stays the same when any of these change:
+- Its heading's numbering, with any dot or colon.
+- The numbers of its captions and references, as long as each is still a reference. `§2b` is one, but
+  `§Ab` isn't.
+- The line ends and the lines of spaces and tabs after it.
+
+It's also proved that the server never asks for a wording that the old revision has, even if that
+revision would now be refused, and that the command only sends what it's asked for.
+
+It's only tested that the rest of an upload holds no text, and that the old revision, here and in the
+list of changes, is the draft's latest.
+
+### Sections that read the same stay separate
+It's proved that each section has the number or letter that its heading shows, that no two have the same
+one, and that looking a number up finds just that section. A section's captions are just the lines of
+its wording that have a caption's form, outside code blocks and the front matter. Looking up a table or
+a figure finds the one caption that shows its number, or nothing if none or several do. No two sections
+or captions are ever matched to the same one of the other revision.
+
+It's only tested that a misnumbered caption is refused.
+
+### The list is right, if the matching is
+**Which old section or caption each new one is matched to isn't proved.** It's only tested, even where
+[a rule](#how-sections-and-captions-are-matched) decides it. A wrong match can enlarge the upload, list
+an edit that nobody made, or keep a real one out of Edits. Taking the matching as right, these are
+proved:
+- Edits has exactly the sections that were added, removed or reworded, or have a reference that now
+  means another section, table or figure. Each is there once, under the right kind.
+- A wording hides nothing but the numbers of references and captions, and the CRs, LFs, spaces and tabs
+  at the section's end. It keeps any spaces after the last line's text.
+- Renumbering has exactly the sections and captions whose numbers changed, and the sections that kept
+  their wording and have a reference that followed its target to a new number.
+- No move is left out. The matched sections that aren't listed have the same parents as before, and are
+  in the same order under them.
+- Each change is printed under its group's heading and count. Its line begins with its kind, and with
+  its section's or caption's number.
+- The list compares the old draft with the very text that was rebuilt. It's saved with that text, in
+  parts that aren't too long for the store.
+
+It's only tested that no more moves are listed than necessary, that the lines are in order and end with
+the right title or references, and that a list's parts are read back.
+
+### An upload that's cut off resumes
+It's proved that the server saves each batch before it asks for more or goes on. Reading an upload's
+batches leaves none out, and a rebuild that's given them never asks for their pieces. The quota refuses
+a batch exactly when it would take its upload past 256 MiB. A saved batch is never altered or dropped,
+unless one of these is true of its upload:
+- The one draft that it was sent for now has its checksum.
+- It has had no batch for a week. No change backdates an upload.
+- Its user has eight uploads and begins another, and it's their stalest.
+
+It's only tested that a repeated push finds its upload, and that the quota is enough for two pushes of
+the largest draft at once.
+
+### A deletion removes one draft, and nothing else
+It's proved that a draft is deleted exactly when the revision that's named is its latest, and that
+otherwise nothing changes. The draft and all of its lists are then gone, and it no longer counts among
+the 1,000. Every other draft and list is as it was, and so is every unfinished upload, even one that
+holds the deleted text. The server doesn't confirm a deletion until it's saved. Once the name has a new
+draft, no push or deletion that names a deleted revision can replace or remove that.
+
+It's only tested that the right refusal is sent, that a deleted draft is reported as missing even after
+a crash, that deleting frees memory, and that it works on a full server. When deleted text leaves the
+files is up to the store, and is neither proved nor tested here.
+
+### Some rules are also checked at each save
+It's proved for every change to the store, and checked again as it's saved, that batches are only
+dropped as described above, and that a name's revisions count up by one, even across a deletion. In the
+same way, a draft is never removed without its lists, and no list is saved but a latest revision's.
+
+### Everything else is only tested
+That includes which texts are accepted as drafts, though it's proved that none has a code block left
+open. It also includes revising any stored draft, writing a draft out, signing in, the protocol,
+`drafts check`, the rest of the command, and the reply when memory runs out.
+
+A model of an editor generates revisions, and every line of their lists is proofread against it. Other
+generated revisions have a known true matching, and among twins with one parent, the number of moves is
+checked against a slow model. Simulations cover resuming, crashes, power failures, a full disk, and
+senders and deletions that race. The scripts in test/ run the built programs on 5,000 pages, 5,000
+tables, the largest drafts and a list of over 64 MiB. They also fill the server's memory, and then
+delete from it.
+
+`stet prove` checks the proofs, and `stet test --scripts` runs the tests. `stet prove --list-claims`
+prints exactly what's claimed, in terms that are defined in src/layout.stet, src/citing.stet,
+src/numbering.stet and src/meaning.stet, or at the end of the file that uses them.
+
+## The format of a draft
 A draft is UTF-8 text. Its first line begins after any byte order mark, and each other after an LF.
 A number is digits, with single dots between them. A **lettered** one has a capital from A to Z in
 place of its first digits, with no ASCII letter or digit just after it, as in `A` or `A.1`.
@@ -96,9 +273,12 @@ place of its first digits, with no ASCII letter or digit just after it, as in `A
 - A draft may have 32 MiB, 16 levels, a million references and captions together, a million `§` signs,
   and 200,000 sections counting the front matter before the first heading.
 
-Sections have no ids, so they're recognized across revisions. One that keeps its parent, and a title
-that no sibling shares in either revision, is the same section, whatever its body now says. The one
-exception is a move of its whole wording, title and all, to a parent that had no section of that title.
+## How sections and captions are matched
+A section that keeps its parent, and a title that no sibling shares in either revision, is the same
+section, whatever its body now says. The one exception is a move of its whole wording, title and all,
+to a parent that had no section of that title, though that can be missed where a title is nested inside
+the same title. Other sections are recognized by their wordings, titles, bodies and subsections, as
+NOTES.md describes.
 
 A reference to a table or a figure follows its caption. Captions of one kind are paired across
 revisions in three steps:
@@ -111,20 +291,6 @@ revisions in three steps:
 A pair whose number changed gets a line under Renumbering, after its section's own, such as
 `renumbered Table 2 -> Table 1 Sizes`. Adding, removing or retitling a caption only rewords its
 section.
-
-### Limits of the list
-- A real swap of two sections that have the same title, which no sibling of either shares, is listed
-  as rewording both. If siblings do share it, or they have no title, two sections that are each edited
-  to read as the other did are listed as moved.
-- If one twin is taken for the other, a changed reference can be listed as renumbering. NOTES.md says
-  when.
-- When many twins are added to or removed from a long run, a reference that followed one may be listed
-  as retargeted.
-- If `Notes to Table 1` is removed, and the notes to another table now have that very title, they're
-  taken for the old ones with a title that was left behind.
-- A reworded section's stale references aren't listed.
-- Changing the line ends within a section, as from LF to CRLF, rewords it.
-- A reference that's wrapped over two lines is text, and `RFC 9110 §2` refers to this draft.
 
 ## The protocol
 Lines end with LF. A size counts the bytes that follow its line, and a hash is SHA-256 in lower-case
@@ -173,94 +339,3 @@ Each section has three pieces:
 the pieces that the old revision lacks. It guesses the links by having each old reference follow its
 target, and descends the sender's links only where the guess was wrong. Then it regenerates the
 headings' and the captions' numbers, and compares the checksum.
-
-## What's proved, and what's tested
-The rules are in NOTES.md. The proofs take the store's word for what its tables do and for what
-reaches the disk, and are about calls that finish without a panic. A change that the rules below allow
-can still be refused for want of memory or disk.
-
-**Replacing a draft (rules 1 and 6).** Every draft that's kept matches its checksum. Publishing
-replaces a draft exactly when the new one matches the sender's checksum, revises the latest revision,
-differs from it, and there's room for its name. Otherwise it changes nothing. The checksum is compared
-on every push. That an honest sender's draft is rebuilt, and so passes, is only tested.
-
-**Moving a section (rule 2).** A section's wording depends only on its own text, up to the next
-heading, and stays the same when any of these change:
-- Its heading's numbering, with any dot or colon.
-- The numbers of its captions and references, as long as each is still a reference. `§2b` is one, but
-  `§Ab` isn't.
-- The line ends and the lines of spaces and tabs after it.
-
-A rebuild never asks for a wording that the old revision has, even if that revision would now be
-refused, and the command only sends pieces that were asked for. That the other pieces hold no text is
-only tested. So is that the old revision, here and in the list of changes, is the draft's latest.
-
-**Twins (rules 3 and 10).** Each section has the number or letter that its heading shows, no two have the
-same one, and looking a number up finds just that section. A section's captions are just the lines
-of its wording that have a caption's form, outside code blocks and the front matter. Looking up a
-table or a figure finds the one caption that shows its number, or nothing if none or several do. No
-two sections or captions are matched to the same one of the other revision, even if they read the
-same. If a reference comes to mean any caption but the one that its target was matched to, its section
-is among the edits. That a misnumbered caption is refused is only tested.
-
-**Matching isn't proved (rules 3, 4 and 10).** Which old section or caption each new one is matched to
-is only tested, and that includes the rule on parents and titles. Beyond that rule it's a best guess. A
-wrong guess never changes the draft, but it can enlarge the upload, list an edit that nobody made, or
-keep a real one out of Edits, as the limits above say.
-
-**The list of changes (rules 4 and 10).** Taking the matching as right:
-- The edits are exactly the sections that were added, removed or reworded, or have a reference that
-  now means another section, table or figure, each once and under the right kind. A wording hides
-  nothing of a section's text but its references' and captions' numbers and its gap, which has only
-  CRs, LFs, spaces and tabs. It keeps the spaces after the last line's text.
-- The renumbering is exactly the sections and captions whose numbers changed, and the sections that
-  kept their wording and have a reference that followed its target to a new number.
-- No move is left out: the matched sections that aren't listed have the same parents, and are in the
-  same order under them. That no more are listed than necessary is only tested.
-- The printed list has each of those changes under its group's heading and count, beginning with its
-  kind and its section's or caption's number. The order of the lines, and the rest of each, which is a
-  title or some references, are only tested.
-- The list compares the old draft with the text that the rebuild gives, and is saved with that text,
-  in parts that aren't too long for the store. Reading the parts back is only tested.
-
-**Resuming (rule 5).** The server doesn't ask for more pieces, or go on with a rebuild, until the
-batch that it last read is saved. The quota refuses a batch exactly when it would take the upload
-past 256 MiB. That this is enough for two pushes of the largest draft at once is only tested. No change
-to the store alters or drops a saved batch, unless one of these is true of its upload:
-- The one draft that it was sent for now has its checksum.
-- It has had no batch for a week. No change backdates an upload.
-- Its user has eight and begins another, and it's their stalest.
-
-Reading an upload's batches leaves none out, and a rebuild that's given them never asks for their
-pieces. That a repeated `PUSH` finds its upload is only tested.
-
-**Deleting (rules 6, 8 and 9).** A draft is deleted exactly when the revision that's named is its
-latest, and otherwise nothing changes. The draft and all of its lists are then gone, and it no longer
-counts among the 1,000. Every other draft and list is as it was. So is every unfinished upload, even
-one that holds the deleted text, which its sender can then publish again without sending it. The
-server doesn't confirm a deletion until it's saved. When the name is given a new draft, no push or
-deletion that names one of the deleted revisions can replace or remove that.
-
-Which refusal is sent, that `GET` and `CHANGES` then get `ERR missing`, even after a crash, and that
-deleting frees memory, are only tested. So is deleting on a full server (rule 11).
-
-Some rules are proved for every change to the store, and also checked at each save: those limits on
-dropping a batch, that a name's revisions count up by one even across a deletion, that a draft is
-never removed without its lists, and that no list is saved but that of a draft's latest revision.
-
-**Fetching (rule 7).** The command saves no file but a fetched text that has the checksum which the
-server gave with it. That the server sends the draft that it keeps is only tested.
-
-**The rest is only tested:** which texts are accepted as drafts (though none is with a block left
-open), that any stored draft can be revised, writing a draft out, sign-in, the protocol,
-`drafts check`, the rest of the command, and the reply when memory runs out. Generated revisions
-come from a model of an editor, and every line of their lists is proofread against it. Others have
-stock bodies, retitled clauses, or captions that cite each other, and a known true matching. Among twins
-with one parent, the number of moves is checked against a slow model. Simulations cover resuming,
-crashes, power failures, a full disk, and senders and deletions that race. The scripts in test/ run
-the built programs on 5,000 pages, 5,000 tables, the largest drafts and a list of over 64 MiB, and
-fill the server's memory and then delete from it.
-
-The claims' terms are defined in src/layout.stet, src/citing.stet, src/numbering.stet and
-src/meaning.stet, or at the end of the module that uses them. `stet prove --list-claims` prints them
-all.
