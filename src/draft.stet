@@ -141,6 +141,9 @@ pub fn Draft.numbers(self) -> List<Text> {
 pub fn parse(text: Str) -> Draft {
   claim if succeeds { result.is_read_from(text, :current) }
 
+  // No block is left open, whatever the table of rules says.
+  claim if succeeds { open_fence(text, text.size + 1) is none }
+
   whole = parse_by(:current, text)
   if whole.sections.sum(section => section.mentions.size) > max_references {
     fail Invalid.too_large
