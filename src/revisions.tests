@@ -1,5 +1,4 @@
-// Revisions that a model of an editor makes: what each uploads, and every line of its list (rules
-// 2, 4 and 10).
+// What a model editor's revisions upload, and every line of their lists (rules 2, 4 and 10).
 import ./editor { Action, Document, Layout, Move, Seed, Style }
 import ./proofreader { is_reworded, proofread }
 import ./rebuild { sync }

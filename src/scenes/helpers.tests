@@ -29,8 +29,7 @@ const settings: [Str] = ["--listen", "127.0.0.1:8090", "TOKENS=ann:{ann},bo:{bo}
 
 pub fn with_server(scene: fn()) { scenarios.run(server.main, settings: settings, scene) }
 
-// Runs the server on the data of an earlier build, which accepted this text as revision 1 of
-// "spec".
+// Runs the server on the data of an earlier build, which stored this text as "spec".
 pub fn with_stored_draft(text: Str, scene: fn()) {
   scenarios.run(() => main_after_storing(text), settings: settings, scene)
 }
